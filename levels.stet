@@ -1,0 +1,36 @@
+// The three things that a keeper tests and doses, as one quantity.
+
+pub type Ion = calcium | alkalinity | magnesium
+
+// Calcium and magnesium are in ppm, and alkalinity is in dKH. A difference between two levels, such
+// as a day's consumption, is a Levels too.
+pub data Levels { calcium: F64, alkalinity: F64, magnesium: F64 }
+pub Levels is vector
+
+pub const zero = Levels { calcium: 0.0, alkalinity: 0.0, magnesium: 0.0 }
+
+pub fn Levels.get(self, ion: Ion) -> F64 {
+  match ion {
+    :calcium => @calcium
+    :alkalinity => @alkalinity
+    :magnesium => @magnesium
+  }
+}
+
+// Lowers each ion that's above its limit to that limit.
+pub fn Levels.at_most(self, limit: Levels) -> Levels {
+  Levels {
+    calcium: min(@calcium, limit.calcium),
+    alkalinity: min(@alkalinity, limit.alkalinity),
+    magnesium: min(@magnesium, limit.magnesium),
+  }
+}
+
+// Raises each ion that's below its limit to that limit.
+pub fn Levels.at_least(self, limit: Levels) -> Levels {
+  Levels {
+    calcium: max(@calcium, limit.calcium),
+    alkalinity: max(@alkalinity, limit.alkalinity),
+    magnesium: max(@magnesium, limit.magnesium),
+  }
+}
