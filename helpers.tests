@@ -1,5 +1,15 @@
 import ./levels { Levels }
+import ./tank { Tank }
 
 pub fn ions(calcium: F64, alkalinity: F64, magnesium: F64) -> Levels {
   Levels { calcium, alkalinity, magnesium }
+}
+
+// A tank that's at its targets. Floats hold its numbers exactly, so tests can compare with ==.
+pub const steady = Tank {
+  liters: 200.0,
+  tested: ions(420.0, 8.0, 1350.0),
+  target: ions(420.0, 8.0, 1350.0),
+  consumption: ions(4.0, 0.5, 1.0),
+  strength: ions(40.0, 5.0, 50.0),
 }

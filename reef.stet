@@ -3,6 +3,11 @@
 pub module
 
 import ./levels
+import ./problem
+import ./tank
 
 pub type Ion = levels.Ion
 pub type Levels = levels.Levels
+pub type Milliliters = tank.Milliliters
+pub type Problem = problem.Problem
+pub type Tank = tank.Tank

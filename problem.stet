@@ -1,0 +1,23 @@
+// The reasons that a plan may be refused.
+
+import ./levels { Ion }
+
+pub type Problem =
+  | bad_volume
+  | bad_test_result(Ion)
+  | bad_target(Ion)
+  | bad_consumption(Ion)
+  | bad_strength(Ion)
+
+pub Problem is Shown {
+  fn text(self) -> Text {
+    level = "a number from 0 to 1,000,000"
+    match self {
+      :bad_volume => "the tank's volume must be a finite number above 0"
+      :bad_test_result(ion) => "the {ion.name} test result must be {level}"
+      :bad_target(ion) => "the {ion.name} target must be {level}"
+      :bad_consumption(ion) => "the daily {ion.name} consumption must be {level}"
+      :bad_strength(ion) => "the {ion.name} additive's strength must be a finite number above 0"
+    }
+  }
+}

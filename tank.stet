@@ -1,0 +1,67 @@
+// What the keeper knows about the tank, and the checks on those numbers.
+
+import ./levels { Ion, Levels }
+import ./problem { Problem }
+
+// Nothing can be more than a million parts per million. The same limit serves for dKH.
+pub const max_level = 1_000_000.0
+
+pub data Tank {
+  // The net volume of water, without rock and sand.
+  liters: F64,
+  // The latest test results.
+  tested: Levels,
+  target: Levels,
+  // How far each level falls in a day with no dose.
+  consumption: Levels,
+  // How far 1 mL of each ion's additive raises that ion in 1 liter of water.
+  strength: Levels,
+}
+
+// An amount of each ion's additive.
+pub data Milliliters { calcium: F64, alkalinity: F64, magnesium: F64 }
+
+pub fn Milliliters.get(self, ion: Ion) -> F64 {
+  match ion {
+    :calcium => @calcium
+    :alkalinity => @alkalinity
+    :magnesium => @magnesium
+  }
+}
+
+// Returns how much of each additive raises this tank's levels by the given amounts.
+pub fn Tank.milliliters_for(self, rise: Levels) -> Milliliters {
+  Milliliters {
+    calcium: rise.calcium * @liters / @strength.calcium,
+    alkalinity: rise.alkalinity * @liters / @strength.alkalinity,
+    magnesium: rise.magnesium * @liters / @strength.magnesium,
+  }
+}
+
+pub fn Tank.check(self) fails Problem {
+  claim succeeds == @is_valid()
+
+  if not is_positive(@liters) { fail :bad_volume }
+  for ion in Ion.all {
+    if not is_level(@tested.get(ion)) { fail :bad_test_result(ion) }
+    if not is_level(@target.get(ion)) { fail :bad_target(ion) }
+    if not is_level(@consumption.get(ion)) { fail :bad_consumption(ion) }
+    if not is_positive(@strength.get(ion)) { fail :bad_strength(ion) }
+  }
+}
+
+// Both of these are false for NaN.
+pub fn is_level(number: F64) -> Bool { 0.0 <= number <= max_level }
+fn is_positive(number: F64) -> Bool { number > 0.0 and number.is_finite() }
+
+pub spec fn are_levels(levels: Levels) -> Bool {
+  every ion: Ion { 0.0 <= levels.get(ion) <= 1e6 }
+}
+
+pub spec fn Tank.is_valid(self) -> Bool {
+  0.0 < @liters <= F64.max_value()
+    and are_levels(@tested)
+    and are_levels(@target)
+    and are_levels(@consumption)
+    and every ion: Ion { 0.0 < @strength.get(ion) <= F64.max_value() }
+}

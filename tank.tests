@@ -1,0 +1,35 @@
+import ./helpers { ions, steady }
+
+test "a dose grows with the volume, and shrinks with the additive's strength" {
+  rise = ions(10.0, 0.5, 20.0)
+  expect steady.milliliters_for(rise) == Milliliters { calcium: 50, alkalinity: 20, magnesium: 80 }
+
+  larger = Tank { ..steady, liters: 400.0, strength: ions(40.0, 20.0, 100.0) }
+  expect larger.milliliters_for(rise) == Milliliters { calcium: 100, alkalinity: 10, magnesium: 80 }
+}
+
+test "levels may be anywhere in their range" {
+  level = each(0.0, 8.0, 1e6)
+  levels = ions(level, level, level)
+  Tank { ..steady, tested: levels, target: levels, consumption: levels }.check()
+}
+
+test "a level that no water could have is refused" {
+  bad = each(-0.1, 1_000_001.0, F64.nan(), F64.infinity())
+  expect Tank { ..steady, tested: ions(bad, 8.0, 1350.0) }.check() fails :bad_test_result(:calcium)
+  expect Tank { ..steady, target: ions(420.0, bad, 1350.0) }.check() fails :bad_target(:alkalinity)
+  expect Tank { ..steady, consumption: ions(4.0, 0.5, bad) }.check() fails :bad_consumption(
+    :magnesium
+  )
+}
+
+test "the volume and the strengths have to be positive" {
+  bad = each(0.0, -1.0, F64.nan(), F64.infinity())
+  expect Tank { ..steady, liters: bad }.check() fails :bad_volume
+  expect Tank { ..steady, strength: ions(40.0, bad, 50.0) }.check() fails :bad_strength(:alkalinity)
+}
+
+test "a refusal says which number to correct" {
+  expect "{Problem.bad_target(:calcium)}"
+    == "the calcium target must be a number from 0 to 1,000,000"
+}
