@@ -8,6 +8,8 @@ pub type Problem =
   | bad_target(Ion)
   | bad_consumption(Ion)
   | bad_strength(Ion)
+  // The additive is so weak for the tank's size that a float can't hold the dose.
+  | dose_overflows(Ion)
 
 pub Problem is Shown {
   fn text(self) -> Text {
@@ -18,6 +20,7 @@ pub Problem is Shown {
       :bad_target(ion) => "the {ion.name} target must be {level}"
       :bad_consumption(ion) => "the daily {ion.name} consumption must be {level}"
       :bad_strength(ion) => "the {ion.name} additive's strength must be a finite number above 0"
+      :dose_overflows(ion) => "the {ion.name} additive is too weak for a tank of this size"
     }
   }
 }

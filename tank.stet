@@ -30,12 +30,19 @@ pub fn Milliliters.get(self, ion: Ion) -> F64 {
 }
 
 // Returns how much of each additive raises this tank's levels by the given amounts.
-pub fn Tank.milliliters_for(self, rise: Levels) -> Milliliters {
-  Milliliters {
-    calcium: rise.calcium * @liters / @strength.calcium,
-    alkalinity: rise.alkalinity * @liters / @strength.alkalinity,
-    magnesium: rise.magnesium * @liters / @strength.magnesium,
+pub fn Tank.milliliters_for(self, rise: Levels) -> Milliliters fails Problem {
+  total = rise * @liters
+  milliliters = Milliliters {
+    calcium: total.calcium / @strength.calcium,
+    alkalinity: total.alkalinity / @strength.alkalinity,
+    magnesium: total.magnesium / @strength.magnesium,
   }
+
+  for ion in Ion.all {
+    if not milliliters.get(ion).is_finite() { fail :dose_overflows(ion) }
+  }
+
+  milliliters
 }
 
 pub fn Tank.check(self) fails Problem {
