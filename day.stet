@@ -26,10 +26,7 @@ pub fn plan_day(tank: Tank, cap: Levels, number: Int, start: Levels) -> Day fail
   claim if succeeds { result.number == number and identical(result.start, start) }
   claim if succeeds { are_levels(result.end) }
   claim if succeeds { result.keeps_within(cap) }
-  claim if succeeds { result.has_no_negative_dose() }
-  claim if succeeds { result.adds_up(tank) }
-  claim if succeeds { result.never_passes(tank.target) }
-  claim if succeeds { result.holds_at_target(tank) }
+  claim if succeeds { result.follows_the_rules(tank) }
 
   (target, used) = (tank.target, tank.consumption)
   calcium = move_toward(target.calcium, start.calcium, used.calcium, cap.calcium)
@@ -68,6 +65,14 @@ pub spec fn Day.keeps_within(self, cap: Levels) -> Bool {
 }
 
 spec fn is_within(a: F64, b: F64, limit: F64) -> Bool { (a - b).abs() <= limit + 1e-6 }
+
+// These hold whatever the cap is.
+pub spec fn Day.follows_the_rules(self, tank: Tank) -> Bool {
+  @has_no_negative_dose()
+    and @adds_up(tank)
+    and @never_passes(tank.target)
+    and @holds_at_target(tank)
+}
 
 pub spec fn Day.has_no_negative_dose(self) -> Bool {
   every ion: Ion { @dose.get(ion) >= 0.0 and @milliliters.get(ion) >= 0.0 }

@@ -8,6 +8,8 @@ pub type Problem =
   | bad_target(Ion)
   | bad_consumption(Ion)
   | bad_strength(Ion)
+  | bad_cap(Ion)
+  | bad_day_limits
   // The additive is so weak for the tank's size that a float can't hold the dose.
   | dose_overflows(Ion)
 
@@ -20,6 +22,8 @@ pub Problem is Shown {
       :bad_target(ion) => "the {ion.name} target must be {level}"
       :bad_consumption(ion) => "the daily {ion.name} consumption must be {level}"
       :bad_strength(ion) => "the {ion.name} additive's strength must be a finite number above 0"
+      :bad_cap(ion) => "the {ion.name} cap must be above 0, and no higher than daily_cap"
+      :bad_day_limits => "min_days must be from 0 to max_days"
       :dose_overflows(ion) => "the {ion.name} additive is too weak for a tank of this size"
     }
   }

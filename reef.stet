@@ -2,12 +2,137 @@
 
 pub module
 
+must not panic
+
+import ./day { plan_day }
 import ./levels
 import ./problem
-import ./tank
+import ./tank { are_levels }
 
+pub type Day = day.Day
 pub type Ion = levels.Ion
 pub type Levels = levels.Levels
 pub type Milliliters = tank.Milliliters
 pub type Problem = problem.Problem
 pub type Tank = tank.Tank
+
+// The most that a level may move in a day.
+pub const daily_cap: levels.Levels = Levels { calcium: 20.0, alkalinity: 1.0, magnesium: 50.0 }
+
+pub data Request {
+  tank: Tank,
+  // The schedule has at least this many days, even if the tank gets to its targets sooner.
+  min_days: Int = 1,
+  // It stops here even if the tank hasn't, since a high level that nothing consumes never will.
+  max_days: Int = 365,
+}
+
+// Only this module can make or change a Plan, so a function that's given one can rely on its
+// claims.
+pub type Plan { pub readonly tank: Tank, pub readonly cap: Levels, pub readonly days: List<Day> }
+  claim every ion: Ion { @cap.get(ion) <= daily_cap.get(ion) }
+  claim every day in @days { day.keeps_within(@cap) }
+  claim every day in @days { day.follows_the_rules(@tank) }
+  claim is_chain(@tank.tested, @days)
+
+// Plans each day's doses until the tank is at its targets. For sensitive corals, pass a cap that's
+// lower than daily_cap. A higher one is refused.
+pub fn plan(request: Request, cap: Levels = daily_cap) -> Plan fails Problem {
+  claim if succeeds {
+    identical(result.tank, request.tank) and identical(result.cap, cap)
+  }
+
+  claim if succeeds { is_long_enough(result.days, request) }
+
+  for ion in Ion.all {
+    if not 0.0 < cap.get(ion) <= daily_cap.get(ion) { fail :bad_cap(ion) }
+  }
+
+  Plan { tank: request.tank, cap, days: schedule(request, cap) }
+}
+
+// Returns how many days it takes until all three levels are at their targets, which is 0 if they
+// already are. It's none if they don't get there within the request's max_days.
+pub fn Plan.days_to_target(self) -> Int? {
+  claim match result {
+    some(n) => 0 <= n <= @days.size
+      and @levels_after(n) == @tank.target
+      and every earlier in 0..n { @levels_after(earlier) != @tank.target }
+    none => every n in 0..=@days.size { @levels_after(n) != @tank.target }
+  }
+
+  if @tank.tested == @tank.target { return 0 }
+  1 + try @days.find_where(day => day.end == @tank.target)
+}
+
+// Returns the same for one ion, which may get there long before the others.
+pub fn Plan.days_to_target_of(self, ion: Ion) -> Int? {
+  spec goal = @tank.target.get(ion)
+  claim match result {
+    some(n) => 0 <= n <= @days.size
+      and @levels_after(n).get(ion) == goal
+      and every earlier in 0..n { @levels_after(earlier).get(ion) != goal }
+    none => every n in 0..=@days.size { @levels_after(n).get(ion) != goal }
+  }
+
+  target = @tank.target.get(ion)
+  if @tank.tested.get(ion) == target { return 0 }
+  1 + try @days.find_where(day => day.end.get(ion) == target)
+}
+
+fn schedule(request: Request, cap: Levels) -> List<Day> fails Problem {
+  proved require are_levels(cap)
+
+  claim if succeeds {
+    every day in result { day.keeps_within(cap) }
+  }
+
+  claim if succeeds {
+    every day in result { day.follows_the_rules(request.tank) }
+  }
+
+  claim if succeeds { is_chain(request.tank.tested, result) }
+  claim if succeeds { is_long_enough(result, request) }
+
+  request.tank.check()
+  if not 0 <= request.min_days <= request.max_days { fail :bad_day_limits }
+
+  var days = List<Day>(), now = request.tank.tested
+  for done in 0..request.max_days {
+    invariant days.size == done and are_levels(now)
+    invariant identical(now, levels_after(request.tank.tested, days, done))
+    invariant is_chain(request.tank.tested, days)
+    invariant every day in days { day.keeps_within(cap) }
+    invariant every day in days { day.follows_the_rules(request.tank) }
+
+    if done >= request.min_days and now == request.tank.target { break }
+    today = plan_day(request.tank, cap, done + 1, now)
+    now = today.end
+    days.push(today)
+  }
+
+  days
+}
+
+// The terms that the claims are written in.
+
+pub spec fn Plan.levels_after(self, count: Int) -> Levels {
+  levels_after(@tank.tested, @days, count)
+}
+
+spec fn levels_after(tested: Levels, days: [Day], count: Int) -> Levels {
+  if 1 <= count <= days.size { days[count - 1].end } else { tested }
+}
+
+// The days are numbered from 1, and each starts where the one before it ended.
+spec fn is_chain(tested: Levels, days: [Day]) -> Bool {
+  every at, day in days {
+    day.number == at + 1 and identical(day.start, levels_after(tested, days, at))
+  }
+}
+
+spec fn is_long_enough(days: [Day], request: Request) -> Bool {
+  request.min_days <= days.size <= request.max_days
+    and (days.size == request.max_days
+      or levels_after(request.tank.tested, days, days.size) == request.tank.target)
+}

@@ -1,0 +1,57 @@
+import ./helpers { ions, steady }
+
+const low = Tank { ..steady, tested: ions(370.0, 6.5, 1150.0) }
+
+test "a low tank climbs at the cap until each ion gets to its target" {
+  result = plan(Request { tank: low })
+  expect result.days.map(day => day.number) == [1, 2, 3, 4]
+  expect result.days.map(day => day.end) == [
+    ions(390.0, 7.5, 1200.0),
+    ions(410.0, 8.0, 1250.0),
+    ions(420.0, 8.0, 1300.0),
+    ions(420.0, 8.0, 1350.0),
+  ]
+  expect result.days.map(day => day.milliliters.calcium) == [120.0, 120.0, 70.0, 20.0]
+  expect result.days_to_target() == 4
+  expect Ion.all.map(ion => result.days_to_target_of(ion)) == [3, 2, 4]
+}
+
+test "a tank at its targets takes no days, and still gets its daily dose" {
+  result = plan(Request { tank: steady })
+  expect result.days_to_target() == 0 and result.days_to_target_of(:calcium) == 0
+  expect result.days.map(day => day.dose) == [steady.consumption]
+}
+
+test "after the targets are reached, the days up to min_days replace just what's consumed" {
+  result = plan(Request { tank: low, min_days: 7 })
+  expect result.days.size == 7 and result.days_to_target() == 4
+  expect result.days[4..].all(day => day.dose == low.consumption)
+}
+
+test "rounding doesn't cost a day" {
+  tank = Tank { ..steady, tested: ions(420.0, each(7.0, 9.0), 1350.0) }
+  expect plan(Request { tank }, ions(20.0, 0.1, 50.0)).days_to_target() == 10
+}
+
+test "a high level that nothing consumes never arrives, and the others are still planned" {
+  tank = Tank { ..low, tested: ions(370.0, 6.5, 1500.0), consumption: ions(4.0, 0.5, 0.0) }
+  result = plan(Request { tank })
+  expect result.days.size == 365 and result.days_to_target() is none
+  expect Ion.all.map(ion => result.days_to_target_of(ion)) == [3, 2, none]
+}
+
+test "a target that's reached on the last day counts" {
+  expect plan(Request { tank: low, max_days: 4 }).days_to_target() == 4
+  expect plan(Request { tank: low, max_days: 3 }).days_to_target() is none
+  expect plan(Request { tank: low, max_days: Int.max_value() }).days.size == 4
+}
+
+test "the cap can't be raised or turned off" {
+  cap = ions(20.0, each(1.01, 0.0, -1.0, F64.infinity(), F64.nan()), 50.0)
+  expect plan(Request { tank: low }, cap) fails :bad_cap(:alkalinity)
+}
+
+test "a bad request is refused" {
+  expect plan(Request { tank: Tank { ..low, liters: 0.0 } }) fails :bad_volume
+  expect plan(Request { tank: low, min_days: each(-1, 366) }) fails :bad_day_limits
+}
