@@ -10,6 +10,11 @@ pub type Problem =
   | bad_strength(Ion)
   | bad_cap(Ion)
   | bad_day_limits
+  // Each of these holds the day of a water change.
+  | bad_change_day(Int)
+  | two_changes_on(Int)
+  | bad_change_volume(Int)
+  | bad_salt_mix(Int, Ion)
   // The additive is so weak for the tank's size that a float can't hold the dose.
   | dose_overflows(Ion)
 
@@ -24,6 +29,10 @@ pub Problem is Shown {
       :bad_strength(ion) => "the {ion.name} additive's strength must be a finite number above 0"
       :bad_cap(ion) => "the {ion.name} cap must be above 0, and no higher than daily_cap"
       :bad_day_limits => "min_days must be from 0 to max_days"
+      :bad_change_day(day) => "a water change must be on a day from 1 to max_days, not {day}"
+      :two_changes_on(day) => "there are two water changes on day {day}"
+      :bad_change_volume(day) => "day {day}'s water change must be from 0 to the tank's volume"
+      :bad_salt_mix(day, ion) => "the {ion.name} in day {day}'s salt mix must be {level}"
       :dose_overflows(ion) => "the {ion.name} additive is too weak for a tank of this size"
     }
   }

@@ -1,0 +1,89 @@
+// Planned water changes, and what they do to the tank's levels.
+
+import ./levels { Ion, Levels }
+import ./problem { Problem }
+import ./tank { are_levels, is_level }
+
+// A change is made at the start of its day, before that day's dose.
+pub data WaterChange {
+  // The plan's first day is 1.
+  day: Int,
+  // How much of the tank's water is replaced.
+  liters: F64,
+  // The levels of the new water.
+  salt_mix: Levels,
+}
+
+// Checks the changes, which may be in any order, and files them by day.
+pub fn by_day(changes: [WaterChange], tank_liters: F64, max_days: Int) -> Map<Int, WaterChange>
+    fails Problem {
+  claim if succeeds {
+    every change in changes {
+      change.day >= 1 and change.day <= max_days and identical(result.get(change.day), some(change))
+    }
+  }
+
+  claim if succeeds {
+    every day, change in result {
+      change.day == day and change.fits(tank_liters) and any listed in changes { listed.day == day }
+    }
+  }
+
+  var calendar = Map<Int, WaterChange>()
+  for change in changes {
+    day = change.day
+    if not 1 <= day <= max_days { fail :bad_change_day(day) }
+
+    // Two changes would blend differently if they were made together or one after the other.
+    if calendar.has(day) { fail :two_changes_on(day) }
+    if not 0.0 <= change.liters <= tank_liters { fail :bad_change_volume(day) }
+    for ion in Ion.all {
+      if not is_level(change.salt_mix.get(ion)) { fail :bad_salt_mix(day, ion) }
+    }
+
+    calendar[day] = change
+  }
+
+  calendar
+}
+
+// Returns a tank's levels just after this change.
+pub fn WaterChange.blend(self, start: Levels, tank_liters: F64) -> Levels {
+  proved require 0.0 < tank_liters <= F64.max_value(), @fits(tank_liters), are_levels(start)
+
+  claim are_levels(result)
+  claim @blends(start, tank_liters, result)
+
+  // In this form, new water that matches the tank's leaves its levels exactly as they were.
+  share = @liters / tank_liters
+  mixed = start + (@salt_mix - start) * share
+  prove 0.0 <= share <= 1.0
+  proof mixing_is_by_share(start.calcium, @salt_mix.calcium, share)
+  proof mixing_is_by_share(start.alkalinity, @salt_mix.alkalinity, share)
+  proof mixing_is_by_share(start.magnesium, @salt_mix.magnesium, share)
+
+  // Rounding could put that just beyond one of the two waters.
+  mixed.at_least(start.at_most(@salt_mix)).at_most(start.at_least(@salt_mix))
+}
+
+pub spec fn WaterChange.fits(self, tank_liters: F64) -> Bool {
+  0.0 <= @liters <= tank_liters and are_levels(@salt_mix)
+}
+
+// Each water counts for its share of the tank's volume, to within a millionth of a ppm or a dKH.
+pub spec fn WaterChange.blends(self, start: Levels, tank_liters: F64, blended: Levels) -> Bool {
+  every ion: Ion {
+    is_blend(blended.get(ion), start.get(ion), @salt_mix.get(ion), @liters / tank_liters)
+  }
+}
+
+spec fn is_blend(level: F64, tank: F64, fresh: F64, share: F64) -> Bool {
+  (level - (tank * (1.0 - share) + fresh * share)).abs() <= 1e-6
+}
+
+proof fn mixing_is_by_share(tank: F64, fresh: F64, share: F64) {
+  require is_level(tank), is_level(fresh), 0.0 <= share <= 1.0
+
+  spec mixed = tank + (fresh - tank) * share
+  claim is_blend(min(max(mixed, min(tank, fresh)), max(tank, fresh)), tank, fresh, share)
+}
