@@ -1,17 +1,22 @@
 // Works out one day of a schedule.
 
+import arrays
 import ./levels { Ion, Levels }
 import ./problem { Problem }
 import ./tank { Milliliters, Tank, are_levels, is_level }
+import ./water { WaterChange }
 
-// Floats round, so ten steps of 0.1 fall just short of 1. A level that's this close to its target
-// has arrived, or the plan would spend a further day on the rounding error.
+// Floats round, so ten steps of 0.1 fall just short of 1. A difference this small is ignored, or a
+// plan could spend a further day on it, or refuse a water change that's exactly at the cap.
 const rounding = 1e-7
 
 pub data Day {
   // The first day is 1.
   number: Int,
   start: Levels,
+  water_change: WaterChange?,
+  // The levels after the water change, or the same as start if there's none.
+  before_dosing: Levels,
   // How far the day's additives would raise each level, if nothing were consumed.
   dose: Levels,
   // The same dose, as the amounts to pour.
@@ -20,55 +25,112 @@ pub data Day {
   end: Levels,
 }
 
-pub fn plan_day(tank: Tank, cap: Levels, number: Int, start: Levels) -> Day fails Problem {
+pub fn plan_day(
+  tank: Tank,
+  cap: Levels,
+  number: Int,
+  start: Levels,
+  water_change: WaterChange?,
+) -> Day fails Problem {
   proved require tank.is_valid() and are_levels(cap) and are_levels(start)
+  proved require if water_change is some(change) { change.fits(tank.liters) }
 
   claim if succeeds { result.number == number and identical(result.start, start) }
-  claim if succeeds { are_levels(result.end) }
-  claim if succeeds { result.keeps_within(cap) }
-  claim if succeeds { result.follows_the_rules(tank) }
+  claim if succeeds {
+    identical(result.water_change, water_change) and are_levels(result.end)
+  }
 
-  (target, used) = (tank.target, tank.consumption)
-  calcium = move_toward(target.calcium, start.calcium, used.calcium, cap.calcium)
-  alkalinity = move_toward(target.alkalinity, start.alkalinity, used.alkalinity, cap.alkalinity)
-  magnesium = move_toward(target.magnesium, start.magnesium, used.magnesium, cap.magnesium)
+  claim if succeeds { result.keeps_within(cap) }
+  claim if succeeds { result.has_no_negative_dose() }
+  claim if succeeds { result.blends_by_volume(tank) }
+  claim if succeeds { result.adds_up(tank) }
+  claim if succeeds { result.never_passes(tank.target) }
+  claim if succeeds { result.holds_at_target(tank) }
+
+  before_dosing = if water_change is some(change) {
+    change.blend(start, tank.liters)
+  } else {
+    start
+  }
+
+  // No dose can undo a rise, and one that made up for a fall would be a second swing.
+  shift = before_dosing - start
+  for ion in Ion.all {
+    if shift.get(ion).abs() > cap.get(ion) + rounding { fail :change_exceeds_cap(number, ion) }
+  }
+
+  [calcium, alkalinity, magnesium] = arrays.map(
+    [Ion.calcium, Ion.alkalinity, Ion.magnesium],
+    ion => move_toward(
+      target: tank.target.get(ion),
+      start: start.get(ion),
+      level: before_dosing.get(ion),
+      consumption: tank.consumption.get(ion),
+      cap: cap.get(ion),
+    ),
+  )
 
   dose = Levels { calcium: calcium.dose, alkalinity: alkalinity.dose, magnesium: magnesium.dose }
   end = Levels { calcium: calcium.end, alkalinity: alkalinity.end, magnesium: magnesium.end }
-  Day { number, start, dose, milliliters: tank.milliliters_for(dose), end }
+  Day {
+    number,
+    start,
+    water_change,
+    before_dosing,
+    dose,
+    milliliters: tank.milliliters_for(dose),
+    end,
+  }
 }
 
 // One ion's part of a day.
 data Move { dose: F64, end: F64 }
 
-fn move_toward(target: F64, start: F64, consumption: F64, cap: F64) -> Move {
-  proved require is_level(target), is_level(start), is_level(consumption), is_level(cap)
+// Moves one ion from its level before dosing, as far toward its target as the day allows.
+fn move_toward(target: F64, start: F64, level: F64, consumption: F64, cap: F64) -> Move {
+  proved require is_level(target),
+    is_level(start),
+    is_level(level),
+    is_level(consumption),
+    is_level(cap)
+  proved require (level - start).abs() <= cap + rounding
 
   claim result.dose >= 0.0
-  claim is_within(start, result.end, cap)
-  claim is_between(result.end, start, target)
-  claim (start + result.dose - consumption - result.end).abs() <= 1e-6
-  claim if start == target { result.dose == consumption }
+  claim are_within(start, level, result.end, cap)
+  claim is_between(result.end, level, target)
+  claim (level + result.dose - consumption - result.end).abs() <= 1e-6
+  claim if level == target { result.dose == consumption }
 
-  // Nothing takes an ion out of the water but the corals, so that's as fast as a level can fall.
-  gap = target - start
-  step = max(min(gap, cap), -min(cap, consumption))
+  // What a water change has moved comes out of the cap in that direction.
+  shift = level - start
+  max_rise = max(cap - max(shift, 0.0), 0.0)
+  max_fall = max(cap + min(shift, 0.0), 0.0)
+
+  // With no dose at all, a level falls only by what's consumed.
+  gap = target - level
+  step = max(min(gap, max_rise), -min(max_fall, consumption))
   has_arrived = (gap - step).abs() <= rounding
-  Move { dose: consumption + step, end: if has_arrived { target } else { start + step } }
+  Move { dose: consumption + step, end: if has_arrived { target } else { level + step } }
 }
 
 // The rules for a day, which the claims are written in. Where one isn't exact, it allows a
 // millionth of a ppm or a dKH for rounding.
 
+// The cap covers the day's highest and lowest levels, and not just its first and last.
 pub spec fn Day.keeps_within(self, cap: Levels) -> Bool {
-  every ion: Ion { is_within(@start.get(ion), @end.get(ion), cap.get(ion)) }
+  every ion: Ion {
+    are_within(@start.get(ion), @before_dosing.get(ion), @end.get(ion), cap.get(ion))
+  }
 }
 
-spec fn is_within(a: F64, b: F64, limit: F64) -> Bool { (a - b).abs() <= limit + 1e-6 }
+spec fn are_within(a: F64, b: F64, c: F64, cap: F64) -> Bool {
+  (a - b).abs() <= cap + 1e-6 and (b - c).abs() <= cap + 1e-6 and (a - c).abs() <= cap + 1e-6
+}
 
 // These hold whatever the cap is.
 pub spec fn Day.follows_the_rules(self, tank: Tank) -> Bool {
   @has_no_negative_dose()
+    and @blends_by_volume(tank)
     and @adds_up(tank)
     and @never_passes(tank.target)
     and @holds_at_target(tank)
@@ -78,23 +140,34 @@ pub spec fn Day.has_no_negative_dose(self) -> Bool {
   every ion: Ion { @dose.get(ion) >= 0.0 and @milliliters.get(ion) >= 0.0 }
 }
 
+pub spec fn Day.blends_by_volume(self, tank: Tank) -> Bool {
+  match @water_change {
+    some(change) => change.blends(@start, tank.liters, @before_dosing)
+    none => identical(@before_dosing, @start)
+  }
+}
+
 // The milliliters give the dose, and the dose less the consumption gives the predicted level.
 pub spec fn Day.adds_up(self, tank: Tank) -> Bool {
   every ion: Ion {
-    @milliliters.get(ion) == @dose.get(ion) * tank.liters / tank.strength.get(ion)
-      and (@start.get(ion) + @dose.get(ion) - tank.consumption.get(ion) - @end.get(ion)).abs()
-        <= 1e-6
+    predicted = @before_dosing.get(ion) + @dose.get(ion) - tank.consumption.get(ion)
+    (predicted - @end.get(ion)).abs() <= 1e-6
+      and @milliliters.get(ion) == @dose.get(ion) * tank.liters / tank.strength.get(ion)
   }
 }
 
 pub spec fn Day.never_passes(self, target: Levels) -> Bool {
-  every ion: Ion { is_between(@end.get(ion), @start.get(ion), target.get(ion)) }
+  every ion: Ion {
+    is_between(@end.get(ion), @before_dosing.get(ion), target.get(ion))
+  }
 }
 
 spec fn is_between(level: F64, a: F64, b: F64) -> Bool { a <= level <= b or b <= level <= a }
 
 pub spec fn Day.holds_at_target(self, tank: Tank) -> Bool {
   every ion: Ion {
-    if @start.get(ion) == tank.target.get(ion) { @dose.get(ion) == tank.consumption.get(ion) }
+    if @before_dosing.get(ion) == tank.target.get(ion) {
+      @dose.get(ion) == tank.consumption.get(ion)
+    }
   }
 }

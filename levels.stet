@@ -7,8 +7,6 @@ pub type Ion = calcium | alkalinity | magnesium
 pub data Levels { calcium: F64, alkalinity: F64, magnesium: F64 }
 pub Levels is vector
 
-pub const zero = Levels { calcium: 0.0, alkalinity: 0.0, magnesium: 0.0 }
-
 pub fn Levels.get(self, ion: Ion) -> F64 {
   match ion {
     :calcium => @calcium

@@ -15,6 +15,7 @@ pub type Problem =
   | two_changes_on(Int)
   | bad_change_volume(Int)
   | bad_salt_mix(Int, Ion)
+  | change_exceeds_cap(Int, Ion)
   // The additive is so weak for the tank's size that a float can't hold the dose.
   | dose_overflows(Ion)
 
@@ -33,6 +34,8 @@ pub Problem is Shown {
       :two_changes_on(day) => "there are two water changes on day {day}"
       :bad_change_volume(day) => "day {day}'s water change must be from 0 to the tank's volume"
       :bad_salt_mix(day, ion) => "the {ion.name} in day {day}'s salt mix must be {level}"
+      :change_exceeds_cap(day, ion) =>
+        "day {day}'s water change would move {ion.name} by more than its cap, so change less water"
       :dose_overflows(ion) => "the {ion.name} additive is too weak for a tank of this size"
     }
   }

@@ -8,6 +8,7 @@ import ./day { plan_day }
 import ./levels
 import ./problem
 import ./tank { are_levels }
+import ./water
 
 pub type Day = day.Day
 pub type Ion = levels.Ion
@@ -15,12 +16,14 @@ pub type Levels = levels.Levels
 pub type Milliliters = tank.Milliliters
 pub type Problem = problem.Problem
 pub type Tank = tank.Tank
+pub type WaterChange = water.WaterChange
 
 // The most that a level may move in a day.
 pub const daily_cap: levels.Levels = Levels { calcium: 20.0, alkalinity: 1.0, magnesium: 50.0 }
 
 pub data Request {
   tank: Tank,
+  water_changes: List<WaterChange> = [],
   // The schedule has at least this many days, even if the tank gets to its targets sooner.
   min_days: Int = 1,
   // It stops here even if the tank hasn't, since a high level that nothing consumes never will.
@@ -35,14 +38,15 @@ pub type Plan { pub readonly tank: Tank, pub readonly cap: Levels, pub readonly 
   claim every day in @days { day.follows_the_rules(@tank) }
   claim is_chain(@tank.tested, @days)
 
-// Plans each day's doses until the tank is at its targets. For sensitive corals, pass a cap that's
-// lower than daily_cap. A higher one is refused.
+// Plans each day's doses until the water changes are over and the tank is at its targets. For
+// sensitive corals, pass a cap that's lower than daily_cap. A higher one is refused.
 pub fn plan(request: Request, cap: Levels = daily_cap) -> Plan fails Problem {
   claim if succeeds {
     identical(result.tank, request.tank) and identical(result.cap, cap)
   }
 
   claim if succeeds { is_long_enough(result.days, request) }
+  claim if succeeds { has_just_these_changes(result.days, request.water_changes) }
 
   for ion in Ion.all {
     if not 0.0 < cap.get(ion) <= daily_cap.get(ion) { fail :bad_cap(ion) }
@@ -51,8 +55,8 @@ pub fn plan(request: Request, cap: Levels = daily_cap) -> Plan fails Problem {
   Plan { tank: request.tank, cap, days: schedule(request, cap) }
 }
 
-// Returns how many days it takes until all three levels are at their targets, which is 0 if they
-// already are. It's none if they don't get there within the request's max_days.
+// Returns how many days it takes until all three levels are first at their targets, which is 0 if
+// they already are. It's none if they don't get there within the request's max_days.
 pub fn Plan.days_to_target(self) -> Int? {
   claim match result {
     some(n) => 0 <= n <= @days.size
@@ -93,9 +97,13 @@ fn schedule(request: Request, cap: Levels) -> List<Day> fails Problem {
 
   claim if succeeds { is_chain(request.tank.tested, result) }
   claim if succeeds { is_long_enough(result, request) }
+  claim if succeeds { has_just_these_changes(result, request.water_changes) }
 
   request.tank.check()
   if not 0 <= request.min_days <= request.max_days { fail :bad_day_limits }
+  changes = water.by_day(request.water_changes, request.tank.liters, request.max_days)
+  last_change = request.water_changes.map(change => change.day).max() else 0
+  min_days = max(request.min_days, last_change)
 
   var days = List<Day>(), now = request.tank.tested
   for done in 0..request.max_days {
@@ -104,9 +112,10 @@ fn schedule(request: Request, cap: Levels) -> List<Day> fails Problem {
     invariant is_chain(request.tank.tested, days)
     invariant every day in days { day.keeps_within(cap) }
     invariant every day in days { day.follows_the_rules(request.tank) }
+    invariant every at, day in days { identical(day.water_change, changes.get(at + 1)) }
 
-    if done >= request.min_days and now == request.tank.target { break }
-    today = plan_day(request.tank, cap, done + 1, now)
+    if done >= min_days and now == request.tank.target { break }
+    today = plan_day(request.tank, cap, done + 1, now, changes.get(done + 1))
     now = today.end
     days.push(today)
   }
@@ -135,4 +144,13 @@ spec fn is_long_enough(days: [Day], request: Request) -> Bool {
   request.min_days <= days.size <= request.max_days
     and (days.size == request.max_days
       or levels_after(request.tank.tested, days, days.size) == request.tank.target)
+}
+
+spec fn has_just_these_changes(days: [Day], changes: [WaterChange]) -> Bool {
+  (every change in changes {
+    1 <= change.day <= days.size and identical(days[change.day - 1].water_change, some(change))
+  })
+    and every at, day in days {
+      day.water_change is none or any change in changes { change.day == at + 1 }
+    }
 }

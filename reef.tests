@@ -55,3 +55,32 @@ test "a bad request is refused" {
   expect plan(Request { tank: Tank { ..low, liters: 0.0 } }) fails :bad_volume
   expect plan(Request { tank: low, min_days: each(-1, 366) }) fails :bad_day_limits
 }
+
+test "the schedule runs through the last water change, and until the tank has recovered from it" {
+  water_changes: List<WaterChange> = [
+    WaterChange { day: 9, liters: 50.0, salt_mix: ions(420.0, 8.0, 1362.0) },
+    WaterChange { day: 2, liters: 50.0, salt_mix: ions(430.0, 7.5, 1200.0) },
+  ]
+  result = plan(Request { tank: low, water_changes })
+  expect result.days.filter(day => day.water_change is not none).map(day => day.number) == [2, 9]
+  expect result.days[1].before_dosing == ions(400.0, 7.5, 1200.0)
+  expect result.days[8..].map(day => day.end.magnesium) == [1352.0, 1351.0, 1350.0]
+  expect result.days_to_target() == 4
+}
+
+test "changing water for more of the same leaves each dose at exactly what's consumed" {
+  target = ions(421.7, 8.3, 1349.9)
+  tank = Tank { ..steady, tested: target, target, consumption: ions(3.3, 0.47, 0.1) }
+  change = WaterChange { day: 3, liters: 37.0, salt_mix: target }
+  result = plan(Request { tank, water_changes: [change], min_days: 30 })
+  expect result.days.size == 30 and result.days.all(day => day.dose == tank.consumption)
+}
+
+test "a water change is judged by the levels that the tank will have on its day" {
+  salt_mix = ions(420.0, 8.0, 1400.0)
+  early = Request { tank: low, water_changes: [WaterChange { day: 1, liters: 50.0, salt_mix }] }
+  expect plan(early) fails :change_exceeds_cap(1, :magnesium)
+
+  late = Request { tank: low, water_changes: [WaterChange { day: 2, liters: 50.0, salt_mix }] }
+  expect plan(late).days[1].before_dosing.magnesium == 1250.0
+}

@@ -31,6 +31,18 @@ pub fn Milliliters.get(self, ion: Ion) -> F64 {
 
 // Returns how much of each additive raises this tank's levels by the given amounts.
 pub fn Tank.milliliters_for(self, rise: Levels) -> Milliliters fails Problem {
+  proved require @is_valid() and every ion: Ion { rise.get(ion) >= 0.0 }
+
+  claim if succeeds {
+    every ion: Ion { result.get(ion) >= 0.0 }
+  }
+
+  claim if succeeds {
+    every ion: Ion {
+      result.get(ion) == rise.get(ion) * @liters / @strength.get(ion)
+    }
+  }
+
   total = rise * @liters
   milliliters = Milliliters {
     calcium: total.calcium / @strength.calcium,
