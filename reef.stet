@@ -7,7 +7,7 @@ must not panic
 import ./day { plan_day }
 import ./levels
 import ./problem
-import ./tank { are_levels }
+import ./tank { are_levels, max_level }
 import ./water
 
 pub type Day = day.Day
@@ -21,6 +21,9 @@ pub type WaterChange = water.WaterChange
 // The most that a level may move in a day.
 pub const daily_cap: levels.Levels = Levels { calcium: 20.0, alkalinity: 1.0, magnesium: 50.0 }
 
+// No level can move by more than its whole range, so this holds nothing back.
+const no_cap = Levels { calcium: max_level, alkalinity: max_level, magnesium: max_level }
+
 pub data Request {
   tank: Tank,
   water_changes: List<WaterChange> = [],
@@ -30,29 +33,40 @@ pub data Request {
   max_days: Int = 365,
 }
 
-// Only this module can make or change a Plan, so a function that's given one can rely on its
-// claims.
-pub type Plan { pub readonly tank: Tank, pub readonly cap: Levels, pub readonly days: List<Day> }
-  claim every ion: Ion { @cap.get(ion) <= daily_cap.get(ion) }
-  claim every day in @days { day.keeps_within(@cap) }
+// Which call a plan came from, and the cap that it keeps to if it has one.
+pub type Pace = capped(Levels) | uncapped
+
+// Only this module can make or change a Plan, so nobody can pass off an uncapped one as capped.
+pub type Plan { pub readonly tank: Tank, pub readonly pace: Pace, pub readonly days: List<Day> }
+  claim if @pace is :capped(cap) {
+    (every ion: Ion { cap.get(ion) <= daily_cap.get(ion) })
+      and every day in @days { day.keeps_within(cap) }
+  }
   claim every day in @days { day.follows_the_rules(@tank) }
   claim is_chain(@tank.tested, @days)
 
 // Plans each day's doses until the water changes are over and the tank is at its targets. For
 // sensitive corals, pass a cap that's lower than daily_cap. A higher one is refused.
 pub fn plan(request: Request, cap: Levels = daily_cap) -> Plan fails Problem {
-  claim if succeeds {
-    identical(result.tank, request.tank) and identical(result.cap, cap)
-  }
-
-  claim if succeeds { is_long_enough(result.days, request) }
-  claim if succeeds { has_just_these_changes(result.days, request.water_changes) }
+  claim if succeeds { result.answers(request) }
+  claim if succeeds { result.pace is :capped(kept) and identical(kept, cap) }
 
   for ion in Ion.all {
     if not 0.0 < cap.get(ion) <= daily_cap.get(ion) { fail :bad_cap(ion) }
   }
 
-  Plan { tank: request.tank, cap, days: schedule(request, cap) }
+  Plan { tank: request.tank, pace: :capped(cap), days: schedule(request, cap) }
+}
+
+// Plans as `plan` does but with no cap, for a keeper who is correcting a crash. Each low level is
+// brought to its target in one day, and a water change may be of any size. The plan's pace is
+// :uncapped, even if it happens to stay under the cap.
+pub restricted fn plan_uncapped(request: Request) -> Plan fails Problem {
+  weakens "A level may swing by more than its daily cap, which can harm or kill corals."
+
+  claim if succeeds { result.answers(request) and result.pace is :uncapped }
+
+  Plan { tank: request.tank, pace: :uncapped, days: schedule(request, no_cap) }
 }
 
 // Returns how many days it takes until all three levels are first at their targets, which is 0 if
@@ -138,6 +152,12 @@ spec fn is_chain(tested: Levels, days: [Day]) -> Bool {
   every at, day in days {
     day.number == at + 1 and identical(day.start, levels_after(tested, days, at))
   }
+}
+
+spec fn Plan.answers(self, request: Request) -> Bool {
+  identical(@tank, request.tank)
+    and is_long_enough(@days, request)
+    and has_just_these_changes(@days, request.water_changes)
 }
 
 spec fn is_long_enough(days: [Day], request: Request) -> Bool {

@@ -84,3 +84,32 @@ test "a water change is judged by the levels that the tank will have on its day"
   late = Request { tank: low, water_changes: [WaterChange { day: 2, liters: 50.0, salt_mix }] }
   expect plan(late).days[1].before_dosing.magnesium == 1250.0
 }
+
+const crashed = Tank { ..steady, tested: ions(300.0, 4.0, 1352.0) }
+
+test "an uncapped plan raises each low level in one day" {
+  result = plan_uncapped(Request { tank: crashed })
+  expect result.days.map(day => day.end) == [ions(420.0, 8.0, 1351.0), crashed.target]
+  expect result.days.map(day => day.dose) == [ions(124.0, 4.5, 0.0), ions(4.0, 0.5, 0.0)]
+  expect result.days_to_target() == 2
+  expect plan(Request { tank: crashed }).days_to_target() == 6
+}
+
+test "an uncapped plan allows a water change that a capped one refuses" {
+  change = WaterChange { day: 1, liters: 150.0, salt_mix: ions(440.0, 8.0, 1352.0) }
+  request = Request { tank: crashed, water_changes: [change] }
+  expect plan(request) fails :change_exceeds_cap(1, :calcium)
+  expect plan_uncapped(request).days[0].before_dosing == ions(405.0, 7.0, 1352.0)
+}
+
+test "a plan records which call it came from, whether or not it passed the cap" {
+  request = Request { tank: each(steady, crashed) }
+  expect plan(request).pace == :capped(ions(20.0, 1.0, 50.0))
+  expect plan(request, daily_cap / 2).pace == :capped(ions(10.0, 0.5, 25.0))
+  expect plan_uncapped(request).pace == :uncapped
+}
+
+test "the uncapped call still checks its request" {
+  tank = Tank { ..crashed, tested: ions(300.0, F64.nan(), 1350.0) }
+  expect plan_uncapped(Request { tank }) fails :bad_test_result(:alkalinity)
+}
