@@ -41,11 +41,13 @@ pub fn plan_day(
   }
 
   claim if succeeds { result.keeps_within(cap) }
+  claim if succeeds { result.loses_no_time(tank.target, cap) }
   claim if succeeds { result.has_no_negative_dose() }
   claim if succeeds { result.blends_by_volume(tank) }
   claim if succeeds { result.adds_up(tank) }
   claim if succeeds { result.never_passes(tank.target) }
   claim if succeeds { result.holds_at_target(tank) }
+  claim if water_change is none { succeeds or fails :dose_overflows(_) }
 
   before_dosing = if water_change is some(change) {
     change.blend(start, tank.liters)
@@ -97,6 +99,9 @@ fn move_toward(target: F64, start: F64, level: F64, consumption: F64, cap: F64) 
 
   claim result.dose >= 0.0
   claim are_within(start, level, result.end, cap)
+  claim result.end == target
+    or (result.end > target and result.dose == 0.0)
+    or uses_up(start, level, result.end, cap)
   claim is_between(result.end, level, target)
   claim (level + result.dose - consumption - result.end).abs() <= 1e-6
   claim if level == target { result.dose == consumption }
@@ -125,6 +130,19 @@ pub spec fn Day.keeps_within(self, cap: Levels) -> Bool {
 
 spec fn are_within(a: F64, b: F64, c: F64, cap: F64) -> Bool {
   (a - b).abs() <= cap + 1e-6 and (b - c).abs() <= cap + 1e-6 and (a - c).abs() <= cap + 1e-6
+}
+
+// A level stops short of its target only if the cap is used up, or it's high and gets no dose.
+pub spec fn Day.loses_no_time(self, target: Levels, cap: Levels) -> Bool {
+  every ion: Ion {
+    @end.get(ion) == target.get(ion)
+      or (@end.get(ion) > target.get(ion) and @dose.get(ion) == 0.0)
+      or uses_up(@start.get(ion), @before_dosing.get(ion), @end.get(ion), cap.get(ion))
+  }
+}
+
+spec fn uses_up(start: F64, level: F64, end: F64, cap: F64) -> Bool {
+  (end - start).abs() >= cap - 1e-6 or (end - level).abs() >= cap - 1e-6
 }
 
 // These hold whatever the cap is.

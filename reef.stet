@@ -42,6 +42,9 @@ pub type Plan { pub readonly tank: Tank, pub readonly pace: Pace, pub readonly d
     (every ion: Ion { cap.get(ion) <= daily_cap.get(ion) })
       and every day in @days { day.keeps_within(cap) }
   }
+  claim every day in @days {
+    day.loses_no_time(@tank.target, if @pace is :capped(cap) { cap } else { no_cap })
+  }
   claim every day in @days { day.follows_the_rules(@tank) }
   claim is_chain(@tank.tested, @days)
 
@@ -50,6 +53,7 @@ pub type Plan { pub readonly tank: Tank, pub readonly pace: Pace, pub readonly d
 pub fn plan(request: Request, cap: Levels = daily_cap) -> Plan fails Problem {
   claim if succeeds { result.answers(request) }
   claim if succeeds { result.pace is :capped(kept) and identical(kept, cap) }
+  claim if request.is_plain() and identical(cap, daily_cap) { succeeds or fails :dose_overflows(_) }
 
   for ion in Ion.all {
     if not 0.0 < cap.get(ion) <= daily_cap.get(ion) { fail :bad_cap(ion) }
@@ -109,9 +113,14 @@ fn schedule(request: Request, cap: Levels) -> List<Day> fails Problem {
     every day in result { day.follows_the_rules(request.tank) }
   }
 
+  claim if succeeds {
+    every day in result { day.loses_no_time(request.tank.target, cap) }
+  }
+
   claim if succeeds { is_chain(request.tank.tested, result) }
   claim if succeeds { is_long_enough(result, request) }
   claim if succeeds { has_just_these_changes(result, request.water_changes) }
+  claim if request.is_plain() { succeeds or fails :dose_overflows(_) }
 
   request.tank.check()
   if not 0 <= request.min_days <= request.max_days { fail :bad_day_limits }
@@ -125,6 +134,7 @@ fn schedule(request: Request, cap: Levels) -> List<Day> fails Problem {
     invariant identical(now, levels_after(request.tank.tested, days, done))
     invariant is_chain(request.tank.tested, days)
     invariant every day in days { day.keeps_within(cap) }
+    invariant every day in days { day.loses_no_time(request.tank.target, cap) }
     invariant every day in days { day.follows_the_rules(request.tank) }
     invariant every at, day in days { identical(day.water_change, changes.get(at + 1)) }
 
@@ -152,6 +162,11 @@ spec fn is_chain(tested: Levels, days: [Day]) -> Bool {
   every at, day in days {
     day.number == at + 1 and identical(day.start, levels_after(tested, days, at))
   }
+}
+
+// The request's numbers are in range, and it has no water change that might pass the cap.
+spec fn Request.is_plain(self) -> Bool {
+  @tank.is_valid() and 0 <= @min_days <= @max_days and @water_changes.is_empty()
 }
 
 spec fn Plan.answers(self, request: Request) -> Bool {

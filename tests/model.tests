@@ -1,0 +1,132 @@
+// Checks whole plans against a tank that's simulated from the spec's words. The simulation tracks
+// the mass of each ion and pours in the planned milliliters, and calls nothing of the planner's.
+
+import reef { Ion, Levels, Plan, Request, Tank, WaterChange }
+
+// Floats can't hold hundredths exactly, so these bring rounding with them.
+type Percent = Int where 0 <= it <= 100
+type Liters = Int where 1 <= it <= 2000
+type Gap = Int where 1 <= it <= 9
+
+data Mix { calcium: Percent, alkalinity: Percent, magnesium: Percent }
+data Change { days_later: Gap, share: Percent, salt_mix: Mix }
+data Sample { liters: Liters, tested: Mix, target: Mix, consumption: Mix, strength: Mix }
+
+fn Mix.between(self, low: Levels, high: Levels) -> Levels {
+  span = (high - low) / 100
+  low + Levels {
+    calcium: span.calcium * F64(@calcium),
+    alkalinity: span.alkalinity * F64(@alkalinity),
+    magnesium: span.magnesium * F64(@magnesium),
+  }
+}
+
+const poor = Levels { calcium: 300.0, alkalinity: 4.0, magnesium: 1000.0 }
+const rich = Levels { calcium: 550.0, alkalinity: 13.0, magnesium: 1600.0 }
+const caps = Levels { calcium: 20.0, alkalinity: 1.0, magnesium: 50.0 }
+
+fn request_for(sample: Sample, changes: [Change]) -> Request {
+  tank = Tank {
+    liters: F64(sample.liters),
+    tested: sample.tested.between(poor, rich),
+    target: sample.target.between(poor, rich),
+    consumption: sample.consumption.between(caps * 0, caps * 2),
+    strength: sample.strength.between(caps / 10, caps * 10),
+  }
+
+  var water_changes = List<WaterChange>(), day = 0
+  for change in changes {
+    day += change.days_later
+    water_changes.push(WaterChange {
+      day,
+      liters: tank.liters * F64(change.share) / 100.0,
+      salt_mix: change.salt_mix.between(poor, rich),
+    })
+  }
+
+  Request { tank, water_changes: water_changes.reversed(), max_days: day + 40 }
+}
+
+// Returns the widest that this ion swings on any day.
+fn follow(plan: Plan, request: Request, ion: Ion) -> F64 {
+  tank = request.tank
+  var mass = tank.tested.get(ion) * tank.liters, widest = 0.0
+  for at, day in plan.days {
+    morning = mass / tank.liters
+    for change in request.water_changes.filter(each_change => each_change.day == at + 1) {
+      mass += change.liters * (change.salt_mix.get(ion) - morning)
+    }
+
+    noon = mass / tank.liters
+    expect day.milliliters.get(ion) >= 0.0
+    mass += day.milliliters.get(ion) * tank.strength.get(ion)
+    mass -= tank.consumption.get(ion) * tank.liters
+    night = mass / tank.liters
+
+    expect (day.before_dosing.get(ion) - noon).abs() <= 1e-6
+    expect (day.end.get(ion) - night).abs() <= 1e-6
+    expect (night - tank.target.get(ion)).abs() <= (noon - tank.target.get(ion)).abs() + 1e-6
+    widest = max(widest, max(morning, max(noon, night)) - min(morning, min(noon, night)))
+  }
+
+  widest
+}
+
+test "a keeper who follows a capped plan gets its levels, and no swing" (
+  sample: Sample,
+  changes: List<Change>,
+) {
+  request = request_for(sample, changes)
+
+  // A change that's refused is halved until it fits, as a keeper would.
+  var gentler = copy request
+  loop {
+    plan = reef.plan(gentler) catch :change_exceeds_cap(day, _) {
+      edit change = gentler.water_changes.first_where(listed => listed.day == day)
+        else panic("it names a change")
+
+      // These waters are never 13 caps apart, so a thirteenth of the tank always fits.
+      expect change.liters > request.tank.liters / 13.0
+      change.liters /= 2.0
+      continue
+    }
+
+    for ion in Ion.all { expect follow(plan, gentler, ion) <= caps.get(ion) + 1e-6 }
+    return
+  }
+}
+
+test "an uncapped plan is never refused, and leaves no level low" (
+  sample: Sample,
+  changes: List<Change>,
+) {
+  request = request_for(sample, changes)
+  plan = reef.plan_uncapped(request)
+  for ion in Ion.all {
+    _ = follow(plan, request, ion)
+    expect plan.days.all(day => day.end.get(ion) >= request.tank.target.get(ion))
+  }
+}
+
+test "the number of days is the distance over the daily rate, rounded up" (
+  tested: Percent,
+  target: Percent,
+  used: Percent,
+  cap: Percent,
+) {
+  // This is all in whole hundredths of a dKH, so the expected count is exact.
+  (start, goal, rise) = (400 + 9 * tested, 400 + 9 * target, max(cap, 1))
+  rate = if start <= goal { rise } else { min(rise, 2 * used) }
+  expected: Int? = if rate == 0 { none } else { (goal - start).abs().ceil_div(rate) }
+
+  tank = Tank {
+    liters: 100.0,
+    tested: Levels { ..poor, alkalinity: F64(start) / 100.0 },
+    target: Levels { ..poor, alkalinity: F64(goal) / 100.0 },
+    consumption: Levels { ..caps, alkalinity: F64(2 * used) / 100.0 },
+    strength: caps,
+  }
+
+  limit = Levels { ..caps, alkalinity: F64(rise) / 100.0 }
+  expect reef.plan(Request { tank, max_days: 900 }, limit).days_to_target() == expected
+}
