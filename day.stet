@@ -1,6 +1,5 @@
 // Works out one day of a schedule.
 
-import arrays
 import ./levels { Ion, Levels }
 import ./problem { Problem }
 import ./tank { Milliliters, Tank, are_levels, is_level }
@@ -61,16 +60,9 @@ pub fn plan_day(
     if shift.get(ion).abs() > cap.get(ion) + rounding { fail :change_exceeds_cap(number, ion) }
   }
 
-  [calcium, alkalinity, magnesium] = arrays.map(
-    [Ion.calcium, Ion.alkalinity, Ion.magnesium],
-    ion => move_toward(
-      target: tank.target.get(ion),
-      start: start.get(ion),
-      level: before_dosing.get(ion),
-      consumption: tank.consumption.get(ion),
-      cap: cap.get(ion),
-    ),
-  )
+  calcium = move_ion(:calcium, tank, cap, start, before_dosing)
+  alkalinity = move_ion(:alkalinity, tank, cap, start, before_dosing)
+  magnesium = move_ion(:magnesium, tank, cap, start, before_dosing)
 
   dose = Levels { calcium: calcium.dose, alkalinity: alkalinity.dose, magnesium: magnesium.dose }
   end = Levels { calcium: calcium.end, alkalinity: alkalinity.end, magnesium: magnesium.end }
@@ -87,6 +79,22 @@ pub fn plan_day(
 
 // One ion's part of a day.
 data Move { dose: F64, end: F64 }
+
+inline fn move_ion(
+  ion: Ion,
+  tank: Tank,
+  cap: Levels,
+  start: Levels,
+  before_dosing: Levels,
+) -> Move {
+  move_toward(
+    target: tank.target.get(ion),
+    start: start.get(ion),
+    level: before_dosing.get(ion),
+    consumption: tank.consumption.get(ion),
+    cap: cap.get(ion),
+  )
+}
 
 // Moves one ion from its level before dosing, as far toward its target as the day allows.
 fn move_toward(target: F64, start: F64, level: F64, consumption: F64, cap: F64) -> Move {

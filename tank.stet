@@ -30,7 +30,7 @@ pub fn Milliliters.get(self, ion: Ion) -> F64 {
 }
 
 // Returns how much of each additive raises this tank's levels by the given amounts.
-pub fn Tank.milliliters_for(self, rise: Levels) -> Milliliters fails Problem {
+internal fn Tank.milliliters_for(self, rise: Levels) -> Milliliters fails Problem {
   proved require @is_valid() and every ion: Ion { rise.get(ion) >= 0.0 }
 
   claim if succeeds {

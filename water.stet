@@ -48,7 +48,7 @@ pub fn by_day(changes: [WaterChange], tank_liters: F64, max_days: Int) -> Map<In
 }
 
 // Returns a tank's levels just after this change.
-pub fn WaterChange.blend(self, start: Levels, tank_liters: F64) -> Levels {
+internal fn WaterChange.blend(self, start: Levels, tank_liters: F64) -> Levels {
   proved require 0.0 < tank_liters <= F64.max_value(), @fits(tank_liters), are_levels(start)
 
   claim are_levels(result)
