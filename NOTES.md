@@ -14,3 +14,14 @@
 5. If my tank is at its targets, each day's dose is exactly what it consumes.
 6. Dosing moves each level toward its target, and never past it.
 7. The number of days that I'm told is the day on which the schedule gets there.
+
+## Other rules
+- A high level comes down only by consumption or a planned water change. If consumption would bring it down faster than the cap, it's dosed enough to slow it.
+- A water change and that day's dose share one cap, which covers the day's highest and lowest levels.
+- The schedule doesn't steer a level off its target to prepare for a later water change.
+- A water change after the targets were first reached doesn't alter the reported number of days, but the schedule goes on until the tank is back, or until `max_days`.
+- A day can have one water change, of anything up to the whole tank. One after `max_days` is refused.
+- Test results, targets, consumption and salt mixes must be from 0 to 1,000,000. The volume and all three strengths must be finite and above 0.
+- Each additive raises only its own ion and adds no volume, and consumption is the same every day.
+- Milliliters aren't rounded.
+- A level within a ten-millionth of its target at the end of a day is taken to be at it.
