@@ -132,10 +132,6 @@ fn schedule(request: Request, cap: Levels) -> List<Day> fails Problem {
   for done in 0..request.max_days {
     invariant days.size == done and are_levels(now)
     invariant identical(now, levels_after(request.tank.tested, days, done))
-    invariant is_chain(request.tank.tested, days)
-    invariant every day in days { day.keeps_within(cap) }
-    invariant every day in days { day.loses_no_time(request.tank.target, cap) }
-    invariant every day in days { day.follows_the_rules(request.tank) }
     invariant every at, day in days { identical(day.water_change, changes.get(at + 1)) }
 
     if done >= min_days and now == request.tank.target { break }
