@@ -51,9 +51,9 @@ These hold for every plan. Levels are floats, so those marked ~ allow a milliont
 - Each day starts where the last one ended, and ends at the level that its dose and the consumption give (~). The milliliters are the dose times the volume, over the strength.
 - Dosing never takes a level away from its target, or past it. A day ends short of the target only if the cap is used up (~), or the level is high and gets no dose.
 - The number of days that's reported is the first on which the schedule is at the targets.
-- Planning never panics. With the usual cap and no water changes, `plan` refuses a request whose numbers are in range only by reporting a dose that's too large for a float.
+- Planning never panics, given the memory for its days. With the usual cap and no water changes, `plan` refuses a request whose numbers are in range only by reporting a dose that's too large for a float.
 
 ## What's only tested
 - That a water change is refused only if it's invalid or passes the cap, that only an overflowing dose is reported as one, and that each refusal names the right cause.
-- The values of the three caps.
+- The values of the three caps, and that `get(ion)`, which the proofs read levels and doses with, picks that ion's field.
 - That a keeper who pours the planned milliliters, day after day, gets the predicted levels. That's compared with a separate simulation of the tank, on generated requests.
