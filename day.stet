@@ -1,6 +1,6 @@
 // Works out one day of a schedule.
 
-import ./levels { Ion, Levels }
+import ./levels { Ion, Levels, is_between }
 import ./problem { Problem }
 import ./tank { Milliliters, Tank, are_levels, is_level }
 import ./water { WaterChange }
@@ -169,6 +169,7 @@ pub spec fn Day.has_no_negative_dose(self) -> Bool {
 pub spec fn Day.blends_by_volume(self, tank: Tank) -> Bool {
   match @water_change {
     some(change) => change.blends(@start, tank.liters, @before_dosing)
+      and change.blends_exactly(@start, @before_dosing)
     none => identical(@before_dosing, @start)
   }
 }
@@ -188,12 +189,24 @@ pub spec fn Day.never_passes(self, target: Levels) -> Bool {
   }
 }
 
-spec fn is_between(level: F64, a: F64, b: F64) -> Bool { a <= level <= b or b <= level <= a }
-
 pub spec fn Day.holds_at_target(self, tank: Tank) -> Bool {
   every ion: Ion {
     if @before_dosing.get(ion) == tank.target.get(ion) {
       @dose.get(ion) == tank.consumption.get(ion)
     }
   }
+}
+
+// The day has no water change that would move this ion off its target.
+pub spec fn Day.leaves_alone(self, target: Levels, ion: Ion) -> Bool {
+  if @water_change is some(change) { change.matches(target, ion) }
+}
+
+// The ion is at its target all day, and gets exactly what's consumed.
+pub spec fn Day.is_steady(self, tank: Tank, ion: Ion) -> Bool {
+  target = tank.target.get(ion)
+  @start.get(ion) == target
+    and @before_dosing.get(ion) == target
+    and @end.get(ion) == target
+    and @dose.get(ion) == tank.consumption.get(ion)
 }

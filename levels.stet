@@ -32,3 +32,5 @@ pub fn Levels.at_least(self, limit: Levels) -> Levels {
     magnesium: max(@magnesium, limit.magnesium),
   }
 }
+
+pub spec fn is_between(level: F64, a: F64, b: F64) -> Bool { a <= level <= b or b <= level <= a }

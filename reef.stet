@@ -52,6 +52,7 @@ pub type Plan { pub readonly tank: Tank, pub readonly pace: Pace, pub readonly d
 // sensitive corals, pass a cap that's lower than daily_cap. A higher one is refused.
 pub fn plan(request: Request, cap: Levels = daily_cap) -> Plan fails Problem {
   claim if succeeds { result.answers(request) }
+  claim if succeeds { holds_steady(result.days, request) }
   claim if succeeds { result.pace is :capped(kept) and identical(kept, cap) }
   claim if request.is_plain() and identical(cap, daily_cap) { succeeds or fails :dose_overflows(_) }
 
@@ -69,6 +70,7 @@ pub restricted fn plan_uncapped(request: Request) -> Plan fails Problem {
   weakens "A level may swing by more than its daily cap, which can harm or kill corals."
 
   claim if succeeds { result.answers(request) and result.pace is :uncapped }
+  claim if succeeds { holds_steady(result.days, request) }
 
   Plan { tank: request.tank, pace: :uncapped, days: schedule(request, no_cap) }
 }
@@ -120,6 +122,7 @@ fn schedule(request: Request, cap: Levels) -> List<Day> fails Problem {
   claim if succeeds { is_chain(request.tank.tested, result) }
   claim if succeeds { is_long_enough(result, request) }
   claim if succeeds { has_just_these_changes(result, request.water_changes) }
+  claim if succeeds { holds_steady(result, request) }
   claim if request.is_plain() { succeeds or fails :dose_overflows(_) }
 
   request.tank.check()
@@ -133,6 +136,7 @@ fn schedule(request: Request, cap: Levels) -> List<Day> fails Problem {
     invariant days.size == done and are_levels(now)
     invariant identical(now, levels_after(request.tank.tested, days, done))
     invariant every at, day in days { identical(day.water_change, changes.get(at + 1)) }
+    invariant holds_steady(days, request)
 
     if done >= min_days and now == request.tank.target { break }
     today = plan_day(request.tank, cap, done + 1, now, changes.get(done + 1))
@@ -141,6 +145,19 @@ fn schedule(request: Request, cap: Levels) -> List<Day> fails Problem {
   }
 
   days
+}
+
+// An ion that has got to its target stays there, on exactly what's consumed, for as long as no
+// water change moves it. This covers the days after the first `from`, up to day `to`.
+pub proof fn stays_at_target(planned: Plan, ion: Ion, from: Int, to: Int) {
+  require 0 <= from <= to <= planned.days.size
+  require planned.levels_after(from).get(ion) == planned.tank.target.get(ion)
+  require every at in from..to { planned.days[at].leaves_alone(planned.tank.target, ion) }
+  decreases to
+
+  claim every at in from..to { planned.days[at].is_steady(planned.tank, ion) }
+
+  if to > from { stays_at_target(planned, ion, from, to - 1) }
 }
 
 // The terms that the claims are written in.
@@ -184,4 +201,18 @@ spec fn has_just_these_changes(days: [Day], changes: [WaterChange]) -> Bool {
     and every at, day in days {
       day.water_change is none or any change in changes { change.day == at + 1 }
     }
+}
+
+// An ion that tested at its target is steady on every day, if the water changes all match it.
+spec fn holds_steady(days: [Day], request: Request) -> Bool {
+  every ion: Ion {
+    if request.is_settled(ion) {
+      every day in days { day.is_steady(request.tank, ion) }
+    }
+  }
+}
+
+spec fn Request.is_settled(self, ion: Ion) -> Bool {
+  @tank.tested.get(ion) == @tank.target.get(ion)
+    and every change in @water_changes { change.matches(@tank.target, ion) }
 }

@@ -1,6 +1,6 @@
 // Planned water changes, and what they do to the tank's levels.
 
-import ./levels { Ion, Levels }
+import ./levels { Ion, Levels, is_between }
 import ./problem { Problem }
 import ./tank { are_levels, is_level }
 
@@ -53,6 +53,7 @@ internal fn WaterChange.blend(self, start: Levels, tank_liters: F64) -> Levels {
 
   claim are_levels(result)
   claim @blends(start, tank_liters, result)
+  claim @blends_exactly(start, result)
 
   // In this form, new water that matches the tank's leaves its levels exactly as they were.
   share = @liters / tank_liters
@@ -75,6 +76,20 @@ pub spec fn WaterChange.blends(self, start: Levels, tank_liters: F64, blended: L
   every ion: Ion {
     is_blend(blended.get(ion), start.get(ion), @salt_mix.get(ion), @liters / tank_liters)
   }
+}
+
+// With no allowance for rounding, a blend is between its two waters, and a change that brings
+// nothing new leaves the level as it was.
+pub spec fn WaterChange.blends_exactly(self, start: Levels, blended: Levels) -> Bool {
+  every ion: Ion {
+    is_between(blended.get(ion), start.get(ion), @salt_mix.get(ion))
+      and if @matches(start, ion) { blended.get(ion) == start.get(ion) }
+  }
+}
+
+// The new water has the same level of this ion, or there's none of it.
+pub spec fn WaterChange.matches(self, levels: Levels, ion: Ion) -> Bool {
+  @salt_mix.get(ion) == levels.get(ion) or @liters == 0.0
 }
 
 spec fn is_blend(level: F64, tank: F64, fresh: F64, share: F64) -> Bool {

@@ -130,3 +130,17 @@ test "the number of days is the distance over the daily rate, rounded up" (
   limit = Levels { ..caps, alkalinity: F64(rise) / 100.0 }
   expect reef.plan(Request { tank, max_days: 900 }, limit).days_to_target() == expected
 }
+
+test "a tank at its targets gets exactly its consumption, through changes of matching water" (
+  sample: Sample,
+  changes: List<Change>,
+) {
+  settled = Sample { ..sample, tested: sample.target }
+  matching = changes.map(change => Change { ..change, salt_mix: sample.target })
+  request = Request { ..request_for(settled, matching), min_days: 10 }
+
+  for plan in [reef.plan(request), reef.plan_uncapped(request)] {
+    expect plan.days.size >= 10
+    expect plan.days.all(day => day.dose == request.tank.consumption)
+  }
+}
