@@ -121,6 +121,7 @@ fn schedule(request: Request, cap: Levels) -> List<Day> fails Problem {
 
   claim if succeeds { is_chain(request.tank.tested, result) }
   claim if succeeds { is_long_enough(result, request) }
+  claim if succeeds { is_no_longer_than_needed(result, request) }
   claim if succeeds { has_just_these_changes(result, request.water_changes) }
   claim if succeeds { holds_steady(result, request) }
   claim if request.is_plain() { succeeds or fails :dose_overflows(_) }
@@ -185,6 +186,7 @@ spec fn Request.is_plain(self) -> Bool {
 spec fn Plan.answers(self, request: Request) -> Bool {
   identical(@tank, request.tank)
     and is_long_enough(@days, request)
+    and is_no_longer_than_needed(@days, request)
     and has_just_these_changes(@days, request.water_changes)
 }
 
@@ -192,6 +194,16 @@ spec fn is_long_enough(days: [Day], request: Request) -> Bool {
   request.min_days <= days.size <= request.max_days
     and (days.size == request.max_days
       or levels_after(request.tank.tested, days, days.size) == request.tank.target)
+}
+
+// Each day is there for a reason: it's within min_days, a water change is still to come, or the
+// tank isn't at its targets that morning.
+spec fn is_no_longer_than_needed(days: [Day], request: Request) -> Bool {
+  every day in days {
+    day.number <= request.min_days
+      or (any change in request.water_changes { change.day >= day.number })
+      or day.start != request.tank.target
+  }
 }
 
 spec fn has_just_these_changes(days: [Day], changes: [WaterChange]) -> Bool {

@@ -46,6 +46,19 @@ test "a target that's reached on the last day counts" {
   expect plan(Request { tank: low, max_days: Int.max_value() }).days.size == 4
 }
 
+test "a schedule may be empty, if the keeper asks for no days and none are needed" {
+  expect plan(Request { tank: steady, min_days: 0 }).days.is_empty()
+  expect plan(Request { tank: low, min_days: 0 }).days.size == 4
+
+  nothing = plan(Request { tank: low, min_days: 0, max_days: 0 })
+  expect nothing.days.is_empty() and nothing.days_to_target() is none
+}
+
+test "a schedule ends on the day of its last water change, if that leaves the tank at its targets" {
+  change = WaterChange { day: 365, liters: 50.0, salt_mix: steady.target }
+  expect plan(Request { tank: low, water_changes: [change], max_days: 400 }).days.size == 365
+}
+
 test "the cap can't be raised or turned off" {
   cap = ions(20.0, each(1.01, 0.0, -1.0, F64.infinity(), F64.nan()), 50.0)
   expect plan(Request { tank: low }, cap) fails :bad_cap(:alkalinity)
