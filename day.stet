@@ -46,6 +46,7 @@ pub fn plan_day(
   claim if succeeds { result.adds_up(tank) }
   claim if succeeds { result.never_passes(tank.target) }
   claim if succeeds { result.holds_at_target(tank) }
+  claim succeeds or fails :dose_overflows(_) or fails :change_exceeds_cap(_, _)
   claim if water_change is none { succeeds or fails :dose_overflows(_) }
 
   before_dosing = if water_change is some(change) {

@@ -39,8 +39,7 @@ pub type Pace = capped(Levels) | uncapped
 // Only this module can make or change a Plan, so nobody can pass off an uncapped one as capped.
 pub type Plan { pub readonly tank: Tank, pub readonly pace: Pace, pub readonly days: List<Day> }
   claim if @pace is :capped(cap) {
-    (every ion: Ion { cap.get(ion) <= daily_cap.get(ion) })
-      and every day in @days { day.keeps_within(cap) }
+    (every ion: Ion { is_allowed(cap, ion) }) and every day in @days { day.keeps_within(cap) }
   }
   claim every day in @days {
     day.loses_no_time(@tank.target, if @pace is :capped(cap) { cap } else { no_cap })
@@ -54,6 +53,14 @@ pub fn plan(request: Request, cap: Levels = daily_cap) -> Plan fails Problem {
   claim if succeeds { result.answers(request) }
   claim if succeeds { holds_steady(result.days, request) }
   claim if succeeds { result.pace is :capped(kept) and identical(kept, cap) }
+  claim if succeeds {
+    request.is_valid() and every ion: Ion { is_allowed(cap, ion) }
+  }
+
+  claim if fails problem {
+    if problem is :bad_cap(ion) { not is_allowed(cap, ion) } else { request.deserves(problem) }
+  }
+
   claim if request.is_plain() and identical(cap, daily_cap) { succeeds or fails :dose_overflows(_) }
 
   for ion in Ion.all {
@@ -71,6 +78,8 @@ pub restricted fn plan_uncapped(request: Request) -> Plan fails Problem {
 
   claim if succeeds { result.answers(request) and result.pace is :uncapped }
   claim if succeeds { holds_steady(result.days, request) }
+  claim if succeeds { request.is_valid() }
+  claim if fails problem { request.deserves(problem) }
 
   Plan { tank: request.tank, pace: :uncapped, days: schedule(request, no_cap) }
 }
@@ -124,6 +133,8 @@ fn schedule(request: Request, cap: Levels) -> List<Day> fails Problem {
   claim if succeeds { is_no_longer_than_needed(result, request) }
   claim if succeeds { has_just_these_changes(result, request.water_changes) }
   claim if succeeds { holds_steady(result, request) }
+  claim if succeeds { request.is_valid() }
+  claim if fails problem { request.deserves(problem) }
   claim if request.is_plain() { succeeds or fails :dose_overflows(_) }
 
   request.tank.check()
@@ -175,6 +186,31 @@ spec fn levels_after(tested: Levels, days: [Day], count: Int) -> Levels {
 spec fn is_chain(tested: Levels, days: [Day]) -> Bool {
   every at, day in days {
     day.number == at + 1 and identical(day.start, levels_after(tested, days, at))
+  }
+}
+
+// The numbers are written out, so that a slip in daily_cap can't change the claims too.
+spec fn is_allowed(cap: Levels, ion: Ion) -> Bool {
+  match ion {
+    :calcium => 0.0 < cap.calcium <= 20.0
+    :alkalinity => 0.0 < cap.alkalinity <= 1.0
+    :magnesium => 0.0 < cap.magnesium <= 50.0
+  }
+}
+
+spec fn Request.is_valid(self) -> Bool {
+  @tank.is_valid()
+    and 0 <= @min_days <= @max_days
+    and water.are_valid(@water_changes, @tank.liters, @max_days)
+}
+
+// What this refusal says about the request is true.
+spec fn Request.deserves(self, problem: Problem) -> Bool {
+  match problem {
+    :bad_day_limits => not 0 <= @min_days <= @max_days
+    :dose_overflows(_) | :change_exceeds_cap(_, _) => @is_valid()
+    else => @tank.has_mistake(problem)
+      or water.have_mistake(@water_changes, @tank.liters, @max_days, problem)
   }
 }
 

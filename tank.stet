@@ -43,6 +43,8 @@ internal fn Tank.milliliters_for(self, rise: Levels) -> Milliliters fails Proble
     }
   }
 
+  claim succeeds or fails :dose_overflows(_)
+
   total = rise * @liters
   milliliters = Milliliters {
     calcium: total.calcium / @strength.calcium,
@@ -59,6 +61,7 @@ internal fn Tank.milliliters_for(self, rise: Levels) -> Milliliters fails Proble
 
 pub fn Tank.check(self) fails Problem {
   claim succeeds == @is_valid()
+  claim if fails problem { @has_mistake(problem) }
 
   if not is_positive(@liters) { fail :bad_volume }
   for ion in Ion.all {
@@ -83,4 +86,16 @@ pub spec fn Tank.is_valid(self) -> Bool {
     and are_levels(@target)
     and are_levels(@consumption)
     and every ion: Ion { 0.0 < @strength.get(ion) <= F64.max_value() }
+}
+
+// The number that this problem names is really out of range.
+pub spec fn Tank.has_mistake(self, problem: Problem) -> Bool {
+  match problem {
+    :bad_volume => not 0.0 < @liters <= F64.max_value()
+    :bad_test_result(ion) => not 0.0 <= @tested.get(ion) <= 1e6
+    :bad_target(ion) => not 0.0 <= @target.get(ion) <= 1e6
+    :bad_consumption(ion) => not 0.0 <= @consumption.get(ion) <= 1e6
+    :bad_strength(ion) => not 0.0 < @strength.get(ion) <= F64.max_value()
+    else => false
+  }
 }

@@ -17,6 +17,8 @@ pub data WaterChange {
 // Checks the changes, which may be in any order, and files them by day.
 pub fn by_day(changes: [WaterChange], tank_liters: F64, max_days: Int) -> Map<Int, WaterChange>
     fails Problem {
+  claim succeeds == are_valid(changes, tank_liters, max_days)
+  claim if fails problem { have_mistake(changes, tank_liters, max_days, problem) }
   claim if succeeds {
     every change in changes {
       change.day >= 1 and change.day <= max_days and identical(result.get(change.day), some(change))
@@ -30,7 +32,18 @@ pub fn by_day(changes: [WaterChange], tank_liters: F64, max_days: Int) -> Map<In
   }
 
   var calendar = Map<Int, WaterChange>()
-  for change in changes {
+  for at, change in changes {
+    invariant are_valid(changes[..at], tank_liters, max_days)
+    invariant every done in 0..at {
+      identical(calendar.get(changes[done].day), some(changes[done]))
+    }
+
+    invariant every day, filed in calendar {
+      filed.day == day
+        and filed.fits(tank_liters)
+        and any done in 0..at { changes[done].day == day }
+    }
+
     day = change.day
     if not 1 <= day <= max_days { fail :bad_change_day(day) }
 
@@ -65,6 +78,33 @@ internal fn WaterChange.blend(self, start: Levels, tank_liters: F64) -> Levels {
 
   // Rounding could put that just beyond one of the two waters.
   mixed.at_least(start.at_most(@salt_mix)).at_most(start.at_least(@salt_mix))
+}
+
+pub spec fn are_valid(changes: [WaterChange], tank_liters: F64, max_days: Int) -> Bool {
+  every at, change in changes {
+    1 <= change.day <= max_days
+      and change.fits(tank_liters)
+      and every earlier in 0..at { changes[earlier].day != change.day }
+  }
+}
+
+// A change on the day that this problem names really has that problem.
+pub spec fn have_mistake(
+  changes: [WaterChange],
+  tank_liters: F64,
+  max_days: Int,
+  problem: Problem,
+) -> Bool {
+  any at, change in changes {
+    match problem {
+      :bad_change_day(day) => change.day == day and not 1 <= day <= max_days
+      :two_changes_on(day) => change.day == day
+        and any earlier in 0..at { changes[earlier].day == day }
+      :bad_change_volume(day) => change.day == day and not 0.0 <= change.liters <= tank_liters
+      :bad_salt_mix(day, ion) => change.day == day and not 0.0 <= change.salt_mix.get(ion) <= 1e6
+      else => false
+    }
+  }
 }
 
 pub spec fn WaterChange.fits(self, tank_liters: F64) -> Bool {

@@ -1,0 +1,17 @@
+fn sentence(problem: Problem) -> Text { "{problem}" }
+
+test sentence {
+  :bad_volume                      => "the tank's volume must be a finite number above 0"
+  :bad_test_result(:calcium)       => "the calcium test result must be a number from 0 to 1,000,000"
+  :bad_target(:alkalinity)         => "the alkalinity target must be a number from 0 to 1,000,000"
+  :bad_consumption(:calcium)       => "the daily calcium consumption must be a number from 0 to 1,000,000"
+  :bad_strength(:calcium)          => "the calcium additive's strength must be a finite number above 0"
+  :bad_cap(:magnesium)             => "the magnesium cap must be above 0, and no higher than daily_cap"
+  :bad_day_limits                  => "min_days must be from 0 to max_days"
+  :bad_change_day(0)               => "a water change must be on a day from 1 to max_days, not 0"
+  :two_changes_on(7)               => "there are two water changes on day 7"
+  :bad_change_volume(7)            => "day 7's water change must be from 0 to the tank's volume"
+  :bad_salt_mix(7, :calcium)       => "the calcium in day 7's salt mix must be a number from 0 to 1,000,000"
+  :change_exceeds_cap(7, :calcium) => "day 7's water change would move calcium by more than its cap, so change less water"
+  :dose_overflows(:magnesium)      => "the magnesium additive is too weak for a tank of this size"
+}
