@@ -44,9 +44,11 @@ pub fn plan_day(
   claim if succeeds { result.has_no_negative_dose() }
   claim if succeeds { result.blends_by_volume(tank) }
   claim if succeeds { result.adds_up(tank) }
+  claim if succeeds { tank.gets_from(result.milliliters, result.dose) }
   claim if succeeds { result.never_passes(tank.target) }
   claim if succeeds { result.holds_at_target(tank) }
   claim succeeds or fails :dose_overflows(_) or fails :change_exceeds_cap(_, _)
+  claim if fails :dose_overflows(ion) { not tank.is_realistic(ion) }
   claim if water_change is none { succeeds or fails :dose_overflows(_) }
 
   before_dosing = if water_change is some(change) {
@@ -106,7 +108,7 @@ fn move_toward(target: F64, start: F64, level: F64, consumption: F64, cap: F64) 
     is_level(cap)
   proved require (level - start).abs() <= cap + rounding
 
-  claim result.dose >= 0.0
+  claim 0.0 <= result.dose <= 3e6
   claim are_within(start, level, result.end, cap)
   claim result.end == target
     or (result.end > target and result.dose == 0.0)
@@ -159,6 +161,7 @@ pub spec fn Day.follows_the_rules(self, tank: Tank) -> Bool {
   @has_no_negative_dose()
     and @blends_by_volume(tank)
     and @adds_up(tank)
+    and tank.gets_from(@milliliters, @dose)
     and @never_passes(tank.target)
     and @holds_at_target(tank)
 }

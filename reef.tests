@@ -98,6 +98,22 @@ test "a water change is judged by the levels that the tank will have on its day"
   expect plan(late).days[1].before_dosing.magnesium == 1250.0
 }
 
+test "the largest dose is planned for the largest tank and the weakest additive, or else refused" {
+  most = ions(1e6, 1e6, 1e6)
+  tank = Tank {
+    liters: 1e12,
+    tested: ions(0.0, 0.0, 0.0),
+    target: most,
+    consumption: most,
+    strength: ions(1e-12, 1e-12, 1e-12),
+  }
+
+  expect plan_uncapped(Request { tank }).days.map(day => day.dose) == [most * 2]
+
+  absurd = Tank { ..tank, strength: ions(1.0, 1.0, 1e-300) }
+  expect plan_uncapped(Request { tank: absurd }) fails :dose_overflows(:magnesium)
+}
+
 const crashed = Tank { ..steady, tested: ions(300.0, 4.0, 1352.0) }
 
 test "an uncapped plan raises each low level in one day" {

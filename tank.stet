@@ -31,7 +31,7 @@ pub fn Milliliters.get(self, ion: Ion) -> F64 {
 
 // Returns how much of each additive raises this tank's levels by the given amounts.
 internal fn Tank.milliliters_for(self, rise: Levels) -> Milliliters fails Problem {
-  proved require @is_valid() and every ion: Ion { rise.get(ion) >= 0.0 }
+  proved require @is_valid() and every ion: Ion { 0.0 <= rise.get(ion) <= 3e6 }
 
   claim if succeeds {
     every ion: Ion { result.get(ion) >= 0.0 }
@@ -43,7 +43,8 @@ internal fn Tank.milliliters_for(self, rise: Levels) -> Milliliters fails Proble
     }
   }
 
-  claim succeeds or fails :dose_overflows(_)
+  claim if succeeds { @gets_from(result, rise) }
+  claim if fails problem { problem is :dose_overflows(ion) and not @is_realistic(ion) }
 
   total = rise * @liters
   milliliters = Milliliters {
@@ -97,5 +98,20 @@ pub spec fn Tank.has_mistake(self, problem: Problem) -> Bool {
     :bad_consumption(ion) => not 0.0 <= @consumption.get(ion) <= 1e6
     :bad_strength(ion) => not 0.0 < @strength.get(ion) <= F64.max_value()
     else => false
+  }
+}
+
+// These limits are far beyond any real tank or additive, and well within what a float can hold.
+pub spec fn Tank.is_realistic(self, ion: Ion) -> Bool {
+  1e-12 <= @liters <= 1e12 and 1e-12 <= @strength.get(ion) <= 1e12
+}
+
+// Pouring these amounts in raises each level by this much, to within a millionth.
+pub spec fn Tank.gets_from(self, poured: Milliliters, rise: Levels) -> Bool {
+  every ion: Ion {
+    poured.get(ion).is_finite()
+      and if @is_realistic(ion) {
+        (poured.get(ion) * @strength.get(ion) / @liters - rise.get(ion)).abs() <= 1e-6
+      }
   }
 }
