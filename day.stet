@@ -49,18 +49,17 @@ pub fn plan_day(
   claim if succeeds { result.holds_at_target(tank) }
   claim succeeds or fails :dose_overflows(_) or fails :change_exceeds_cap(_, _)
   claim if fails :dose_overflows(ion) { not tank.is_realistic(ion) }
-  claim if water_change is none { succeeds or fails :dose_overflows(_) }
-
-  before_dosing = if water_change is some(change) {
-    change.blend(start, tank.liters)
-  } else {
-    start
+  claim if fails :change_exceeds_cap(_, ion) { cap.get(ion) < 1e6 }
+  claim if fails :change_exceeds_cap(day, ion) {
+    day == number
+      and water_change is some(change)
+      and change.swing(start, tank.liters, ion) > cap.get(ion)
   }
 
-  // No dose can undo a rise, and one that made up for a fall would be a second swing.
-  shift = before_dosing - start
-  for ion in Ion.all {
-    if shift.get(ion).abs() > cap.get(ion) + rounding { fail :change_exceeds_cap(number, ion) }
+  before_dosing = if water_change is some(change) {
+    blend_within(cap, number, change, start, tank.liters)
+  } else {
+    start
   }
 
   calcium = move_ion(:calcium, tank, cap, start, before_dosing)
@@ -78,6 +77,44 @@ pub fn plan_day(
     milliliters: tank.milliliters_for(dose),
     end,
   }
+}
+
+// Returns the levels just after a water change, unless it passes the cap by itself.
+fn blend_within(
+  cap: Levels,
+  number: Int,
+  change: WaterChange,
+  start: Levels,
+  tank_liters: F64,
+) -> Levels fails Problem {
+  proved require 0.0 < tank_liters <= F64.max_value(), change.fits(tank_liters)
+  proved require are_levels(cap), are_levels(start)
+
+  claim if succeeds {
+    are_levels(result)
+      and change.blends(start, tank_liters, result)
+      and change.blends_exactly(start, result)
+      and every ion: Ion {
+        (result.get(ion) - start.get(ion)).abs() <= cap.get(ion) + rounding
+      }
+  }
+
+  claim if fails problem {
+    problem is :change_exceeds_cap(day, ion)
+      and day == number
+      and cap.get(ion) < 1e6
+      and change.swing(start, tank_liters, ion) > cap.get(ion)
+  }
+
+  // No dose can undo a rise, and one that made up for a fall would be a second swing.
+  blended = change.blend(start, tank_liters)
+  for ion in Ion.all {
+    shift = blended.get(ion) - start.get(ion)
+    prove shift.abs() <= change.swing(start, tank_liters, ion) + 1e-8 by { cases ion }
+    if shift.abs() > cap.get(ion) + rounding { fail :change_exceeds_cap(number, ion) }
+  }
+
+  blended
 }
 
 // One ion's part of a day.

@@ -61,6 +61,7 @@ pub fn plan(request: Request, cap: Levels = daily_cap) -> Plan fails Problem {
     if problem is :bad_cap(ion) { not is_allowed(cap, ion) } else { request.deserves(problem) }
   }
 
+  claim if fails :change_exceeds_cap(day, ion) { request.passes_cap_on(day, ion, cap) }
   claim if request.is_plain() and identical(cap, daily_cap) { succeeds or fails :dose_overflows(_) }
 
   for ion in Ion.all {
@@ -79,7 +80,9 @@ pub restricted fn plan_uncapped(request: Request) -> Plan fails Problem {
   claim if succeeds { result.answers(request) and result.pace is :uncapped }
   claim if succeeds { holds_steady(result.days, request) }
   claim if succeeds { request.is_valid() }
-  claim if fails problem { request.deserves(problem) }
+  claim if fails problem {
+    request.deserves(problem) and problem is not :change_exceeds_cap(_, _)
+  }
 
   Plan { tank: request.tank, pace: :uncapped, days: schedule(request, no_cap) }
 }
@@ -135,6 +138,8 @@ fn schedule(request: Request, cap: Levels) -> List<Day> fails Problem {
   claim if succeeds { holds_steady(result, request) }
   claim if succeeds { request.is_valid() }
   claim if fails problem { request.deserves(problem) }
+  claim if fails :change_exceeds_cap(day, ion) { request.passes_cap_on(day, ion, cap) }
+  claim if fails :change_exceeds_cap(_, ion) { cap.get(ion) < 1e6 }
   claim if request.is_plain() { succeeds or fails :dose_overflows(_) }
 
   request.tank.check()
@@ -151,6 +156,7 @@ fn schedule(request: Request, cap: Levels) -> List<Day> fails Problem {
     invariant holds_steady(days, request)
 
     if done >= min_days and now == request.tank.target { break }
+    proof refusal_is_fair(request, cap, days, changes.get(done + 1))
     today = plan_day(request.tank, cap, done + 1, now, changes.get(done + 1))
     now = today.end
     days.push(today)
@@ -170,6 +176,24 @@ pub proof fn stays_at_target(planned: Plan, ion: Ion, from: Int, to: Int) {
   claim every at in from..to { planned.days[at].is_steady(planned.tank, ion) }
 
   if to > from { stays_at_target(planned, ion, from, to - 1) }
+}
+
+// The days that are planned so far are the ones that passes_cap_on asks for.
+proof fn refusal_is_fair(request: Request, cap: Levels, days: List<Day>, next: WaterChange?) {
+  require request.begins_with(days, cap)
+  require if next is some(change) {
+    change.day == days.size + 1
+      and any listed in request.water_changes { identical(listed, change) }
+  }
+
+  spec morning = levels_after(request.tank.tested, days, days.size)
+  claim every ion: Ion {
+    if next is some(change) and change.swing(morning, request.tank.liters, ion) > cap.get(ion) {
+      request.passes_cap_on(days.size + 1, ion, cap)
+    }
+  } by {
+    prove request.passes_cap_after(days, days.size + 1, ion, cap)
+  }
 }
 
 // The terms that the claims are written in.
@@ -215,6 +239,32 @@ spec fn Request.deserves(self, problem: Problem) -> Bool {
   }
 }
 
+// If the days before this one are planned by the rules, its water change then passes the cap.
+spec fn Request.passes_cap_on(self, day: Int, ion: Ion, cap: Levels) -> Bool {
+  opaque
+
+  any earlier: List<Day> { @passes_cap_after(earlier, day, ion, cap) }
+}
+
+spec fn Request.passes_cap_after(self, earlier: [Day], day: Int, ion: Ion, cap: Levels) -> Bool {
+  morning = levels_after(@tank.tested, earlier, earlier.size)
+  day == earlier.size + 1 and @begins_with(earlier, cap) and any change in @water_changes {
+    change.day == day and change.swing(morning, @tank.liters, ion) > cap.get(ion)
+  }
+}
+
+spec fn Request.begins_with(self, days: [Day], cap: Levels) -> Bool {
+  opaque
+
+  is_chain(@tank.tested, days)
+    and (every day in days {
+      day.keeps_within(cap)
+        and day.loses_no_time(@tank.target, cap)
+        and day.follows_the_rules(@tank)
+    })
+    and has_changes_so_far(days, @water_changes)
+}
+
 // The request's numbers are in range, and it has no water change that might pass the cap.
 spec fn Request.is_plain(self) -> Bool {
   @tank.is_valid() and 0 <= @min_days <= @max_days and @water_changes.is_empty()
@@ -244,8 +294,13 @@ spec fn is_no_longer_than_needed(days: [Day], request: Request) -> Bool {
 }
 
 spec fn has_just_these_changes(days: [Day], changes: [WaterChange]) -> Bool {
+  (every change in changes { 1 <= change.day <= days.size }) and has_changes_so_far(days, changes)
+}
+
+// These days have the changes that fall on them, and no others.
+spec fn has_changes_so_far(days: [Day], changes: [WaterChange]) -> Bool {
   (every change in changes {
-    1 <= change.day <= days.size and identical(days[change.day - 1].water_change, some(change))
+    if 1 <= change.day <= days.size { identical(days[change.day - 1].water_change, some(change)) }
   })
     and every at, day in days {
       day.water_change is none or any change in changes { change.day == at + 1 }

@@ -98,6 +98,13 @@ test "a water change is judged by the levels that the tank will have on its day"
   expect plan(late).days[1].before_dosing.magnesium == 1250.0
 }
 
+test "a water change is judged by the cap that the keeper chose" {
+  change = WaterChange { day: 2, liters: 50.0, salt_mix: ions(420.0, 10.0, 1350.0) }
+  request = Request { tank: steady, water_changes: [change] }
+  expect plan(request, ions(20.0, 0.5, 50.0)).days[1].before_dosing.alkalinity == 8.5
+  expect plan(request, ions(20.0, 0.499999, 50.0)) fails :change_exceeds_cap(2, :alkalinity)
+}
+
 test "the largest dose is planned for the largest tank and the weakest additive, or else refused" {
   most = ions(1e6, 1e6, 1e6)
   tank = Tank {

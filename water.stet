@@ -67,6 +67,9 @@ internal fn WaterChange.blend(self, start: Levels, tank_liters: F64) -> Levels {
   claim are_levels(result)
   claim @blends(start, tank_liters, result)
   claim @blends_exactly(start, result)
+  claim every ion: Ion {
+    (result.get(ion) - start.get(ion)).abs() <= @swing(start, tank_liters, ion) + 1e-8
+  }
 
   // In this form, new water that matches the tank's leaves its levels exactly as they were.
   share = @liters / tank_liters
@@ -132,6 +135,11 @@ pub spec fn WaterChange.matches(self, levels: Levels, ion: Ion) -> Bool {
   @salt_mix.get(ion) == levels.get(ion) or @liters == 0.0
 }
 
+// How far this change moves an ion, up or down, in a tank with these levels.
+pub spec fn WaterChange.swing(self, levels: Levels, tank_liters: F64, ion: Ion) -> F64 {
+  (@salt_mix.get(ion) - levels.get(ion)).abs() * (@liters / tank_liters)
+}
+
 spec fn is_blend(level: F64, tank: F64, fresh: F64, share: F64) -> Bool {
   (level - (tank * (1.0 - share) + fresh * share)).abs() <= 1e-6
 }
@@ -141,4 +149,6 @@ proof fn mixing_is_by_share(tank: F64, fresh: F64, share: F64) {
 
   spec mixed = tank + (fresh - tank) * share
   claim is_blend(min(max(mixed, min(tank, fresh)), max(tank, fresh)), tank, fresh, share)
+  claim (min(max(mixed, min(tank, fresh)), max(tank, fresh)) - tank).abs()
+    <= (fresh - tank).abs() * share + 1e-8
 }
