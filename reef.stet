@@ -62,7 +62,11 @@ pub fn plan(request: Request, cap: Levels = daily_cap) -> Plan fails Problem {
   }
 
   claim if fails :change_exceeds_cap(day, ion) { request.passes_cap_on(day, ion, cap) }
-  claim if request.is_plain() and identical(cap, daily_cap) { succeeds or fails :dose_overflows(_) }
+  claim if request.is_realistic()
+      and request.is_gentle(cap)
+      and every ion: Ion { is_allowed(cap, ion) } {
+    succeeds
+  }
 
   for ion in Ion.all {
     if not 0.0 < cap.get(ion) <= daily_cap.get(ion) { fail :bad_cap(ion) }
@@ -83,6 +87,8 @@ pub restricted fn plan_uncapped(request: Request) -> Plan fails Problem {
   claim if fails problem {
     request.deserves(problem) and problem is not :change_exceeds_cap(_, _)
   }
+
+  claim if request.is_realistic() { succeeds }
 
   Plan { tank: request.tank, pace: :uncapped, days: schedule(request, no_cap) }
 }
@@ -140,7 +146,7 @@ fn schedule(request: Request, cap: Levels) -> List<Day> fails Problem {
   claim if fails problem { request.deserves(problem) }
   claim if fails :change_exceeds_cap(day, ion) { request.passes_cap_on(day, ion, cap) }
   claim if fails :change_exceeds_cap(_, ion) { cap.get(ion) < 1e6 }
-  claim if request.is_plain() { succeeds or fails :dose_overflows(_) }
+  claim if fails :change_exceeds_cap(_, _) { not request.is_gentle(cap) }
 
   request.tank.check()
   if not 0 <= request.min_days <= request.max_days { fail :bad_day_limits }
@@ -154,9 +160,11 @@ fn schedule(request: Request, cap: Levels) -> List<Day> fails Problem {
     invariant identical(now, levels_after(request.tank.tested, days, done))
     invariant every at, day in days { identical(day.water_change, changes.get(at + 1)) }
     invariant holds_steady(days, request)
+    invariant every ion: Ion { request.spans(ion, now.get(ion)) }
 
     if done >= min_days and now == request.tank.target { break }
     proof refusal_is_fair(request, cap, days, changes.get(done + 1))
+    proof gentle_change_fits(request, cap, now, changes.get(done + 1))
     today = plan_day(request.tank, cap, done + 1, now, changes.get(done + 1))
     now = today.end
     days.push(today)
@@ -193,6 +201,34 @@ proof fn refusal_is_fair(request: Request, cap: Levels, days: List<Day>, next: W
     }
   } by {
     prove request.passes_cap_after(days, days.size + 1, ion, cap)
+  }
+}
+
+proof fn gentle_change_fits(request: Request, cap: Levels, now: Levels, next: WaterChange?) {
+  require request.is_valid(), are_levels(now), every ion: Ion { request.spans(ion, now.get(ion)) }
+  require if next is some(change) {
+    any listed in request.water_changes { identical(listed, change) }
+  }
+
+  claim every ion: Ion {
+    if request.is_gentle(cap) and next is some(change) {
+      change.swing(now, request.tank.liters, ion) <= cap.get(ion)
+    }
+  }
+
+  spec liters = request.tank.liters
+  if request.is_gentle(cap) and next is some(change) {
+    prove every ion: Ion { change.swing(now, liters, ion) <= cap.get(ion) } by {
+      water.nearer_water_swings_less(change, liters, now, request.tank.tested, ion)
+      water.nearer_water_swings_less(change, liters, now, request.tank.target, ion)
+      prove every other in request.water_changes {
+        if levels.is_between(now.get(ion), change.salt_mix.get(ion), other.salt_mix.get(ion)) {
+          change.swing(now, liters, ion) <= cap.get(ion)
+        }
+      } by {
+        water.nearer_water_swings_less(change, liters, now, other.salt_mix, ion)
+      }
+    }
   }
 }
 
@@ -265,9 +301,32 @@ spec fn Request.begins_with(self, days: [Day], cap: Levels) -> Bool {
     and has_changes_so_far(days, @water_changes)
 }
 
-// The request's numbers are in range, and it has no water change that might pass the cap.
-spec fn Request.is_plain(self) -> Bool {
-  @tank.is_valid() and 0 <= @min_days <= @max_days and @water_changes.is_empty()
+spec fn Request.is_realistic(self) -> Bool {
+  @is_valid() and every ion: Ion { @tank.is_realistic(ion) }
+}
+
+// Each water change would keep to the cap in any water that the request names: the tank as it was
+// tested, the tank at its targets, or a salt mix.
+spec fn Request.is_gentle(self, cap: Levels) -> Bool {
+  every change in @water_changes {
+    every ion: Ion {
+      change.swing(@tank.tested, @tank.liters, ion) <= cap.get(ion)
+        and change.swing(@tank.target, @tank.liters, ion) <= cap.get(ion)
+        and every other in @water_changes {
+          change.swing(other.salt_mix, @tank.liters, ion) <= cap.get(ion)
+        }
+    }
+  }
+}
+
+// This level is no lower than the lowest of those waters, and no higher than the highest.
+spec fn Request.spans(self, ion: Ion, level: F64) -> Bool {
+  (@tank.tested.get(ion) <= level
+      or @tank.target.get(ion) <= level
+      or any change in @water_changes { change.salt_mix.get(ion) <= level })
+    and (@tank.tested.get(ion) >= level
+      or @tank.target.get(ion) >= level
+      or any change in @water_changes { change.salt_mix.get(ion) >= level })
 }
 
 spec fn Plan.answers(self, request: Request) -> Bool {

@@ -152,3 +152,33 @@ proof fn mixing_is_by_share(tank: F64, fresh: F64, share: F64) {
   claim (min(max(mixed, min(tank, fresh)), max(tank, fresh)) - tank).abs()
     <= (fresh - tank).abs() * share + 1e-8
 }
+
+pub proof fn nearer_water_swings_less(
+  change: WaterChange,
+  tank_liters: F64,
+  near: Levels,
+  far: Levels,
+  ion: Ion,
+) {
+  require 0.0 < tank_liters <= F64.max_value(), change.fits(tank_liters)
+  require are_levels(near), are_levels(far)
+
+  claim if is_between(near.get(ion), change.salt_mix.get(ion), far.get(ion)) {
+    change.swing(near, tank_liters, ion) <= change.swing(far, tank_liters, ion)
+  }
+
+  prove 0.0 <= change.liters / tank_liters <= 1.0
+
+  scaling_keeps_order(
+    change.salt_mix.get(ion),
+    near.get(ion),
+    far.get(ion),
+    change.liters / tank_liters,
+  )
+}
+
+proof fn scaling_keeps_order(salt: F64, near: F64, far: F64, share: F64) {
+  require is_level(salt), is_level(near), is_level(far), 0.0 <= share <= 1.0
+
+  claim if is_between(near, salt, far) { (salt - near).abs() * share <= (salt - far).abs() * share }
+}

@@ -144,3 +144,18 @@ test "a tank at its targets gets exactly its consumption, through changes of mat
     expect plan.days.all(day => day.dose == request.tank.consumption)
   }
 }
+
+test "small water changes are accepted under a lower cap, and the tank keeps to that cap" (
+  sample: Sample,
+  changes: List<Change>,
+  lower: Mix,
+) {
+  cap = lower.between(caps / 10, caps * 0.9)
+  var request = request_for(sample, changes)
+
+  // These waters are never 13 usual caps apart, so they're never 130 of the lowest.
+  for edit change in request.water_changes { change.liters /= 130.0 }
+
+  plan = reef.plan(request, cap)
+  for ion in Ion.all { expect follow(plan, request, ion) <= cap.get(ion) + 1e-6 }
+}
