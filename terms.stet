@@ -1,0 +1,139 @@
+// The terms that the claims in reef.stet are written in.
+
+part of reef
+
+pub spec fn Plan.levels_after(self, count: Int) -> Levels {
+  levels_after(@tank.tested, @days, count)
+}
+
+spec fn levels_after(tested: Levels, days: [Day], count: Int) -> Levels {
+  if 1 <= count <= days.size { days[count - 1].end } else { tested }
+}
+
+// The days are numbered from 1, and each starts where the one before it ended.
+spec fn is_chain(tested: Levels, days: [Day]) -> Bool {
+  every at, day in days {
+    day.number == at + 1 and identical(day.start, levels_after(tested, days, at))
+  }
+}
+
+// The numbers are written out, so that a slip in daily_cap can't change the claims too.
+spec fn is_allowed(cap: Levels, ion: Ion) -> Bool {
+  match ion {
+    :calcium => 0.0 < cap.calcium <= 20.0
+    :alkalinity => 0.0 < cap.alkalinity <= 1.0
+    :magnesium => 0.0 < cap.magnesium <= 50.0
+  }
+}
+
+spec fn Request.is_valid(self) -> Bool {
+  @tank.is_valid()
+    and 0 <= @min_days <= @max_days
+    and water.are_valid(@water_changes, @tank.liters, @max_days)
+}
+
+// What this refusal says about the request is true.
+spec fn Request.deserves(self, problem: Problem) -> Bool {
+  match problem {
+    :bad_day_limits => not 0 <= @min_days <= @max_days
+    :dose_overflows(ion) => @is_valid() and not @tank.is_realistic(ion)
+    :change_exceeds_cap(_, _) => @is_valid()
+    else => @tank.has_mistake(problem)
+      or water.have_mistake(@water_changes, @tank.liters, @max_days, problem)
+  }
+}
+
+// If the days before this one are planned by the rules, its water change then passes the cap.
+spec fn Request.passes_cap_on(self, day: Int, ion: Ion, cap: Levels) -> Bool {
+  opaque
+
+  any earlier: List<Day> { @passes_cap_after(earlier, day, ion, cap) }
+}
+
+spec fn Request.passes_cap_after(self, earlier: [Day], day: Int, ion: Ion, cap: Levels) -> Bool {
+  morning = levels_after(@tank.tested, earlier, earlier.size)
+  day == earlier.size + 1 and @begins_with(earlier, cap) and any change in @water_changes {
+    change.day == day and change.swing(morning, @tank.liters, ion) > cap.get(ion)
+  }
+}
+
+spec fn Request.begins_with(self, days: [Day], cap: Levels) -> Bool {
+  opaque
+
+  is_chain(@tank.tested, days)
+    and (every day in days {
+      day.keeps_within(cap)
+        and day.loses_no_time(@tank.target, cap)
+        and day.follows_the_rules(@tank)
+    })
+    and has_changes_so_far(days, @water_changes)
+}
+
+spec fn Request.is_realistic(self) -> Bool {
+  @is_valid() and every ion: Ion { @tank.is_realistic(ion) }
+}
+
+// Each water change would keep to the cap in any water that the request names: the tank as it was
+// tested, the tank at its targets, or a salt mix.
+spec fn Request.is_gentle(self, cap: Levels) -> Bool {
+  every change in @water_changes {
+    every ion: Ion {
+      change.swing(@tank.tested, @tank.liters, ion) <= cap.get(ion)
+        and change.swing(@tank.target, @tank.liters, ion) <= cap.get(ion)
+        and every other in @water_changes {
+          change.swing(other.salt_mix, @tank.liters, ion) <= cap.get(ion)
+        }
+    }
+  }
+}
+
+spec fn Plan.answers(self, request: Request) -> Bool {
+  identical(@tank, request.tank)
+    and is_long_enough(@days, request)
+    and is_no_longer_than_needed(@days, request)
+    and has_just_these_changes(@days, request.water_changes)
+}
+
+spec fn is_long_enough(days: [Day], request: Request) -> Bool {
+  request.min_days <= days.size <= request.max_days
+    and (days.size == request.max_days
+      or levels_after(request.tank.tested, days, days.size) == request.tank.target)
+}
+
+// Each day is there for a reason: it's within min_days, a water change is still to come, or the
+// tank isn't at its targets that morning.
+spec fn is_no_longer_than_needed(days: [Day], request: Request) -> Bool {
+  every day in days {
+    day.number <= request.min_days
+      or (any change in request.water_changes { change.day >= day.number })
+      or day.start != request.tank.target
+  }
+}
+
+spec fn has_just_these_changes(days: [Day], changes: [WaterChange]) -> Bool {
+  (every change in changes { 1 <= change.day <= days.size }) and has_changes_so_far(days, changes)
+}
+
+// These days have the changes that fall on them, and no others.
+spec fn has_changes_so_far(days: [Day], changes: [WaterChange]) -> Bool {
+  (every change in changes {
+    if 1 <= change.day <= days.size { identical(days[change.day - 1].water_change, some(change)) }
+  })
+    and every at, day in days {
+      day.water_change is none or any change in changes { change.day == at + 1 }
+    }
+}
+
+// An ion that tested at its target is steady on every day, if the water changes all match it.
+spec fn holds_steady(days: [Day], request: Request) -> Bool {
+  every ion: Ion {
+    if request.is_settled(ion) {
+      every day in days { day.is_steady(request.tank, ion) }
+    }
+  }
+}
+
+spec fn Request.is_settled(self, ion: Ion) -> Bool {
+  @tank.tested.get(ion) == @tank.target.get(ion)
+    and every change in @water_changes { change.matches(@tank.target, ion) }
+}
