@@ -41,6 +41,7 @@ pub fn plan_day(
 
   claim if succeeds { result.keeps_within(cap) }
   claim if succeeds { result.loses_no_time(tank.target, cap) }
+  claim if succeeds and is_no_cap(cap) { result.leaves_nothing_low(tank.target) }
   claim if succeeds { result.has_no_negative_dose() }
   claim if succeeds { result.blends_by_volume(tank) }
   claim if succeeds { result.adds_up(tank) }
@@ -149,7 +150,8 @@ fn move_toward(target: F64, start: F64, level: F64, consumption: F64, cap: F64) 
   claim are_within(start, level, result.end, cap)
   claim result.end == target
     or (result.end > target and result.dose == 0.0)
-    or uses_up(start, level, result.end, cap)
+    or uses_up(start, level, result.end, target, cap)
+  claim if cap == 1e6 { result.end >= target }
   claim is_between(result.end, level, target)
   claim (level + result.dose - consumption - result.end).abs() <= 1e-6
   claim if level == target { result.dose == consumption }
@@ -185,12 +187,31 @@ pub spec fn Day.loses_no_time(self, target: Levels, cap: Levels) -> Bool {
   every ion: Ion {
     @end.get(ion) == target.get(ion)
       or (@end.get(ion) > target.get(ion) and @dose.get(ion) == 0.0)
-      or uses_up(@start.get(ion), @before_dosing.get(ion), @end.get(ion), cap.get(ion))
+      or uses_up(
+        @start.get(ion),
+        @before_dosing.get(ion),
+        @end.get(ion),
+        target.get(ion),
+        cap.get(ion),
+      )
   }
 }
 
-spec fn uses_up(start: F64, level: F64, end: F64, cap: F64) -> Bool {
-  (end - start).abs() >= cap - 1e-6 or (end - level).abs() >= cap - 1e-6
+// Only a move toward the target counts, so a water change that goes the wrong way is no excuse.
+spec fn uses_up(start: F64, level: F64, end: F64, target: F64, cap: F64) -> Bool {
+  if end < target {
+    end - start >= cap - 1e-6 or end - level >= cap - 1e-6
+  } else {
+    start - end >= cap - 1e-6 or level - end >= cap - 1e-6
+  }
+}
+
+pub spec fn Day.leaves_nothing_low(self, target: Levels) -> Bool {
+  every ion: Ion { @end.get(ion) >= target.get(ion) }
+}
+
+pub spec fn is_no_cap(cap: Levels) -> Bool {
+  every ion: Ion { cap.get(ion) == 1e6 }
 }
 
 // These hold whatever the cap is.

@@ -57,6 +57,11 @@ test "after a water change that goes the wrong way, the way back is capped too" 
   expect day.before_dosing.calcium == 345.0 and day.end.calcium == 365.0
 }
 
+test "a water change that uses the whole cap in the wrong direction doesn't stop the day's dose" {
+  day = plan_day(steady, cap, 1, ions(380.0, 8.0, 1350.0), quarter(ions(300.0, 8.0, 1350.0)))
+  expect day.before_dosing.calcium == 360.0 and day.end.calcium == 380.0
+}
+
 test "a water change that passes the cap by itself is refused, in either direction" {
   change = quarter(ions(420.0, each(3.9, 12.1), 1350.0))
   expect plan_day(steady, cap, 1, steady.target, change) fails :change_exceeds_cap(1, :alkalinity)

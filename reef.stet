@@ -6,7 +6,7 @@ must not panic
 
 part terms, proofs/refusals
 
-import ./day { plan_day }
+import ./day { is_no_cap, plan_day }
 import ./levels
 import ./problem
 import ./tank { are_levels, max_level }
@@ -45,6 +45,9 @@ pub type Plan { pub readonly tank: Tank, pub readonly pace: Pace, pub readonly d
   }
   claim every day in @days {
     day.loses_no_time(@tank.target, if @pace is :capped(cap) { cap } else { no_cap })
+  }
+  claim if @pace is :uncapped {
+    every day in @days { day.leaves_nothing_low(@tank.target) }
   }
   claim every day in @days { day.follows_the_rules(@tank) }
   claim is_chain(@tank.tested, @days)
@@ -137,6 +140,10 @@ fn schedule(request: Request, cap: Levels) -> List<Day> fails Problem {
 
   claim if succeeds {
     every day in result { day.loses_no_time(request.tank.target, cap) }
+  }
+
+  claim if succeeds and is_no_cap(cap) {
+    every day in result { day.leaves_nothing_low(request.tank.target) }
   }
 
   claim if succeeds { is_chain(request.tank.tested, result) }
