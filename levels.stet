@@ -34,3 +34,10 @@ pub fn Levels.at_least(self, limit: Levels) -> Levels {
 }
 
 pub spec fn is_between(level: F64, a: F64, b: F64) -> Bool { a <= level <= b or b <= level <= a }
+
+// The other claims read each ion through get, so they'd miss a field that it mixed up.
+pub proof fn get_picks_its_field(levels: Levels) {
+  claim identical(levels.get(:calcium), levels.calcium)
+  claim identical(levels.get(:alkalinity), levels.alkalinity)
+  claim identical(levels.get(:magnesium), levels.magnesium)
+}

@@ -115,3 +115,9 @@ pub spec fn Tank.gets_from(self, poured: Milliliters, rise: Levels) -> Bool {
       }
   }
 }
+
+pub proof fn get_picks_its_additive(poured: Milliliters) {
+  claim identical(poured.get(:calcium), poured.calcium)
+  claim identical(poured.get(:alkalinity), poured.alkalinity)
+  claim identical(poured.get(:magnesium), poured.magnesium)
+}
