@@ -95,9 +95,7 @@ fn blend_within(
     are_levels(result)
       and change.blends(start, tank_liters, result)
       and change.blends_exactly(start, result)
-      and every ion: Ion {
-        (result.get(ion) - start.get(ion)).abs() <= cap.get(ion) + rounding
-      }
+      and every ion: Ion { is_in_reach(start.get(ion), result.get(ion), cap.get(ion)) }
   }
 
   claim if fails problem {
@@ -110,13 +108,21 @@ fn blend_within(
   // No dose can undo a rise, and one that made up for a fall would be a second swing.
   blended = change.blend(start, tank_liters)
   for ion in Ion.all {
-    shift = blended.get(ion) - start.get(ion)
-    prove shift.abs() <= change.swing(start, tank_liters, ion) + 1e-8 by { cases ion }
-    if shift.abs() > cap.get(ion) + rounding { fail :change_exceeds_cap(number, ion) }
+    proof refusal_is_not_for_rounding(
+      start.get(ion),
+      blended.get(ion),
+      change.swing(start, tank_liters, ion),
+      cap.get(ion),
+    )
+    if not is_in_reach(start.get(ion), blended.get(ion), cap.get(ion)) {
+      fail :change_exceeds_cap(number, ion)
+    }
   }
 
   blended
 }
+
+fn is_in_reach(start: F64, level: F64, cap: F64) -> Bool { (level - start).abs() <= cap + rounding }
 
 // One ion's part of a day.
 data Move { dose: F64, end: F64 }
@@ -271,4 +277,10 @@ pub spec fn Day.is_steady(self, tank: Tank, ion: Ion) -> Bool {
     and @before_dosing.get(ion) == target
     and @end.get(ion) == target
     and @dose.get(ion) == tank.consumption.get(ion)
+}
+
+proof fn refusal_is_not_for_rounding(start: F64, level: F64, swing: F64, cap: F64) {
+  require is_level(start), is_level(level), is_level(cap), (level - start).abs() <= swing + 1e-8
+
+  claim if not is_in_reach(start, level, cap) { cap < 1e6 and swing > cap }
 }
