@@ -1,0 +1,29 @@
+#!/bin/sh
+# Plans a million days, each with a water change, in a built program. That takes under a second, so
+# the time limit only catches work that grows faster than the schedule does.
+set -eu
+. test/support/importer.sh
+
+cat > src/main.stet <<'END'
+import aquarium/reef { Levels, Request, Tank, WaterChange }
+
+const days = 1_000_000
+
+fn main() {
+  target = Levels { calcium: 421.7, alkalinity: 8.3, magnesium: 1349.9 }
+  consumption = Levels { calcium: 3.3, alkalinity: 0.47, magnesium: 0.1 }
+  tank = Tank { liters: 189.3, tested: target, target, consumption, strength: target }
+  water_changes = List.filled_by(days, at => WaterChange {
+    day: days - at,
+    liters: 1.9,
+    salt_mix: target,
+  })
+
+  plan = reef.plan(Request { tank, water_changes, max_days: 2 * days })
+  Console.print("{plan.days.size} {plan.days.count(day => day.dose == consumption)}")
+}
+END
+
+stet build -o long > /dev/null
+timeout 60 ./long > printed
+echo '1000000 1000000' | diff -u - printed
