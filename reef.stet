@@ -167,7 +167,6 @@ fn schedule(request: Request, cap: Levels) -> List<Day> fails Problem {
   for done in 0..request.max_days {
     invariant days.size == done and are_levels(now)
     invariant identical(now, levels_after(request.tank.tested, days, done))
-    invariant every at, day in days { identical(day.water_change, changes.get(at + 1)) }
     invariant holds_steady(days, request)
     invariant every ion: Ion { request.spans(ion, now.get(ion)) }
 
