@@ -8,16 +8,19 @@
 
 ## Rules that must always hold
 1. No day moves any ion by more than its cap, unless I asked for the uncapped plan.
-2. A plan says truly whether it came from the uncapped call.
+2. A plan says truly whether it came from the uncapped call, and no other program can alter one.
 3. I'm never told to dose a negative amount.
 4. On a water change day, the level before dosing is the blend of tank water and new water by volume.
 5. If my tank is at its targets, each day's dose is exactly what it consumes.
 6. Dosing moves each level toward its target, and never past it.
 7. The number of days that I'm told is the day on which the schedule gets there.
+8. My schedule stops as soon as I've had my `min_days` and my water changes, and the tank is at its targets.
+9. I'm refused only for a reason that's true of my request.
 
 ## Other rules
 - A high level comes down only by consumption or a planned water change. If consumption would bring it down faster than the cap, it's dosed enough to slow it.
 - A water change and that day's dose share one cap, which covers the day's highest and lowest levels.
+- The cap is for each planned day, and not for any 24 hours. One day's dose and the next morning's water change may each use a whole cap.
 - The schedule doesn't steer a level off its target to prepare for a later water change.
 - A water change after the targets were first reached doesn't alter the reported number of days, but the schedule goes on until the tank is back, or until `max_days`.
 - A day can have one water change, of anything up to the whole tank. One after `max_days` is refused.

@@ -34,7 +34,7 @@ Calcium and magnesium are in ppm, and alkalinity is in dKH. An additive's `stren
 |-|-|
 | `plan(request)` | Plans until the water changes are over and the tank is at its targets. The request's `min_days` (1) and `max_days` (365) bound the schedule's length. |
 | `plan(request, reef.daily_cap / 2)` | Plans under a lower cap. A higher one is refused. |
-| `plan_uncapped(request)` | Corrects a crash by raising each low level to its target in one day. It's a restricted function, which a program's limits can ban. |
+| `plan_uncapped(request)` | Corrects a crash by raising each low level to its target in one day. A program can ban it, with `nobody may use aquarium/reef.plan_uncapped` in its limits. |
 | `plan.days` | Has each day's doses in `milliliters`, and its levels at the `start`, `before_dosing` and at the `end`. |
 | `plan.days_to_target()` | Says when all three levels are first at their targets, or none if that's not within `max_days`. `days_to_target_of(ion)` says it for one. |
 | `plan.pace` | Is `:capped(cap)` or `:uncapped`, by which call made the plan. |
@@ -42,18 +42,43 @@ Calcium and magnesium are in ppm, and alkalinity is in dKH. An additive's `stren
 Both planning calls may fail with a `Problem`, which prints as a sentence. `plan` refuses a water change that would pass the cap by itself. demo/main.stet prints two whole schedules: build it with `stet build demo/main.stet -o tmp/demo`, and run `tmp/demo`.
 
 ## What's proved
-These hold for every plan. Levels are floats, so those marked ~ allow a millionth of a ppm or a dKH for rounding.
-- In a plan from `plan`, an ion's levels at the start of a day, before dosing and at its end are all within the cap of each other (~). That cap is never above `daily_cap`.
+Levels are floats, so the rules marked ~ allow a millionth of a ppm or a dKH for rounding. A *realistic* tank has a volume and strengths from 1e-12 to 1e12.
+
+**The cap**
+- In a plan from `plan`, an ion's levels at the start of a day, before dosing and at its end are all within the cap of each other (~). That cap is the one that was asked for, and is never above 20 ppm, 1 dKH or 50 ppm.
 - A plan's pace says which call made it.
-- No dose is negative.
-- Each water change is on its day, and the level before dosing is then the blend of the two waters by volume (~).
-- An ion that's at its target before dosing gets a `dose` of exactly its daily consumption.
-- Each day starts where the last one ended, and ends at the level that its dose and the consumption give (~). The milliliters are the dose times the volume, over the strength.
-- Dosing never takes a level away from its target, or past it. A day ends short of the target only if the cap is used up (~), or the level is high and gets no dose.
+- In a plan from `plan_uncapped`, no level ends a day below its target.
+
+**Doses and levels**
+- No dose is negative or infinite.
+- Each water change is on its day, and the level before dosing is then the blend of the two waters by volume (~). It's never outside the two, so a salt mix that matches the tank leaves it exactly as it was.
+- An ion that's at its target before dosing gets a `dose` of exactly its daily consumption. Once there, it stays exactly at its target on that dose, until a water change brings in a different level. So a tank that tests at its targets gets exactly its consumption on every day of the plan, if its salt mixes match it.
+- Each day starts where the last one ended, and ends at the level that its dose and the consumption give (~). The milliliters are the dose times the volume, over the strength, and in a realistic tank, pouring them gives that dose (~).
+- Dosing never takes a level away from its target, or past it. A day ends short of the target only if it has moved a whole cap toward it (~), or the level is high and gets no dose.
+
+**The number of days**
+- A schedule covers `min_days` and every water change, and then stops as soon as the tank is at its targets, or at `max_days`.
 - The number of days that's reported is the first on which the schedule is at the targets.
-- Planning never panics, given the memory for its days. With the usual cap and no water changes, `plan` refuses a request whose numbers are in range only by reporting a dose that's too large for a float.
+
+**Refusals**
+- Both calls refuse an invalid request, and `plan` refuses a cap that's out of range. Such a refusal names a number or a day that's really wrong.
+- `plan_uncapped` accepts every valid request for a realistic tank.
+- So does `plan`, under any cap that's in range, unless a water change passes that cap. It blames a change only if that would move the ion by more than the cap, once the earlier days are planned by the rules above (~).
+- In particular, `plan` accepts water changes that would each keep to the cap in every water that the request names: the test results, the targets and all the salt mixes.
+- Planning never panics, given the memory for its days.
+
+### Where the proofs stop
+- Each ~ is for one day. That rounding doesn't add up over many days is only tested.
+- In a tank that isn't realistic, a dose may be refused as too large, and its milliliters may lose precision.
+- The proofs are about the tank that NOTES.md describes, whose consumption is the same every day. They can't tell whether the test results are right, or the caps are safe for your corals.
+
+## What's checked on every call
+The request's numbers, each water change's swing, and that each dose fits in a float. The rules above hold for those because the call refuses to plan otherwise.
 
 ## What's only tested
-- That a water change is refused only if it's invalid or passes the cap, that only an overflowing dose is reported as one, and that each refusal names the right cause.
-- The values of the three caps, and that `get(ion)`, which the proofs read levels and doses with, picks that ion's field.
 - That a keeper who pours the planned milliliters, day after day, gets the predicted levels. That's compared with a separate simulation of the tank, on generated requests.
+- That the number of days is the distance to the target over the daily rate, rounded up.
+- The defaults for `min_days`, `max_days` and the cap, each `Problem`'s sentence, and what the demo prints.
+- From a program that adds this package, by the scripts in test/: that the example above runs, that `plan_uncapped` can be banned, that the compiler refuses to relabel, edit or forge a plan, and that a million days with water changes can be planned.
+
+`stet prove --thorough` and `stet test --thorough --scripts` check all of this.
