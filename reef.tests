@@ -121,6 +121,13 @@ test "the largest dose is planned for the largest tank and the weakest additive,
   expect plan_uncapped(Request { tank: absurd }) fails :dose_overflows(:magnesium)
 }
 
+test "a small dose is planned for a huge or tiny tank whose additives match its size" {
+  size = each(1e308, 5e-324)
+  tank = Tank { ..steady, liters: size, strength: ions(size, size, size) }
+  expect plan(Request { tank }).days[0].milliliters
+    == Milliliters { calcium: 4, alkalinity: 0.5, magnesium: 1 }
+}
+
 const crashed = Tank { ..steady, tested: ions(300.0, 4.0, 1352.0) }
 
 test "an uncapped plan raises each low level in one day" {
