@@ -49,7 +49,7 @@ pub fn plan_day(
   claim if succeeds { result.never_passes(tank.target) }
   claim if succeeds { result.holds_at_target(tank) }
   claim succeeds or fails :dose_overflows(_) or fails :change_exceeds_cap(_, _)
-  claim if fails :dose_overflows(ion) { not tank.is_realistic(ion) }
+  claim if fails :dose_overflows(ion) { tank.is_too_weak(ion) }
   claim if fails :change_exceeds_cap(_, ion) { cap.get(ion) < 1e6 }
   claim if fails :change_exceeds_cap(day, ion) {
     day == number

@@ -44,7 +44,7 @@ internal fn Tank.milliliters_for(self, rise: Levels) -> Milliliters fails Proble
   }
 
   claim if succeeds { @gets_from(result, rise) }
-  claim if fails problem { problem is :dose_overflows(ion) and not @is_realistic(ion) }
+  claim if fails problem { problem is :dose_overflows(ion) and @is_too_weak(ion) }
 
   total = rise * @liters
   milliliters = Milliliters {
@@ -100,6 +100,9 @@ pub spec fn Tank.has_mistake(self, problem: Problem) -> Bool {
     else => false
   }
 }
+
+// Raising this ion by 1 ppm or 1 dKH would take close to the most milliliters that a float holds.
+pub spec fn Tank.is_too_weak(self, ion: Ion) -> Bool { @liters / @strength.get(ion) > 1e300 }
 
 // These limits are far beyond any real tank or additive, and well within what a float can hold.
 pub spec fn Tank.is_realistic(self, ion: Ion) -> Bool {

@@ -8,6 +8,14 @@ test "a dose grows with the volume, and shrinks with the additive's strength" {
   expect larger.milliliters_for(rise) == Milliliters { calcium: 100, alkalinity: 10, magnesium: 80 }
 }
 
+test "a dose is the same if the volume and the strengths are scaled alike, by any amount" {
+  // Floats hold these exactly at every one of these scales, which reach both ends of their range.
+  scale = 2.0.pow(F64(each(-1074..=1016)))
+  scaled = Tank { ..steady, liters: steady.liters * scale, strength: steady.strength * scale }
+  rise = ions(0.0, 0.3, 2e6)
+  expect scaled.milliliters_for(rise) == steady.milliliters_for(rise)
+}
+
 test "levels may be anywhere in their range" {
   level = each(0.0, 8.0, 1e6)
   levels = ions(level, level, level)

@@ -36,7 +36,7 @@ spec fn Request.is_valid(self) -> Bool {
 spec fn Request.deserves(self, problem: Problem) -> Bool {
   match problem {
     :bad_day_limits => not 0 <= @min_days <= @max_days
-    :dose_overflows(ion) => @is_valid() and not @tank.is_realistic(ion)
+    :dose_overflows(ion) => @is_valid() and @tank.is_too_weak(ion)
     :change_exceeds_cap(_, _) => @is_valid()
     else => @tank.has_mistake(problem)
       or water.have_mistake(@water_changes, @tank.liters, @max_days, problem)
