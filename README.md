@@ -62,6 +62,7 @@ Levels are floats, so the rules marked ~ allow a millionth of a ppm or a dKH for
 
 **Refusals**
 - Both calls refuse an invalid request, and `plan` refuses a cap that's out of range. Such a refusal names a number or a day that's really wrong.
+- An additive is refused as too weak only if 1 ppm or 1 dKH would take over 1e50 mL of it.
 - `plan_uncapped` accepts every valid request for a realistic tank.
 - So does `plan`, under any cap that's in range, unless a water change passes that cap. It blames a change only if that would move the ion by more than the cap, once the earlier days are planned by the rules above (~).
 - In particular, `plan` accepts water changes that would each keep to the cap in every water that the request names: the test results, the targets and all the salt mixes.
@@ -69,7 +70,7 @@ Levels are floats, so the rules marked ~ allow a millionth of a ppm or a dKH for
 
 ### Where the proofs stop
 - Each ~ is for one day. That rounding doesn't add up over many days is only tested.
-- In a tank that isn't realistic, a dose may be refused as too large, and its milliliters may lose precision.
+- In a tank that isn't realistic, it's only tested that the milliliters keep their precision.
 - The proofs are about the tank that NOTES.md describes, whose consumption is the same every day. They can't tell whether the test results are right, or the caps are safe for your corals.
 
 ## What's checked on every call

@@ -247,7 +247,7 @@ pub spec fn Day.adds_up(self, tank: Tank) -> Bool {
   every ion: Ion {
     predicted = @before_dosing.get(ion) + @dose.get(ion) - tank.consumption.get(ion)
     (predicted - @end.get(ion)).abs() <= 1e-6
-      and @milliliters.get(ion) == @dose.get(ion) * tank.liters / tank.strength.get(ion)
+      and @milliliters.get(ion) == @dose.get(ion) * (tank.liters / tank.strength.get(ion))
   }
 }
 

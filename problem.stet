@@ -16,7 +16,7 @@ pub type Problem =
   | bad_change_volume(Int)
   | bad_salt_mix(Int, Ion)
   | change_exceeds_cap(Int, Ion)
-  // The additive is so weak for the tank's size that a float can't hold the dose.
+  // The additive is so weak for the tank's size that a float can't hold its milliliters.
   | dose_overflows(Ion)
 
 pub Problem is Shown {

@@ -39,18 +39,22 @@ internal fn Tank.milliliters_for(self, rise: Levels) -> Milliliters fails Proble
 
   claim if succeeds {
     every ion: Ion {
-      result.get(ion) == rise.get(ion) * @liters / @strength.get(ion)
+      result.get(ion) == rise.get(ion) * (@liters / @strength.get(ion))
     }
   }
 
   claim if succeeds { @gets_from(result, rise) }
   claim if fails problem { problem is :dose_overflows(ion) and @is_too_weak(ion) }
 
-  total = rise * @liters
+  proof pouring_gives_the_rise(rise.calcium, @liters, @strength.calcium)
+  proof pouring_gives_the_rise(rise.alkalinity, @liters, @strength.alkalinity)
+  proof pouring_gives_the_rise(rise.magnesium, @liters, @strength.magnesium)
+
+  // Dividing first keeps a huge or tiny volume from overflowing, or rounding the dose away.
   milliliters = Milliliters {
-    calcium: total.calcium / @strength.calcium,
-    alkalinity: total.alkalinity / @strength.alkalinity,
-    magnesium: total.magnesium / @strength.magnesium,
+    calcium: rise.calcium * (@liters / @strength.calcium),
+    alkalinity: rise.alkalinity * (@liters / @strength.alkalinity),
+    magnesium: rise.magnesium * (@liters / @strength.magnesium),
   }
 
   for ion in Ion.all {
@@ -101,8 +105,8 @@ pub spec fn Tank.has_mistake(self, problem: Problem) -> Bool {
   }
 }
 
-// Raising this ion by 1 ppm or 1 dKH would take close to the most milliliters that a float holds.
-pub spec fn Tank.is_too_weak(self, ion: Ion) -> Bool { @liters / @strength.get(ion) > 1e300 }
+// Raising this ion by 1 ppm or 1 dKH would take more milliliters than any ocean holds.
+pub spec fn Tank.is_too_weak(self, ion: Ion) -> Bool { @liters / @strength.get(ion) > 1e50 }
 
 // These limits are far beyond any real tank or additive, and well within what a float can hold.
 pub spec fn Tank.is_realistic(self, ion: Ion) -> Bool {
@@ -116,6 +120,16 @@ pub spec fn Tank.gets_from(self, poured: Milliliters, rise: Levels) -> Bool {
       and if @is_realistic(ion) {
         (poured.get(ion) * @strength.get(ion) / @liters - rise.get(ion)).abs() <= 1e-6
       }
+  }
+}
+
+proof fn pouring_gives_the_rise(rise: F64, liters: F64, strength: F64) {
+  require 0.0 <= rise <= 3e6, 0.0 < liters <= F64.max_value(), 0.0 < strength <= F64.max_value()
+
+  spec poured = rise * (liters / strength)
+  claim if poured.is_finite() { poured >= 0.0 } else { liters / strength > 1e50 }
+  claim if 1e-12 <= liters <= 1e12 and 1e-12 <= strength <= 1e12 {
+    liters / strength <= 1e50 and (poured * strength / liters - rise).abs() <= 1e-6
   }
 }
 

@@ -16,6 +16,11 @@ test "a dose is the same if the volume and the strengths are scaled alike, by an
   expect scaled.milliliters_for(rise) == steady.milliliters_for(rise)
 }
 
+test "an additive is refused if a float can't hold the milliliters for 1 ppm, even for no dose" {
+  weak = Tank { ..steady, strength: ions(40.0, 5.0, 5e-324) }
+  expect weak.milliliters_for(ions(4.0, 0.5, each(0.0, 1.0))) fails :dose_overflows(:magnesium)
+}
+
 test "levels may be anywhere in their range" {
   level = each(0.0, 8.0, 1e6)
   levels = ions(level, level, level)
