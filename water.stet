@@ -33,6 +33,7 @@ pub fn by_day(changes: [WaterChange], tank_liters: F64, max_days: Int) -> Map<In
 
   var calendar = Map<Int, WaterChange>()
   for at, change in changes {
+    // Each change that has been filed passed all of the checks below.
     invariant are_valid(changes[..at], tank_liters, max_days)
     invariant every done in 0..at {
       identical(calendar.get(changes[done].day), some(changes[done]))
