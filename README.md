@@ -79,7 +79,7 @@ The request's numbers, each water change's swing, and that each dose fits in a f
 ## What's only tested
 - That a keeper who pours the planned milliliters, day after day, gets the predicted levels. That's compared with a separate simulation of the tank, on generated requests.
 - That the number of days is the distance to the target over the daily rate, rounded up.
-- The defaults for `min_days`, `max_days` and the cap, each `Problem`'s sentence, and what the demo prints.
-- From a program that adds this package, by the scripts in test/: that the example above runs, that `plan_uncapped` can be banned, that the compiler refuses to relabel, edit or forge a plan, and that a million days with water changes can be planned.
+- The defaults for `min_days`, `max_days` and the cap, how near to its target counts as being at it, each `Problem`'s sentence, and what the demo prints.
+- From a program that adds this package, by the scripts in test/: that the example above runs, that `plan_uncapped` can be banned and has to be named in a `uses` list, that the compiler refuses to relabel, edit or forge a plan, and that a million days with water changes can be planned.
 
 `stet prove --thorough` and `stet test --thorough --scripts` check all of this.

@@ -31,6 +31,12 @@ test "a level that would fall faster than its cap is dosed to slow it" {
   expect day.end.alkalinity == 11.0 and day.dose.alkalinity == 1.5
 }
 
+test "a level is taken to be at its target only if it's within a ten-millionth of it" {
+  unused = Tank { ..steady, consumption: ions(0.0, 0.0, 0.0) }
+  day = plan_day(unused, cap, 1, ions(420.00000009, 8.00000011, 1350.0), none)
+  expect day.end == ions(420.0, 8.00000011, 1350.0)
+}
+
 test "a dose that's too large for a float is refused" {
   ocean = Tank { ..steady, liters: 1e300, strength: ions(40.0, 1e-300, 50.0) }
   expect plan_day(ocean, cap, 1, ocean.target, none) fails :dose_overflows(:alkalinity)

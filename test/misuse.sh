@@ -3,7 +3,7 @@
 set -eu
 . test/support/importer.sh
 
-# Writes a program that makes a plan with the call $1, and then runs the line $2. $3 is an import.
+# Writes a program that makes a plan with the call $1, and runs the line $2. $3 goes above main.
 write_program() {
   cat > src/main.stet <<END
 import aquarium/reef { Levels, Request, Tank }
@@ -67,6 +67,15 @@ write_program plan '_ = reef.schedule(request, one * 100)'
 is_refused not-public
 write_program plan '_ = day.plan_day(tank, one * 100, 1, one, none)' 'import aquarium/reef/day'
 is_refused not-listed
+
+# A function that lists what it uses has to name the uncapped call, and needn't name the capped one.
+helper() { echo "fn replan(request: Request) -> reef.Plan uses $1 { reef.$2(request) }"; }
+write_program plan 'plan = replan(request)' "$(helper nothing plan)"
+prints 'false 8'
+write_program plan 'plan = replan(request)' "$(helper reef.plan_uncapped plan_uncapped)"
+prints 'true 1'
+write_program plan 'plan = replan(request)' "$(helper nothing plan_uncapped)"
+is_refused missing-uses
 
 # Either ban stops the uncapped call, and leaves the capped one.
 cp package.stet unbanned
