@@ -34,9 +34,9 @@ Calcium and magnesium are in ppm, and alkalinity is in dKH. An additive's `stren
 |-|-|
 | `plan(request)` | Plans until the water changes are over and the tank is at its targets. The request's `min_days` (1) and `max_days` (365) bound the schedule's length. |
 | `plan(request, reef.daily_cap / 2)` | Plans under a lower cap. A higher one is refused. |
-| `plan_uncapped(request)` | Corrects a crash by raising each low level to its target in one day. A program can ban it, with `nobody may use aquarium/reef.plan_uncapped` in its limits. |
+| `plan_uncapped(request)` | Corrects a crash by raising each low level to its target in one day. It lifts the cap from all three ions, on every day of the plan. A program can ban it, with `nobody may use aquarium/reef.plan_uncapped` in its limits. |
 | `plan.days` | Has each day's doses in `milliliters`, and its levels at the `start`, `before_dosing` and at the `end`. |
-| `plan.days_to_target()` | Says when all three levels are first at their targets, or none if that's not within `max_days`. `days_to_target_of(ion)` says it for one. |
+| `plan.days_to_target()` | Says when all three levels are first at their targets, or none if that's not within `max_days`. `days_to_target_of(ion)` says it for one. A later water change may move them off again. |
 | `plan.pace` | Is `:capped(cap)` or `:uncapped`, by which call made the plan. |
 
 Both planning calls may fail with a `Problem`, which prints as a sentence. `plan` refuses a water change that would pass the cap by itself. demo/main.stet prints two whole schedules: build it with `stet build demo/main.stet -o tmp/demo`, and run `tmp/demo`.
@@ -54,7 +54,7 @@ Levels are floats, so the rules marked ~ allow a millionth of a ppm or a dKH for
 - Each water change is on its day, and the level before dosing is then the blend of the two waters by volume (~). It's never outside the two, so a salt mix that matches the tank leaves it exactly as it was.
 - An ion that's at its target before dosing gets a `dose` of exactly its daily consumption. Once there, it stays exactly at its target on that dose, until a water change brings in a different level. So a tank that tests at its targets gets exactly its consumption on every day of the plan, if its salt mixes match it.
 - Each day starts where the last one ended, and ends at the level that its dose and the consumption give (~). The milliliters are the dose times the volume, over the strength, and in a realistic tank, pouring them gives that dose (~).
-- Dosing never takes a level away from its target, or past it. A day ends short of the target only if it has moved a whole cap toward it (~), or the level is high and gets no dose.
+- Dosing never takes a level away from its target, or past it. A day ends short of the target only if the level is high and gets no dose, or it has moved a whole cap toward the target (~). That move counts from the start of the day or from just after its water change, so a change that goes the wrong way can cancel a day's progress.
 
 **The number of days**
 - A schedule covers `min_days` and every water change, and then stops as soon as the tank is at its targets, or at `max_days`.
@@ -69,7 +69,9 @@ Levels are floats, so the rules marked ~ allow a millionth of a ppm or a dKH for
 - Planning never panics, given the memory for its days.
 
 ### Where the proofs stop
-- Each ~ is for one day. That rounding doesn't add up over many days is only tested.
+- The cap is proved for each planned day. One day's dose and the next morning's water change can together move a level by two caps in 24 hours, and a dose that's poured all at once can pass the cap too.
+- Each ~ is for one day, and rounding can add up over many. In the tests it stays under a millionth for a whole plan.
+- A high level that nothing consumes may never get to its target, and the schedule then runs to `max_days`. Each day takes about 170 bytes, so don't use a huge `max_days` to mean "no limit".
 - In a tank that isn't realistic, it's only tested that the milliliters keep their precision.
 - The proofs are about the tank that NOTES.md describes, whose consumption is the same every day. They can't tell whether the test results are right, or the caps are safe for your corals.
 
