@@ -39,7 +39,7 @@ Calcium and magnesium are in ppm, and alkalinity is in dKH. An additive's `stren
 | `plan.days_to_target()` | Says when all three levels are first at their targets, or none if that's not within `max_days`. `days_to_target_of(ion)` says it for one. A later water change may move them off again. |
 | `plan.pace` | Is `:capped(cap)` or `:uncapped`, by which call made the plan. |
 
-Both planning calls may fail with a `Problem`, which prints as a sentence. `plan` refuses a water change that would pass the cap by itself. demo/main.stet prints two whole schedules: build it with `stet build demo/main.stet -o tmp/demo`, and run `tmp/demo`.
+Both planning calls may fail with a `Problem`, which prints as a sentence. Both refuse a target above 800 ppm of calcium, 20 dKH of alkalinity or 2,500 ppm of magnesium. `plan` refuses a water change that would pass the cap by itself. demo/main.stet prints two whole schedules: build it with `stet build demo/main.stet -o tmp/demo`, and run `tmp/demo`.
 
 ## What's proved
 Levels are floats, so the rules marked ~ allow a millionth of a ppm or a dKH for rounding. A *realistic* tank has a volume and strengths from 1e-12 to 1e12.

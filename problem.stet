@@ -25,7 +25,7 @@ pub Problem is Shown {
     match self {
       :bad_volume => "the tank's volume must be a finite number above 0"
       :bad_test_result(ion) => "the {ion.name} test result must be {level}"
-      :bad_target(ion) => "the {ion.name} target must be {level}"
+      :bad_target(ion) => "the {ion.name} target must be a number from 0 to {target_limit(ion)}"
       :bad_consumption(ion) => "the daily {ion.name} consumption must be {level}"
       :bad_strength(ion) => "the {ion.name} additive's strength must be a finite number above 0"
       :bad_cap(ion) => "the {ion.name} cap must be above 0, and no higher than daily_cap"
@@ -39,4 +39,10 @@ pub Problem is Shown {
       :dose_overflows(ion) => "the {ion.name} additive is too weak for a tank of this size"
     }
   }
+}
+
+table target_limit(ion: Ion) -> Str {
+  :calcium    => "800 ppm"
+  :alkalinity => "20 dKH"
+  :magnesium  => "2,500 ppm"
 }

@@ -3,7 +3,9 @@ fn sentence(problem: Problem) -> Text { "{problem}" }
 test sentence {
   :bad_volume                      => "the tank's volume must be a finite number above 0"
   :bad_test_result(:calcium)       => "the calcium test result must be a number from 0 to 1,000,000"
-  :bad_target(:alkalinity)         => "the alkalinity target must be a number from 0 to 1,000,000"
+  :bad_target(:calcium)            => "the calcium target must be a number from 0 to 800 ppm"
+  :bad_target(:alkalinity)         => "the alkalinity target must be a number from 0 to 20 dKH"
+  :bad_target(:magnesium)          => "the magnesium target must be a number from 0 to 2,500 ppm"
   :bad_consumption(:calcium)       => "the daily calcium consumption must be a number from 0 to 1,000,000"
   :bad_strength(:calcium)          => "the calcium additive's strength must be a finite number above 0"
   :bad_cap(:magnesium)             => "the magnesium cap must be above 0, and no higher than daily_cap"

@@ -9,7 +9,7 @@ part terms, proofs/refusals
 import ./day { is_no_cap, plan_day }
 import ./levels
 import ./problem
-import ./tank { are_levels, max_level }
+import ./tank { are_levels, is_livable, max_level }
 import ./water
 
 pub type Day = day.Day
@@ -51,6 +51,7 @@ pub type Plan { pub readonly tank: Tank, pub readonly pace: Pace, pub readonly d
   }
   claim every day in @days { day.follows_the_rules(@tank) }
   claim is_chain(@tank.tested, @days)
+  claim every ion: Ion { is_livable(@tank.target, ion) }
 
 // Plans each day's doses until the water changes are over and the tank is at its targets. For
 // sensitive corals, pass a cap that's lower than daily_cap. A higher one is refused.

@@ -110,12 +110,12 @@ test "the largest dose is planned for the largest tank and the weakest additive,
   tank = Tank {
     liters: 1e12,
     tested: ions(0.0, 0.0, 0.0),
-    target: most,
+    target: ions(800.0, 20.0, 2500.0),
     consumption: most,
     strength: ions(1e-12, 1e-12, 1e-12),
   }
 
-  expect plan_uncapped(Request { tank }).days.map(day => day.dose) == [most * 2]
+  expect plan_uncapped(Request { tank }).days.map(day => day.dose) == [most + tank.target]
 
   absurd = Tank { ..tank, strength: ions(1.0, 1.0, 1e-300) }
   expect plan_uncapped(Request { tank: absurd }) fails :dose_overflows(:magnesium)
@@ -155,4 +155,22 @@ test "a plan records which call it came from, whether or not it passed the cap" 
 test "the uncapped call still checks its request" {
   tank = Tank { ..crashed, tested: ions(300.0, F64.nan(), 1350.0) }
   expect plan_uncapped(Request { tank }) fails :bad_test_result(:alkalinity)
+}
+
+test "both calls refuse a target that no reef could live at" {
+  (tested, target, ion) = each(
+    (ions(420.0, 125.0, 1350.0), ions(420.0, 143.0, 1350.0), Ion.alkalinity),
+    (steady.tested, ions(420.0, 20.1, 1350.0), Ion.alkalinity),
+    (steady.tested, ions(801.0, 8.0, 1350.0), Ion.calcium),
+    (steady.tested, ions(420.0, 8.0, 2501.0), Ion.magnesium),
+  )
+  request = Request { tank: Tank { ..steady, tested, target } }
+  expect plan(request) fails :bad_target(named) and named == ion
+  expect plan_uncapped(request) fails :bad_target(blamed) and blamed == ion
+}
+
+test "targets at their limits are accepted, even from a test result above them" {
+  tank = Tank { ..steady, tested: ions(420.0, 25.0, 1350.0), target: ions(800.0, 20.0, 2500.0) }
+  expect plan(Request { tank }).days_to_target() == 23
+  expect plan_uncapped(Request { tank }).days_to_target() == 10
 }

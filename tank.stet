@@ -6,6 +6,9 @@ import ./problem { Problem }
 // Nothing can be more than a million parts per million. The same limit serves for dKH.
 pub const max_level = 1_000_000.0
 
+// No reef could live above these, so a higher target is a mistake, such as alkalinity in ppm.
+const max_target = Levels { calcium: 800.0, alkalinity: 20.0, magnesium: 2500.0 }
+
 pub data Tank {
   // The net volume of water, without rock and sand.
   liters: F64,
@@ -71,7 +74,7 @@ pub fn Tank.check(self) fails Problem {
   if not is_positive(@liters) { fail :bad_volume }
   for ion in Ion.all {
     if not is_level(@tested.get(ion)) { fail :bad_test_result(ion) }
-    if not is_level(@target.get(ion)) { fail :bad_target(ion) }
+    if not 0.0 <= @target.get(ion) <= max_target.get(ion) { fail :bad_target(ion) }
     if not is_level(@consumption.get(ion)) { fail :bad_consumption(ion) }
     if not is_positive(@strength.get(ion)) { fail :bad_strength(ion) }
   }
@@ -85,10 +88,19 @@ pub spec fn are_levels(levels: Levels) -> Bool {
   every ion: Ion { 0.0 <= levels.get(ion) <= 1e6 }
 }
 
+// The numbers are written out, so that a slip in max_target can't change the claims too.
+pub spec fn is_livable(target: Levels, ion: Ion) -> Bool {
+  match ion {
+    :calcium => 0.0 <= target.calcium <= 800.0
+    :alkalinity => 0.0 <= target.alkalinity <= 20.0
+    :magnesium => 0.0 <= target.magnesium <= 2500.0
+  }
+}
+
 pub spec fn Tank.is_valid(self) -> Bool {
   0.0 < @liters <= F64.max_value()
     and are_levels(@tested)
-    and are_levels(@target)
+    and (every ion: Ion { is_livable(@target, ion) })
     and are_levels(@consumption)
     and every ion: Ion { 0.0 < @strength.get(ion) <= F64.max_value() }
 }
@@ -98,7 +110,7 @@ pub spec fn Tank.has_mistake(self, problem: Problem) -> Bool {
   match problem {
     :bad_volume => not 0.0 < @liters <= F64.max_value()
     :bad_test_result(ion) => not 0.0 <= @tested.get(ion) <= 1e6
-    :bad_target(ion) => not 0.0 <= @target.get(ion) <= 1e6
+    :bad_target(ion) => not is_livable(@target, ion)
     :bad_consumption(ion) => not 0.0 <= @consumption.get(ion) <= 1e6
     :bad_strength(ion) => not 0.0 < @strength.get(ion) <= F64.max_value()
     else => false

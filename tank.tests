@@ -24,7 +24,8 @@ test "an additive is refused if a float can't hold the milliliters for 1 ppm, ev
 test "levels may be anywhere in their range" {
   level = each(0.0, 8.0, 1e6)
   levels = ions(level, level, level)
-  Tank { ..steady, tested: levels, target: levels, consumption: levels }.check()
+  target = each(ions(0.0, 0.0, 0.0), ions(8.0, 8.0, 8.0), ions(800.0, 20.0, 2500.0))
+  Tank { ..steady, tested: levels, target, consumption: levels }.check()
 }
 
 test "a level that no water could have is refused" {
@@ -43,6 +44,5 @@ test "the volume and the strengths have to be positive" {
 }
 
 test "a refusal says which number to correct" {
-  expect "{Problem.bad_target(:calcium)}"
-    == "the calcium target must be a number from 0 to 1,000,000"
+  expect "{Problem.bad_target(:calcium)}" == "the calcium target must be a number from 0 to 800 ppm"
 }
