@@ -24,15 +24,18 @@ pub data Day {
   end: Levels,
 }
 
+// Plans a day so that it leaves room under the cap for next_change, which is the next morning's.
 pub fn plan_day(
   tank: Tank,
   cap: Levels,
   number: Int,
   start: Levels,
   water_change: WaterChange?,
+  next_change: WaterChange? = none,
 ) -> Day fails Problem {
   proved require tank.is_valid() and are_levels(cap) and are_levels(start)
   proved require if water_change is some(change) { change.fits(tank.liters) }
+  proved require if next_change is some(change) { change.fits(tank.liters) }
 
   claim if succeeds { result.number == number and identical(result.start, start) }
   claim if succeeds {
@@ -63,9 +66,9 @@ pub fn plan_day(
     start
   }
 
-  calcium = move_ion(:calcium, tank, cap, start, before_dosing)
-  alkalinity = move_ion(:alkalinity, tank, cap, start, before_dosing)
-  magnesium = move_ion(:magnesium, tank, cap, start, before_dosing)
+  calcium = move_ion(:calcium, tank, cap, start, before_dosing, next_change)
+  alkalinity = move_ion(:alkalinity, tank, cap, start, before_dosing, next_change)
+  magnesium = move_ion(:magnesium, tank, cap, start, before_dosing, next_change)
 
   dose = Levels { calcium: calcium.dose, alkalinity: alkalinity.dose, magnesium: magnesium.dose }
   end = Levels { calcium: calcium.end, alkalinity: alkalinity.end, magnesium: magnesium.end }
@@ -127,12 +130,16 @@ fn is_in_reach(start: F64, level: F64, cap: F64) -> Bool { (level - start).abs()
 // One ion's part of a day.
 data Move { dose: F64, end: F64 }
 
+// One ion's part of a water change: its level in the new water, and that water's share of the tank.
+data Inflow { level: F64, share: F64 }
+
 inline fn move_ion(
   ion: Ion,
   tank: Tank,
   cap: Levels,
   start: Levels,
   before_dosing: Levels,
+  next_change: WaterChange?,
 ) -> Move {
   move_toward(
     target: tank.target.get(ion),
@@ -140,11 +147,22 @@ inline fn move_ion(
     level: before_dosing.get(ion),
     consumption: tank.consumption.get(ion),
     cap: cap.get(ion),
+    next: next_change.map(change => Inflow {
+      level: change.salt_mix.get(ion),
+      share: change.liters / tank.liters,
+    }),
   )
 }
 
 // Moves one ion from its level before dosing, as far toward its target as the day allows.
-fn move_toward(target: F64, start: F64, level: F64, consumption: F64, cap: F64) -> Move {
+fn move_toward(
+  target: F64,
+  start: F64,
+  level: F64,
+  consumption: F64,
+  cap: F64,
+  next: Inflow?,
+) -> Move {
   proved require is_level(target),
     is_level(start),
     is_level(level),
@@ -169,9 +187,26 @@ fn move_toward(target: F64, start: F64, level: F64, consumption: F64, cap: F64) 
 
   // With no dose at all, a level falls only by what's consumed.
   gap = target - level
-  step = max(min(gap, max_rise), -min(max_fall, consumption))
+  full_step = max(min(gap, max_rise), -min(max_fall, consumption))
+  step = if next is some(inflow) { hold_back(full_step, level, inflow, cap) } else { full_step }
   has_arrived = (gap - step).abs() <= rounding
   Move { dose: consumption + step, end: if has_arrived { target } else { level + step } }
+}
+
+// Shortens a day's step from this level, if the next morning's water change would go the same way
+// and the two together would pass the cap.
+fn hold_back(step: F64, level: F64, next: Inflow, cap: F64) -> F64 {
+  // The change would move a level that was held still by `pull`. It also drains its share of the
+  // step, so only the rest of the step adds to that.
+  pull = (next.level - level) * next.share
+  kept = 1.0 - next.share
+  is_same_way = (step > 0.0 and pull > 0.0) or (step < 0.0 and pull < 0.0)
+  if not is_same_way or (pull + step * kept).abs() <= cap + rounding { return step }
+
+  // If holding still isn't enough, the change is refused when its day is planned.
+  room = cap - pull.abs()
+  if room <= 0.0 { return 0.0 }
+  if step > 0.0 { room / kept } else { -room / kept }
 }
 
 // The rules for a day, which the claims are written in. Where one isn't exact, it allows a

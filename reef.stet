@@ -174,7 +174,7 @@ fn schedule(request: Request, cap: Levels) -> List<Day> fails Problem {
     if done >= min_days and now == request.tank.target { break }
     proof refusal_is_fair(request, cap, days, changes.get(done + 1))
     proof gentle_change_fits(request, cap, now, changes.get(done + 1))
-    today = plan_day(request.tank, cap, done + 1, now, changes.get(done + 1))
+    today = plan_day(request.tank, cap, done + 1, now, changes.get(done + 1), changes.get(done + 2))
     now = today.end
     days.push(today)
   }

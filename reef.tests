@@ -76,7 +76,7 @@ test "the schedule runs through the last water change, and until the tank has re
   ]
   result = plan(Request { tank: low, water_changes })
   expect result.days.filter(day => day.water_change is not none).map(day => day.number) == [2, 9]
-  expect result.days[1].before_dosing == ions(400.0, 7.5, 1200.0)
+  expect result.days[1].before_dosing == ions(390.0, 7.5, 1200.0)
   expect result.days[8..].map(day => day.end.magnesium) == [1352.0, 1351.0, 1350.0]
   expect result.days_to_target() == 4
 }
@@ -94,8 +94,12 @@ test "a water change is judged by the levels that the tank will have on its day"
   early = Request { tank: low, water_changes: [WaterChange { day: 1, liters: 50.0, salt_mix }] }
   expect plan(early) fails :change_exceeds_cap(1, :magnesium)
 
-  late = Request { tank: low, water_changes: [WaterChange { day: 2, liters: 50.0, salt_mix }] }
-  expect plan(late).days[1].before_dosing.magnesium == 1250.0
+  // Day 1 can't raise the level to meet this one, since both would be within 24 hours.
+  next = Request { tank: low, water_changes: [WaterChange { day: 2, liters: 50.0, salt_mix }] }
+  expect plan(next) fails :change_exceeds_cap(2, :magnesium)
+
+  late = Request { tank: low, water_changes: [WaterChange { day: 3, liters: 50.0, salt_mix }] }
+  expect plan(late).days[2].before_dosing.magnesium == 1250.0
 }
 
 test "a water change is judged by the cap that the keeper chose" {
