@@ -1,7 +1,7 @@
 // Checks whole plans against a tank that's simulated from the spec's words. The simulation tracks
 // the mass of each ion and pours in the planned milliliters, and calls nothing of the planner's.
 
-import reef { Ion, Levels, Plan, Request, Tank, WaterChange }
+import reef { Day, Ion, Levels, Plan, Request, Tank, WaterChange }
 
 // Floats can't hold hundredths exactly, so these bring rounding with them.
 type Percent = Int where 0 <= it <= 100
@@ -47,10 +47,11 @@ fn request_for(sample: Sample, changes: [Change]) -> Request {
   Request { tank, water_changes: water_changes.reversed(), max_days: day + 40 }
 }
 
-// Returns the widest that this ion swings on any day.
+// Returns the widest that this ion swings in any 24 hours, with each dose spread over its day.
 fn follow(plan: Plan, request: Request, ion: Ion) -> F64 {
   tank = request.tank
   var mass = tank.tested.get(ion) * tank.liters, widest = 0.0
+  var yesterday = List<F64>()
   for at, day in plan.days {
     morning = mass / tank.liters
     for change in request.water_changes.filter(each_change => each_change.day == at + 1) {
@@ -67,6 +68,16 @@ fn follow(plan: Plan, request: Request, ion: Ion) -> F64 {
     expect (day.end.get(ion) - night).abs() <= 1e-6
     expect (night - tank.target.get(ion)).abs() <= (noon - tank.target.get(ion)).abs() + 1e-6
     widest = max(widest, max(morning, max(noon, night)) - min(morning, min(noon, night)))
+
+    // Each of today's hours is compared with the same hour yesterday, and with all those since.
+    today = List.filled_by(25, hour => noon + (night - noon) * F64(hour) / 24.0)
+    for hour, level in today {
+      for earlier in yesterday.last_items(25 - hour) {
+        widest = max(widest, (level - earlier).abs())
+      }
+    }
+
+    yesterday = today
   }
 
   widest
@@ -158,4 +169,69 @@ test "small water changes are accepted under a lower cap, and the tank keeps to 
 
   plan = reef.plan(request, cap)
   for ion in Ion.all { expect follow(plan, request, ion) <= cap.get(ion) + 1e-6 }
+}
+
+// Returns where a day should end, from the ticket's words. It searches, and solves for nothing.
+fn best_end(request: Request, day: Day, ion: Ion, cap: F64) -> F64 {
+  tank = request.tank
+  (start, level) = (day.start.get(ion), day.before_dosing.get(ion))
+  lowest = max(max(start, level) - cap, level - tank.consumption.get(ion))
+  full = max(lowest, min(tank.target.get(ion), min(start, level) + cap))
+
+  change =
+    request.water_changes.first_where(listed => listed.day == day.number + 1) else return full
+  is_same_way = (change.salt_mix.get(ion) - full) * (full - level) > 0.0
+  if not is_same_way { return full }
+
+  var near = level, far = full
+  for _ in 0..60 {
+    middle = (near + far) / 2.0
+    if (after(change, tank, ion, middle) - level).abs() <= cap + 1e-9 {
+      near = middle
+    } else {
+      far = middle
+    }
+  }
+
+  near
+}
+
+fn after(change: WaterChange, tank: Tank, ion: Ion, level: F64) -> F64 {
+  (level * (tank.liters - change.liters) + change.salt_mix.get(ion) * change.liters) / tank.liters
+}
+
+test "a level is held back only as far as the cap needs, and a refused change really passes it" (
+  sample: Sample,
+  changes: List<Change>,
+  lower: Mix,
+) {
+  cap = lower.between(caps / 2, caps)
+  var request = request_for(sample, changes)
+  loop {
+    plan = reef.plan(request, cap) catch :change_exceeds_cap(day, ion) {
+      // Without this change and the later ones, the plan shows how the day before would begin.
+      water_changes = request.water_changes.filter(listed => listed.day < day)
+      earlier = reef.plan(Request { ..request, water_changes, min_days: day }, cap)
+      morning = if day == 1 {
+        request.tank.tested.get(ion)
+      } else {
+        best_end(request, earlier.days[day - 2], ion, cap.get(ion))
+      }
+
+      edit change = request.water_changes.first_where(listed => listed.day == day)
+        else panic("it names a change")
+      expect (after(change, earlier.tank, ion, morning) - morning).abs() > cap.get(ion)
+      change.liters /= 2.0
+      continue
+    }
+
+    for ion in Ion.all {
+      expect follow(plan, request, ion) <= cap.get(ion) + 1e-6
+      for day in plan.days {
+        expect (day.end.get(ion) - best_end(request, day, ion, cap.get(ion))).abs() <= 1e-6
+      }
+    }
+
+    return
+  }
 }
