@@ -1,9 +1,11 @@
 // Works out one day of a schedule.
 
+part proofs/holding_back
+
 import ./levels { Ion, Levels, is_between }
 import ./problem { Problem }
 import ./tank { Milliliters, Tank, are_levels, is_level }
-import ./water { WaterChange }
+import ./water { WaterChange, mix }
 
 // Floats round, so ten steps of 0.1 fall just short of 1. A difference this small is ignored, or a
 // plan could spend a further day on it, or refuse a water change that's exactly at the cap.
@@ -39,11 +41,16 @@ pub fn plan_day(
 
   claim if succeeds { result.number == number and identical(result.start, start) }
   claim if succeeds {
-    identical(result.water_change, water_change) and are_levels(result.end)
+    identical(result.water_change, water_change)
+      and are_levels(result.before_dosing)
+      and are_levels(result.end)
   }
 
   claim if succeeds { result.keeps_within(cap) }
-  claim if succeeds { result.loses_no_time(tank.target, cap) }
+  claim if succeeds { result.leaves_room_for(next_change, tank, cap) }
+  claim if succeeds { result.has_room_for_its_change(tank, cap) }
+  claim if succeeds { result.loses_no_time(tank, cap, next_change) }
+  claim if succeeds and is_no_cap(cap) { result.loses_no_time(tank, cap, none) }
   claim if succeeds and is_no_cap(cap) { result.leaves_nothing_low(tank.target) }
   claim if succeeds { result.has_no_negative_dose() }
   claim if succeeds { result.blends_by_volume(tank) }
@@ -99,6 +106,12 @@ fn blend_within(
       and change.blends(start, tank_liters, result)
       and change.blends_exactly(start, result)
       and every ion: Ion { is_in_reach(start.get(ion), result.get(ion), cap.get(ion)) }
+  }
+
+  claim if succeeds {
+    every ion: Ion {
+      (result.get(ion) - change.level_after(start, tank_liters, ion)).abs() <= 1e-8
+    }
   }
 
   claim if fails problem {
@@ -169,16 +182,53 @@ fn move_toward(
     is_level(consumption),
     is_level(cap)
   proved require (level - start).abs() <= cap + rounding
+  proved require if next is some(inflow) { inflow.is_valid() }
 
   claim 0.0 <= result.dose <= 3e6
   claim are_within(start, level, result.end, cap)
   claim result.end == target
     or (result.end > target and result.dose == 0.0)
     or uses_up(start, level, result.end, target, cap)
+    or (cap < 1e6
+      and next is some(inflow)
+      and must_hold_back(level, result.end, target, inflow.level, inflow.share, cap))
+  claim if next is some(inflow) {
+    leaves_room(level, result.end, mix(result.end, inflow.level, inflow.share), cap)
+  }
+
   claim if cap == 1e6 { result.end >= target }
   claim is_between(result.end, level, target)
   claim (level + result.dose - consumption - result.end).abs() <= 1e-6
   claim if level == target { result.dose == consumption }
+
+  full_step = step_toward(target, start, level, consumption, cap)
+  step = if next is some(inflow) { hold_back(full_step, level, inflow, cap) } else { full_step }
+  end = end_of_step(step, level, target)
+  proof dose_gives_the_step(level, end, step, consumption)
+  proof shorter_step_keeps_within(start, level, end, full_step, step, cap)
+  proof full_step_loses_no_time(start, level, end, target, full_step, consumption, cap)
+  proof if next is some(inflow) {
+    held_step_leaves_room(level, end, step, inflow, cap)
+    held_step_loses_no_time(level, end, target, full_step, step, inflow, cap)
+  }
+
+  Move { dose: consumption + step, end }
+}
+
+// Returns how far the level can move toward its target under this day's own cap.
+fn step_toward(target: F64, start: F64, level: F64, consumption: F64, cap: F64) -> F64 {
+  proved require is_level(target),
+    is_level(start),
+    is_level(level),
+    is_level(consumption),
+    is_level(cap)
+  proved require (level - start).abs() <= cap + rounding
+
+  claim is_between(result, 0.0, target - level) and result >= -consumption
+  claim result.abs() <= cap
+  claim (level - start + result).abs() <= cap + 2e-7
+  claim is_full_step(result, start, level, target, consumption, cap)
+  claim if cap == 1e6 { target - level - result <= 1e-8 }
 
   // What a water change has moved comes out of the cap in that direction.
   shift = level - start
@@ -186,16 +236,29 @@ fn move_toward(
   max_fall = max(cap + min(shift, 0.0), 0.0)
 
   // With no dose at all, a level falls only by what's consumed.
-  gap = target - level
-  full_step = max(min(gap, max_rise), -min(max_fall, consumption))
-  step = if next is some(inflow) { hold_back(full_step, level, inflow, cap) } else { full_step }
-  has_arrived = (gap - step).abs() <= rounding
-  Move { dose: consumption + step, end: if has_arrived { target } else { level + step } }
+  max(min(target - level, max_rise), -min(max_fall, consumption))
+}
+
+// Returns where a step toward the target ends, which is at the target if only rounding is left.
+fn end_of_step(step: F64, level: F64, target: F64) -> F64 {
+  proved require is_level(level), is_level(target), is_between(step, 0.0, target - level)
+
+  claim is_between(result, level, target)
+  claim (result - level - step).abs() <= 1.1e-7
+  claim if (target - level - step).abs() <= rounding { result == target }
+
+  if (target - level - step).abs() <= rounding { target } else { level + step }
 }
 
 // Shortens a day's step from this level, if the next morning's water change would go the same way
 // and the two together would pass the cap.
 fn hold_back(step: F64, level: F64, next: Inflow, cap: F64) -> F64 {
+  proved require is_level(level), is_level(cap), step.abs() <= cap, next.is_valid()
+
+  claim is_between(result, 0.0, step)
+  claim next.has_room_after(level, result, cap)
+  claim result == step or next.cuts_short(level, step, result, cap)
+
   // The change would move a level that was held still by `pull`. It also drains its share of the
   // step, so only the rest of the step adds to that.
   pull = (next.level - level) * next.share
@@ -223,18 +286,49 @@ spec fn are_within(a: F64, b: F64, c: F64, cap: F64) -> Bool {
   (a - b).abs() <= cap + 1e-6 and (b - c).abs() <= cap + 1e-6 and (a - c).abs() <= cap + 1e-6
 }
 
-// A level stops short of its target only if the cap is used up, or it's high and gets no dose.
-pub spec fn Day.loses_no_time(self, target: Levels, cap: Levels) -> Bool {
+// The cap also covers the time from this day's dosing to just after the next morning's change.
+pub spec fn Day.leads_safely_into(self, next: Day, cap: Levels) -> Bool {
   every ion: Ion {
-    @end.get(ion) == target.get(ion)
-      or (@end.get(ion) > target.get(ion) and @dose.get(ion) == 0.0)
-      or uses_up(
-        @start.get(ion),
-        @before_dosing.get(ion),
-        @end.get(ion),
-        target.get(ion),
-        cap.get(ion),
-      )
+    are_within(@before_dosing.get(ion), @end.get(ion), next.before_dosing.get(ion), cap.get(ion))
+  }
+}
+
+// A level stops short of its target only if the cap is used up, or it's high and gets no dose, or
+// the next morning's water change needs the rest of the cap.
+pub spec fn Day.loses_no_time(self, tank: Tank, cap: Levels, next_change: WaterChange?) -> Bool {
+  every ion: Ion {
+    level = @before_dosing.get(ion)
+    end = @end.get(ion)
+    target = tank.target.get(ion)
+    end == target
+      or (end > target and @dose.get(ion) == 0.0)
+      or uses_up(@start.get(ion), level, end, target, cap.get(ion))
+      or (next_change is some(change)
+        and must_hold_back(
+          level,
+          end,
+          target,
+          change.salt_mix.get(ion),
+          change.liters / tank.liters,
+          cap.get(ion),
+        ))
+  }
+}
+
+// The day's move and the change come to a whole cap in the target's direction, and going on to the
+// target would pass it. That last part rules out holding back for a change of all the water.
+spec fn must_hold_back(
+  level: F64,
+  end: F64,
+  target: F64,
+  fresh: F64,
+  share: F64,
+  cap: F64,
+) -> Bool {
+  if end < target {
+    mix(end, fresh, share) - level >= cap - 1e-6 and mix(target, fresh, share) - level > cap + 1e-8
+  } else {
+    level - mix(end, fresh, share) >= cap - 1e-6 and level - mix(target, fresh, share) > cap + 1e-8
   }
 }
 

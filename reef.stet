@@ -43,11 +43,12 @@ pub type Plan { pub readonly tank: Tank, pub readonly pace: Pace, pub readonly d
   claim if @pace is :capped(cap) {
     (every ion: Ion { is_allowed(cap, ion) }) and every day in @days { day.keeps_within(cap) }
   }
-  claim every day in @days {
-    day.loses_no_time(@tank.target, if @pace is :capped(cap) { cap } else { no_cap })
-  }
+  claim if @pace is :capped(cap) { is_safe_overnight(@days, cap) }
+  claim if @pace is :capped(cap) { lose_no_time(@days, @tank, cap, none) }
   claim if @pace is :uncapped {
-    every day in @days { day.leaves_nothing_low(@tank.target) }
+    every day in @days {
+      day.loses_no_time(@tank, no_cap, none) and day.leaves_nothing_low(@tank.target)
+    }
   }
   claim every day in @days { day.follows_the_rules(@tank) }
   claim is_chain(@tank.tested, @days)
@@ -139,8 +140,10 @@ fn schedule(request: Request, cap: Levels) -> List<Day> fails Problem {
     every day in result { day.follows_the_rules(request.tank) }
   }
 
-  claim if succeeds {
-    every day in result { day.loses_no_time(request.tank.target, cap) }
+  claim if succeeds { is_safe_overnight(result, cap) }
+  claim if succeeds { lose_no_time(result, request.tank, cap, none) }
+  claim if succeeds and is_no_cap(cap) {
+    every day in result { day.loses_no_time(request.tank, cap, none) }
   }
 
   claim if succeeds and is_no_cap(cap) {
@@ -169,12 +172,20 @@ fn schedule(request: Request, cap: Levels) -> List<Day> fails Problem {
     invariant days.size == done and are_levels(now)
     invariant identical(now, levels_after(request.tank.tested, days, done))
     invariant holds_steady(days, request)
+    invariant is_safe_overnight(days, cap)
+    invariant if done > 0 { are_levels(days[done - 1].before_dosing) }
+    invariant lose_no_time(days, request.tank, cap, changes.get(done + 1))
+    invariant if done > 0 {
+      days[done - 1].leaves_room_for(changes.get(done + 1), request.tank, cap)
+    }
+
     invariant every ion: Ion { request.spans(ion, now.get(ion)) }
 
     if done >= min_days and now == request.tank.target { break }
     proof refusal_is_fair(request, cap, days, changes.get(done + 1))
     proof gentle_change_fits(request, cap, now, changes.get(done + 1))
     today = plan_day(request.tank, cap, done + 1, now, changes.get(done + 1), changes.get(done + 2))
+    proof if done > 0 { day.room_is_enough(days[done - 1], today, request.tank, cap) }
     now = today.end
     days.push(today)
   }

@@ -17,6 +17,21 @@ spec fn is_chain(tested: Levels, days: [Day]) -> Bool {
   }
 }
 
+spec fn is_safe_overnight(days: [Day], cap: Levels) -> Bool {
+  every at in 1..days.size { days[at - 1].leads_safely_into(days[at], cap) }
+}
+
+// Each day is judged by the next one's water change, and the last by the one that's `upcoming`.
+spec fn lose_no_time(days: [Day], tank: Tank, cap: Levels, upcoming: WaterChange?) -> Bool {
+  every at, day in days {
+    day.loses_no_time(
+      tank,
+      cap,
+      if at + 1 < days.size { days[at + 1].water_change } else { upcoming },
+    )
+  }
+}
+
 // The numbers are written out, so that a slip in daily_cap can't change the claims too.
 spec fn is_allowed(cap: Levels, ion: Ion) -> Bool {
   match ion {
@@ -53,7 +68,9 @@ spec fn Request.passes_cap_on(self, day: Int, ion: Ion, cap: Levels) -> Bool {
 spec fn Request.passes_cap_after(self, earlier: [Day], day: Int, ion: Ion, cap: Levels) -> Bool {
   morning = levels_after(@tank.tested, earlier, earlier.size)
   day == earlier.size + 1 and @begins_with(earlier, cap) and any change in @water_changes {
-    change.day == day and change.swing(morning, @tank.liters, ion) > cap.get(ion)
+    change.day == day
+      and lose_no_time(earlier, @tank, cap, some(change))
+      and change.swing(morning, @tank.liters, ion) > cap.get(ion)
   }
 }
 
@@ -61,11 +78,8 @@ spec fn Request.begins_with(self, days: [Day], cap: Levels) -> Bool {
   opaque
 
   is_chain(@tank.tested, days)
-    and (every day in days {
-      day.keeps_within(cap)
-        and day.loses_no_time(@tank.target, cap)
-        and day.follows_the_rules(@tank)
-    })
+    and (every day in days { day.keeps_within(cap) and day.follows_the_rules(@tank) })
+    and is_safe_overnight(days, cap)
     and has_changes_so_far(days, @water_changes)
 }
 

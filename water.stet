@@ -69,6 +69,10 @@ internal fn WaterChange.blend(self, start: Levels, tank_liters: F64) -> Levels {
   claim @blends(start, tank_liters, result)
   claim @blends_exactly(start, result)
   claim every ion: Ion {
+    (result.get(ion) - @level_after(start, tank_liters, ion)).abs() <= 1e-8
+  }
+
+  claim every ion: Ion {
     (result.get(ion) - start.get(ion)).abs() <= @swing(start, tank_liters, ion) + 1e-8
   }
 
@@ -141,6 +145,13 @@ pub spec fn WaterChange.swing(self, levels: Levels, tank_liters: F64, ion: Ion) 
   (@salt_mix.get(ion) - levels.get(ion)).abs() * (@liters / tank_liters)
 }
 
+// Where this change takes an ion, in a tank with these levels.
+pub spec fn WaterChange.level_after(self, levels: Levels, tank_liters: F64, ion: Ion) -> F64 {
+  mix(levels.get(ion), @salt_mix.get(ion), @liters / tank_liters)
+}
+
+pub spec fn mix(tank: F64, fresh: F64, share: F64) -> F64 { tank + (fresh - tank) * share }
+
 spec fn is_blend(level: F64, tank: F64, fresh: F64, share: F64) -> Bool {
   (level - (tank * (1.0 - share) + fresh * share)).abs() <= 1e-6
 }
@@ -152,6 +163,8 @@ proof fn mixing_is_by_share(tank: F64, fresh: F64, share: F64) {
   claim is_blend(min(max(mixed, min(tank, fresh)), max(tank, fresh)), tank, fresh, share)
   claim (min(max(mixed, min(tank, fresh)), max(tank, fresh)) - tank).abs()
     <= (fresh - tank).abs() * share + 1e-8
+  claim (min(max(mixed, min(tank, fresh)), max(tank, fresh)) - mix(tank, fresh, share)).abs()
+    <= 1e-8
 }
 
 pub proof fn nearer_water_swings_less(

@@ -1,0 +1,219 @@
+// The terms and lemmas that show how one day makes room for the next morning's water change.
+
+part of day
+
+spec fn Inflow.is_valid(self) -> Bool { is_level(@level) and 0.0 <= @share <= 1.0 }
+
+// How far a level is from where it began, after this step and then this inflow.
+spec fn Inflow.swing_after(self, level: F64, step: F64) -> F64 {
+  (@level - level) * @share + step * (1.0 - @share)
+}
+
+// If the next morning's change keeps to the cap by itself, it does so with this day's move too.
+pub spec fn Day.leaves_room_for(self, next_change: WaterChange?, tank: Tank, cap: Levels) -> Bool {
+  if next_change is some(change) {
+    every ion: Ion {
+      leaves_room(
+        @before_dosing.get(ion),
+        @end.get(ion),
+        change.level_after(@end, tank.liters, ion),
+        cap.get(ion),
+      )
+    }
+  }
+}
+
+spec fn leaves_room(level: F64, end: F64, after: F64, cap: F64) -> Bool {
+  if (after - end).abs() <= cap + 2e-7 { (after - level).abs() <= cap + 8e-7 }
+}
+
+// This is more exact than keeps_within and blends_by_volume, so that two days' rounding together
+// stays under a millionth.
+pub spec fn Day.has_room_for_its_change(self, tank: Tank, cap: Levels) -> Bool {
+  if @water_change is some(change) {
+    every ion: Ion {
+      is_in_reach(@start.get(ion), @before_dosing.get(ion), cap.get(ion))
+        and (@before_dosing.get(ion) - change.level_after(@start, tank.liters, ion)).abs() <= 1e-8
+    }
+  }
+}
+
+// The step and the inflow together go no further than the cap, or than the inflow does by itself.
+spec fn Inflow.has_room_after(self, level: F64, step: F64, cap: F64) -> Bool {
+  swing = @swing_after(level, step)
+  swing.abs() <= cap + 1.1e-7 or swing.abs() <= (swing - step).abs() + 1.1e-7
+}
+
+// The full step would pass the cap, and the shorter one still gets to it.
+spec fn Inflow.cuts_short(self, level: F64, full_step: F64, step: F64, cap: F64) -> Bool {
+  cap < 1e6
+    and if full_step > 0.0 {
+      @swing_after(level, full_step) > cap + 9e-8 and @swing_after(level, step) >= cap - 1e-8
+    } else {
+      full_step < 0.0
+        and @swing_after(level, full_step) < -cap - 9e-8
+        and @swing_after(level, step) <= -cap + 1e-8
+    }
+}
+
+// The step gets to the target, or takes no dose, or uses up the cap.
+spec fn is_full_step(
+  step: F64,
+  start: F64,
+  level: F64,
+  target: F64,
+  consumption: F64,
+  cap: F64,
+) -> Bool {
+  step == target - level
+    or (target < level and step == -consumption)
+    or (target > level and (step >= cap or level - start + step >= cap - 1e-8))
+    or (target < level and (step <= -cap or level - start + step <= -cap + 1e-8))
+}
+
+proof fn shorter_step_keeps_within(
+  start: F64,
+  level: F64,
+  end: F64,
+  full_step: F64,
+  step: F64,
+  cap: F64,
+) {
+  require is_level(start), is_level(level), is_level(end), is_level(cap)
+  require (level - start).abs() <= cap + rounding, full_step.abs() <= cap
+  require (level - start + full_step).abs() <= cap + 2e-7
+  require is_between(step, 0.0, full_step), (end - level - step).abs() <= 1.1e-7
+
+  claim are_within(start, level, end, cap)
+}
+
+proof fn full_step_loses_no_time(
+  start: F64,
+  level: F64,
+  end: F64,
+  target: F64,
+  step: F64,
+  consumption: F64,
+  cap: F64,
+) {
+  require is_level(start), is_level(level), is_level(target), is_level(consumption), is_level(cap)
+  require is_full_step(step, start, level, target, consumption, cap),
+    step.abs() <= cap,
+    is_between(end, level, target)
+
+  claim if step != target - level and (end - level - step).abs() <= 1.1e-7 {
+    end == target
+      or (end > target and consumption + step == 0.0)
+      or uses_up(start, level, end, target, cap)
+  }
+}
+
+proof fn held_step_leaves_room(level: F64, end: F64, step: F64, next: Inflow, cap: F64) {
+  require is_level(level), is_level(end), is_level(cap), next.is_valid(), step.abs() <= cap
+  require (end - level - step).abs() <= 1.1e-7, next.has_room_after(level, step, cap)
+
+  claim leaves_room(level, end, mix(end, next.level, next.share), cap)
+
+  swing_has_two_parts(level, end, step, next)
+}
+
+proof fn held_step_loses_no_time(
+  level: F64,
+  end: F64,
+  target: F64,
+  full_step: F64,
+  step: F64,
+  next: Inflow,
+  cap: F64,
+) {
+  require is_level(level), is_level(target), is_level(cap), next.is_valid()
+  require is_between(end, level, target), (end - level - step).abs() <= 1.1e-7
+  require is_between(full_step, 0.0, target - level), is_between(step, 0.0, full_step)
+
+  claim if next.cuts_short(level, full_step, step, cap) and end != target {
+    must_hold_back(level, end, target, next.level, next.share, cap)
+  }
+
+  swing_has_two_parts(level, end, step, next)
+  swing_grows_with_the_step(level, target, full_step, next)
+  prove full_step.abs() <= 1.1e6 and step.abs() <= 1.1e6
+  prove if full_step > 0.0 { level < target }
+  prove if full_step < 0.0 { level > target }
+  swing_is_small(level, step, next)
+  swing_is_small(level, full_step, next)
+}
+
+proof fn swing_has_two_parts(level: F64, end: F64, step: F64, next: Inflow) {
+  require is_level(level), is_level(end), next.is_valid(), (end - level - step).abs() <= 1.1e-7
+
+  claim (mix(end, next.level, next.share) - level - next.swing_after(level, step)).abs() <= 1.2e-7
+}
+
+proof fn swing_grows_with_the_step(level: F64, target: F64, step: F64, next: Inflow) {
+  require is_level(level), is_level(target), next.is_valid(), is_between(step, 0.0, target - level)
+
+  claim if step > 0.0 {
+    mix(target, next.level, next.share) - level >= next.swing_after(level, step) - 1e-8
+  }
+
+  claim if step < 0.0 {
+    mix(target, next.level, next.share) - level <= next.swing_after(level, step) + 1e-8
+  }
+}
+
+pub proof fn room_is_enough(first: Day, second: Day, tank: Tank, cap: Levels) {
+  require are_levels(cap),
+    are_levels(first.before_dosing),
+    are_levels(first.end),
+    are_levels(second.before_dosing),
+    identical(second.start, first.end)
+  require first.keeps_within(cap), first.leaves_room_for(second.water_change, tank, cap)
+  require second.keeps_within(cap),
+    second.has_room_for_its_change(tank, cap),
+    second.blends_by_volume(tank)
+
+  claim first.leads_safely_into(second, cap)
+
+  prove every ion: Ion {
+    are_within(
+      first.before_dosing.get(ion),
+      first.end.get(ion),
+      second.before_dosing.get(ion),
+      cap.get(ion),
+    )
+  } by {
+    if second.water_change is some(change) {
+      rounding_stays_small(
+        first.before_dosing.get(ion),
+        first.end.get(ion),
+        change.level_after(first.end, tank.liters, ion),
+        second.before_dosing.get(ion),
+        cap.get(ion),
+      )
+    }
+  }
+}
+
+proof fn rounding_stays_small(level: F64, end: F64, after: F64, blended: F64, cap: F64) {
+  require is_level(level), is_level(end), is_level(blended), is_level(cap)
+  require leaves_room(level, end, after, cap),
+    is_in_reach(end, blended, cap),
+    (blended - after).abs() <= 1e-8
+
+  claim (level - blended).abs() <= cap + 1e-6
+}
+
+proof fn swing_is_small(level: F64, step: F64, next: Inflow) {
+  require is_level(level), step.abs() <= 1.1e6, next.is_valid()
+
+  claim next.swing_after(level, step).abs() <= 3e6
+}
+
+proof fn dose_gives_the_step(level: F64, end: F64, step: F64, consumption: F64) {
+  require is_level(level),
+    is_level(end),
+    is_level(consumption),
+    (end - level - step).abs() <= 1.1e-7
+
+  claim (level + (consumption + step) - consumption - end).abs() <= 1e-6
+}
