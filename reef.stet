@@ -4,12 +4,12 @@ pub module
 
 must not panic
 
-part terms, proofs/refusals
+part terms, proofs/hours, proofs/refusals
 
 import ./day { is_no_cap, plan_day }
 import ./levels
 import ./problem
-import ./tank { are_levels, is_livable, max_level }
+import ./tank { are_levels, is_level, is_livable, max_level }
 import ./water
 
 pub type Day = day.Day
@@ -51,6 +51,7 @@ pub type Plan { pub readonly tank: Tank, pub readonly pace: Pace, pub readonly d
     }
   }
   claim every day in @days { day.follows_the_rules(@tank) }
+  claim every day in @days { are_levels(day.before_dosing) and are_levels(day.end) }
   claim is_chain(@tank.tested, @days)
   claim every ion: Ion { is_livable(@tank.target, ion) }
 
@@ -150,6 +151,10 @@ fn schedule(request: Request, cap: Levels) -> List<Day> fails Problem {
     every day in result { day.leaves_nothing_low(request.tank.target) }
   }
 
+  claim if succeeds {
+    every day in result { are_levels(day.before_dosing) and are_levels(day.end) }
+  }
+
   claim if succeeds { is_chain(request.tank.tested, result) }
   claim if succeeds { is_long_enough(result, request) }
   claim if succeeds { is_no_longer_than_needed(result, request) }
@@ -204,4 +209,39 @@ pub proof fn stays_at_target(planned: Plan, ion: Ion, from: Int, to: Int) {
   claim every at in from..to { planned.days[at].is_steady(planned.tank, ion) }
 
   if to > from { stays_at_target(planned, ion, from, to - 1) }
+}
+
+// If each dose is spread evenly over its day, two moments that are up to 24 hours apart have levels
+// within the cap of each other. `from` and `to` say how much of a day has gone, from 0 to 1.
+pub proof fn any_24_hours_keep_the_cap(planned: Plan, at: Int, ion: Ion, from: F64, to: F64) {
+  require 0 <= at < planned.days.size, 0.0 <= from <= 1.0, 0.0 <= to <= 1.0
+
+  spec first = level_during(planned.days[at], ion, from)
+  claim if planned.pace is :capped(cap) {
+    (level_during(planned.days[at], ion, to) - first).abs() <= cap.get(ion) + 2e-6
+  }
+
+  claim if planned.pace is :capped(cap) and at + 1 < planned.days.size and to <= from {
+    (level_during(planned.days[at + 1], ion, to) - first).abs() <= cap.get(ion) + 2e-6
+  }
+
+  if planned.pace is :capped(cap) {
+    today = planned.days[at]
+    one_day_is_within(today.before_dosing.get(ion), today.end.get(ion), from, to, cap.get(ion))
+    if at + 1 < planned.days.size and to <= from {
+      tomorrow = planned.days[at + 1]
+      prove today.leads_safely_into(tomorrow, cap)
+        and tomorrow.keeps_within(cap)
+        and identical(tomorrow.start, today.end)
+      two_days_are_within(
+        today.before_dosing.get(ion),
+        today.end.get(ion),
+        tomorrow.before_dosing.get(ion),
+        tomorrow.end.get(ion),
+        from,
+        to,
+        cap.get(ion),
+      )
+    }
+  }
 }

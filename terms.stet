@@ -21,6 +21,13 @@ spec fn is_safe_overnight(days: [Day], cap: Levels) -> Bool {
   every at in 1..days.size { days[at - 1].leads_safely_into(days[at], cap) }
 }
 
+// An ion's level once this part of the day has gone, if the dose is spread evenly over it.
+spec fn level_during(today: Day, ion: Ion, gone: F64) -> F64 {
+  partway(today.before_dosing.get(ion), today.end.get(ion), gone)
+}
+
+spec fn partway(from: F64, to: F64, gone: F64) -> F64 { from + (to - from) * gone }
+
 // Each day is judged by the next one's water change, and the last by the one that's `upcoming`.
 spec fn lose_no_time(days: [Day], tank: Tank, cap: Levels, upcoming: WaterChange?) -> Bool {
   every at, day in days {
