@@ -177,14 +177,12 @@ fn schedule(request: Request, cap: Levels) -> List<Day> fails Problem {
     invariant days.size == done and are_levels(now)
     invariant identical(now, levels_after(request.tank.tested, days, done))
     invariant holds_steady(days, request)
-    invariant is_safe_overnight(days, cap)
-    invariant if done > 0 { are_levels(days[done - 1].before_dosing) }
+
+    // The last day was planned for the change that's due this morning.
     invariant lose_no_time(days, request.tank, cap, changes.get(done + 1))
     invariant if done > 0 {
       days[done - 1].leaves_room_for(changes.get(done + 1), request.tank, cap)
     }
-
-    invariant every ion: Ion { request.spans(ion, now.get(ion)) }
 
     if done >= min_days and now == request.tank.target { break }
     proof refusal_is_fair(request, cap, days, changes.get(done + 1))

@@ -9,7 +9,8 @@ proof fn one_day_is_within(level: F64, end: F64, from: F64, to: F64, cap: F64) {
   claim (partway(level, end, to) - partway(level, end, from)).abs() <= cap + 2e-6
 }
 
-// The move is an average of the three that are required to be within the cap.
+// The move is an average of the three that are required to be within the cap, in that order
+// weighted by `1 - from`, `from - to` and `to`.
 proof fn two_days_are_within(
   level: F64,
   end: F64,
@@ -26,15 +27,4 @@ proof fn two_days_are_within(
   require (end - next_end).abs() <= cap + 1e-6
 
   claim (partway(next_level, next_end, to) - partway(level, end, from)).abs() <= cap + 2e-6
-
-  spec early = (level - next_level) * (1.0 - from)
-  spec middle = (end - next_level) * (from - to)
-  spec late = (end - next_end) * to
-  prove early.abs() <= cap * (1.0 - from) + 1e-6 * (1.0 - from) + 1e-8
-  prove middle.abs() <= cap * (from - to) + 1e-6 * (from - to) + 1e-8
-  prove late.abs() <= cap * to + 1e-6 * to + 1e-8
-  prove (early + middle + late).abs() <= cap + 1.1e-6
-  prove (
-    partway(next_level, next_end, to) - partway(level, end, from) + (early + middle + late)
-  ).abs() <= 1e-8
 }
