@@ -29,6 +29,7 @@ pub data Day {
 // Plans a day so that it leaves room under the cap for next_change, which is the next morning's.
 pub fn plan_day(
   tank: Tank,
+  ceiling: Levels,
   cap: Levels,
   number: Int,
   start: Levels,
@@ -36,6 +37,7 @@ pub fn plan_day(
   next_change: WaterChange? = none,
 ) -> Day fails Problem {
   proved require tank.is_valid() and are_levels(cap) and are_levels(start)
+  proved require every ion: Ion { tank.allows_ceiling(ceiling, ion) }
   proved require if water_change is some(change) { change.fits(tank.liters) }
   proved require if next_change is some(change) { change.fits(tank.liters) }
 
@@ -73,9 +75,9 @@ pub fn plan_day(
     start
   }
 
-  calcium = move_ion(:calcium, tank, cap, start, before_dosing, next_change)
-  alkalinity = move_ion(:alkalinity, tank, cap, start, before_dosing, next_change)
-  magnesium = move_ion(:magnesium, tank, cap, start, before_dosing, next_change)
+  calcium = move_ion(:calcium, tank, ceiling, cap, start, before_dosing, next_change)
+  alkalinity = move_ion(:alkalinity, tank, ceiling, cap, start, before_dosing, next_change)
+  magnesium = move_ion(:magnesium, tank, ceiling, cap, start, before_dosing, next_change)
 
   dose = Levels { calcium: calcium.dose, alkalinity: alkalinity.dose, magnesium: magnesium.dose }
   end = Levels { calcium: calcium.end, alkalinity: alkalinity.end, magnesium: magnesium.end }
@@ -149,6 +151,7 @@ data Inflow { level: F64, share: F64 }
 inline fn move_ion(
   ion: Ion,
   tank: Tank,
+  ceiling: Levels,
   cap: Levels,
   start: Levels,
   before_dosing: Levels,
@@ -156,6 +159,7 @@ inline fn move_ion(
 ) -> Move {
   move_toward(
     target: tank.target.get(ion),
+    ceiling: ceiling.get(ion),
     start: start.get(ion),
     level: before_dosing.get(ion),
     consumption: tank.consumption.get(ion),
@@ -170,6 +174,7 @@ inline fn move_ion(
 // Moves one ion from its level before dosing, as far toward its target as the day allows.
 fn move_toward(
   target: F64,
+  ceiling: F64,
   start: F64,
   level: F64,
   consumption: F64,
@@ -182,6 +187,7 @@ fn move_toward(
     is_level(consumption),
     is_level(cap)
   proved require (level - start).abs() <= cap + rounding
+  proved require target <= ceiling <= 1e6
   proved require if next is some(inflow) { inflow.is_valid() }
 
   claim 0.0 <= result.dose <= 3e6
@@ -203,7 +209,7 @@ fn move_toward(
 
   full_step = step_toward(target, start, level, consumption, cap)
   step = if next is some(inflow) { hold_back(full_step, level, inflow, cap) } else { full_step }
-  end = end_of_step(step, level, target)
+  end = end_of_step(step, level, target, ceiling)
   proof dose_gives_the_step(level, end, step, consumption)
   proof shorter_step_keeps_within(start, level, end, full_step, step, cap)
   proof full_step_loses_no_time(start, level, end, target, full_step, consumption, cap)
@@ -239,15 +245,18 @@ fn step_toward(target: F64, start: F64, level: F64, consumption: F64, cap: F64) 
   max(min(target - level, max_rise), -min(max_fall, consumption))
 }
 
-// Returns where a step toward the target ends, which is at the target if only rounding is left.
-fn end_of_step(step: F64, level: F64, target: F64) -> F64 {
+// Returns where a step toward the target ends, which is at the target or the ceiling if only
+// rounding is left to get there.
+fn end_of_step(step: F64, level: F64, target: F64, ceiling: F64) -> F64 {
   proved require is_level(level), is_level(target), is_between(step, 0.0, target - level)
+  proved require target <= ceiling <= 1e6
 
   claim is_between(result, level, target)
   claim (result - level - step).abs() <= 1.1e-7
   claim if (target - level - step).abs() <= rounding { result == target }
 
-  if (target - level - step).abs() <= rounding { target } else { level + step }
+  if (target - level - step).abs() <= rounding { return target }
+  if level - ceiling + step <= rounding { min(level + step, ceiling) } else { level + step }
 }
 
 // Shortens a day's step from this level, if the next morning's water change would go the same way

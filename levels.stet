@@ -33,6 +33,18 @@ pub fn Levels.at_least(self, limit: Levels) -> Levels {
   }
 }
 
+// Returns whether this ion is from its level in `low` up to its level in `high`, inclusive.
+internal fn Levels.has_in_range(self, ion: Ion, low: Levels, high: Levels) -> Bool {
+  low.get(ion) <= @get(ion) <= high.get(ion)
+}
+
+// Returns whether all three are.
+internal fn Levels.is_in_range(self, low: Levels, high: Levels) -> Bool {
+  @has_in_range(:calcium, low, high)
+    and @has_in_range(:alkalinity, low, high)
+    and @has_in_range(:magnesium, low, high)
+}
+
 pub spec fn is_between(level: F64, a: F64, b: F64) -> Bool { a <= level <= b or b <= level <= a }
 
 // The other claims read each ion through get, so they'd miss a field that it mixed up.

@@ -6,6 +6,7 @@ pub type Problem =
   | bad_volume
   | bad_test_result(Ion)
   | bad_target(Ion)
+  | bad_ceiling(Ion)
   | bad_consumption(Ion)
   | bad_strength(Ion)
   | bad_cap(Ion)
@@ -26,6 +27,7 @@ pub Problem is Shown {
       :bad_volume => "the tank's volume must be a finite number above 0"
       :bad_test_result(ion) => "the {ion.name} test result must be {level}"
       :bad_target(ion) => "the {ion.name} target must be a number from 0 to {target_limit(ion)}"
+      :bad_ceiling(ion) => "the {ion.name} ceiling must be from its target to {target_limit(ion)}"
       :bad_consumption(ion) => "the daily {ion.name} consumption must be {level}"
       :bad_strength(ion) => "the {ion.name} additive's strength must be a finite number above 0"
       :bad_cap(ion) => "the {ion.name} cap must be above 0, and no higher than daily_cap"

@@ -6,6 +6,7 @@ test sentence {
   :bad_target(:calcium)            => "the calcium target must be a number from 0 to 800 ppm"
   :bad_target(:alkalinity)         => "the alkalinity target must be a number from 0 to 20 dKH"
   :bad_target(:magnesium)          => "the magnesium target must be a number from 0 to 2,500 ppm"
+  :bad_ceiling(:alkalinity)        => "the alkalinity ceiling must be from its target to 20 dKH"
   :bad_consumption(:calcium)       => "the daily calcium consumption must be a number from 0 to 1,000,000"
   :bad_strength(:calcium)          => "the calcium additive's strength must be a finite number above 0"
   :bad_cap(:magnesium)             => "the magnesium cap must be above 0, and no higher than daily_cap"

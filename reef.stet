@@ -29,17 +29,25 @@ const no_cap = Levels { calcium: max_level, alkalinity: max_level, magnesium: ma
 pub data Request {
   tank: Tank,
   water_changes: List<WaterChange> = [],
-  // The schedule has at least this many days, even if the tank gets to its targets sooner.
+  // The schedule has at least this many days, even if the tank arrives sooner.
   min_days: Int = 1,
   // It stops here even if the tank hasn't, since a high level that nothing consumes never will.
   max_days: Int = 365,
+  // The highest levels that the keeper is content with. If there are none, they're the targets.
+  ceiling: Levels? = none,
 }
 
 // Which call a plan came from, and the cap that it keeps to if it has one.
 pub type Pace = capped(Levels) | uncapped
 
 // Only this module can make or change a Plan, so nobody can pass off an uncapped one as capped.
-pub type Plan { pub readonly tank: Tank, pub readonly pace: Pace, pub readonly days: List<Day> }
+pub type Plan {
+  pub readonly tank: Tank,
+  // A level has arrived when it's from its target up to this.
+  pub readonly ceiling: Levels,
+  pub readonly pace: Pace,
+  pub readonly days: List<Day>,
+}
   claim if @pace is :capped(cap) {
     (every ion: Ion { is_allowed(cap, ion) }) and every day in @days { day.keeps_within(cap) }
   }
@@ -53,9 +61,11 @@ pub type Plan { pub readonly tank: Tank, pub readonly pace: Pace, pub readonly d
   claim every day in @days { day.follows_the_rules(@tank) }
   claim every day in @days { are_levels(day.before_dosing) and are_levels(day.end) }
   claim is_chain(@tank.tested, @days)
-  claim every ion: Ion { is_livable(@tank.target, ion) }
+  claim every ion: Ion {
+    is_livable(@tank.target, ion) and @tank.allows_ceiling(@ceiling, ion)
+  }
 
-// Plans each day's doses until the water changes are over and the tank is at its targets. For
+// Plans each day's doses until the water changes are over and the tank has arrived. For
 // sensitive corals, pass a cap that's lower than daily_cap. A higher one is refused.
 pub fn plan(request: Request, cap: Levels = daily_cap) -> Plan fails Problem {
   claim if succeeds { result.answers(request) }
@@ -80,7 +90,8 @@ pub fn plan(request: Request, cap: Levels = daily_cap) -> Plan fails Problem {
     if not 0.0 < cap.get(ion) <= daily_cap.get(ion) { fail :bad_cap(ion) }
   }
 
-  Plan { tank: request.tank, pace: :capped(cap), days: schedule(request, cap) }
+  days = schedule(request, cap)
+  Plan { tank: request.tank, ceiling: request.ceiling_or_target(), pace: :capped(cap), days }
 }
 
 // Plans as `plan` does but with no cap, for a keeper who is correcting a crash. Each low level is
@@ -98,37 +109,42 @@ pub restricted fn plan_uncapped(request: Request) -> Plan fails Problem {
 
   claim if request.is_realistic() { succeeds }
 
-  Plan { tank: request.tank, pace: :uncapped, days: schedule(request, no_cap) }
+  days = schedule(request, no_cap)
+  Plan { tank: request.tank, ceiling: request.ceiling_or_target(), pace: :uncapped, days }
 }
 
-// Returns how many days it takes until all three levels are first at their targets, which is 0 if
-// they already are. It's none if they don't get there within the request's max_days.
+// Returns how many days it takes until all three levels are first from their targets up to their
+// ceilings, which is 0 if they already are. It's none if that's not within the request's max_days.
 pub fn Plan.days_to_target(self) -> Int? {
   claim match result {
     some(n) => 0 <= n <= @days.size
-      and @levels_after(n) == @tank.target
-      and every earlier in 0..n { @levels_after(earlier) != @tank.target }
-    none => every n in 0..=@days.size { @levels_after(n) != @tank.target }
+      and have_arrived(@levels_after(n), @tank.target, @ceiling)
+      and every earlier in 0..n {
+        not have_arrived(@levels_after(earlier), @tank.target, @ceiling)
+      }
+    none => every n in 0..=@days.size { not have_arrived(@levels_after(n), @tank.target, @ceiling) }
   }
 
-  if @tank.tested == @tank.target { return 0 }
-  1 + try @days.find_where(day => day.end == @tank.target)
+  if @tank.tested.is_in_range(@tank.target, @ceiling) { return 0 }
+  1 + try @days.find_where(day => day.end.is_in_range(@tank.target, @ceiling))
 }
 
 // Returns the same for one ion, which may get there long before the others.
 pub fn Plan.days_to_target_of(self, ion: Ion) -> Int? {
-  spec goal = @tank.target.get(ion)
+  spec low = @tank.target.get(ion)
+  spec high = @ceiling.get(ion)
   claim match result {
     some(n) => 0 <= n <= @days.size
-      and @levels_after(n).get(ion) == goal
-      and every earlier in 0..n { @levels_after(earlier).get(ion) != goal }
-    none => every n in 0..=@days.size { @levels_after(n).get(ion) != goal }
+      and low <= @levels_after(n).get(ion) <= high
+      and every earlier in 0..n { not low <= @levels_after(earlier).get(ion) <= high }
+    none => every n in 0..=@days.size { not low <= @levels_after(n).get(ion) <= high }
   }
 
-  target = @tank.target.get(ion)
-  if @tank.tested.get(ion) == target { return 0 }
-  1 + try @days.find_where(day => day.end.get(ion) == target)
+  if @tank.tested.has_in_range(ion, @tank.target, @ceiling) { return 0 }
+  1 + try @days.find_where(day => day.end.has_in_range(ion, @tank.target, @ceiling))
 }
+
+fn Request.ceiling_or_target(self) -> Levels { @ceiling else @tank.target }
 
 fn schedule(request: Request, cap: Levels) -> List<Day> fails Problem {
   proved require are_levels(cap)
@@ -167,6 +183,8 @@ fn schedule(request: Request, cap: Levels) -> List<Day> fails Problem {
   claim if fails :change_exceeds_cap(_, _) { not request.is_gentle(cap) }
 
   request.tank.check()
+  ceiling = request.ceiling_or_target()
+  request.tank.check_ceiling(ceiling)
   if not 0 <= request.min_days <= request.max_days { fail :bad_day_limits }
   changes = water.by_day(request.water_changes, request.tank.liters, request.max_days)
   last_change = request.water_changes.map(change => change.day).max() else 0
@@ -184,10 +202,18 @@ fn schedule(request: Request, cap: Levels) -> List<Day> fails Problem {
       days[done - 1].leaves_room_for(changes.get(done + 1), request.tank, cap)
     }
 
-    if done >= min_days and now == request.tank.target { break }
+    if done >= min_days and now.is_in_range(request.tank.target, ceiling) { break }
     proof refusal_is_fair(request, cap, days, changes.get(done + 1))
     proof gentle_change_fits(request, cap, now, changes.get(done + 1))
-    today = plan_day(request.tank, cap, done + 1, now, changes.get(done + 1), changes.get(done + 2))
+    today = plan_day(
+      request.tank,
+      ceiling,
+      cap,
+      done + 1,
+      now,
+      changes.get(done + 1),
+      changes.get(done + 2),
+    )
     proof if done > 0 { day.room_is_enough(days[done - 1], today, request.tank, cap) }
     now = today.end
     days.push(today)

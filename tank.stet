@@ -80,6 +80,19 @@ pub fn Tank.check(self) fails Problem {
   }
 }
 
+internal fn Tank.check_ceiling(self, ceiling: Levels) fails Problem {
+  proved require @is_valid()
+
+  claim succeeds == every ion: Ion { @allows_ceiling(ceiling, ion) }
+  claim if fails problem {
+    problem is :bad_ceiling(ion) and not @allows_ceiling(ceiling, ion)
+  }
+
+  for ion in Ion.all {
+    if not @target.get(ion) <= ceiling.get(ion) <= max_target.get(ion) { fail :bad_ceiling(ion) }
+  }
+}
+
 // Both of these are false for NaN.
 pub fn is_level(number: F64) -> Bool { 0.0 <= number <= max_level }
 fn is_positive(number: F64) -> Bool { number > 0.0 and number.is_finite() }
@@ -103,6 +116,10 @@ pub spec fn Tank.is_valid(self) -> Bool {
     and (every ion: Ion { is_livable(@target, ion) })
     and are_levels(@consumption)
     and every ion: Ion { 0.0 < @strength.get(ion) <= F64.max_value() }
+}
+
+pub spec fn Tank.allows_ceiling(self, ceiling: Levels, ion: Ion) -> Bool {
+  ceiling.get(ion) >= @target.get(ion) and is_livable(ceiling, ion)
 }
 
 // The number that this problem names is really out of range.

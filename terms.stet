@@ -10,6 +10,14 @@ spec fn levels_after(tested: Levels, days: [Day], count: Int) -> Levels {
   if 1 <= count <= days.size { days[count - 1].end } else { tested }
 }
 
+spec fn have_arrived(now: Levels, target: Levels, ceiling: Levels) -> Bool {
+  every ion: Ion { target.get(ion) <= now.get(ion) <= ceiling.get(ion) }
+}
+
+spec fn Request.highest(self) -> Levels {
+  if @ceiling is some(given) { given } else { @tank.target }
+}
+
 // The days are numbered from 1, and each starts where the one before it ended.
 spec fn is_chain(tested: Levels, days: [Day]) -> Bool {
   every at, day in days {
@@ -50,6 +58,7 @@ spec fn is_allowed(cap: Levels, ion: Ion) -> Bool {
 
 spec fn Request.is_valid(self) -> Bool {
   @tank.is_valid()
+    and (every ion: Ion { @tank.allows_ceiling(@highest(), ion) })
     and 0 <= @min_days <= @max_days
     and water.are_valid(@water_changes, @tank.liters, @max_days)
 }
@@ -58,6 +67,7 @@ spec fn Request.is_valid(self) -> Bool {
 spec fn Request.deserves(self, problem: Problem) -> Bool {
   match problem {
     :bad_day_limits => not 0 <= @min_days <= @max_days
+    :bad_ceiling(ion) => @ceiling is some(given) and not @tank.allows_ceiling(given, ion)
     :dose_overflows(ion) => @is_valid() and @tank.is_too_weak(ion)
     :change_exceeds_cap(_, _) => @is_valid()
     else => @tank.has_mistake(problem)
@@ -110,24 +120,26 @@ spec fn Request.is_gentle(self, cap: Levels) -> Bool {
 
 spec fn Plan.answers(self, request: Request) -> Bool {
   identical(@tank, request.tank)
+    and identical(@ceiling, request.highest())
     and is_long_enough(@days, request)
     and is_no_longer_than_needed(@days, request)
     and has_just_these_changes(@days, request.water_changes)
 }
 
 spec fn is_long_enough(days: [Day], request: Request) -> Bool {
+  last = levels_after(request.tank.tested, days, days.size)
   request.min_days <= days.size <= request.max_days
     and (days.size == request.max_days
-      or levels_after(request.tank.tested, days, days.size) == request.tank.target)
+      or have_arrived(last, request.tank.target, request.highest()))
 }
 
 // Each day is there for a reason: it's within min_days, a water change is still to come, or the
-// tank isn't at its targets that morning.
+// tank hasn't arrived by that morning.
 spec fn is_no_longer_than_needed(days: [Day], request: Request) -> Bool {
   every day in days {
     day.number <= request.min_days
       or (any change in request.water_changes { change.day >= day.number })
-      or day.start != request.tank.target
+      or not have_arrived(day.start, request.tank.target, request.highest())
   }
 }
 
