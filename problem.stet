@@ -17,6 +17,10 @@ pub type Problem =
   | bad_change_volume(Int)
   | bad_salt_mix(Int, Ion)
   | change_exceeds_cap(Int, Ion)
+  | bad_offer_least
+  | bad_offer_most
+  | bad_offer_interval
+  | bad_offer_salt_mix(Ion)
   // The additive is so weak for the tank's size that a float can't hold its milliliters.
   | dose_overflows(Ion)
 
@@ -38,6 +42,10 @@ pub Problem is Shown {
       :bad_salt_mix(day, ion) => "the {ion.name} in day {day}'s salt mix must be {level}"
       :change_exceeds_cap(day, ion) =>
         "day {day}'s water change would move {ion.name} by more than its cap, so change less water"
+      :bad_offer_least => "the offer's least liters must be above 0"
+      :bad_offer_most => "the offer's most liters must be from its least to the tank's volume"
+      :bad_offer_interval => "the offer's interval must be at least 1 day"
+      :bad_offer_salt_mix(ion) => "the {ion.name} in the offer's salt mix must be {level}"
       :dose_overflows(ion) => "the {ion.name} additive is too weak for a tank of this size"
     }
   }

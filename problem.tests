@@ -16,5 +16,9 @@ test sentence {
   :bad_change_volume(7)            => "day 7's water change must be from 0 to the tank's volume"
   :bad_salt_mix(7, :calcium)       => "the calcium in day 7's salt mix must be a number from 0 to 1,000,000"
   :change_exceeds_cap(7, :calcium) => "day 7's water change would move calcium by more than its cap, so change less water"
+  :bad_offer_least                 => "the offer's least liters must be above 0"
+  :bad_offer_most                  => "the offer's most liters must be from its least to the tank's volume"
+  :bad_offer_interval              => "the offer's interval must be at least 1 day"
+  :bad_offer_salt_mix(:calcium)    => "the calcium in the offer's salt mix must be a number from 0 to 1,000,000"
   :dose_overflows(:magnesium)      => "the magnesium additive is too weak for a tank of this size"
 }

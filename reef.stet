@@ -8,6 +8,7 @@ part terms, proofs/hours, proofs/refusals
 
 import ./day { is_no_cap, plan_day }
 import ./levels
+import ./offer
 import ./problem
 import ./tank { are_levels, is_level, is_livable, max_level }
 import ./water
@@ -16,6 +17,7 @@ pub type Day = day.Day
 pub type Ion = levels.Ion
 pub type Levels = levels.Levels
 pub type Milliliters = tank.Milliliters
+pub type Offer = offer.Offer
 pub type Problem = problem.Problem
 pub type Tank = tank.Tank
 pub type WaterChange = water.WaterChange
@@ -35,6 +37,8 @@ pub data Request {
   max_days: Int = 365,
   // The highest levels that the keeper is content with. If there are none, they're the targets.
   ceiling: Levels? = none,
+  // Water that the plan may change, after the listed changes, for a level that's stuck too high.
+  offer: Offer? = none,
 }
 
 // Which call a plan came from, and the cap that it keeps to if it has one.
@@ -187,6 +191,7 @@ fn schedule(request: Request, cap: Levels) -> List<Day> fails Problem {
   request.tank.check_ceiling(ceiling)
   if not 0 <= request.min_days <= request.max_days { fail :bad_day_limits }
   changes = water.by_day(request.water_changes, request.tank.liters, request.max_days)
+  if request.offer is some(offered) { offered.check(request.tank.liters) }
   last_change = request.water_changes.map(change => change.day).max() else 0
   min_days = max(request.min_days, last_change)
 

@@ -61,6 +61,7 @@ spec fn Request.is_valid(self) -> Bool {
     and (every ion: Ion { @tank.allows_ceiling(@highest(), ion) })
     and 0 <= @min_days <= @max_days
     and water.are_valid(@water_changes, @tank.liters, @max_days)
+    and if @offer is some(offered) { offered.is_valid(@tank.liters) }
 }
 
 // What this refusal says about the request is true.
@@ -72,6 +73,7 @@ spec fn Request.deserves(self, problem: Problem) -> Bool {
     :change_exceeds_cap(_, _) => @is_valid()
     else => @tank.has_mistake(problem)
       or water.have_mistake(@water_changes, @tank.liters, @max_days, problem)
+      or (@offer is some(offered) and offered.has_mistake(@tank.liters, problem))
   }
 }
 
