@@ -9,13 +9,15 @@ import ./water { WaterChange, mix }
 
 // Floats round, so ten steps of 0.1 fall just short of 1. A difference this small is ignored, or a
 // plan could spend a further day on it, or refuse a water change that's exactly at the cap.
-const rounding = 1e-7
+pub const rounding = 1e-7
 
 pub data Day {
   // The first day is 1.
   number: Int,
   start: Levels,
   water_change: WaterChange?,
+  // The plan added that change from the request's offer. It's false for a listed change, or none.
+  is_change_added: Bool = false,
   // The levels after the water change, or the same as start if there's none.
   before_dosing: Levels,
   // How far the day's additives would raise each level, if nothing were consumed.
@@ -35,6 +37,7 @@ pub fn plan_day(
   start: Levels,
   water_change: WaterChange?,
   next_change: WaterChange? = none,
+  is_change_added: Bool = false,
 ) -> Day fails Problem {
   proved require tank.is_valid() and are_levels(cap) and are_levels(start)
   proved require every ion: Ion { tank.allows_ceiling(ceiling, ion) }
@@ -85,6 +88,7 @@ pub fn plan_day(
     number,
     start,
     water_change,
+    is_change_added,
     before_dosing,
     dose,
     milliliters: tank.milliliters_for(dose),

@@ -1,8 +1,14 @@
 // Water that the keeper offers, which a plan may use to bring a high level down.
 
+import ./day { rounding }
 import ./levels { Ion, Levels }
 import ./problem { Problem }
-import ./tank { are_levels, is_level }
+import ./tank { Tank, are_levels, is_level }
+import ./water { WaterChange }
+
+// An added change may pass a limit by this much, so that rounding can't rule out one that fits
+// exactly. It's less than a day allows for, so the change is never refused or held back for.
+const slack = rounding / 2.0
 
 pub data Offer {
   // The levels of the new water.
@@ -24,6 +30,79 @@ internal fn Offer.check(self, tank_liters: F64) fails Problem {
   for ion in Ion.all {
     if not is_level(@salt_mix.get(ion)) { fail :bad_offer_salt_mix(ion) }
   }
+}
+
+// What decides how much water a morning needs, and has room for.
+pub data Morning {
+  day: Int,
+  levels: Levels,
+  // The levels before the previous day's dosing, 24 hours ago. On day 1 they're the same as levels.
+  yesterday: Levels,
+}
+
+// Returns the change to add on this morning, if a level is stuck and there's room for the least.
+internal fn Offer.change_for(
+  self,
+  morning: Morning,
+  tank: Tank,
+  ceiling: Levels,
+  cap: Levels,
+) -> WaterChange? {
+  (now, yesterday) = (morning.levels, morning.yesterday)
+  needed = max(
+    @share_needed(:calcium, now, tank, ceiling, cap),
+    max(
+      @share_needed(:alkalinity, now, tank, ceiling, cap),
+      @share_needed(:magnesium, now, tank, ceiling, cap),
+    ),
+  )
+
+  // The change has to leave each level from `low` to `high`.
+  low = now.at_least(yesterday) - cap
+  high = (now.at_most(yesterday) + cap).at_most(now.at_least(ceiling))
+  allowed = min(
+    share_allowed(now.calcium, @salt_mix.calcium, low.calcium, high.calcium),
+    min(
+      share_allowed(now.alkalinity, @salt_mix.alkalinity, low.alkalinity, high.alkalinity),
+      share_allowed(now.magnesium, @salt_mix.magnesium, low.magnesium, high.magnesium),
+    ),
+  )
+
+  share = min(needed, allowed)
+  if share == 0.0 { return none }
+
+  // If there's room for less than the least, the least won't fit, unless only rounding is missing.
+  liters = (share * tank.liters).clamp(@least_liters, @most_liters)
+  change = WaterChange { day: morning.day, liters, salt_mix: @salt_mix }
+  if not change.blend(now, tank.liters).is_in_range(low - slack, high + slack) { return none }
+  change
+}
+
+// Returns the share of the tank's water that would bring a stuck level to its ceiling, or 0 if the
+// level isn't stuck.
+fn Offer.share_needed(
+  self,
+  ion: Ion,
+  now: Levels,
+  tank: Tank,
+  ceiling: Levels,
+  cap: Levels,
+) -> F64 {
+  excess = now.get(ion) - ceiling.get(ion)
+  consumption = tank.consumption.get(ion)
+  is_stuck = excess - F64(@interval_days) * consumption > rounding
+    and @salt_mix.get(ion) < ceiling.get(ion)
+    and consumption < cap.get(ion)
+  if is_stuck { excess / (now.get(ion) - @salt_mix.get(ion)) } else { 0.0 }
+}
+
+// Returns the largest share of fresh water that leaves this level from low to high.
+fn share_allowed(level: F64, fresh: F64, low: F64, high: F64) -> F64 {
+  if low - slack <= fresh <= high + slack { return 1.0 }
+
+  // Room that's only there by rounding mustn't let in a tiny change, and use up an interval.
+  room = if fresh > high { high - level } else { level - low }
+  if room <= slack { 0.0 } else { room / (fresh - level).abs() }
 }
 
 pub spec fn Offer.is_valid(self, tank_liters: F64) -> Bool {

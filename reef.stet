@@ -8,7 +8,7 @@ part terms, proofs/hours, proofs/refusals
 
 import ./day { is_no_cap, plan_day }
 import ./levels
-import ./offer
+import ./offer { Morning }
 import ./problem
 import ./tank { are_levels, is_level, is_livable, max_level }
 import ./water
@@ -192,9 +192,11 @@ fn schedule(request: Request, cap: Levels) -> List<Day> fails Problem {
   if not 0 <= request.min_days <= request.max_days { fail :bad_day_limits }
   changes = water.by_day(request.water_changes, request.tank.liters, request.max_days)
   if request.offer is some(offered) { offered.check(request.tank.liters) }
-  last_change = request.water_changes.map(change => change.day).max() else 0
-  min_days = max(request.min_days, last_change)
+  last_listed = request.water_changes.map(change => change.day).max() else 0
+  min_days = max(request.min_days, last_listed)
 
+  // This starts at the last listed change, so that none is added until they're all over.
+  var latest_change = last_listed
   var days = List<Day>(), now = request.tank.tested
   for done in 0..request.max_days {
     invariant days.size == done and are_levels(now)
@@ -210,14 +212,29 @@ fn schedule(request: Request, cap: Levels) -> List<Day> fails Problem {
     if done >= min_days and now.is_in_range(request.tank.target, ceiling) { break }
     proof refusal_is_fair(request, cap, days, changes.get(done + 1))
     proof gentle_change_fits(request, cap, now, changes.get(done + 1))
+    added = if request.offer is some(offered)
+        and (latest_change == 0 or done + 1 - latest_change >= offered.interval_days) {
+      yesterday = days.last()?.before_dosing else now
+      offered.change_for(
+        Morning { day: done + 1, levels: now, yesterday },
+        request.tank,
+        ceiling,
+        cap,
+      )
+    } else {
+      none
+    }
+
+    if added is not none { latest_change = done + 1 }
     today = plan_day(
       request.tank,
       ceiling,
       cap,
       done + 1,
       now,
-      changes.get(done + 1),
+      added else changes.get(done + 1),
       changes.get(done + 2),
+      is_change_added: added is not none,
     )
     proof if done > 0 { day.room_is_enough(days[done - 1], today, request.tank, cap) }
     now = today.end

@@ -1,14 +1,102 @@
 // Checks the water changes that a plan adds. Unless a test says otherwise, the tank has 200 L, only
 // magnesium is off its target of 1350, nothing consumes it, and its ceiling is 1400.
 
-import reef { Offer, Problem, Request }
-import ../helpers { ions, steady }
+import reef { Offer, Plan, Problem, Request, WaterChange }
+import ../helpers { ceiling, ions, steady, with_magnesium }
 
 const weekly = Offer {
   salt_mix: ions(420.0, 8.0, 1300.0),
   least_liters: 10.0,
   most_liters: 40.0,
   interval_days: 7,
+}
+
+fn request_for(tested: F64, offer: Offer, used: F64 = 0.0) -> Request {
+  Request { tank: with_magnesium(tested, used), ceiling, offer }
+}
+
+// Returns the day and the liters of each added change, and the magnesium that it leaves.
+fn added(plan: Plan) -> List<(Int, F64, F64)> {
+  plan.days.filter(day => day.is_change_added).map(day => {
+    change = day.water_change else panic("an added change is a change")
+    (day.number, change.liters.round_to(6), day.before_dosing.magnesium.round_to(6))
+  })
+}
+
+test "water is added at each interval, from the most down to the least, until the level arrives" {
+  plan = reef.plan(request_for(1500.0, weekly))
+  expect added(plan)
+    == [(1, 40.0, 1460.0), (8, 40.0, 1428.0), (15, 40.0, 1402.4), (22, 10.0, 1397.28)]
+  expect plan.days_to_target() == 22 and plan.days.size == 22
+}
+
+test "listing the added changes gives the same days, with the changes marked as listed" {
+  water_changes = [(1, 40.0), (8, 40.0), (15, 40.0), (22, 10.0)].map(
+    ((day, liters)) => WaterChange { day, liters, salt_mix: weekly.salt_mix }
+  )
+  listed = reef.plan(Request { tank: with_magnesium(1500.0), ceiling, water_changes })
+  offered = reef.plan(request_for(1500.0, weekly))
+  expect listed.days == offered.days.map(day => reef.Day { ..day, is_change_added: false })
+  expect listed.days_to_target() == 22
+}
+
+test "a salt mix that isn't below the ceiling is no use" {
+  plan = reef.plan(request_for(1500.0, Offer { ..weekly, salt_mix: ions(420.0, 8.0, 1400.0) }))
+  expect added(plan).is_empty() and plan.days.size == 365 and plan.days_to_target() is none
+}
+
+test "a change is cut to the cap, less what the level fell on the day before" {
+  plan = reef.plan(request_for(1556.0, Offer { ..weekly, most_liters: 100.0 }, used: 1.0))
+  expect added(plan) == [(1, 39.0625, 1506.0), (8, 49.0, 1451.0), (15, 61.111111, 1400.0)]
+  expect plan.days[0].milliliters.magnesium == 4.0
+  expect plan.days[6].start.magnesium == 1501.0 and plan.days[6].end.magnesium == 1500.0
+  expect plan.days[14].start.magnesium == 1444.0 and plan.days[14].end.magnesium == 1399.0
+  expect plan.days_to_target() == 15 and plan.days.size == 15
+}
+
+test "a level that consumption brings down within the interval isn't stuck" {
+  waiting = reef.plan(request_for(1414.0, weekly, used: 2.0))
+  expect added(waiting).is_empty() and waiting.days_to_target() == 7
+
+  stuck = reef.plan(request_for(1415.0, weekly, used: 2.0))
+  expect added(stuck) == [(1, 26.086957, 1400.0)]
+  expect stuck.days_to_target() == 1 and stuck.days[0].end.magnesium == 1398.0
+}
+
+test "a change is cut to another ion's ceiling, and exactly the least is enough" {
+  rich = Offer { ..weekly, salt_mix: ions(420.0, 12.0, 1250.0) }
+  plan = reef.plan(request_for(1450.0, rich))
+  expect added(plan) == [(1, 25.0, 1425.0), (8, 25.0, 1403.125), (15, 10.0, 1395.46875)]
+  expect [0, 7].all(at => plan.days[at].before_dosing.alkalinity == 8.5)
+  expect plan.days_to_target() == 15
+
+  exact = reef.plan(request_for(1450.0, Offer { ..rich, least_liters: 25.0 }))
+  expect added(exact) == [(1, 25.0, 1425.0), (8, 25.0, 1403.125), (15, 25.0, 1383.984375)]
+
+  too_much = reef.plan(request_for(1450.0, Offer { ..rich, least_liters: 30.0 }))
+  expect added(too_much).is_empty() and too_much.days_to_target() is none
+}
+
+test "nothing is held back for an added change, which waits for a morning with room" {
+  var request = request_for(1500.0, Offer { ..weekly, interval_days: 2 })
+  request.tank.tested.alkalinity = 4.0
+  plan = reef.plan(request)
+  expect plan.days[..4].map(day => day.end.alkalinity.round_to(9)) == [5.0, 6.0, 7.0, 8.0]
+  expect added(plan)
+    == [(1, 40.0, 1460.0), (5, 40.0, 1428.0), (7, 40.0, 1402.4), (9, 10.0, 1397.28)]
+  expect plan.days_to_target() == 9
+}
+
+test "changes are added after the listed ones, and the uncapped call doesn't cut them to the cap" {
+  var request = request_for(1500.0, Offer { ..weekly, most_liters: 100.0, interval_days: 3 })
+  request.water_changes.push(WaterChange { day: 4, liters: 40.0, salt_mix: weekly.salt_mix })
+  plan = reef.plan(request)
+  expect plan.days[3].water_change is not none and not plan.days[3].is_change_added
+  expect added(plan) == [(7, 62.5, 1410.0), (10, 18.181818, 1400.0)]
+  expect plan.days_to_target() == 10
+
+  uncapped = reef.plan_uncapped(request)
+  expect added(uncapped) == [(7, 75.0, 1400.0)] and uncapped.days_to_target() == 7
 }
 
 test "both calls refuse a bad offer, even when no level is high" {
