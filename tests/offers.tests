@@ -99,6 +99,111 @@ test "changes are added after the listed ones, and the uncapped call doesn't cut
   expect added(uncapped) == [(7, 75.0, 1400.0)] and uncapped.days_to_target() == 7
 }
 
+test "with no ceilings, water is changed down to the target" {
+  offer = Offer { ..weekly, most_liters: 100.0 }
+  plan = reef.plan(Request { tank: with_magnesium(1380.0), offer })
+  expect added(plan) == [(1, 75.0, 1350.0)] and plan.days_to_target() == 1
+}
+
+test "one change serves two stuck levels, and a level that it takes too low is dosed back" {
+  var request = request_for(1410.0, Offer { ..weekly, salt_mix: ions(400.0, 4.0, 1300.0) })
+  request.tank.tested.calcium = 462.5
+  request.tank.consumption.calcium = 0.0
+  plan = reef.plan(request)
+  expect added(plan) == [(1, 40.0, 1388.0)] and plan.days_to_target() == 1
+  expect plan.days[0].before_dosing == ions(450.0, 7.2, 1388.0)
+  expect plan.days[0].end == ions(450.0, 8.0, 1388.0)
+}
+
+test "a level that's consumed as fast as its cap isn't stuck, unless there's no cap" {
+  request = request_for(1500.0, Offer { ..weekly, most_liters: 100.0 }, used: 5.0)
+  expect added(reef.plan(request, ions(20.0, 1.0, 5.0))).is_empty()
+
+  fast = request_for(2000.0, weekly, used: 50.0)
+  expect added(reef.plan(fast)).is_empty()
+  expect added(reef.plan_uncapped(fast)) == [(1, 40.0, 1860.0)]
+}
+
+test "no change raises a level that's above its ceiling, even in an uncapped plan" {
+  var request = request_for(1500.0, Offer { ..weekly, salt_mix: ions(471.0, 8.0, 1300.0) })
+  request.tank.tested.calcium = 470.0
+  request.tank.consumption.calcium = 0.0
+  expect added(reef.plan(request)).is_empty() and added(reef.plan_uncapped(request)).is_empty()
+
+  request.tank.tested.calcium = 471.0
+  expect added(reef.plan(request)).size == 4
+}
+
+test "a listed change of no water still starts an interval, which may be of any length" {
+  var request = request_for(1500.0, weekly)
+  request.water_changes.push(WaterChange { day: 2, liters: 0.0, salt_mix: weekly.salt_mix })
+  expect added(reef.plan(request))[0].0 == 9
+
+  request.offer = Offer { ..weekly, interval_days: Int.max_value() }
+  expect added(reef.plan(request)).is_empty()
+  expect added(reef.plan(Request { ..request, water_changes: [] })) == [(1, 40.0, 1460.0)]
+}
+
+test "rounding doesn't leave a level above its ceiling, or make one look stuck" {
+  tenths = each(1..200)
+  tested = F64(14_000 + 7 * tenths) / 10.0
+  offer = Offer { ..weekly, least_liters: 0.001, most_liters: 200.0 }
+  plan = reef.plan_uncapped(request_for(tested, offer))
+  expect added(plan).size == 1 and plan.days.map(day => day.end.magnesium.round_to(9)) == [1400.0]
+
+  waiting = reef.plan(request_for(tested, offer, used: F64(tenths) / 10.0))
+  expect added(waiting).is_empty() and waiting.days_to_target() == 7
+}
+
+test "rounding doesn't rule out a least that fits exactly, under a cap or a ceiling" {
+  liters = each(2..100)
+  only = Offer { ..weekly, least_liters: F64(liters), most_liters: F64(liters) }
+
+  // Each liter lowers magnesium by 0.505 ppm.
+  cap = ions(20.0, 1.0, F64(liters * 505) / 1000.0)
+  expect reef.plan(request_for(1401.0, only), cap).days[0].is_change_added
+
+  // Each liter of this raises alkalinity by 0.0215 dKH.
+  var request = request_for(1401.0, Offer { ..only, salt_mix: ions(420.0, 12.3, 1300.0) })
+  request.ceiling = ions(450.0, F64(80_000 + liters * 215) / 10_000.0, 1400.0)
+  request.tank.consumption.alkalinity = 0.0
+  plan = reef.plan_uncapped(request)
+  expect plan.days[0].is_change_added and plan.days_to_target() == 1
+}
+
+test "rounding doesn't make room for a tiny change on a morning that has none" {
+  // From day 2, dosing uses alkalinity's whole cap.
+  var request = request_for(1500.0, Offer { ..weekly, least_liters: 1e-300, interval_days: 2 })
+  request.tank.tested.alkalinity = F64(each(10..50)) / 10.0
+  plan = reef.plan(request, ions(20.0, each(0.1, 0.3, 0.7), 50.0))
+  expect plan.days[0].is_change_added and not plan.days[1..4].any(day => day.is_change_added)
+}
+
+test "nor does it make room under a ceiling that a level has only just come down to" {
+  offer = Offer { ..weekly, salt_mix: ions(420.0, 12.0, 1300.0), least_liters: 1e-300 }
+  (days, hundredths) = (each(1..10), each(1..30))
+  var request = request_for(1500.0, offer)
+  request.tank.tested.alkalinity = F64(850 + days * hundredths) / 100.0
+  request.tank.consumption.alkalinity = F64(hundredths) / 100.0
+  expect added(reef.plan(request))[0].0 == days + 2
+}
+
+test "a salt mix that matches a level but for rounding isn't held up by it" {
+  // Ten steps of 0.1 end just under 8, having used the whole cap, and are still going up.
+  var request = request_for(1500.0, Offer { ..weekly, interval_days: 10 })
+  request.tank.tested.alkalinity = 7.0
+  request.tank.target.alkalinity = 8.5
+  expect added(reef.plan(request, ions(20.0, 0.1, 50.0)))[1].0 == 11
+}
+
+test "a tank too small for a float to measure part of it isn't given a change that passes the cap" {
+  size = 5e-324
+  var request = request_for(1556.0, Offer { ..weekly, least_liters: size, most_liters: size })
+  request.tank.liters = size
+  expect added(reef.plan(request)).is_empty()
+  expect reef.plan_uncapped(request).days[0].before_dosing.magnesium == 1300.0
+}
+
 test "both calls refuse a bad offer, even when no level is high" {
   (offer, expected) = each(
     (Offer { ..weekly, least_liters: 0.0 }, Problem.bad_offer_least),
