@@ -1,7 +1,7 @@
 // Checks whole plans against a tank that's simulated from the spec's words. The simulation tracks
 // the mass of each ion and pours in the planned milliliters, and calls nothing of the planner's.
 
-import reef { Day, Ion, Levels, Plan, Request, Tank, WaterChange }
+import reef { Day, Ion, Levels, Offer, Plan, Request, Tank, WaterChange }
 
 // Floats can't hold hundredths exactly, so these bring rounding with them.
 type Percent = Int where 0 <= it <= 100
@@ -233,5 +233,128 @@ test "a level is held back only as far as the cap needs, and a refused change re
     }
 
     return
+  }
+}
+
+data Offered {
+  ceiling: Mix?,
+  salt_mix: Mix,
+  least: Percent,
+  extra: Percent,
+  interval: Gap,
+  is_slow: Bool,
+  min_days: Percent,
+}
+
+// The salt mix is near the targets, and consumption may be slow, so that water is often added.
+fn request_with_offer(sample: Sample, changes: [Change], offered: Offered) -> Request {
+  var request = request_for(sample, changes.first_items(2))
+  for edit change in request.water_changes { change.liters /= 26.0 }
+  if offered.is_slow { request.tank.consumption = request.tank.consumption / 20 }
+
+  (target, liters) = (request.tank.target, request.tank.liters)
+  request.min_days = offered.min_days / 4
+  request.ceiling = offered.ceiling.map(mix => mix.between(target, target + caps * 2))
+  request.offer = Offer {
+    salt_mix: offered.salt_mix.between(target - caps * 3, target + caps),
+    least_liters: liters * F64(offered.least + 1) / 404.0,
+    most_liters: liters * F64(offered.least + 1 + 3 * offered.extra) / 404.0,
+    interval_days: offered.interval,
+  }
+
+  request
+}
+
+fn plan_under(request: Request, cap: Levels?) -> Plan {
+  if cap is some(limit) { reef.plan(request, limit) } else { reef.plan_uncapped(request) }
+}
+
+// Returns where `holds` stops being true, going from near to far.
+fn search(from: F64, to: F64, holds: fn(F64) -> Bool) -> F64 {
+  if holds(to) { return to }
+  var near = from, far = to
+  for _ in 0..50 {
+    middle = (near + far) / 2.0
+    if holds(middle) { near = middle } else { far = middle }
+  }
+
+  near
+}
+
+// Returns the liters to add on the morning after these days, from the ticket's words. It searches,
+// and solves for nothing.
+fn best_liters(request: Request, cap: Levels?, earlier: [Day]) -> F64? {
+  (tank, offer, today) = (request.tank, try request.offer, earlier.size + 1)
+  if request.water_changes.any(change => change.day >= today) { return none }
+  if earlier.any(day => day.water_change is not none and today - day.number < offer.interval_days) {
+    return none
+  }
+
+  ceiling = request.ceiling else tank.target
+  now = earlier.last()?.end else tank.tested
+  stuck = Ion.all.filter(ion => {
+    now.get(ion) - F64(offer.interval_days) * tank.consumption.get(ion) > ceiling.get(ion) + 1e-7
+      and offer.salt_mix.get(ion) < ceiling.get(ion)
+      and if cap is some(limit) { tank.consumption.get(ion) < limit.get(ion) } else { true }
+  })
+
+  if stuck.is_empty() { return none }
+
+  needed = search(tank.liters, 0.0, liters => {
+    change = WaterChange { day: today, liters, salt_mix: offer.salt_mix }
+    stuck.all(ion => after(change, tank, ion, now.get(ion)) <= ceiling.get(ion))
+  })
+
+  wanted = min(max(needed, offer.least_liters), offer.most_liters)
+  cut = search(0.0, wanted, liters => Ion.all.all(ion => {
+    change = WaterChange { day: today, liters, salt_mix: offer.salt_mix }
+    level = after(change, tank, ion, now.get(ion))
+    yesterday = earlier.last()?.before_dosing else now
+    swing = max((level - now.get(ion)).abs(), (level - yesterday.get(ion)).abs())
+    level <= max(now.get(ion), ceiling.get(ion)) + 1e-10
+      and if cap is some(limit) { swing <= limit.get(ion) + 1e-10 } else { true }
+  }))
+
+  if cut >= offer.least_liters { cut } else { none }
+}
+
+test "each morning gets the change that a search finds, or none" (
+  sample: Sample,
+  changes: List<Change>,
+  offered: Offered,
+  lower: Mix?,
+) {
+  request = request_with_offer(sample, changes, offered)
+  cap = lower.map(mix => mix.between(caps / 2, caps))
+  plan = plan_under(request, cap)
+  for at, day in plan.days {
+    expected = best_liters(request, cap, plan.days[..at])
+    expect day.is_change_added == (expected is not none)
+    if expected is some(liters) {
+      expect day.water_change is some(change)
+        and (change.liters - liters).abs() <= 1e-6 * request.tank.liters
+    }
+  }
+}
+
+test "listing the added changes gives the same plan, and a keeper who follows it gets no swing" (
+  sample: Sample,
+  changes: List<Change>,
+  offered: Offered,
+  lower: Mix?,
+) {
+  request = request_with_offer(sample, changes, offered)
+  cap = lower.map(mix => mix.between(caps / 2, caps))
+  plan = plan_under(request, cap)
+
+  water_changes = plan.days.filter_map(day => day.water_change)
+  listing = Request { ..request, water_changes, offer: none }
+  listed = plan_under(listing, cap)
+  expect listed.days == plan.days.map(day => Day { ..day, is_change_added: false })
+  expect listed.days_to_target() == plan.days_to_target()
+
+  for ion in Ion.all {
+    widest = follow(plan, listing, ion)
+    if cap is some(limit) { expect widest <= limit.get(ion) + 1e-6 }
   }
 }
