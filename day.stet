@@ -51,6 +51,7 @@ pub fn plan_day(
       and are_levels(result.end)
   }
 
+  claim if succeeds { result.is_change_added == is_change_added }
   claim if succeeds { result.keeps_within(cap) }
   claim if succeeds { result.leaves_room_for(next_change, tank, cap) }
   claim if succeeds { result.has_room_for_its_change(tank, cap) }
@@ -70,6 +71,7 @@ pub fn plan_day(
     day == number
       and water_change is some(change)
       and change.swing(start, tank.liters, ion) > cap.get(ion)
+      and (change.level_after(start, tank.liters, ion) - start.get(ion)).abs() > cap.get(ion) + 7e-8
   }
 
   before_dosing = if water_change is some(change) {
@@ -125,6 +127,7 @@ fn blend_within(
       and day == number
       and cap.get(ion) < 1e6
       and change.swing(start, tank_liters, ion) > cap.get(ion)
+      and (change.level_after(start, tank_liters, ion) - start.get(ion)).abs() > cap.get(ion) + 7e-8
   }
 
   // No dose can undo a rise, and one that made up for a fall would be a second swing.
@@ -403,6 +406,15 @@ pub spec fn Day.holds_at_target(self, tank: Tank) -> Bool {
   every ion: Ion {
     if @before_dosing.get(ion) == tank.target.get(ion) {
       @dose.get(ion) == tank.consumption.get(ion)
+    }
+  }
+}
+
+// An added change raises no level above its ceiling, and doesn't raise one that's already above it.
+pub spec fn Day.adds_nothing_above(self, ceiling: Levels) -> Bool {
+  if @is_change_added {
+    every ion: Ion {
+      @before_dosing.get(ion) <= max(@start.get(ion), ceiling.get(ion)) + 1e-6
     }
   }
 }

@@ -1,10 +1,12 @@
 // Water that the keeper offers, which a plan may use to bring a high level down.
 
+part proofs/offers
+
 import ./day { rounding }
-import ./levels { Ion, Levels }
+import ./levels { Ion, Levels, is_between }
 import ./problem { Problem }
 import ./tank { Tank, are_levels, is_level }
-import ./water { WaterChange }
+import ./water { WaterChange, mix }
 
 // An added change may pass a limit by this much, so that rounding can't rule out one that fits
 // exactly. It's less than a day allows for, so the change is never refused or held back for.
@@ -33,7 +35,7 @@ internal fn Offer.check(self, tank_liters: F64) fails Problem {
 }
 
 // What decides how much water a morning needs, and has room for.
-pub data Morning {
+internal data Morning {
   day: Int,
   levels: Levels,
   // The levels before the previous day's dosing, 24 hours ago. On day 1 they're the same as levels.
@@ -48,6 +50,11 @@ internal fn Offer.change_for(
   ceiling: Levels,
   cap: Levels,
 ) -> WaterChange? {
+  proved require tank.is_valid(), @is_valid(tank.liters), are_levels(ceiling), are_levels(cap)
+  proved require are_levels(morning.levels), are_levels(morning.yesterday)
+
+  claim @calls_for(result, morning, tank, ceiling, cap)
+
   (now, yesterday) = (morning.levels, morning.yesterday)
   needed = max(
     @share_needed(:calcium, now, tank, ceiling, cap),
@@ -74,7 +81,27 @@ internal fn Offer.change_for(
   // If there's room for less than the least, the least won't fit, unless only rounding is missing.
   liters = (share * tank.liters).clamp(@least_liters, @most_liters)
   change = WaterChange { day: morning.day, liters, salt_mix: @salt_mix }
-  if not change.blend(now, tank.liters).is_in_range(low - slack, high + slack) { return none }
+  blended = change.blend(now, tank.liters)
+  if not blended.is_in_range(low - slack, high + slack) { return none }
+  prove every ion: Ion {
+    is_harmless(
+      change.level_after(now, tank.liters, ion),
+      now.get(ion),
+      yesterday.get(ion),
+      ceiling.get(ion),
+      cap.get(ion),
+    )
+  } by {
+    range_is_harmless(
+      change.level_after(now, tank.liters, ion),
+      blended.get(ion),
+      now.get(ion),
+      yesterday.get(ion),
+      ceiling.get(ion),
+      cap.get(ion),
+    )
+  }
+
   change
 }
 
@@ -88,6 +115,11 @@ fn Offer.share_needed(
   ceiling: Levels,
   cap: Levels,
 ) -> F64 {
+  proved require tank.is_valid(), @is_valid(tank.liters), are_levels(now), are_levels(ceiling)
+
+  claim 0.0 <= result <= 1.0
+  claim (result > 0.0) == @is_stuck(ion, now, tank, ceiling, cap)
+
   excess = now.get(ion) - ceiling.get(ion)
   consumption = tank.consumption.get(ion)
   is_stuck = excess - F64(@interval_days) * consumption > rounding
@@ -98,6 +130,10 @@ fn Offer.share_needed(
 
 // Returns the largest share of fresh water that leaves this level from low to high.
 fn share_allowed(level: F64, fresh: F64, low: F64, high: F64) -> F64 {
+  proved require is_level(level), is_level(fresh), is_range(low, high)
+
+  claim 0.0 <= result <= 1.0
+
   if low - slack <= fresh <= high + slack { return 1.0 }
 
   // Room that's only there by rounding mustn't let in a tiny change, and use up an interval.
@@ -120,4 +156,69 @@ pub spec fn Offer.has_mistake(self, tank_liters: F64, problem: Problem) -> Bool 
     :bad_offer_salt_mix(ion) => not 0.0 <= @salt_mix.get(ion) <= 1e6
     else => false
   }
+}
+
+// A change is added only for a stuck level, and only if it's harmless.
+internal spec fn Offer.calls_for(
+  self,
+  added: WaterChange?,
+  morning: Morning,
+  tank: Tank,
+  ceiling: Levels,
+  cap: Levels,
+) -> Bool {
+  if added is some(change) {
+    change.day == morning.day
+      and @covers(change)
+      and @has_stuck_level(morning.levels, tank, ceiling, cap)
+      and morning.has_room_for(change, tank, ceiling, cap)
+  }
+}
+
+// The change is of the offered water, and of a size that was offered.
+spec fn Offer.covers(self, change: WaterChange) -> Bool {
+  identical(change.salt_mix, @salt_mix) and @least_liters <= change.liters <= @most_liters
+}
+
+spec fn Offer.has_stuck_level(self, now: Levels, tank: Tank, ceiling: Levels, cap: Levels) -> Bool {
+  any ion: Ion { @is_stuck(ion, now, tank, ceiling, cap) }
+}
+
+// A level that would end within a ten-millionth of its ceiling is taken to get there.
+spec fn Offer.is_stuck(
+  self,
+  ion: Ion,
+  now: Levels,
+  tank: Tank,
+  ceiling: Levels,
+  cap: Levels,
+) -> Bool {
+  now.get(ion) - ceiling.get(ion) - F64(@interval_days) * tank.consumption.get(ion) > 1e-7
+    and @salt_mix.get(ion) < ceiling.get(ion)
+    and tank.consumption.get(ion) < cap.get(ion)
+}
+
+internal spec fn Morning.has_room_for(
+  self,
+  change: WaterChange,
+  tank: Tank,
+  ceiling: Levels,
+  cap: Levels,
+) -> Bool {
+  every ion: Ion {
+    is_harmless(
+      change.level_after(@levels, tank.liters, ion),
+      @levels.get(ion),
+      @yesterday.get(ion),
+      ceiling.get(ion),
+      cap.get(ion),
+    )
+  }
+}
+
+// A change to `after` keeps to the cap over 24 hours, and raises nothing to above its ceiling.
+spec fn is_harmless(after: F64, level: F64, yesterday: F64, ceiling: F64, cap: F64) -> Bool {
+  (after - level).abs() <= cap + 7e-8
+    and (after - yesterday).abs() <= cap + 7e-8
+    and after <= max(level, ceiling) + 7e-8
 }

@@ -4,7 +4,7 @@ pub module
 
 must not panic
 
-part terms, proofs/hours, proofs/refusals
+part terms, proofs/adding, proofs/hours, proofs/refusals
 
 import ./day { is_no_cap, plan_day }
 import ./levels
@@ -64,6 +64,7 @@ pub type Plan {
   }
   claim every day in @days { day.follows_the_rules(@tank) }
   claim every day in @days { are_levels(day.before_dosing) and are_levels(day.end) }
+  claim every day in @days { day.adds_nothing_above(@ceiling) }
   claim is_chain(@tank.tested, @days)
   claim every ion: Ion {
     is_livable(@tank.target, ion) and @tank.allows_ceiling(@ceiling, ion)
@@ -73,6 +74,7 @@ pub type Plan {
 // sensitive corals, pass a cap that's lower than daily_cap. A higher one is refused.
 pub fn plan(request: Request, cap: Levels = daily_cap) -> Plan fails Problem {
   claim if succeeds { result.answers(request) }
+  claim if succeeds { follows_the_offer(result.days, request, cap) }
   claim if succeeds { holds_steady(result.days, request) }
   claim if succeeds { result.pace is :capped(kept) and identical(kept, cap) }
   claim if succeeds {
@@ -105,6 +107,7 @@ pub restricted fn plan_uncapped(request: Request) -> Plan fails Problem {
   weakens "A level may swing by more than its daily cap, which can harm or kill corals."
 
   claim if succeeds { result.answers(request) and result.pace is :uncapped }
+  claim if succeeds { follows_the_offer(result.days, request, no_cap) }
   claim if succeeds { holds_steady(result.days, request) }
   claim if succeeds { request.is_valid() }
   claim if fails problem {
@@ -179,6 +182,11 @@ fn schedule(request: Request, cap: Levels) -> List<Day> fails Problem {
   claim if succeeds { is_long_enough(result, request) }
   claim if succeeds { is_no_longer_than_needed(result, request) }
   claim if succeeds { has_just_these_changes(result, request.water_changes) }
+  claim if succeeds { follows_the_offer(result, request, cap) }
+  claim if succeeds {
+    every day in result { day.adds_nothing_above(request.highest()) }
+  }
+
   claim if succeeds { holds_steady(result, request) }
   claim if succeeds { request.is_valid() }
   claim if fails problem { request.deserves(problem) }
@@ -202,6 +210,12 @@ fn schedule(request: Request, cap: Levels) -> List<Day> fails Problem {
     invariant days.size == done and are_levels(now)
     invariant identical(now, levels_after(request.tank.tested, days, done))
     invariant holds_steady(days, request)
+    invariant follows_the_offer(days, request, cap)
+      and request.has_latest_change(days, latest_change)
+    invariant if done < last_listed {
+      (every day in days { not day.is_change_added })
+        and every ion: Ion { request.spans(ion, now.get(ion)) }
+    }
 
     // The last day was planned for the change that's due this morning.
     invariant lose_no_time(days, request.tank, cap, changes.get(done + 1))
@@ -210,21 +224,14 @@ fn schedule(request: Request, cap: Levels) -> List<Day> fails Problem {
     }
 
     if done >= min_days and now.is_in_range(request.tank.target, ceiling) { break }
-    proof refusal_is_fair(request, cap, days, changes.get(done + 1))
-    proof gentle_change_fits(request, cap, now, changes.get(done + 1))
-    added = if request.offer is some(offered)
-        and (latest_change == 0 or done + 1 - latest_change >= offered.interval_days) {
-      yesterday = days.last()?.before_dosing else now
-      offered.change_for(
-        Morning { day: done + 1, levels: now, yesterday },
-        request.tank,
-        ceiling,
-        cap,
-      )
-    } else {
-      none
+    proof if done < last_listed {
+      refusal_is_fair(request, cap, days, changes.get(done + 1))
+      gentle_change_fits(request, cap, now, changes.get(done + 1))
     }
 
+    added = request.change_to_add(days, latest_change, cap)
+    proof if added is some(change) { added_change_fits(request, cap, days, change) }
+    spec before = latest_change
     if added is not none { latest_change = done + 1 }
     today = plan_day(
       request.tank,
@@ -237,11 +244,43 @@ fn schedule(request: Request, cap: Levels) -> List<Day> fails Problem {
       is_change_added: added is not none,
     )
     proof if done > 0 { day.room_is_enough(days[done - 1], today, request.tank, cap) }
+    proof offer_is_still_followed(request, cap, days, today, added)
+    proof latest_change_is_kept(request, days, today, before, latest_change)
+    proof if added is not none {
+      added_change_raises_nothing(today, request.tank, ceiling, cap)
+    }
+
+    proof still_holds_steady(request, days, today)
     now = today.end
     days.push(today)
   }
 
   days
+}
+
+// Returns the change that the plan adds on the morning after these days, if it adds one.
+// latest_change is the day of the latest change of either kind, or 0 if there's none.
+fn Request.change_to_add(self, days: [Day], latest_change: Int, cap: Levels) -> WaterChange? {
+  proved require @is_valid(),
+    are_levels(cap),
+    latest_change >= 0,
+    @has_latest_change(days, latest_change)
+  proved require if days.last() is some(last) {
+    are_levels(last.before_dosing) and are_levels(last.end)
+  }
+
+  claim @should_add(days, result, cap)
+
+  offered = try @offer
+  today = days.size + 1
+  if latest_change > 0 and today - latest_change < offered.interval_days { return none }
+  morning = if days.last() is some(last) {
+    Morning { day: today, levels: last.end, yesterday: last.before_dosing }
+  } else {
+    Morning { day: today, levels: @tank.tested, yesterday: @tank.tested }
+  }
+
+  offered.change_for(morning, @tank, @ceiling_or_target(), cap)
 }
 
 // An ion that has got to its target stays there, on exactly what's consumed, for as long as no

@@ -100,6 +100,7 @@ spec fn Request.begins_with(self, days: [Day], cap: Levels) -> Bool {
     and (every day in days { day.keeps_within(cap) and day.follows_the_rules(@tank) })
     and is_safe_overnight(days, cap)
     and has_changes_so_far(days, @water_changes)
+    and every day in days { not day.is_change_added }
 }
 
 spec fn Request.is_realistic(self) -> Bool {
@@ -149,14 +150,58 @@ spec fn has_just_these_changes(days: [Day], changes: [WaterChange]) -> Bool {
   (every change in changes { 1 <= change.day <= days.size }) and has_changes_so_far(days, changes)
 }
 
-// These days have the changes that fall on them, and no others.
+// These days have the listed changes that fall on them, and any other is marked as added.
 spec fn has_changes_so_far(days: [Day], changes: [WaterChange]) -> Bool {
   (every change in changes {
-    if 1 <= change.day <= days.size { identical(days[change.day - 1].water_change, some(change)) }
+    if 1 <= change.day <= days.size {
+      identical(days[change.day - 1].water_change, some(change))
+        and not days[change.day - 1].is_change_added
+    }
   })
     and every at, day in days {
-      day.water_change is none or any change in changes { change.day == at + 1 }
+      day.water_change is none
+        or day.is_change_added
+        or any change in changes { change.day == at + 1 }
     }
+}
+
+// Each day has the added change that the offer calls for on its morning, or none.
+spec fn follows_the_offer(days: [Day], request: Request, cap: Levels) -> Bool {
+  opaque
+
+  every at, day in days {
+    (if day.is_change_added { day.water_change is not none })
+      and request.should_add(
+        days[..at],
+        if day.is_change_added { day.water_change } else { none },
+        cap,
+      )
+  }
+}
+
+spec fn Request.should_add(self, earlier: [Day], added: WaterChange?, cap: Levels) -> Bool {
+  opaque
+
+  if @offer is some(offered) and @is_free_after(earlier, offered.interval_days) {
+    offered.calls_for(added, @morning_after(earlier), @tank, @highest(), cap)
+  } else {
+    added is none
+  }
+}
+
+spec fn Request.morning_after(self, days: [Day]) -> Morning {
+  Morning {
+    day: days.size + 1,
+    levels: levels_after(@tank.tested, days, days.size),
+    yesterday: if days.last() is some(last) { last.before_dosing } else { @tank.tested },
+  }
+}
+
+// The listed changes are over, and every change so far is at least the interval before the next
+// day.
+spec fn Request.is_free_after(self, days: [Day], interval: Int) -> Bool {
+  (every change in @water_changes { change.day <= days.size })
+    and every at, day in days { day.water_change is none or days.size - at >= interval }
 }
 
 // An ion that tested at its target is steady on every day, if the water changes all match it.
@@ -168,7 +213,16 @@ spec fn holds_steady(days: [Day], request: Request) -> Bool {
   }
 }
 
+// An offer needn't match it if all three ions are left alone, since none of that water is used.
 spec fn Request.is_settled(self, ion: Ion) -> Bool {
+  @leaves_alone(ion)
+    and if @offer is some(offered) {
+      offered.salt_mix.get(ion) == @tank.target.get(ion)
+        or every other: Ion { @leaves_alone(other) }
+    }
+}
+
+spec fn Request.leaves_alone(self, ion: Ion) -> Bool {
   @tank.tested.get(ion) == @tank.target.get(ion)
     and every change in @water_changes { change.matches(@tank.target, ion) }
 }

@@ -1,0 +1,176 @@
+// The lemmas that carry the rules for an added change from one day to a whole schedule.
+
+part of reef
+
+// This is the day of the last change that's listed or already added, or 0 if there's none.
+spec fn Request.has_latest_change(self, days: [Day], latest: Int) -> Bool {
+  opaque
+
+  (every change in @water_changes { 1 <= change.day <= latest })
+    and (every at, day in days { day.water_change is none or at < latest })
+    and if latest > days.size {
+      any change in @water_changes { change.day == latest }
+    } else {
+      latest == 0 or (latest > 0 and days[latest - 1].water_change is not none)
+    }
+}
+
+proof fn latest_change_is_kept(
+  request: Request,
+  days: [Day],
+  today: Day,
+  before: Int,
+  latest: Int,
+) {
+  require request.has_latest_change(days, before)
+  require if today.is_change_added {
+    today.water_change is not none
+      and latest == days.size + 1
+      and every change in request.water_changes { change.day <= days.size }
+  } else {
+    latest == before
+      and (today.water_change is not none)
+        == any change in request.water_changes { change.day == days.size + 1 }
+  }
+
+  claim request.has_latest_change(days + [today], latest)
+}
+
+proof fn offer_is_still_followed(
+  request: Request,
+  cap: Levels,
+  days: [Day],
+  today: Day,
+  added: WaterChange?,
+) {
+  require follows_the_offer(days, request, cap), request.should_add(days, added, cap)
+  require today.is_change_added == (added is not none)
+  require if today.is_change_added { identical(today.water_change, added) }
+
+  claim follows_the_offer(days + [today], request, cap)
+}
+
+// What the rest of a schedule needs to know about a change that's about to be added.
+proof fn added_change_fits(request: Request, cap: Levels, days: [Day], change: WaterChange) {
+  require request.is_valid(), are_levels(cap), request.should_add(days, some(change), cap)
+  require are_levels(levels_after(request.tank.tested, days, days.size))
+
+  spec tank = request.tank
+  spec now = levels_after(tank.tested, days, days.size)
+  claim change.fits(tank.liters)
+    and every listed in request.water_changes { listed.day <= days.size }
+  claim request.offer is some(offered) and identical(change.salt_mix, offered.salt_mix)
+  claim not have_arrived(now, tank.target, request.highest())
+  claim stays_near(change, now, tank, cap)
+  claim stays_under(change, now, tank, request.highest())
+  claim if days.size > 0 { days[days.size - 1].leaves_room_for(some(change), tank, cap) }
+
+  if request.offer is some(offered) {
+    morning = request.morning_after(days)
+    prove identical(morning.levels, now)
+    prove offered.calls_for(some(change), morning, tank, request.highest(), cap)
+    offer.stuck_level_is_high(offered, now, tank, request.highest(), cap)
+    room_is_kept(morning, change, tank, request.highest(), cap)
+    if days.size > 0 {
+      room_was_left(days[days.size - 1], morning, change, tank, request.highest(), cap)
+    }
+  }
+}
+
+proof fn room_is_kept(
+  morning: Morning,
+  change: WaterChange,
+  tank: Tank,
+  ceiling: Levels,
+  cap: Levels,
+) {
+  require morning.has_room_for(change, tank, ceiling, cap)
+
+  claim stays_near(change, morning.levels, tank, cap)
+  claim stays_under(change, morning.levels, tank, ceiling)
+}
+
+proof fn room_was_left(
+  last: Day,
+  morning: Morning,
+  change: WaterChange,
+  tank: Tank,
+  ceiling: Levels,
+  cap: Levels,
+) {
+  require morning.has_room_for(change, tank, ceiling, cap), are_levels(cap)
+  require identical(morning.levels, last.end), identical(morning.yesterday, last.before_dosing)
+
+  claim last.leaves_room_for(some(change), tank, cap)
+
+  prove every ion: Ion { cap.get(ion) + 7e-8 <= cap.get(ion) + 8e-7 }
+}
+
+spec fn stays_near(change: WaterChange, now: Levels, tank: Tank, cap: Levels) -> Bool {
+  every ion: Ion {
+    (change.level_after(now, tank.liters, ion) - now.get(ion)).abs() <= cap.get(ion) + 7e-8
+  }
+}
+
+spec fn stays_under(change: WaterChange, now: Levels, tank: Tank, ceiling: Levels) -> Bool {
+  every ion: Ion {
+    change.level_after(now, tank.liters, ion) <= max(now.get(ion), ceiling.get(ion)) + 7e-8
+  }
+}
+
+proof fn added_change_raises_nothing(today: Day, tank: Tank, ceiling: Levels, cap: Levels) {
+  require are_levels(today.start), are_levels(today.before_dosing), are_levels(ceiling)
+  require today.has_room_for_its_change(tank, cap)
+  require today.water_change is some(change) and stays_under(change, today.start, tank, ceiling)
+
+  claim today.adds_nothing_above(ceiling)
+
+  if today.water_change is some(change) {
+    prove every ion: Ion {
+      today.before_dosing.get(ion) <= max(today.start.get(ion), ceiling.get(ion)) + 1e-6
+    } by {
+      blend_stays_under(
+        today.before_dosing.get(ion),
+        change.level_after(today.start, tank.liters, ion),
+        today.start.get(ion),
+        ceiling.get(ion),
+      )
+    }
+  }
+}
+
+proof fn blend_stays_under(blended: F64, after: F64, start: F64, ceiling: F64) {
+  require is_level(blended), is_level(start), is_level(ceiling)
+  require (blended - after).abs() <= 1e-8, after <= max(start, ceiling) + 7e-8
+
+  claim blended <= max(start, ceiling) + 1e-6
+}
+
+proof fn still_holds_steady(request: Request, days: [Day], today: Day) {
+  require request.is_valid(), holds_steady(days, request), today.follows_the_rules(request.tank)
+  require identical(today.start, levels_after(request.tank.tested, days, days.size))
+  require if today.water_change is some(change) {
+    (any listed in request.water_changes { identical(listed, change) })
+      or (request.offer is some(offered)
+        and identical(change.salt_mix, offered.salt_mix)
+        and not have_arrived(today.start, request.tank.target, request.highest()))
+  }
+
+  claim holds_steady(days + [today], request)
+
+  prove every ion: Ion {
+    if request.is_settled(ion) { today.start.get(ion) == request.tank.target.get(ion) }
+  }
+
+  prove if every ion: Ion { request.leaves_alone(ion) } {
+    have_arrived(today.start, request.tank.target, request.highest())
+  }
+
+  prove every ion: Ion {
+    if request.is_settled(ion) { today.leaves_alone(request.tank.target, ion) }
+  }
+
+  prove every ion: Ion {
+    if request.is_settled(ion) { today.is_steady(request.tank, ion) }
+  }
+}
