@@ -56,52 +56,44 @@ internal fn Offer.change_for(
   claim @calls_for(result, morning, tank, ceiling, cap)
 
   (now, yesterday) = (morning.levels, morning.yesterday)
-  needed = max(
-    @share_needed(:calcium, now, tank, ceiling, cap),
-    max(
-      @share_needed(:alkalinity, now, tank, ceiling, cap),
-      @share_needed(:magnesium, now, tank, ceiling, cap),
-    ),
-  )
+  needs = Levels {
+    calcium: @share_needed(:calcium, now, tank, ceiling, cap),
+    alkalinity: @share_needed(:alkalinity, now, tank, ceiling, cap),
+    magnesium: @share_needed(:magnesium, now, tank, ceiling, cap),
+  }
 
   // The change has to leave each level from `low` to `high`.
   low = now.at_least(yesterday) - cap
   high = (now.at_most(yesterday) + cap).at_most(now.at_least(ceiling))
-  allowed = min(
-    share_allowed(now.calcium, @salt_mix.calcium, low.calcium, high.calcium),
-    min(
-      share_allowed(now.alkalinity, @salt_mix.alkalinity, low.alkalinity, high.alkalinity),
-      share_allowed(now.magnesium, @salt_mix.magnesium, low.magnesium, high.magnesium),
+  allows = Levels {
+    calcium: share_allowed(now.calcium, @salt_mix.calcium, low.calcium, high.calcium),
+    alkalinity: share_allowed(
+      now.alkalinity, @salt_mix.alkalinity, low.alkalinity, high.alkalinity,
     ),
-  )
+    magnesium: share_allowed(now.magnesium, @salt_mix.magnesium, low.magnesium, high.magnesium),
+  }
 
-  share = min(needed, allowed)
+  needed = max(needs.calcium, max(needs.alkalinity, needs.magnesium))
+  share = min(needed, min(allows.calcium, min(allows.alkalinity, allows.magnesium)))
+  prove @has_shares(needs, allows, morning, tank, ceiling, cap) and is_cut(share, needs, allows)
+  proof if share == 0.0 {
+    no_share_is_best(self, morning, tank, ceiling, cap, needs, allows)
+  }
+
   if share == 0.0 { return none }
 
   // If there's room for less than the least, the least won't fit, unless only rounding is missing.
   liters = (share * tank.liters).clamp(@least_liters, @most_liters)
   change = WaterChange { day: morning.day, liters, salt_mix: @salt_mix }
   blended = change.blend(now, tank.liters)
-  if not blended.is_in_range(low - slack, high + slack) { return none }
-  prove every ion: Ion {
-    is_harmless(
-      change.level_after(now, tank.liters, ion),
-      now.get(ion),
-      yesterday.get(ion),
-      ceiling.get(ion),
-      cap.get(ion),
-    )
-  } by {
-    range_is_harmless(
-      change.level_after(now, tank.liters, ion),
-      blended.get(ion),
-      now.get(ion),
-      yesterday.get(ion),
-      ceiling.get(ion),
-      cap.get(ion),
-    )
+  proof if 1e-12 <= tank.liters <= 1e12 {
+    liters_are_the_share(self, share, tank.liters)
+    size_is_best(self, morning, tank, ceiling, cap, needs, allows, share, change)
+    misfit_is_best(self, morning, tank, ceiling, cap, needs, allows, share, change, blended)
   }
 
+  if not blended.is_in_range(low - slack, high + slack) { return none }
+  proof blend_is_harmless(morning, change, blended, tank, ceiling, cap)
   change
 }
 
@@ -119,12 +111,20 @@ fn Offer.share_needed(
 
   claim 0.0 <= result <= 1.0
   claim (result > 0.0) == @is_stuck(ion, now, tank, ceiling, cap)
+  claim if result > 0.0 {
+    @salt_mix.get(ion) < now.get(ion)
+      and lands_on(result, now.get(ion), @salt_mix.get(ion), ceiling.get(ion))
+  }
 
   excess = now.get(ion) - ceiling.get(ion)
   consumption = tank.consumption.get(ion)
   is_stuck = excess - F64(@interval_days) * consumption > rounding
     and @salt_mix.get(ion) < ceiling.get(ion)
     and consumption < cap.get(ion)
+  proof if is_stuck {
+    dividing_lands(now.get(ion), @salt_mix.get(ion), ceiling.get(ion))
+  }
+
   if is_stuck { excess / (now.get(ion) - @salt_mix.get(ion)) } else { 0.0 }
 }
 
@@ -132,12 +132,12 @@ fn Offer.share_needed(
 fn share_allowed(level: F64, fresh: F64, low: F64, high: F64) -> F64 {
   proved require is_level(level), is_level(fresh), is_range(low, high)
 
-  claim 0.0 <= result <= 1.0
+  claim is_most_allowed(result, level, fresh, low, high)
 
   if low - slack <= fresh <= high + slack { return 1.0 }
 
   // Room that's only there by rounding mustn't let in a tiny change, and use up an interval.
-  room = if fresh > high { high - level } else { level - low }
+  room = if fresh > high + slack { high - level } else { level - low }
   if room <= slack { 0.0 } else { room / (fresh - level).abs() }
 }
 
@@ -158,7 +158,8 @@ pub spec fn Offer.has_mistake(self, tank_liters: F64, problem: Problem) -> Bool 
   }
 }
 
-// A change is added only for a stuck level, and only if it's harmless.
+// A change is added only for a stuck level, and only if it's harmless. It's of the right size, and
+// it's left out only if there's no room for the least.
 internal spec fn Offer.calls_for(
   self,
   added: WaterChange?,
@@ -167,12 +168,95 @@ internal spec fn Offer.calls_for(
   ceiling: Levels,
   cap: Levels,
 ) -> Bool {
-  if added is some(change) {
+  (if added is some(change) {
     change.day == morning.day
       and @covers(change)
       and @has_stuck_level(morning.levels, tank, ceiling, cap)
       and morning.has_room_for(change, tank, ceiling, cap)
+  }) and if 1e-12 <= tank.liters <= 1e12 { @is_best(added, morning, tank, ceiling, cap) }
+}
+
+spec fn Offer.is_best(
+  self,
+  added: WaterChange?,
+  morning: Morning,
+  tank: Tank,
+  ceiling: Levels,
+  cap: Levels,
+) -> Bool {
+  opaque
+
+  now = morning.levels
+  match added {
+    some(change) => {
+      share = change.liters / tank.liters
+      is_needed = any ion: Ion {
+        @is_stuck(ion, now, tank, ceiling, cap)
+          and @level_after(share, now, ion) >= ceiling.get(ion) - 1e-6
+      }
+
+      is_enough = every ion: Ion {
+        if @is_stuck(ion, now, tank, ceiling, cap) {
+          @level_after(share, now, ion) <= ceiling.get(ion) + 1e-8
+        }
+      }
+
+      (change.liters == @least_liters or is_needed)
+        and (change.liters == @most_liters
+          or is_enough
+          or @meets_a_limit(share, morning, ceiling, cap))
+    }
+    none => not @has_stuck_level(now, tank, ceiling, cap)
+      or @meets_a_limit(@least_liters / tank.liters, morning, ceiling, cap)
   }
+}
+
+spec fn Offer.level_after(self, share: F64, now: Levels, ion: Ion) -> F64 {
+  mix(now.get(ion), @salt_mix.get(ion), share)
+}
+
+// This share of the offered water takes some ion as far as the cap or its ceiling lets it go.
+spec fn Offer.meets_a_limit(
+  self,
+  share: F64,
+  morning: Morning,
+  ceiling: Levels,
+  cap: Levels,
+) -> Bool {
+  any ion: Ion { @meets_limit_of(ion, share, morning, ceiling, cap) }
+}
+
+spec fn Offer.meets_limit_of(
+  self,
+  ion: Ion,
+  share: F64,
+  morning: Morning,
+  ceiling: Levels,
+  cap: Levels,
+) -> Bool {
+  is_at_limit(
+    share,
+    morning.levels.get(ion),
+    @salt_mix.get(ion),
+    morning.lowest(ion, cap),
+    morning.highest(ion, ceiling, cap),
+  )
+}
+
+spec fn Morning.lowest(self, ion: Ion, cap: Levels) -> F64 {
+  max(@levels.get(ion), @yesterday.get(ion)) - cap.get(ion)
+}
+
+spec fn Morning.highest(self, ion: Ion, ceiling: Levels, cap: Levels) -> F64 {
+  level = @levels.get(ion)
+  min(min(level, @yesterday.get(ion)) + cap.get(ion), max(level, ceiling.get(ion)))
+}
+
+// A limit only counts if one of the two waters is beyond it, so a level can't be blamed for resting
+// at its ceiling.
+spec fn is_at_limit(share: F64, level: F64, fresh: F64, low: F64, high: F64) -> Bool {
+  (max(level, fresh) > high + 1e-8 and mix(level, fresh, share) >= high - 1e-6)
+    or (min(level, fresh) < low - 1e-8 and mix(level, fresh, share) <= low + 1e-6)
 }
 
 // The change is of the offered water, and of a size that was offered.

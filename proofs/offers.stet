@@ -1,8 +1,57 @@
-// The lemmas that show that an added change is harmless.
+// The lemmas that show that an added change is harmless, and of the right size.
 
 part of offer
 
 spec fn is_range(low: F64, high: F64) -> Bool { -1e6 <= low <= 1e6 and 0.0 <= high <= 1e6 }
+
+spec fn Morning.holds(self, ion: Ion, level: F64, ceiling: Levels, cap: Levels) -> Bool {
+  @lowest(ion, cap) - slack <= level <= @highest(ion, ceiling, cap) + slack
+}
+
+spec fn Morning.is_valid(self, tank: Tank, ceiling: Levels, cap: Levels) -> Bool {
+  tank.is_valid()
+    and are_levels(@levels)
+    and are_levels(@yesterday)
+    and are_levels(ceiling)
+    and are_levels(cap)
+}
+
+proof fn blend_is_harmless(
+  morning: Morning,
+  change: WaterChange,
+  blended: Levels,
+  tank: Tank,
+  ceiling: Levels,
+  cap: Levels,
+) {
+  require morning.is_valid(tank, ceiling, cap), are_levels(blended)
+  require every ion: Ion { morning.holds(ion, blended.get(ion), ceiling, cap) }
+  require every ion: Ion {
+    (blended.get(ion) - change.level_after(morning.levels, tank.liters, ion)).abs() <= 1e-8
+  }
+
+  claim morning.has_room_for(change, tank, ceiling, cap)
+
+  (now, yesterday) = (morning.levels, morning.yesterday)
+  prove every ion: Ion {
+    is_harmless(
+      change.level_after(now, tank.liters, ion),
+      now.get(ion),
+      yesterday.get(ion),
+      ceiling.get(ion),
+      cap.get(ion),
+    )
+  } by {
+    range_is_harmless(
+      change.level_after(now, tank.liters, ion),
+      blended.get(ion),
+      now.get(ion),
+      yesterday.get(ion),
+      ceiling.get(ion),
+      cap.get(ion),
+    )
+  }
+}
 
 proof fn range_is_harmless(
   after: F64,
@@ -35,4 +84,323 @@ internal proof fn stuck_level_is_high(
   prove every ion: Ion {
     if offer.is_stuck(ion, now, tank, ceiling, cap) { now.get(ion) > ceiling.get(ion) }
   }
+}
+
+// This share of fresh water takes the level to the goal.
+spec fn lands_on(share: F64, level: F64, fresh: F64, goal: F64) -> Bool {
+  (mix(level, fresh, share) - goal).abs() <= 3e-9
+}
+
+proof fn dividing_lands(level: F64, fresh: F64, ceiling: F64) {
+  require is_level(level),
+    is_level(fresh),
+    is_level(ceiling),
+    fresh < ceiling,
+    level - ceiling > 1e-7
+
+  claim lands_on((level - ceiling) / (level - fresh), level, fresh, ceiling)
+}
+
+spec fn is_most_allowed(share: F64, level: F64, fresh: F64, low: F64, high: F64) -> Bool {
+  0.0 <= share <= 1.0
+    and if fresh > high + slack {
+      if share == 0.0 {
+        high - level <= slack
+      } else {
+        level < high and lands_on(share, level, fresh, high)
+      }
+    } else if fresh < low - slack {
+      if share == 0.0 {
+        level - low <= slack
+      } else {
+        level > low and lands_on(share, level, fresh, low)
+      }
+    } else {
+      share == 1.0
+    }
+}
+
+// Each ion's `needs` and `allows` are the shares that share_needed and share_allowed give it.
+spec fn Offer.has_shares(
+  self,
+  needs: Levels,
+  allows: Levels,
+  morning: Morning,
+  tank: Tank,
+  ceiling: Levels,
+  cap: Levels,
+) -> Bool {
+  morning.is_valid(tank, ceiling, cap) and @is_valid(tank.liters) and every ion: Ion {
+    (level, fresh) = (morning.levels.get(ion), @salt_mix.get(ion))
+    0.0 <= needs.get(ion) <= 1.0
+      and (needs.get(ion) > 0.0) == @is_stuck(ion, morning.levels, tank, ceiling, cap)
+      and (if needs.get(ion) > 0.0 {
+        fresh < level and lands_on(needs.get(ion), level, fresh, ceiling.get(ion))
+      })
+      and is_range(morning.lowest(ion, cap), morning.highest(ion, ceiling, cap))
+      and is_most_allowed(
+        allows.get(ion),
+        level,
+        fresh,
+        morning.lowest(ion, cap),
+        morning.highest(ion, ceiling, cap),
+      )
+  }
+}
+
+// This is the largest share that any ion needs, cut to the smallest that any allows.
+spec fn is_cut(share: F64, needs: Levels, allows: Levels) -> Bool {
+  0.0 <= share <= 1.0
+    and (every ion: Ion { share <= allows.get(ion) })
+    and (any ion: Ion { share <= needs.get(ion) })
+    and ((every ion: Ion { needs.get(ion) <= share })
+      or any ion: Ion { share == allows.get(ion) and share < 1.0 })
+}
+
+proof fn no_share_is_best(
+  offer: Offer,
+  morning: Morning,
+  tank: Tank,
+  ceiling: Levels,
+  cap: Levels,
+  needs: Levels,
+  allows: Levels,
+) {
+  require offer.has_shares(needs, allows, morning, tank, ceiling, cap), is_cut(0.0, needs, allows)
+
+  claim offer.is_best(none, morning, tank, ceiling, cap)
+
+  least = offer.least_liters / tank.liters
+  prove 0.0 <= least <= 1.0
+  limits_are_met(offer, morning, tank, ceiling, cap, needs, allows, least)
+  prove every ion: Ion {
+    if allows.get(ion) == 0.0 { offer.meets_limit_of(ion, least, morning, ceiling, cap) }
+  } by {
+    prove if allows.get(ion) == 0.0 { least >= allows.get(ion) - 1e-15 }
+  }
+}
+
+proof fn limits_are_met(
+  offer: Offer,
+  morning: Morning,
+  tank: Tank,
+  ceiling: Levels,
+  cap: Levels,
+  needs: Levels,
+  allows: Levels,
+  share: F64,
+) {
+  require offer.has_shares(needs, allows, morning, tank, ceiling, cap), 0.0 <= share <= 1.0
+
+  claim every ion: Ion {
+    if allows.get(ion) < 1.0 and share >= allows.get(ion) - 1e-15 {
+      offer.meets_limit_of(ion, share, morning, ceiling, cap)
+    }
+  } by {
+    limit_is_met(
+      share,
+      allows.get(ion),
+      morning.levels.get(ion),
+      offer.salt_mix.get(ion),
+      morning.lowest(ion, cap),
+      morning.highest(ion, ceiling, cap),
+    )
+  }
+}
+
+proof fn limit_is_met(share: F64, allowed: F64, level: F64, fresh: F64, low: F64, high: F64) {
+  require is_level(level), is_level(fresh), is_range(low, high), 0.0 <= share <= 1.0
+  require is_most_allowed(allowed, level, fresh, low, high)
+
+  claim if allowed < 1.0 and share >= allowed - 1e-15 {
+    is_at_limit(share, level, fresh, low, high)
+  }
+
+  more_water_moves_further(level, fresh, allowed, share)
+  blend_is_between(level, fresh, share)
+}
+
+proof fn more_water_moves_further(level: F64, fresh: F64, less: F64, more: F64) {
+  require is_level(level), is_level(fresh), 0.0 <= less <= 1.0, 0.0 <= more <= 1.0
+
+  claim if less <= more + 2e-15 and fresh >= level {
+    mix(level, fresh, less) <= mix(level, fresh, more) + 5e-9
+  }
+
+  claim if less <= more + 2e-15 and fresh <= level {
+    mix(level, fresh, less) >= mix(level, fresh, more) - 5e-9
+  }
+}
+
+proof fn blend_is_between(level: F64, fresh: F64, share: F64) {
+  require is_level(level), is_level(fresh), 0.0 <= share <= 1.0
+
+  claim min(level, fresh) - 1e-9 <= mix(level, fresh, share) <= max(level, fresh) + 1e-9
+}
+
+// Apart from the offer's own limits, the liters are that share of the tank.
+spec fn Offer.measures(self, liters: F64, share: F64, tank_liters: F64) -> Bool {
+  poured = liters / tank_liters
+  0.0 <= @least_liters / tank_liters <= poured <= 1.0
+    and (liters == @least_liters or poured <= share + 1e-15)
+    and (liters == @most_liters or poured >= share - 1e-15)
+}
+
+proof fn liters_are_the_share(offer: Offer, share: F64, tank_liters: F64) {
+  require offer.is_valid(tank_liters), 0.0 <= share <= 1.0, 1e-12 <= tank_liters <= 1e12
+
+  claim offer.measures(
+    (share * tank_liters).clamp(offer.least_liters, offer.most_liters),
+    share,
+    tank_liters,
+  )
+}
+
+proof fn size_is_best(
+  offer: Offer,
+  morning: Morning,
+  tank: Tank,
+  ceiling: Levels,
+  cap: Levels,
+  needs: Levels,
+  allows: Levels,
+  share: F64,
+  change: WaterChange,
+) {
+  require offer.has_shares(needs, allows, morning, tank, ceiling, cap),
+    is_cut(share, needs, allows),
+    share > 0.0
+  require offer.measures(change.liters, share, tank.liters)
+
+  claim offer.is_best(some(change), morning, tank, ceiling, cap)
+
+  (now, poured) = (morning.levels, change.liters / tank.liters)
+  limits_are_met(offer, morning, tank, ceiling, cap, needs, allows, poured)
+  prove every ion: Ion {
+    if needs.get(ion) > 0.0 {
+      level = offer.level_after(poured, now, ion)
+      (if share <= needs.get(ion) and poured <= share + 1e-15 { level >= ceiling.get(ion) - 1e-6 })
+        and if needs.get(ion) <= share and poured >= share - 1e-15 {
+          level <= ceiling.get(ion) + 1e-8
+        }
+    }
+  } by {
+    if needs.get(ion) > 0.0 {
+      need_is_met(
+        poured,
+        share,
+        needs.get(ion),
+        now.get(ion),
+        offer.salt_mix.get(ion),
+        ceiling.get(ion),
+      )
+    }
+  }
+}
+
+proof fn need_is_met(poured: F64, share: F64, needed: F64, level: F64, fresh: F64, ceiling: F64) {
+  require is_level(level), is_level(fresh), is_level(ceiling), fresh < level
+  require 0.0 <= poured <= 1.0,
+    0.0 <= share <= 1.0,
+    0.0 <= needed <= 1.0,
+    lands_on(needed, level, fresh, ceiling)
+
+  claim if share <= needed and poured <= share + 1e-15 {
+    mix(level, fresh, poured) >= ceiling - 1e-6
+  }
+
+  claim if needed <= share and poured >= share - 1e-15 {
+    mix(level, fresh, poured) <= ceiling + 1e-8
+  }
+
+  more_water_moves_further(level, fresh, poured, needed)
+  more_water_moves_further(level, fresh, needed, poured)
+}
+
+proof fn misfit_is_best(
+  offer: Offer,
+  morning: Morning,
+  tank: Tank,
+  ceiling: Levels,
+  cap: Levels,
+  needs: Levels,
+  allows: Levels,
+  share: F64,
+  change: WaterChange,
+  blended: Levels,
+) {
+  require offer.has_shares(needs, allows, morning, tank, ceiling, cap),
+    is_cut(share, needs, allows),
+    share > 0.0
+  require offer.measures(change.liters, share, tank.liters), offer.covers(change)
+  require change.blends_exactly(morning.levels, blended), are_levels(blended)
+  require every ion: Ion {
+    (blended.get(ion) - change.level_after(morning.levels, tank.liters, ion)).abs() <= 1e-8
+  }
+
+  claim (every ion: Ion { morning.holds(ion, blended.get(ion), ceiling, cap) })
+    or offer.is_best(none, morning, tank, ceiling, cap)
+
+  (least, poured) = (offer.least_liters / tank.liters, change.liters / tank.liters)
+  prove if change.liters == offer.least_liters { poured == least }
+  prove every ion: Ion {
+    morning.holds(ion, blended.get(ion), ceiling, cap)
+      or offer.meets_limit_of(ion, least, morning, ceiling, cap)
+  } by {
+    misfit_is_a_limit(
+      least,
+      poured,
+      share,
+      allows.get(ion),
+      blended.get(ion),
+      morning.levels.get(ion),
+      offer.salt_mix.get(ion),
+      morning.lowest(ion, cap),
+      morning.highest(ion, ceiling, cap),
+    )
+  }
+}
+
+// More than the least is poured only if it's allowed, so then the level began beyond its limit.
+proof fn misfit_is_a_limit(
+  least: F64,
+  poured: F64,
+  share: F64,
+  allowed: F64,
+  blended: F64,
+  level: F64,
+  fresh: F64,
+  low: F64,
+  high: F64,
+) {
+  require is_level(level),
+    is_level(fresh),
+    is_range(low, high),
+    is_most_allowed(allowed, level, fresh, low, high)
+  require 0.0 <= least <= poured <= 1.0,
+    0.0 < share <= allowed,
+    poured == least or poured <= share + 1e-15
+  require is_between(blended, level, fresh), (blended - mix(level, fresh, poured)).abs() <= 1e-8
+
+  claim low - slack <= blended <= high + slack or is_at_limit(least, level, fresh, low, high)
+
+  more_water_moves_further(level, fresh, poured, allowed)
+  more_water_moves_further(level, fresh, least, poured)
+  more_water_moves_further(level, fresh, poured, least)
+  blend_is_between(level, fresh, least)
+  blend_is_between(level, fresh, poured)
+  prove poured == least or poured <= allowed + 2e-15
+  prove least <= poured + 2e-15 and if poured == least { poured <= least + 2e-15 }
+  prove if blended > high + slack {
+    max(level, fresh) > high + 1e-8 and mix(level, fresh, poured) > high + 3e-8
+  }
+
+  prove if blended < low - slack {
+    min(level, fresh) < low - 1e-8 and mix(level, fresh, poured) < low - 3e-8
+  }
+
+  prove if blended > high + slack and fresh > level { poured == least }
+  prove if blended < low - slack and fresh < level { poured == least }
+  prove if blended > high + slack { mix(level, fresh, least) >= high - 1e-6 }
+  prove if blended < low - slack { mix(level, fresh, least) <= low + 1e-6 }
 }
