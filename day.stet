@@ -261,6 +261,8 @@ fn end_of_step(step: F64, level: F64, target: F64, ceiling: F64) -> F64 {
   claim is_between(result, level, target)
   claim (result - level - step).abs() <= 1.1e-7
   claim if (target - level - step).abs() <= rounding { result == target }
+  claim if step > 0.0 { result - level - step >= -1e-9 }
+  claim if step < 0.0 { result - level - step <= 1e-9 }
 
   if (target - level - step).abs() <= rounding { return target }
   if level - ceiling + step <= rounding { min(level + step, ceiling) } else { level + step }
@@ -273,7 +275,7 @@ fn hold_back(step: F64, level: F64, next: Inflow, cap: F64) -> F64 {
 
   claim is_between(result, 0.0, step)
   claim next.has_room_after(level, result, cap)
-  claim result == step or next.cuts_short(level, step, result, cap)
+  claim identical(result, step) or next.cuts_short(level, step, result, cap)
 
   // The change would move a level that was held still by `pull`. It also drains its share of the
   // step, so only the rest of the step adds to that.
@@ -431,6 +433,38 @@ pub spec fn Day.is_steady(self, tank: Tank, ion: Ion) -> Bool {
     and @before_dosing.get(ion) == target
     and @end.get(ion) == target
     and @dose.get(ion) == tank.consumption.get(ion)
+}
+
+// A day that was planned with no change in view is planned just the same once that change is
+// listed, if the change keeps to the cap as an added one does. So listing an added change holds
+// nothing back.
+pub proof fn listing_holds_nothing_back(
+  tank: Tank,
+  ceiling: Levels,
+  cap: Levels,
+  number: Int,
+  start: Levels,
+  change: WaterChange?,
+  next: WaterChange,
+) {
+  require tank.is_valid(), are_levels(cap), are_levels(start), next.fits(tank.liters)
+  require every ion: Ion { tank.allows_ceiling(ceiling, ion) }
+  require if change is some(made) { made.fits(tank.liters) }
+
+  claim if plan_day(tank, ceiling, cap, number, start, change) returns alone and every ion: Ion {
+    (next.level_after(alone.end, tank.liters, ion) - alone.before_dosing.get(ion)).abs()
+      <= cap.get(ion) + 7e-8
+  } {
+    identical(plan_day(tank, ceiling, cap, number, start, change, next), alone)
+  } by {
+    if change is some(made) {
+      if blend_within(cap, number, made, start, tank.liters) returns level {
+        moves_are_kept(tank, ceiling, cap, start, level, next)
+      }
+    } else {
+      moves_are_kept(tank, ceiling, cap, start, start, next)
+    }
+  }
 }
 
 proof fn refusal_is_not_for_rounding(start: F64, level: F64, swing: F64, cap: F64) {

@@ -217,3 +217,89 @@ proof fn dose_gives_the_step(level: F64, end: F64, step: F64, consumption: F64) 
 
   claim (level + (consumption + step) - consumption - end).abs() <= 1e-6
 }
+
+proof fn moves_are_kept(
+  tank: Tank,
+  ceiling: Levels,
+  cap: Levels,
+  start: Levels,
+  level: Levels,
+  next: WaterChange,
+) {
+  require tank.is_valid(),
+    are_levels(cap),
+    are_levels(start),
+    are_levels(level),
+    next.fits(tank.liters)
+  require every ion: Ion {
+    tank.allows_ceiling(ceiling, ion) and is_in_reach(start.get(ion), level.get(ion), cap.get(ion))
+  }
+
+  claim every ion: Ion {
+    alone = move_ion(ion, tank, ceiling, cap, start, level, none)
+    after = mix(alone.end, next.salt_mix.get(ion), next.liters / tank.liters)
+    if (after - level.get(ion)).abs() <= cap.get(ion) + 7e-8 {
+      identical(move_ion(ion, tank, ceiling, cap, start, level, next), alone)
+    }
+  } by {
+    move_is_kept(
+      tank.target.get(ion),
+      ceiling.get(ion),
+      start.get(ion),
+      level.get(ion),
+      tank.consumption.get(ion),
+      cap.get(ion),
+      Inflow { level: next.salt_mix.get(ion), share: next.liters / tank.liters },
+    )
+  }
+
+  prove 0.0 <= next.liters / tank.liters <= 1.0
+}
+
+proof fn move_is_kept(
+  target: F64,
+  ceiling: F64,
+  start: F64,
+  level: F64,
+  consumption: F64,
+  cap: F64,
+  next: Inflow,
+) {
+  require is_level(target), is_level(start), is_level(level), is_level(consumption), is_level(cap)
+  require is_in_reach(start, level, cap), target <= ceiling <= 1e6, next.is_valid()
+
+  spec alone = move_toward(target, ceiling, start, level, consumption, cap, none)
+  claim if (mix(alone.end, next.level, next.share) - level).abs() <= cap + 7e-8 {
+    identical(move_toward(target, ceiling, start, level, consumption, cap, next), alone)
+  }
+
+  step = step_toward(target, start, level, consumption, cap)
+  end = end_of_step(step, level, target, ceiling)
+  fitting_step_is_not_cut(level, end, step, hold_back(step, level, next, cap), next, cap)
+}
+
+proof fn fitting_step_is_not_cut(
+  level: F64,
+  end: F64,
+  step: F64,
+  held: F64,
+  next: Inflow,
+  cap: F64,
+) {
+  require is_level(level), is_level(end), is_level(cap), next.is_valid(), step.abs() <= cap
+  require if step > 0.0 { end - level - step >= -1e-9 }
+  require if step < 0.0 { end - level - step <= 1e-9 }
+
+  claim if (mix(end, next.level, next.share) - level).abs() <= cap + 7e-8 {
+    not next.cuts_short(level, step, held, cap)
+  }
+
+  swing_is_small(level, step, next)
+  prove if step > 0.0 {
+    mix(end, next.level, next.share) - level >= next.swing_after(level, step) - 1e-8
+  }
+
+  prove if step < 0.0 {
+    mix(end, next.level, next.share) - level <= next.swing_after(level, step) + 1e-8
+  }
+}
