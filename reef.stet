@@ -209,9 +209,13 @@ fn schedule(request: Request, cap: Levels) -> List<Day> fails Problem {
   for done in 0..request.max_days {
     invariant days.size == done and are_levels(now)
     invariant identical(now, levels_after(request.tank.tested, days, done))
-    invariant holds_steady(days, request)
+
+    // latest_change stands in for all of the earlier changes, so no morning has to look back at
+    // them.
     invariant follows_the_offer(days, request, cap)
       and request.has_latest_change(days, latest_change)
+
+    // Only a listed change can be refused, and none is added until those are over.
     invariant if done < last_listed {
       (every day in days { not day.is_change_added })
         and every ion: Ion { request.spans(ion, now.get(ion)) }

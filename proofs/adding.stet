@@ -68,7 +68,6 @@ proof fn added_change_fits(request: Request, cap: Levels, days: [Day], change: W
   if request.offer is some(offered) {
     morning = request.morning_after(days)
     prove identical(morning.levels, now)
-    prove offered.calls_for(some(change), morning, tank, request.highest(), cap)
     offer.stuck_level_is_high(offered, now, tank, request.highest(), cap)
     room_is_kept(morning, change, tank, request.highest(), cap)
     if days.size > 0 {
@@ -159,18 +158,6 @@ proof fn still_holds_steady(request: Request, days: [Day], today: Day) {
   claim holds_steady(days + [today], request)
 
   prove every ion: Ion {
-    if request.is_settled(ion) { today.start.get(ion) == request.tank.target.get(ion) }
-  }
-
-  prove if every ion: Ion { request.leaves_alone(ion) } {
-    have_arrived(today.start, request.tank.target, request.highest())
-  }
-
-  prove every ion: Ion {
     if request.is_settled(ion) { today.leaves_alone(request.tank.target, ion) }
-  }
-
-  prove every ion: Ion {
-    if request.is_settled(ion) { today.is_steady(request.tank, ion) }
   }
 }

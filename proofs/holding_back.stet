@@ -294,12 +294,7 @@ proof fn fitting_step_is_not_cut(
     not next.cuts_short(level, step, held, cap)
   }
 
-  swing_is_small(level, step, next)
   prove if step > 0.0 {
     mix(end, next.level, next.share) - level >= next.swing_after(level, step) - 1e-8
-  }
-
-  prove if step < 0.0 {
-    mix(end, next.level, next.share) - level <= next.swing_after(level, step) + 1e-8
   }
 }

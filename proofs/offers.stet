@@ -80,10 +80,6 @@ internal proof fn stuck_level_is_high(
   require offer.has_stuck_level(now, tank, ceiling, cap)
 
   claim any ion: Ion { now.get(ion) > ceiling.get(ion) }
-
-  prove every ion: Ion {
-    if offer.is_stuck(ion, now, tank, ceiling, cap) { now.get(ion) > ceiling.get(ion) }
-  }
 }
 
 // This share of fresh water takes the level to the goal.
@@ -312,9 +308,6 @@ proof fn need_is_met(poured: F64, share: F64, needed: F64, level: F64, fresh: F6
   claim if needed <= share and poured >= share - 1e-15 {
     mix(level, fresh, poured) <= ceiling + 1e-8
   }
-
-  more_water_moves_further(level, fresh, poured, needed)
-  more_water_moves_further(level, fresh, needed, poured)
 }
 
 proof fn misfit_is_best(
@@ -342,7 +335,6 @@ proof fn misfit_is_best(
     or offer.is_best(none, morning, tank, ceiling, cap)
 
   (least, poured) = (offer.least_liters / tank.liters, change.liters / tank.liters)
-  prove if change.liters == offer.least_liters { poured == least }
   prove every ion: Ion {
     morning.holds(ion, blended.get(ion), ceiling, cap)
       or offer.meets_limit_of(ion, least, morning, ceiling, cap)
