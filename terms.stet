@@ -36,15 +36,20 @@ spec fn level_during(today: Day, ion: Ion, gone: F64) -> F64 {
 
 spec fn partway(from: F64, to: F64, gone: F64) -> F64 { from + (to - from) * gone }
 
-// Each day is judged by the next one's water change, and the last by the one that's `upcoming`.
+// Each day is judged by the next one's listed change, and the last by the one that's `upcoming`. An
+// added change is no excuse for stopping short.
 spec fn lose_no_time(days: [Day], tank: Tank, cap: Levels, upcoming: WaterChange?) -> Bool {
   every at, day in days {
     day.loses_no_time(
       tank,
       cap,
-      if at + 1 < days.size { days[at + 1].water_change } else { upcoming },
+      if at + 1 < days.size { listed_change(days[at + 1]) } else { upcoming },
     )
   }
+}
+
+spec fn listed_change(today: Day) -> WaterChange? {
+  if today.is_change_added { none } else { today.water_change }
 }
 
 // The numbers are written out, so that a slip in daily_cap can't change the claims too.
