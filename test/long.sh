@@ -1,11 +1,12 @@
 #!/bin/sh
-# Plans a million days, each with a water change, in a built program. That takes under a second, so
-# the time limit only catches work that grows faster than the schedule does.
+# Plans a million days, each with a listed water change and then each with an added one, in a built
+# program. That takes under a second, so the time limit only catches work that grows faster than the
+# schedule does.
 set -eu
 . test/support/importer.sh
 
 cat > src/main.stet <<'END'
-import aquarium/reef { Levels, Request, Tank, WaterChange }
+import aquarium/reef { Levels, Offer, Request, Tank, WaterChange }
 
 const days = 1_000_000
 
@@ -21,9 +22,18 @@ fn main() {
 
   plan = reef.plan(Request { tank, water_changes, max_days: 2 * days })
   Console.print("{plan.days.size} {plan.days.count(day => day.dose == consumption)}")
+
+  high = Tank {
+    ..tank,
+    tested: Levels { ..target, magnesium: 2400.0 },
+    consumption: Levels { ..consumption, magnesium: 0.0 },
+  }
+  offer = Offer { salt_mix: target - 1, least_liters: 1e-4, most_liters: 1e-4, interval_days: 1 }
+  slow = reef.plan(Request { tank: high, offer, max_days: days })
+  Console.print("{slow.days.size} {slow.days.count(day => day.is_change_added)}")
 }
 END
 
 stet build -o long > /dev/null
 timeout 60 ./long > printed
-echo '1000000 1000000' | diff -u - printed
+printf '%s\n' '1000000 1000000' '1000000 1000000' | diff -u - printed

@@ -1,14 +1,28 @@
 #!/bin/sh
-# Runs README.md's example in a program that imports the package.
+# Runs README.md's examples in a program that imports the package.
 set -eu
 . test/support/importer.sh
 
-sed -n '/^```stet$/,/^```$/p' "$package/README.md" | grep -v '^```' > src/main.stet
-stet run > printed
-diff -u - printed <<'END'
+# Runs example number $1, which has to print what's on the standard input.
+example_prints() {
+  cat > expected
+  awk -v wanted="$1" '/^```$/ { inside = 0 } inside; /^```stet$/ { inside = ++seen == wanted }' \
+    "$package/README.md" > src/main.stet
+  stet run > printed
+  diff -u expected printed
+}
+
+example_prints 1 <<'END'
 Day 1: 56.6 mL of alkalinity
 Day 2: 51.3 mL of alkalinity
 Day 3: 30.2 mL of alkalinity
 Day 4: 18.9 mL of alkalinity
 At its targets after 4 days
+END
+
+example_prints 2 <<'END'
+Day 1: change 40.0 L
+Day 8: change 40.0 L
+Day 15: change 40.0 L
+Arrived after 16 days
 END
