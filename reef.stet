@@ -264,7 +264,12 @@ fn schedule(request: Request, cap: Levels) -> List<Day> fails Problem {
 
 // Returns the change that the plan adds on the morning after these days, if it adds one.
 // latest_change is the day of the latest change of either kind, or 0 if there's none.
-fn Request.change_to_add(self, days: [Day], latest_change: Int, cap: Levels) -> WaterChange? {
+inline fn Request.change_to_add(
+  self,
+  days: [Day],
+  latest_change: Int,
+  cap: Levels,
+) -> WaterChange? {
   proved require @is_valid(),
     are_levels(cap),
     latest_change >= 0,
