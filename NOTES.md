@@ -1,7 +1,7 @@
 # Notes
 
 ## Open questions about the spec
-1. Does "needs no edit" cover a program that matches every case of `Problem`, with no `else`? A bad ceiling or offer has to be refused saying what's wrong, which takes new cases, so such a `match` needs arms for them. I took it to mean making the request and reading the plan, which need no edit.
+1. What should happen when a limit is less than the tank consumes? The ticket says that the day gets the limit. But then a tank at its targets wouldn't get its consumption (rule 5), a level would fall away from its target or through it (rule 6), or it would fall faster than its cap (rules 1 and 10). Going over the limit would break rule 16. So both calls refuse the request, but only if such a day comes: a high level that needs no more than the limit is still planned (rule 17). For example, alkalinity at its target that uses 20 mL a day, with a limit of 16 mL, is refused on day 1. Would you rather have a plan that shows the level falling?
 
 ## Rules that must always hold
 1. No day moves any ion by more than its cap, unless I asked for the uncapped plan.
@@ -19,18 +19,21 @@
 13. If I list the added changes myself and offer nothing, I get the same levels, doses and number of days.
 14. An added change never passes the cap of a capped plan, is never refused, and never raises a level above its ceiling.
 15. Water is changed unasked only for a stuck level, within the sizes and the interval that I offered.
+16. No day of a plan, from either call, has more of an additive than my limit, beyond rounding.
+17. If my plan without limits never goes over them, giving them changes nothing.
+18. A program that gives no ceilings, offer or limits needs no edit to make a request or read a plan. There may be new kinds of refusal.
 
 ## Other rules
 - The caps are 20 ppm of calcium, 1 dKH of alkalinity and 50 ppm of magnesium, and may only be lowered.
 - The cap limits the level, and not the dose. So a low tank that uses 2.5 dKH a day is told to add 3.5.
-- The uncapped call lifts the cap from all three ions, on every day, and holds nothing back for a water change.
+- The uncapped call lifts the cap from all three ions, on every day, and holds nothing back for a water change. It still obeys the limits.
 - "At its targets" is judged just before dosing, so a day's dose also corrects for its water change.
 - The number of days is the first arrival, even if a later water change undoes it.
 - A schedule that can't arrive runs to `max_days`.
 - A high level comes down only by consumption or a water change, listed or added. If consumption would bring it down faster than the cap, it's dosed enough to slow it.
 - A water change and that day's dose share one cap, which covers the day's highest and lowest levels.
 - An ion's level before one day's dosing, at that day's end and just after the next morning's water change are all within the cap of each other. A swing of exactly the cap is allowed.
-- On the day before a listed water change, each level moves as far toward its target as those two rules allow, each ion by itself, under the cap that was asked for. So a low level gets a smaller dose, and a falling one gets enough to slow it.
+- On the day before a listed water change, each level moves as far toward its target as those two rules and its limit allow, each ion by itself, under the cap that was asked for. So a low level gets a smaller dose, and a falling one gets enough to slow it.
 - A level is held still at most. It's never steered away from its target to make room for a water change.
 - A level is held back only for a change that moves it the same way as the day's dosing did.
 - A listed water change that passes the cap is refused, naming its day and the ion. One that goes the same way as the day before is judged with the level held still, and one that goes the other way from where that day's full move ends.
@@ -47,7 +50,14 @@
 - Both calls refuse an offer unless 0 < least ≤ most ≤ the tank's volume, the interval is at least 1 and the salt mix is in range, even if no level is high.
 - A change may be added on a morning that's after all the listed changes, and at least the interval after the latest change of either kind. With none listed, that includes day 1. A listed change of 0 liters counts.
 - A level is stuck if it would still be above its ceiling after the interval's days of consumption, the offered salt mix is below that ceiling, and its consumption is below any cap.
-- An added change is the fewest liters that bring every stuck level to its ceiling, or the least that was offered if that's more. It's cut to the most that was offered, to what keeps all three ions to any cap over any 24 hours, and to what raises no level above its ceiling or further above it.
+- An added change is the fewest liters that bring every stuck level to its ceiling, or the least that was offered if that's more. It's cut to the most that was offered, to what keeps all three ions to any cap over any 24 hours, to what raises no level above its ceiling or further above it, and to what the limits can dose that day without a refusal.
 - If that leaves less than the least, nothing is added, and the plan looks again the next morning. Exactly the least is enough.
 - Nothing is held back to make room for an added change. On its own day it works as a listed one does, and may take a level below its target.
 - Liters aren't rounded, and rounding never costs a day or a change. So an added change may pass the cap or a ceiling by a twenty-millionth, and a level with no more room than that has none.
+- A request may limit any of the three additives to so many milliliters a day. Both calls refuse a limit that isn't a finite number above 0, naming the additive.
+- A limit covers the day's whole dose, including what replaces consumption. A day that would take more gets the limit, and the level ends where that leaves it. The other additives aren't cut to match.
+- The numbers of days, the schedule's end and the water changes go by the levels that the limited doses give. So a limit can get a listed change refused, by leaving a level further from its salt mix.
+- A limit that's exactly what's consumed holds a low level still, so it never arrives.
+- A limit below that is refused, naming the additive and the day, on the first day when it would let the level end below its target or fall further than the cap allows.
+- Exactly the limit is allowed, and rounding never costs a day. So a dose may pass its limit by what would raise the level a ten-millionth.
+- If a limit ties with the dose of a day that's held back, or that has an added change, giving it may alter the plan by rounding. For a held-back day, rules 13 and 17 can't both be exact, and 13 is.
