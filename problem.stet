@@ -9,6 +9,7 @@ pub type Problem =
   | bad_ceiling(Ion)
   | bad_consumption(Ion)
   | bad_strength(Ion)
+  | bad_limit(Ion)
   | bad_cap(Ion)
   | bad_day_limits
   // Each of these holds the day of a water change.
@@ -34,6 +35,7 @@ pub Problem is Shown {
       :bad_ceiling(ion) => "the {ion.name} ceiling must be from its target to {target_limit(ion)}"
       :bad_consumption(ion) => "the daily {ion.name} consumption must be {level}"
       :bad_strength(ion) => "the {ion.name} additive's strength must be a finite number above 0"
+      :bad_limit(ion) => "the {ion.name} additive's limit must be a finite number above 0"
       :bad_cap(ion) => "the {ion.name} cap must be above 0, and no higher than daily_cap"
       :bad_day_limits => "min_days must be from 0 to max_days"
       :bad_change_day(day) => "a water change must be on a day from 1 to max_days, not {day}"

@@ -9,6 +9,7 @@ test sentence {
   :bad_ceiling(:alkalinity)        => "the alkalinity ceiling must be from its target to 20 dKH"
   :bad_consumption(:calcium)       => "the daily calcium consumption must be a number from 0 to 1,000,000"
   :bad_strength(:calcium)          => "the calcium additive's strength must be a finite number above 0"
+  :bad_limit(:magnesium)           => "the magnesium additive's limit must be a finite number above 0"
   :bad_cap(:magnesium)             => "the magnesium cap must be above 0, and no higher than daily_cap"
   :bad_day_limits                  => "min_days must be from 0 to max_days"
   :bad_change_day(0)               => "a water change must be on a day from 1 to max_days, not 0"

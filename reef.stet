@@ -8,6 +8,7 @@ part terms, proofs/adding, proofs/hours, proofs/refusals
 
 import ./day { is_no_cap, plan_day }
 import ./levels
+import ./limits
 import ./offer { Morning }
 import ./problem
 import ./tank { are_levels, is_level, is_livable, max_level }
@@ -16,6 +17,7 @@ import ./water
 pub type Day = day.Day
 pub type Ion = levels.Ion
 pub type Levels = levels.Levels
+pub type Limits = limits.Limits
 pub type Milliliters = tank.Milliliters
 pub type Offer = offer.Offer
 pub type Problem = problem.Problem
@@ -39,6 +41,8 @@ pub data Request {
   ceiling: Levels? = none,
   // Water that the plan may change, after the listed changes, for a level that's stuck too high.
   offer: Offer? = none,
+  // The most milliliters of each additive in one day.
+  limits: Limits = Limits {},
 }
 
 // Which call a plan came from, and the cap that it keeps to if it has one.
@@ -197,6 +201,7 @@ fn schedule(request: Request, cap: Levels) -> List<Day> fails Problem {
   request.tank.check()
   ceiling = request.ceiling_or_target()
   request.tank.check_ceiling(ceiling)
+  request.limits.check()
   if not 0 <= request.min_days <= request.max_days { fail :bad_day_limits }
   changes = water.by_day(request.water_changes, request.tank.liters, request.max_days)
   if request.offer is some(offered) { offered.check(request.tank.liters) }

@@ -95,7 +95,7 @@ internal fn Tank.check_ceiling(self, ceiling: Levels) fails Problem {
 
 // Both of these are false for NaN.
 pub fn is_level(number: F64) -> Bool { 0.0 <= number <= max_level }
-fn is_positive(number: F64) -> Bool { number > 0.0 and number.is_finite() }
+pub fn is_positive(number: F64) -> Bool { number > 0.0 and number.is_finite() }
 
 pub spec fn are_levels(levels: Levels) -> Bool {
   every ion: Ion { 0.0 <= levels.get(ion) <= 1e6 }

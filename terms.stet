@@ -64,6 +64,7 @@ spec fn is_allowed(cap: Levels, ion: Ion) -> Bool {
 spec fn Request.is_valid(self) -> Bool {
   @tank.is_valid()
     and (every ion: Ion { @tank.allows_ceiling(@highest(), ion) })
+    and @limits.are_valid()
     and 0 <= @min_days <= @max_days
     and water.are_valid(@water_changes, @tank.liters, @max_days)
     and if @offer is some(offered) { offered.is_valid(@tank.liters) }
@@ -74,6 +75,7 @@ spec fn Request.deserves(self, problem: Problem) -> Bool {
   match problem {
     :bad_day_limits => not 0 <= @min_days <= @max_days
     :bad_ceiling(ion) => @ceiling is some(given) and not @tank.allows_ceiling(given, ion)
+    :bad_limit(ion) => not @limits.is_valid(ion)
     :dose_overflows(ion) => @is_valid() and @tank.is_too_weak(ion)
     :change_exceeds_cap(_, _) => @is_valid()
     else => @tank.has_mistake(problem)
