@@ -3,6 +3,7 @@
 part proofs/holding_back
 
 import ./levels { Ion, Levels, is_between }
+import ./limits { are_doses, no_limits }
 import ./problem { Problem }
 import ./tank { Milliliters, Tank, are_levels, is_level }
 import ./water { WaterChange, mix }
@@ -29,6 +30,7 @@ pub data Day {
 }
 
 // Plans a day so that it leaves room under the cap for next_change, which is the next morning's.
+// max_dose is how far the keeper's limits let each additive raise its level.
 pub fn plan_day(
   tank: Tank,
   ceiling: Levels,
@@ -38,8 +40,9 @@ pub fn plan_day(
   water_change: WaterChange?,
   next_change: WaterChange? = none,
   is_change_added: Bool = false,
+  max_dose: Levels = no_limits,
 ) -> Day fails Problem {
-  proved require tank.is_valid() and are_levels(cap) and are_levels(start)
+  proved require tank.is_valid() and are_levels(cap) and are_levels(start) and are_doses(max_dose)
   proved require every ion: Ion { tank.allows_ceiling(ceiling, ion) }
   proved require if water_change is some(change) { change.fits(tank.liters) }
   proved require if next_change is some(change) { change.fits(tank.liters) }
@@ -55,9 +58,9 @@ pub fn plan_day(
   claim if succeeds { result.keeps_within(cap) }
   claim if succeeds { result.leaves_room_for(next_change, tank, cap) }
   claim if succeeds { result.has_room_for_its_change(tank, cap) }
-  claim if succeeds { result.loses_no_time(tank, cap, next_change) }
-  claim if succeeds and is_no_cap(cap) { result.loses_no_time(tank, cap, none) }
-  claim if succeeds and is_no_cap(cap) { result.leaves_nothing_low(tank.target) }
+  claim if succeeds { result.loses_no_time(tank, cap, max_dose, next_change) }
+  claim if succeeds and is_no_cap(cap) { result.loses_no_time(tank, cap, max_dose, none) }
+  claim if succeeds and is_no_cap(cap) { result.leaves_nothing_low(tank.target, max_dose) }
   claim if succeeds { result.has_no_negative_dose() }
   claim if succeeds { result.blends_by_volume(tank) }
   claim if succeeds { result.adds_up(tank) }
@@ -80,9 +83,10 @@ pub fn plan_day(
     start
   }
 
-  calcium = move_ion(:calcium, tank, ceiling, cap, start, before_dosing, next_change)
-  alkalinity = move_ion(:alkalinity, tank, ceiling, cap, start, before_dosing, next_change)
-  magnesium = move_ion(:magnesium, tank, ceiling, cap, start, before_dosing, next_change)
+  calcium = move_ion(:calcium, tank, ceiling, cap, max_dose, start, before_dosing, next_change)
+  alkalinity =
+    move_ion(:alkalinity, tank, ceiling, cap, max_dose, start, before_dosing, next_change)
+  magnesium = move_ion(:magnesium, tank, ceiling, cap, max_dose, start, before_dosing, next_change)
 
   dose = Levels { calcium: calcium.dose, alkalinity: alkalinity.dose, magnesium: magnesium.dose }
   end = Levels { calcium: calcium.end, alkalinity: alkalinity.end, magnesium: magnesium.end }
@@ -160,6 +164,7 @@ inline fn move_ion(
   tank: Tank,
   ceiling: Levels,
   cap: Levels,
+  max_dose: Levels,
   start: Levels,
   before_dosing: Levels,
   next_change: WaterChange?,
@@ -171,6 +176,7 @@ inline fn move_ion(
     level: before_dosing.get(ion),
     consumption: tank.consumption.get(ion),
     cap: cap.get(ion),
+    max_dose: max_dose.get(ion),
     next: next_change.map(change => Inflow {
       level: change.salt_mix.get(ion),
       share: change.liters / tank.liters,
@@ -186,6 +192,7 @@ fn move_toward(
   level: F64,
   consumption: F64,
   cap: F64,
+  max_dose: F64,
   next: Inflow?,
 ) -> Move {
   proved require is_level(target),
@@ -194,7 +201,7 @@ fn move_toward(
     is_level(consumption),
     is_level(cap)
   proved require (level - start).abs() <= cap + rounding
-  proved require target <= ceiling <= 1e6
+  proved require target <= ceiling <= 1e6, 0.0 <= max_dose <= 3e6
   proved require if next is some(inflow) { inflow.is_valid() }
 
   claim 0.0 <= result.dose <= 3e6
@@ -202,6 +209,7 @@ fn move_toward(
   claim result.end == target
     or (result.end > target and result.dose == 0.0)
     or uses_up(start, level, result.end, target, cap)
+    or is_limited(result.end, target, result.dose, max_dose)
     or (cap < 1e6
       and next is some(inflow)
       and must_hold_back(level, result.end, target, inflow.level, inflow.share, cap))
@@ -209,20 +217,26 @@ fn move_toward(
     leaves_room(level, result.end, mix(result.end, inflow.level, inflow.share), cap)
   }
 
-  claim if cap == 1e6 { result.end >= target }
+  claim if cap == 1e6 {
+    result.end >= target or is_limited(result.end, target, result.dose, max_dose)
+  }
+
   claim is_between(result.end, level, target)
   claim (level + result.dose - consumption - result.end).abs() <= 1e-6
   claim if level == target { result.dose == consumption }
 
   full_step = step_toward(target, start, level, consumption, cap)
-  step = if next is some(inflow) { hold_back(full_step, level, inflow, cap) } else { full_step }
+
+  // The limit comes first, so that a change that fits after the limited step holds nothing back.
+  limited = limit_step(full_step, consumption, max_dose)
+  step = if next is some(inflow) { hold_back(limited, level, inflow, cap) } else { limited }
   end = end_of_step(step, level, target, ceiling)
   proof dose_gives_the_step(level, end, step, consumption)
   proof shorter_step_keeps_within(start, level, end, full_step, step, cap)
   proof full_step_loses_no_time(start, level, end, target, full_step, consumption, cap)
   proof if next is some(inflow) {
     held_step_leaves_room(level, end, step, inflow, cap)
-    held_step_loses_no_time(level, end, target, full_step, step, inflow, cap)
+    held_step_loses_no_time(level, end, target, limited, step, inflow, cap)
   }
 
   Move { dose: consumption + step, end }
@@ -251,6 +265,17 @@ fn step_toward(target: F64, start: F64, level: F64, consumption: F64, cap: F64) 
   // With no dose at all, a level falls only by what's consumed.
   max(min(target - level, max_rise), -min(max_fall, consumption))
 }
+
+// Shortens a rise that would take more than max_dose, as far as holding the level still.
+fn limit_step(step: F64, consumption: F64, max_dose: F64) -> F64 {
+  if is_over(consumption + step, max_dose) {
+    min(step, max(max_dose - consumption, 0.0))
+  } else {
+    step
+  }
+}
+
+fn is_over(dose: F64, max_dose: F64) -> Bool { dose - max_dose > rounding }
 
 // Returns where a step toward the target ends, which is at the target or the ceiling if only
 // rounding is left to get there.
@@ -312,8 +337,14 @@ pub spec fn Day.leads_safely_into(self, next: Day, cap: Levels) -> Bool {
 }
 
 // A level stops short of its target only if the cap is used up, or it's high and gets no dose, or
-// the next morning's water change needs the rest of the cap.
-pub spec fn Day.loses_no_time(self, tank: Tank, cap: Levels, next_change: WaterChange?) -> Bool {
+// it's low and gets its limit, or the next morning's water change needs the rest of the cap.
+pub spec fn Day.loses_no_time(
+  self,
+  tank: Tank,
+  cap: Levels,
+  max_dose: Levels,
+  next_change: WaterChange?,
+) -> Bool {
   every ion: Ion {
     level = @before_dosing.get(ion)
     end = @end.get(ion)
@@ -321,6 +352,7 @@ pub spec fn Day.loses_no_time(self, tank: Tank, cap: Levels, next_change: WaterC
     end == target
       or (end > target and @dose.get(ion) == 0.0)
       or uses_up(@start.get(ion), level, end, target, cap.get(ion))
+      or is_limited(end, target, @dose.get(ion), max_dose.get(ion))
       or (next_change is some(change)
         and must_hold_back(
           level,
@@ -359,8 +391,16 @@ spec fn uses_up(start: F64, level: F64, end: F64, target: F64, cap: F64) -> Bool
   }
 }
 
-pub spec fn Day.leaves_nothing_low(self, target: Levels) -> Bool {
-  every ion: Ion { @end.get(ion) >= target.get(ion) }
+spec fn is_limited(end: F64, target: F64, dose: F64, max_dose: F64) -> Bool {
+  end < target and dose >= max_dose - 1e-8
+}
+
+// A level ends below its target only if it gets its limit.
+pub spec fn Day.leaves_nothing_low(self, target: Levels, max_dose: Levels) -> Bool {
+  every ion: Ion {
+    @end.get(ion) >= target.get(ion)
+      or is_limited(@end.get(ion), target.get(ion), @dose.get(ion), max_dose.get(ion))
+  }
 }
 
 pub spec fn is_no_cap(cap: Levels) -> Bool {
@@ -442,27 +482,33 @@ pub proof fn listing_holds_nothing_back(
   tank: Tank,
   ceiling: Levels,
   cap: Levels,
+  max_dose: Levels,
   number: Int,
   start: Levels,
   change: WaterChange?,
   next: WaterChange,
 ) {
-  require tank.is_valid(), are_levels(cap), are_levels(start), next.fits(tank.liters)
+  require tank.is_valid(),
+    are_levels(cap),
+    are_doses(max_dose),
+    are_levels(start),
+    next.fits(tank.liters)
   require every ion: Ion { tank.allows_ceiling(ceiling, ion) }
   require if change is some(made) { made.fits(tank.liters) }
 
-  claim if plan_day(tank, ceiling, cap, number, start, change) returns alone and every ion: Ion {
-    (next.level_after(alone.end, tank.liters, ion) - alone.before_dosing.get(ion)).abs()
-      <= cap.get(ion) + 7e-8
-  } {
-    identical(plan_day(tank, ceiling, cap, number, start, change, next), alone)
+  claim if plan_day(tank, ceiling, cap, number, start, change, max_dose: max_dose) returns alone
+      and every ion: Ion {
+        (next.level_after(alone.end, tank.liters, ion) - alone.before_dosing.get(ion)).abs()
+          <= cap.get(ion) + 7e-8
+      } {
+    identical(plan_day(tank, ceiling, cap, number, start, change, next, max_dose: max_dose), alone)
   } by {
     if change is some(made) {
       if blend_within(cap, number, made, start, tank.liters) returns level {
-        moves_are_kept(tank, ceiling, cap, start, level, next)
+        moves_are_kept(tank, ceiling, cap, max_dose, start, level, next)
       }
     } else {
-      moves_are_kept(tank, ceiling, cap, start, start, next)
+      moves_are_kept(tank, ceiling, cap, max_dose, start, start, next)
     }
   }
 }

@@ -53,6 +53,7 @@ pub type Plan {
   pub readonly tank: Tank,
   // A level has arrived when it's from its target up to this.
   pub readonly ceiling: Levels,
+  pub readonly limits: Limits,
   pub readonly pace: Pace,
   pub readonly days: List<Day>,
 }
@@ -60,10 +61,11 @@ pub type Plan {
     (every ion: Ion { is_allowed(cap, ion) }) and every day in @days { day.keeps_within(cap) }
   }
   claim if @pace is :capped(cap) { is_safe_overnight(@days, cap) }
-  claim if @pace is :capped(cap) { lose_no_time(@days, @tank, cap, none) }
+  claim if @pace is :capped(cap) { lose_no_time(@days, @tank, cap, @limits, none) }
   claim if @pace is :uncapped {
     every day in @days {
-      day.loses_no_time(@tank, no_cap, none) and day.leaves_nothing_low(@tank.target)
+      day.loses_no_time(@tank, no_cap, @limits.as_doses(@tank), none)
+        and day.leaves_nothing_low(@tank.target, @limits.as_doses(@tank))
     }
   }
   claim every day in @days { day.follows_the_rules(@tank) }
@@ -101,12 +103,18 @@ pub fn plan(request: Request, cap: Levels = daily_cap) -> Plan fails Problem {
   }
 
   days = schedule(request, cap)
-  Plan { tank: request.tank, ceiling: request.ceiling_or_target(), pace: :capped(cap), days }
+  Plan {
+    tank: request.tank,
+    ceiling: request.ceiling_or_target(),
+    limits: request.limits,
+    pace: :capped(cap),
+    days,
+  }
 }
 
 // Plans as `plan` does but with no cap, for a keeper who is correcting a crash. Each low level is
-// brought to its target in one day, and a water change may be of any size. The plan's pace is
-// :uncapped, even if it happens to stay under the cap.
+// brought to its target in one day, or as fast as its limit allows, and a water change may be of
+// any size. The plan's pace is :uncapped, even if it happens to stay under the cap.
 pub restricted fn plan_uncapped(request: Request) -> Plan fails Problem {
   weakens "A level may swing by more than its daily cap, which can harm or kill corals."
 
@@ -121,7 +129,13 @@ pub restricted fn plan_uncapped(request: Request) -> Plan fails Problem {
   claim if request.is_realistic() { succeeds }
 
   days = schedule(request, no_cap)
-  Plan { tank: request.tank, ceiling: request.ceiling_or_target(), pace: :uncapped, days }
+  Plan {
+    tank: request.tank,
+    ceiling: request.ceiling_or_target(),
+    limits: request.limits,
+    pace: :uncapped,
+    days,
+  }
 }
 
 // Returns how many days it takes until all three levels are first from their targets up to their
@@ -169,13 +183,20 @@ fn schedule(request: Request, cap: Levels) -> List<Day> fails Problem {
   }
 
   claim if succeeds { is_safe_overnight(result, cap) }
-  claim if succeeds { lose_no_time(result, request.tank, cap, none) }
-  claim if succeeds and is_no_cap(cap) {
-    every day in result { day.loses_no_time(request.tank, cap, none) }
+  claim if succeeds {
+    lose_no_time(result, request.tank, cap, request.limits, none)
   }
 
   claim if succeeds and is_no_cap(cap) {
-    every day in result { day.leaves_nothing_low(request.tank.target) }
+    every day in result {
+      day.loses_no_time(request.tank, cap, request.limits.as_doses(request.tank), none)
+    }
+  }
+
+  claim if succeeds and is_no_cap(cap) {
+    every day in result {
+      day.leaves_nothing_low(request.tank.target, request.limits.as_doses(request.tank))
+    }
   }
 
   claim if succeeds {
@@ -202,6 +223,7 @@ fn schedule(request: Request, cap: Levels) -> List<Day> fails Problem {
   ceiling = request.ceiling_or_target()
   request.tank.check_ceiling(ceiling)
   request.limits.check()
+  max_dose = request.limits.max_dose(request.tank)
   if not 0 <= request.min_days <= request.max_days { fail :bad_day_limits }
   changes = water.by_day(request.water_changes, request.tank.liters, request.max_days)
   if request.offer is some(offered) { offered.check(request.tank.liters) }
@@ -227,7 +249,7 @@ fn schedule(request: Request, cap: Levels) -> List<Day> fails Problem {
     }
 
     // The last day was planned for the change that's due this morning.
-    invariant lose_no_time(days, request.tank, cap, changes.get(done + 1))
+    invariant lose_no_time(days, request.tank, cap, request.limits, changes.get(done + 1))
     invariant if done > 0 {
       days[done - 1].leaves_room_for(changes.get(done + 1), request.tank, cap)
     }
@@ -251,6 +273,7 @@ fn schedule(request: Request, cap: Levels) -> List<Day> fails Problem {
       added else changes.get(done + 1),
       changes.get(done + 2),
       is_change_added: added is not none,
+      max_dose: max_dose,
     )
     proof if done > 0 { day.room_is_enough(days[done - 1], today, request.tank, cap) }
     proof offer_is_still_followed(request, cap, days, today, added)

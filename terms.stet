@@ -38,11 +38,18 @@ spec fn partway(from: F64, to: F64, gone: F64) -> F64 { from + (to - from) * gon
 
 // Each day is judged by the next one's listed change, and the last by the one that's `upcoming`. An
 // added change is no excuse for stopping short.
-spec fn lose_no_time(days: [Day], tank: Tank, cap: Levels, upcoming: WaterChange?) -> Bool {
+spec fn lose_no_time(
+  days: [Day],
+  tank: Tank,
+  cap: Levels,
+  limits: Limits,
+  upcoming: WaterChange?,
+) -> Bool {
   every at, day in days {
     day.loses_no_time(
       tank,
       cap,
+      limits.as_doses(tank),
       if at + 1 < days.size { listed_change(days[at + 1]) } else { upcoming },
     )
   }
@@ -95,7 +102,7 @@ spec fn Request.passes_cap_after(self, earlier: [Day], day: Int, ion: Ion, cap: 
   morning = levels_after(@tank.tested, earlier, earlier.size)
   day == earlier.size + 1 and @begins_with(earlier, cap) and any change in @water_changes {
     change.day == day
-      and lose_no_time(earlier, @tank, cap, some(change))
+      and lose_no_time(earlier, @tank, cap, @limits, some(change))
       and change.swing(morning, @tank.liters, ion) > cap.get(ion)
   }
 }
@@ -130,6 +137,7 @@ spec fn Request.is_gentle(self, cap: Levels) -> Bool {
 
 spec fn Plan.answers(self, request: Request) -> Bool {
   identical(@tank, request.tank)
+    and identical(@limits, request.limits)
     and identical(@ceiling, request.highest())
     and is_long_enough(@days, request)
     and is_no_longer_than_needed(@days, request)

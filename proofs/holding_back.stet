@@ -222,12 +222,14 @@ proof fn moves_are_kept(
   tank: Tank,
   ceiling: Levels,
   cap: Levels,
+  max_dose: Levels,
   start: Levels,
   level: Levels,
   next: WaterChange,
 ) {
   require tank.is_valid(),
     are_levels(cap),
+    are_doses(max_dose),
     are_levels(start),
     are_levels(level),
     next.fits(tank.liters)
@@ -236,10 +238,10 @@ proof fn moves_are_kept(
   }
 
   claim every ion: Ion {
-    alone = move_ion(ion, tank, ceiling, cap, start, level, none)
+    alone = move_ion(ion, tank, ceiling, cap, max_dose, start, level, none)
     after = mix(alone.end, next.salt_mix.get(ion), next.liters / tank.liters)
     if (after - level.get(ion)).abs() <= cap.get(ion) + 7e-8 {
-      identical(move_ion(ion, tank, ceiling, cap, start, level, next), alone)
+      identical(move_ion(ion, tank, ceiling, cap, max_dose, start, level, next), alone)
     }
   } by {
     move_is_kept(
@@ -249,6 +251,7 @@ proof fn moves_are_kept(
       level.get(ion),
       tank.consumption.get(ion),
       cap.get(ion),
+      max_dose.get(ion),
       Inflow { level: next.salt_mix.get(ion), share: next.liters / tank.liters },
     )
   }
@@ -263,17 +266,21 @@ proof fn move_is_kept(
   level: F64,
   consumption: F64,
   cap: F64,
+  max_dose: F64,
   next: Inflow,
 ) {
   require is_level(target), is_level(start), is_level(level), is_level(consumption), is_level(cap)
-  require is_in_reach(start, level, cap), target <= ceiling <= 1e6, next.is_valid()
+  require is_in_reach(start, level, cap),
+    target <= ceiling <= 1e6,
+    0.0 <= max_dose <= 3e6,
+    next.is_valid()
 
-  spec alone = move_toward(target, ceiling, start, level, consumption, cap, none)
+  spec alone = move_toward(target, ceiling, start, level, consumption, cap, max_dose, none)
   claim if (mix(alone.end, next.level, next.share) - level).abs() <= cap + 7e-8 {
-    identical(move_toward(target, ceiling, start, level, consumption, cap, next), alone)
+    identical(move_toward(target, ceiling, start, level, consumption, cap, max_dose, next), alone)
   }
 
-  step = step_toward(target, start, level, consumption, cap)
+  step = limit_step(step_toward(target, start, level, consumption, cap), consumption, max_dose)
   end = end_of_step(step, level, target, ceiling)
   fitting_step_is_not_cut(level, end, step, hold_back(step, level, next, cap), next, cap)
 }

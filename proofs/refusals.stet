@@ -4,7 +4,8 @@ part of reef
 
 // The days that are planned so far are the ones that passes_cap_on asks for.
 proof fn refusal_is_fair(request: Request, cap: Levels, days: List<Day>, next: WaterChange?) {
-  require request.begins_with(days, cap), lose_no_time(days, request.tank, cap, next)
+  require request.begins_with(days, cap),
+    lose_no_time(days, request.tank, cap, request.limits, next)
   require if next is some(change) {
     change.day == days.size + 1
       and any listed in request.water_changes { identical(listed, change) }

@@ -49,11 +49,12 @@ prints 'true 1'
 for misuse in \
   'plan.pace = :capped(reef.daily_cap)' \
   'plan = reef.Plan { ..plan, pace: :capped(reef.daily_cap) }' \
-  'plan = reef.Plan { tank, ceiling: plan.ceiling, pace: :capped(reef.daily_cap), days: plan.days }' \
+  'plan = reef.Plan { tank, ceiling: plan.ceiling, limits: plan.limits, pace: :capped(reef.daily_cap), days: plan.days }' \
   'plan.days = reef.plan(request).days' \
   'plan.days[0].milliliters.calcium = -1.0' \
   'plan.days.clear()' \
   'plan.ceiling = one' \
+  'plan.limits.calcium = 1.0' \
   'plan.tank.target = one'
 do
   write_program plan_uncapped "$misuse"

@@ -1,8 +1,114 @@
 // Checks the limits on each additive. Unless a test says otherwise, the tank is the steady one,
 // where 1 ppm of calcium takes 5 mL, 1 dKH takes 40 mL and 1 ppm of magnesium takes 4 mL.
 
-import reef { Ion, Limits, Request }
-import ../helpers { steady }
+import reef { Ion, Limits, Offer, Plan, Request, Tank, WaterChange }
+import ../helpers { ceiling, ions, steady, with_magnesium }
+
+fn with_alkalinity(tested: F64, used: F64 = 0.5) -> Tank {
+  Tank { ..steady, tested: ions(420.0, tested, 1350.0), consumption: ions(4.0, used, 1.0) }
+}
+
+// Returns each day's milliliters of this ion, and its level at the end.
+fn rows(plan: Plan, ion: Ion) -> List<(F64, F64)> {
+  plan.days.map(day => (day.milliliters.get(ion).round_to(9), day.end.get(ion).round_to(9)))
+}
+
+test "a day that would take more than the limit gets the limit, and the others aren't cut" {
+  tank = with_magnesium(1260.0, used: 1.0)
+  plan = reef.plan(Request { tank, limits: Limits { magnesium: 104.0 } })
+  expect rows(plan, :magnesium)
+    == [(104.0, 1285.0), (104.0, 1310.0), (104.0, 1335.0), (64.0, 1350.0)]
+  expect plan.days_to_target() == 4 and plan.limits == Limits { magnesium: 104.0 }
+  expect plan.days.all(
+    day => day.milliliters.calcium == 20.0 and day.milliliters.alkalinity == 20.0
+  )
+}
+
+test "exactly the limit is allowed, and changes nothing" {
+  tank = with_magnesium(1260.0, used: 1.0)
+  plan = reef.plan(Request { tank, limits: Limits { magnesium: 204.0 } })
+  expect rows(plan, :magnesium) == [(204.0, 1310.0), (164.0, 1350.0)]
+  expect plan.days_to_target() == 2 and plan.days == reef.plan(Request { tank }).days
+}
+
+test "each additive has its own limit" {
+  tank = Tank { ..steady, tested: ions(390.0, 8.0, 1350.0) }
+  limits = Limits { calcium: 70.0, alkalinity: 100.0, magnesium: 100.0 }
+  plan = reef.plan(Request { tank, limits })
+  expect plan.days.all(
+    day => day.milliliters == reef.Milliliters { calcium: 70, alkalinity: 20, magnesium: 4 }
+  )
+  expect plan.days.map(day => day.end.calcium) == [400.0, 410.0, 420.0]
+  expect plan.days_to_target() == 3
+}
+
+test "the uncapped call lifts the cap, and obeys the limits" {
+  tank = Tank { ..steady, tested: ions(420.0, 5.0, 1100.0) }
+  plan = reef.plan_uncapped(Request { tank, limits: Limits { magnesium: 404.0 } })
+  expect plan.days[0].milliliters.alkalinity == 140.0 and plan.days_to_target_of(:alkalinity) == 1
+  expect rows(plan, :magnesium) == [(404.0, 1200.0), (404.0, 1300.0), (204.0, 1350.0)]
+  expect plan.days_to_target() == 3 and plan.pace == :uncapped
+}
+
+test "rounding doesn't cost a day under a limit" {
+  request = Request { tank: with_alkalinity(7.0), limits: Limits { alkalinity: 24.0 } }
+  plan = reef.plan(request)
+  expect rows(plan, :alkalinity) == List.filled_by(10, at => (24.0, F64(71 + at) / 10.0))
+  expect plan.days_to_target() == 10
+
+  short = reef.plan(Request { ..request, max_days: 9 })
+  expect rows(short, :alkalinity).last() == (24.0, 7.9) and short.days_to_target() is none
+}
+
+test "nor does it for any number of days at any rate" {
+  (days, hundredths) = (each(1, 7, 100, 365), each(1..60))
+  tank = with_magnesium(F64(135_000 - days * hundredths) / 100.0, used: 1.3)
+  request = Request { tank, limits: Limits { magnesium: F64(4 * (130 + hundredths)) / 100.0 } }
+  expect reef.plan(request).days_to_target() == days
+  expect reef.plan_uncapped(request).days_to_target() == days
+}
+
+test "a limited level is still held back for a listed change" {
+  change = WaterChange { day: 3, liters: 40.0, salt_mix: ions(420.0, 10.5, 1350.0) }
+  limits = Limits { alkalinity: 40.0 }
+  plan = reef.plan(Request { tank: with_alkalinity(6.0), water_changes: [change], limits })
+  expect rows(plan, :alkalinity) == [(40.0, 6.5), (30.0, 6.75), (30.0, 7.75), (30.0, 8.0)]
+  expect plan.days_to_target() == 4
+}
+
+test "a listed change is judged by the levels that the limited doses give" {
+  change = WaterChange { day: 3, liters: 100.0, salt_mix: ions(420.0, 8.5, 1350.0) }
+  request = Request { tank: with_alkalinity(6.0), water_changes: [change] }
+  expect reef.plan(request).days_to_target() == 3
+  expect reef.plan(Request {
+    ..request,
+    limits: Limits { alkalinity: 24.0 },
+  }) fails :change_exceeds_cap(3, :alkalinity)
+}
+
+test "a level that an added change takes too low is dosed back within its limit" {
+  salt_mix = ions(420.0, 6.0, 1300.0)
+  offer = Offer { salt_mix, least_liters: 10.0, most_liters: 40.0, interval_days: 7 }
+  request = Request { tank: with_magnesium(1425.0, used: 1.0), ceiling, offer }
+  plan = reef.plan(Request { ..request, limits: Limits { alkalinity: 28.0 } })
+  expect plan.days[0].is_change_added and plan.days[0].water_change?.liters == 40.0
+  expect plan.days[0].before_dosing.alkalinity == 7.6
+  expect rows(plan, :alkalinity) == [(28.0, 7.8), (28.0, 8.0)] and plan.days_to_target() == 2
+
+  free = reef.plan(request)
+  expect rows(free, :alkalinity) == [(36.0, 8.0)] and free.days_to_target() == 1
+}
+
+test "a limit of just what's consumed holds a low level still" {
+  plan = reef.plan(Request { tank: with_alkalinity(7.0), limits: Limits { alkalinity: 20.0 } })
+  expect rows(plan, :alkalinity) == List.filled(365, (20.0, 7.0)) and plan.days_to_target() is none
+}
+
+test "the largest limit is as good as none, even for a tank too small to take any milliliters" {
+  tank = Tank { ..with_alkalinity(5.0), liters: each(200.0, 5e-324) }
+  limits = Limits { alkalinity: F64.max_value() }
+  expect reef.plan(Request { tank, limits }).days == reef.plan(Request { tank }).days
+}
 
 test "both calls refuse a limit that isn't a finite number above 0, naming the additive" {
   bad = each(0.0, -5.0, F64.infinity(), F64.nan())
