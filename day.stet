@@ -3,7 +3,7 @@
 part proofs/holding_back
 
 import ./levels { Ion, Levels, is_between }
-import ./limits { are_doses, no_limits }
+import ./limits { are_doses, falls_short, no_limits }
 import ./problem { Problem }
 import ./tank { Milliliters, Tank, are_levels, is_level }
 import ./water { WaterChange, mix }
@@ -67,7 +67,12 @@ pub fn plan_day(
   claim if succeeds { tank.gets_from(result.milliliters, result.dose) }
   claim if succeeds { result.never_passes(tank.target) }
   claim if succeeds { result.holds_at_target(tank) }
-  claim succeeds or fails :dose_overflows(_) or fails :change_exceeds_cap(_, _)
+  claim if succeeds { result.doses_at_most(max_dose) }
+  claim succeeds
+    or fails :dose_overflows(_)
+    or fails :change_exceeds_cap(_, _)
+    or fails :limit_too_low(_, _)
+  claim if fails :limit_too_low(day, ion) { day == number and falls_short(max_dose, tank, ion) }
   claim if fails :dose_overflows(ion) { tank.is_too_weak(ion) }
   claim if fails :change_exceeds_cap(_, ion) { cap.get(ion) < 1e6 }
   claim if fails :change_exceeds_cap(day, ion) {
@@ -90,16 +95,14 @@ pub fn plan_day(
 
   dose = Levels { calcium: calcium.dose, alkalinity: alkalinity.dose, magnesium: magnesium.dose }
   end = Levels { calcium: calcium.end, alkalinity: alkalinity.end, magnesium: magnesium.end }
-  Day {
-    number,
-    start,
-    water_change,
-    is_change_added,
-    before_dosing,
-    dose,
-    milliliters: tank.milliliters_for(dose),
-    end,
+  milliliters = tank.milliliters_for(dose)
+
+  // Any less would let the level fall below its target, away from it, or faster than the cap.
+  for ion in Ion.all {
+    if is_over(dose.get(ion), max_dose.get(ion)) { fail :limit_too_low(number, ion) }
   }
+
+  Day { number, start, water_change, is_change_added, before_dosing, dose, milliliters, end }
 }
 
 // Returns the levels just after a water change, unless it passes the cap by itself.
@@ -221,6 +224,7 @@ fn move_toward(
     result.end >= target or is_limited(result.end, target, result.dose, max_dose)
   }
 
+  claim if is_over(result.dose, max_dose) { result.dose <= consumption }
   claim is_between(result.end, level, target)
   claim (level + result.dose - consumption - result.end).abs() <= 1e-6
   claim if level == target { result.dose == consumption }
@@ -415,6 +419,10 @@ pub spec fn Day.follows_the_rules(self, tank: Tank) -> Bool {
     and tank.gets_from(@milliliters, @dose)
     and @never_passes(tank.target)
     and @holds_at_target(tank)
+}
+
+pub spec fn Day.doses_at_most(self, max_dose: Levels) -> Bool {
+  every ion: Ion { @dose.get(ion) - max_dose.get(ion) <= 1e-7 }
 }
 
 pub spec fn Day.has_no_negative_dose(self) -> Bool {

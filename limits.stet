@@ -62,6 +62,11 @@ spec fn Limits.as_dose(self, tank: Tank, ion: Ion) -> F64 {
   }
 }
 
+// The most that may be dosed is less than what's consumed, by more than rounding.
+pub spec fn falls_short(max_dose: Levels, tank: Tank, ion: Ion) -> Bool {
+  tank.consumption.get(ion) - max_dose.get(ion) > 9e-8
+}
+
 pub spec fn are_doses(doses: Levels) -> Bool {
   every ion: Ion { 0.0 <= doses.get(ion) <= 3e6 }
 }

@@ -8,7 +8,7 @@ part terms, proofs/adding, proofs/hours, proofs/refusals
 
 import ./day { is_no_cap, plan_day }
 import ./levels
-import ./limits
+import ./limits { falls_short }
 import ./offer { Morning }
 import ./problem
 import ./tank { are_levels, is_level, is_livable, max_level }
@@ -71,6 +71,7 @@ pub type Plan {
   claim every day in @days { day.follows_the_rules(@tank) }
   claim every day in @days { are_levels(day.before_dosing) and are_levels(day.end) }
   claim every day in @days { day.adds_nothing_above(@ceiling) }
+  claim every day in @days { day.doses_at_most(@limits.as_doses(@tank)) }
   claim is_chain(@tank.tested, @days)
   claim every ion: Ion {
     is_livable(@tank.target, ion) and @tank.allows_ceiling(@ceiling, ion)
@@ -93,6 +94,7 @@ pub fn plan(request: Request, cap: Levels = daily_cap) -> Plan fails Problem {
 
   claim if fails :change_exceeds_cap(day, ion) { request.passes_cap_on(day, ion, cap) }
   claim if request.is_realistic()
+      and request.keeps_up()
       and request.is_gentle(cap)
       and every ion: Ion { is_allowed(cap, ion) } {
     succeeds
@@ -126,7 +128,7 @@ pub restricted fn plan_uncapped(request: Request) -> Plan fails Problem {
     request.deserves(problem) and problem is not :change_exceeds_cap(_, _)
   }
 
-  claim if request.is_realistic() { succeeds }
+  claim if request.is_realistic() and request.keeps_up() { succeeds }
 
   days = schedule(request, no_cap)
   Plan {
@@ -180,6 +182,10 @@ fn schedule(request: Request, cap: Levels) -> List<Day> fails Problem {
 
   claim if succeeds {
     every day in result { day.follows_the_rules(request.tank) }
+  }
+
+  claim if succeeds {
+    every day in result { day.doses_at_most(request.limits.as_doses(request.tank)) }
   }
 
   claim if succeeds { is_safe_overnight(result, cap) }

@@ -110,6 +110,52 @@ test "the largest limit is as good as none, even for a tank too small to take an
   expect reef.plan(Request { tank, limits }).days == reef.plan(Request { tank }).days
 }
 
+test "both calls refuse a limit that can't hold a level at its target, or raise a low one" {
+  request = Request { tank: with_alkalinity(each(8.0, 7.0)), limits: Limits { alkalinity: 19.999 } }
+  expect reef.plan(request) fails :limit_too_low(1, :alkalinity)
+  expect reef.plan_uncapped(request) fails :limit_too_low(1, :alkalinity)
+}
+
+test "a limit of just what's consumed isn't refused for its rounding" {
+  hundredths = each(1..300)
+  tank = with_alkalinity(8.0, used: F64(hundredths) / 100.0)
+  limits = Limits { alkalinity: F64(4 * hundredths) / 10.0 }
+  expect reef.plan(Request { tank, limits }).days.map(day => day.dose) == [tank.consumption]
+}
+
+test "a high level is planned under a limit below its consumption, until a day needs more" {
+  request = Request { tank: with_alkalinity(9.3), limits: Limits { alkalinity: 8.0 } }
+  expect rows(reef.plan(request), :alkalinity) == [(0.0, 8.8), (0.0, 8.3), (8.0, 8.0)]
+  expect reef.plan(request).days == reef.plan(Request { tank: request.tank }).days
+  expect reef.plan(Request { ..request, min_days: 4 }) fails :limit_too_low(4, :alkalinity)
+
+  // This would let it fall through its target.
+  less = Request { ..request, limits: Limits { alkalinity: 7.9 } }
+  expect reef.plan(less) fails :limit_too_low(3, :alkalinity)
+  expect reef.plan_uncapped(less) fails :limit_too_low(3, :alkalinity)
+}
+
+test "a limit that would let a level fall faster than its cap is refused, unless it's uncapped" {
+  tank = with_alkalinity(11.0, used: 1.5)
+  enough = Request { tank, max_days: 2, limits: Limits { alkalinity: 20.0 } }
+  expect rows(reef.plan(enough), :alkalinity) == [(20.0, 10.0), (20.0, 9.0)]
+
+  less = Request { ..enough, limits: Limits { alkalinity: 19.0 } }
+  expect reef.plan(less) fails :limit_too_low(1, :alkalinity)
+  expect rows(reef.plan_uncapped(less), :alkalinity) == [(0.0, 9.5), (0.0, 8.0)]
+}
+
+test "so is one that can't slow a level before a listed change that lowers it" {
+  change = WaterChange { day: 2, liters: 40.0, salt_mix: ions(420.0, 7.0, 1350.0) }
+  request = Request { tank: with_alkalinity(10.0, used: 1.0), water_changes: [change] }
+  expect rows(reef.plan(Request { ..request, limits: Limits { alkalinity: 20.0 } }), :alkalinity)
+    == [(20.0, 9.5), (20.0, 8.5), (20.0, 8.0)]
+  expect reef.plan(Request { ..request, limits: Limits { alkalinity: 19.0 } }) fails :limit_too_low(
+    1,
+    :alkalinity,
+  )
+}
+
 test "both calls refuse a limit that isn't a finite number above 0, naming the additive" {
   bad = each(0.0, -5.0, F64.infinity(), F64.nan())
   (limits, ion) = each(
