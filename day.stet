@@ -156,6 +156,19 @@ fn blend_within(
 
 fn is_in_reach(start: F64, level: F64, cap: F64) -> Bool { (level - start).abs() <= cap + rounding }
 
+// Returns the lowest that a water change may leave these levels, if its day is to be dosed within
+// max_dose.
+pub fn floor_for(start: Levels, tank: Tank, cap: Levels, max_dose: Levels) -> Levels {
+  // A level that can't be held still needs room to fall, above its target and within the cap.
+  floor = tank.target.at_least(start - cap) + (tank.consumption - max_dose)
+  used = tank.consumption
+  Levels {
+    calcium: if is_over(used.calcium, max_dose.calcium) { floor.calcium } else { 0.0 },
+    alkalinity: if is_over(used.alkalinity, max_dose.alkalinity) { floor.alkalinity } else { 0.0 },
+    magnesium: if is_over(used.magnesium, max_dose.magnesium) { floor.magnesium } else { 0.0 },
+  }
+}
+
 // One ion's part of a day.
 data Move { dose: F64, end: F64 }
 

@@ -40,6 +40,8 @@ internal data Morning {
   levels: Levels,
   // The levels before the previous day's dosing, 24 hours ago. On day 1 they're the same as levels.
   yesterday: Levels,
+  // If a change left a level below this, the day's dose would have to pass its limit.
+  floor: Levels,
 }
 
 // Returns the change to add on this morning, if a level is stuck and there's room for the least.
@@ -63,7 +65,7 @@ internal fn Offer.change_for(
   }
 
   // The change has to leave each level from `low` to `high`.
-  low = now.at_least(yesterday) - cap
+  low = (now.at_least(yesterday) - cap).at_least(morning.floor)
   high = (now.at_most(yesterday) + cap).at_most(now.at_least(ceiling))
   allows = Levels {
     calcium: share_allowed(now.calcium, @salt_mix.calcium, low.calcium, high.calcium),
@@ -215,7 +217,7 @@ spec fn Offer.level_after(self, share: F64, now: Levels, ion: Ion) -> F64 {
   mix(now.get(ion), @salt_mix.get(ion), share)
 }
 
-// This share of the offered water takes some ion as far as the cap or its ceiling lets it go.
+// This share of the offered water takes some ion as far as the cap, ceiling or floor lets it go.
 spec fn Offer.meets_a_limit(
   self,
   share: F64,
@@ -244,7 +246,7 @@ spec fn Offer.meets_limit_of(
 }
 
 spec fn Morning.lowest(self, ion: Ion, cap: Levels) -> F64 {
-  max(@levels.get(ion), @yesterday.get(ion)) - cap.get(ion)
+  max(max(@levels.get(ion), @yesterday.get(ion)) - cap.get(ion), @floor.get(ion))
 }
 
 spec fn Morning.highest(self, ion: Ion, ceiling: Levels, cap: Levels) -> F64 {

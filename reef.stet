@@ -6,7 +6,7 @@ must not panic
 
 part terms, proofs/adding, proofs/hours, proofs/refusals
 
-import ./day { is_no_cap, plan_day }
+import ./day { floor_for, is_no_cap, plan_day }
 import ./levels
 import ./limits { falls_short }
 import ./offer { Morning }
@@ -266,7 +266,7 @@ fn schedule(request: Request, cap: Levels) -> List<Day> fails Problem {
       gentle_change_fits(request, cap, now, changes.get(done + 1))
     }
 
-    added = request.change_to_add(days, latest_change, cap)
+    added = request.change_to_add(days, latest_change, cap, max_dose)
     proof if added is some(change) { added_change_fits(request, cap, days, change) }
     spec before = latest_change
     if added is not none { latest_change = done + 1 }
@@ -303,9 +303,11 @@ inline fn Request.change_to_add(
   days: [Day],
   latest_change: Int,
   cap: Levels,
+  max_dose: Levels,
 ) -> WaterChange? {
   proved require @is_valid(),
     are_levels(cap),
+    identical(max_dose, @limits.as_doses(@tank)),
     latest_change >= 0,
     @has_latest_change(days, latest_change)
   proved require if days.last() is some(last) {
@@ -317,12 +319,14 @@ inline fn Request.change_to_add(
   offered = try @offer
   today = days.size + 1
   if latest_change > 0 and today - latest_change < offered.interval_days { return none }
-  morning = if days.last() is some(last) {
-    Morning { day: today, levels: last.end, yesterday: last.before_dosing }
+  (now, yesterday) = if days.last() is some(last) {
+    (last.end, last.before_dosing)
   } else {
-    Morning { day: today, levels: @tank.tested, yesterday: @tank.tested }
+    (@tank.tested, @tank.tested)
   }
 
+  floor = floor_for(now, @tank, cap, max_dose)
+  morning = Morning { day: today, levels: now, yesterday, floor }
   offered.change_for(morning, @tank, @ceiling_or_target(), cap)
 }
 

@@ -208,17 +208,23 @@ spec fn Request.should_add(self, earlier: [Day], added: WaterChange?, cap: Level
   opaque
 
   if @offer is some(offered) and @is_free_after(earlier, offered.interval_days) {
-    offered.calls_for(added, @morning_after(earlier), @tank, @highest(), cap)
+    offered.calls_for(added, @morning_after(earlier, cap), @tank, @highest(), cap)
   } else {
     added is none
   }
 }
 
-spec fn Request.morning_after(self, days: [Day]) -> Morning {
+spec fn Request.morning_after(self, days: [Day], cap: Levels) -> Morning {
   Morning {
     day: days.size + 1,
     levels: levels_after(@tank.tested, days, days.size),
     yesterday: if days.last() is some(last) { last.before_dosing } else { @tank.tested },
+    floor: floor_for(
+      levels_after(@tank.tested, days, days.size),
+      @tank,
+      cap,
+      @limits.as_doses(@tank),
+    ),
   }
 }
 

@@ -156,6 +156,50 @@ test "so is one that can't slow a level before a listed change that lowers it" {
   )
 }
 
+// Magnesium is stuck, and its limit makes up for only a quarter of the 1 ppm that's consumed.
+fn stuck_at(tested: F64, least_liters: F64) -> Request {
+  offer = Offer {
+    salt_mix: ions(420.0, 8.0, 1300.0),
+    least_liters,
+    most_liters: 200.0,
+    interval_days: 7,
+  }
+
+  limits = Limits { magnesium: 1.0 }
+  Request { tank: with_magnesium(tested, used: 1.0), ceiling, offer, limits }
+}
+
+test "an added change leaves room under the cap for the fall that a limit can't stop" {
+  plan = reef.plan(stuck_at(1556.0, least_liters: 10.0))
+  expect plan.days[0].water_change?.liters == 38.4765625
+  expect plan.days[0].before_dosing.magnesium == 1506.75
+  expect rows(plan, :magnesium)[0] == (1.0, 1506.0) and plan.days_to_target() == 15
+
+  expect reef.plan(stuck_at(1556.0, least_liters: 38.4765625)).days[0].is_change_added
+  expect not reef.plan(stuck_at(1556.0, least_liters: 38.5)).days[0].is_change_added
+}
+
+test "nor does it take a level lower than its limit can keep at the target" {
+  // Alkalinity falls by 0.25 a day at best, so it has to start its dosing at 8.25.
+  var request = stuck_at(1420.0, least_liters: 10.0)
+  request.offer = request.offer.map(offer => Offer { ..offer, salt_mix: ions(420.0, 6.5, 1300.0) })
+  request.tank.tested.alkalinity = 8.5
+  request.limits = Limits { alkalinity: 10.0 }
+  request.max_days = 1
+  for plan in [reef.plan(request), reef.plan_uncapped(request)] {
+    expect plan.days[0].water_change?.liters == 25.0
+    expect rows(plan, :alkalinity) == [(10.0, 8.0)]
+  }
+}
+
+test "a limit of just what's consumed doesn't cut an added change" {
+  hundredths = each(1..300)
+  var request = stuck_at(1556.0, least_liters: 10.0)
+  request.tank.consumption.magnesium = F64(hundredths) / 100.0
+  request.limits.magnesium = F64(4 * hundredths) / 100.0
+  expect reef.plan(request).days == reef.plan(Request { ..request, limits: Limits {} }).days
+}
+
 test "both calls refuse a limit that isn't a finite number above 0, naming the additive" {
   bad = each(0.0, -5.0, F64.infinity(), F64.nan())
   (limits, ion) = each(
