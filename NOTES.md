@@ -59,5 +59,5 @@
 - The numbers of days, the schedule's end and the water changes go by the levels that the limited doses give. So a limit can get a listed change refused, by leaving a level further from its salt mix.
 - A limit that's exactly what's consumed holds a low level still, so it never arrives.
 - A limit below that is refused, naming the additive and the day, on the first day when it would let the level end below its target or fall further than the cap allows.
-- Exactly the limit is allowed, and rounding never costs a day. So a dose may pass its limit by what would raise the level a ten-millionth.
+- Exactly the limit is allowed, and rounding never costs a day. So a dose that only holds a level still, or slows its fall, may pass its limit by what would raise the level a ten-millionth.
 - If a limit ties with the dose of a day that's held back, or that has an added change, giving it may alter the plan by rounding. For a held-back day, rules 13 and 17 can't both be exact, and 13 is.

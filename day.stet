@@ -285,13 +285,14 @@ fn step_toward(target: F64, start: F64, level: F64, consumption: F64, cap: F64) 
 
 // Shortens a rise that would take more than max_dose, as far as holding the level still.
 fn limit_step(step: F64, consumption: F64, max_dose: F64) -> F64 {
-  if is_over(consumption + step, max_dose) {
-    min(step, max(max_dose - consumption, 0.0))
-  } else {
-    step
-  }
+  if is_within(consumption + step, max_dose) { return step }
+  min(step, max(max_dose - consumption, 0.0))
 }
 
+// A dose of exactly the limit may be a few bits above max_dose, which was rounded too.
+fn is_within(dose: F64, max_dose: F64) -> Bool { dose - max_dose <= (max_dose + 1.0) * 2e-15 }
+
+// A dose that can't be cut gets more leeway, since it carries the rounding of all the days before.
 fn is_over(dose: F64, max_dose: F64) -> Bool { dose - max_dose > rounding }
 
 // Returns where a step toward the target ends, which is at the target or the ceiling if only

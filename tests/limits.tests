@@ -68,6 +68,12 @@ test "nor does it for any number of days at any rate" {
   expect reef.plan_uncapped(request).days_to_target() == days
 }
 
+test "a rise that's only just over the limit is cut too, and still arrives" {
+  tank = with_alkalinity(7.99899991, used: 0.0)
+  plan = reef.plan(Request { tank, limits: Limits { alkalinity: 0.04 } })
+  expect rows(plan, :alkalinity) == [(0.04, 8.0)] and plan.days_to_target() == 1
+}
+
 test "a limited level is still held back for a listed change" {
   change = WaterChange { day: 3, liters: 40.0, salt_mix: ions(420.0, 10.5, 1350.0) }
   limits = Limits { alkalinity: 40.0 }

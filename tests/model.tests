@@ -1,7 +1,7 @@
 // Checks whole plans against a tank that's simulated from the spec's words. The simulation tracks
 // the mass of each ion and pours in the planned milliliters, and calls nothing of the planner's.
 
-import reef { Day, Ion, Levels, Offer, Plan, Request, Tank, WaterChange }
+import reef { Day, Ion, Levels, Limits, Offer, Plan, Request, Tank, WaterChange }
 
 // Floats can't hold hundredths exactly, so these bring rounding with them.
 type Percent = Int where 0 <= it <= 100
@@ -47,6 +47,16 @@ fn request_for(sample: Sample, changes: [Change]) -> Request {
   Request { tank, water_changes: water_changes.reversed(), max_days: day + 40 }
 }
 
+fn goes_over(day: Day, limits: Limits, ion: Ion) -> Bool {
+  limits.get(ion) is some(limit) and day.milliliters.get(ion) > limit * (1.0 + 1e-9)
+}
+
+// Returns how far this ion would rise in a day on its whole limit, which is negative for a fall.
+fn best_rise(request: Request, ion: Ion) -> F64 {
+  limit = request.limits.get(ion) else return F64.infinity()
+  limit * request.tank.strength.get(ion) / request.tank.liters - request.tank.consumption.get(ion)
+}
+
 // Returns the widest that this ion swings in any 24 hours, with each dose spread over its day.
 fn follow(plan: Plan, request: Request, ion: Ion) -> F64 {
   tank = request.tank
@@ -60,6 +70,7 @@ fn follow(plan: Plan, request: Request, ion: Ion) -> F64 {
 
     noon = mass / tank.liters
     expect day.milliliters.get(ion) >= 0.0
+    expect not goes_over(day, request.limits, ion)
     mass += day.milliliters.get(ion) * tank.strength.get(ion)
     mass -= tank.consumption.get(ion) * tank.liters
     night = mass / tank.liters
@@ -176,7 +187,8 @@ fn best_end(request: Request, day: Day, ion: Ion, cap: F64) -> F64 {
   tank = request.tank
   (start, level) = (day.start.get(ion), day.before_dosing.get(ion))
   lowest = max(max(start, level) - cap, level - tank.consumption.get(ion))
-  full = max(lowest, min(tank.target.get(ion), min(start, level) + cap))
+  highest = min(min(start, level) + cap, level + best_rise(request, ion))
+  full = max(lowest, min(tank.target.get(ion), highest))
 
   change =
     request.water_changes.first_where(listed => listed.day == day.number + 1) else return full
@@ -281,6 +293,15 @@ fn search(from: F64, to: F64, holds: fn(F64) -> Bool) -> F64 {
   near
 }
 
+// Returns whether a day that a water change takes from `start` to `level` can keep to its limit,
+// and not have the level fall to below its target or past the cap.
+fn can_dose(request: Request, cap: Levels?, ion: Ion, start: F64, level: F64) -> Bool {
+  end = level + best_rise(request, ion) + 1e-10
+  end >= level
+    or (end >= request.tank.target.get(ion)
+      and if cap is some(most) { max(start, level) - end <= most.get(ion) } else { true })
+}
+
 // Returns the liters to add on the morning after these days, from the ticket's words. It searches,
 // and solves for nothing.
 fn best_liters(request: Request, cap: Levels?, earlier: [Day]) -> F64? {
@@ -312,10 +333,18 @@ fn best_liters(request: Request, cap: Levels?, earlier: [Day]) -> F64? {
     yesterday = earlier.last()?.before_dosing else now
     swing = max((level - now.get(ion)).abs(), (level - yesterday.get(ion)).abs())
     level <= max(now.get(ion), ceiling.get(ion)) + 1e-10
+      and (offer.salt_mix.get(ion) >= now.get(ion)
+        or can_dose(request, cap, ion, now.get(ion), level))
       and if cap is some(limit) { swing <= limit.get(ion) + 1e-10 } else { true }
   }))
 
-  if cut >= offer.least_liters { cut } else { none }
+  // Less water is no help to a level that the change raises, so the search left those out.
+  made = WaterChange { day: today, liters: cut, salt_mix: offer.salt_mix }
+  is_dosable = Ion.all.all(ion => {
+    can_dose(request, cap, ion, now.get(ion), after(made, tank, ion, now.get(ion)) + 1e-11)
+  })
+
+  if cut >= offer.least_liters and is_dosable { cut } else { none }
 }
 
 test "each morning gets the change that a search finds, or none" (
@@ -356,5 +385,181 @@ test "listing the added changes gives the same plan, and a keeper who follows it
   for ion in Ion.all {
     widest = follow(plan, listing, ion)
     if cap is some(limit) { expect widest <= limit.get(ion) + 1e-6 }
+  }
+}
+
+data Pumps { calcium: Percent?, alkalinity: Percent?, magnesium: Percent? }
+
+// Each limit is from the milliliters that give the `low` dose to those that give the `high` one.
+fn Pumps.between(self, low: Levels, high: Levels, tank: Tank) -> Limits {
+  mix = Mix {
+    calcium: @calcium else 0,
+    alkalinity: @alkalinity else 0,
+    magnesium: @magnesium else 0,
+  }
+
+  dose = mix.between(low, high)
+  Limits {
+    calcium: @calcium.map(_ => dose.calcium * tank.liters / tank.strength.calcium),
+    alkalinity: @alkalinity.map(_ => dose.alkalinity * tank.liters / tank.strength.alkalinity),
+    magnesium: @magnesium.map(_ => dose.magnesium * tank.liters / tank.strength.magnesium),
+  }
+}
+
+// These limits replace what's consumed, and most leave less than a cap on top of that.
+fn Pumps.keeping_up(self, tank: Tank) -> Limits {
+  @between(tank.consumption + caps / 1000, tank.consumption + caps * 1.2, tank)
+}
+
+// Most of these are less than what's consumed.
+fn Pumps.falling_short(self, tank: Tank) -> Limits {
+  @between(caps / 1000, tank.consumption * 1.2 + caps / 1000, tank)
+}
+
+test "each day under limits ends where a search finds, and a keeper who follows it gets no swing" (
+  sample: Sample,
+  changes: List<Change>,
+  pumps: Pumps,
+  is_capped: Bool,
+) {
+  var request = request_for(sample, changes)
+  request.limits = pumps.keeping_up(request.tank)
+  loop {
+    plan = plan_under(
+      request,
+      if is_capped { caps } else { none },
+    ) catch :change_exceeds_cap(day, _) {
+      edit change = request.water_changes.first_where(listed => listed.day == day)
+        else panic("it names a change")
+      change.liters /= 2.0
+      continue
+    }
+
+    for ion in Ion.all {
+      cap = if is_capped { caps.get(ion) } else { 1e6 }
+      expect follow(plan, request, ion) <= cap + 1e-6
+      for day in plan.days {
+        expect (day.end.get(ion) - best_end(request, day, ion, cap)).abs() <= 1e-6
+      }
+    }
+
+    return
+  }
+}
+
+// Checks each added change against the search, and that listing them gives the same days.
+fn check_added_changes(request: Request, cap: Levels?) {
+  plan = plan_under(request, cap)
+  for at, day in plan.days {
+    expected = best_liters(request, cap, plan.days[..at])
+    expect day.is_change_added == (expected is not none)
+    if expected is some(liters) {
+      expect day.water_change is some(change)
+        and (change.liters - liters).abs() <= 1e-6 * request.tank.liters
+    }
+  }
+
+  water_changes = plan.days.filter_map(day => day.water_change)
+  listing = Request { ..request, water_changes, offer: none }
+  expect plan_under(listing, cap).days
+    == plan.days.map(day => Day { ..day, is_change_added: false })
+  for ion in Ion.all {
+    widest = follow(plan, listing, ion)
+    if cap is some(limit) { expect widest <= limit.get(ion) + 1e-6 }
+  }
+}
+
+test "added changes go by the limited levels, and listing them gives the same plan" (
+  sample: Sample,
+  changes: List<Change>,
+  offered: Offered,
+  pumps: Pumps,
+  lower: Mix?,
+) {
+  var request = request_with_offer(sample, changes, offered)
+  request.limits = pumps.keeping_up(request.tank)
+  check_added_changes(request, lower.map(mix => mix.between(caps / 2, caps)))
+}
+
+test "an added change never gets a limit refused" (
+  sample: Sample,
+  excess: Mix,
+  offered: Offered,
+  pumps: Pumps,
+  lower: Mix?,
+) {
+  // Every level is high, and falls by less than any cap, so that a low limit lasts for some days.
+  var request = request_with_offer(sample, [], Offered { ..offered, is_slow: true })
+  request.tank.tested =
+    excess.between(request.tank.target + caps / 10, request.tank.target + caps * 5)
+  request.limits = pumps.falling_short(request.tank)
+  cap = lower.map(mix => mix.between(caps / 2, caps))
+
+  _ = plan_under(request, cap) catch :limit_too_low(day, ion) {
+    request.max_days = day - 1
+    request.min_days = request.max_days
+    earlier = plan_under(request, cap)
+    now = earlier.days.last()?.end else request.tank.tested
+    expect not can_dose(request, cap, ion, now.get(ion), now.get(ion))
+    earlier
+  }
+
+  check_added_changes(request, cap)
+}
+
+test "a limit below consumption is refused on the first day that needs more, or changes nothing" (
+  sample: Sample,
+  changes: List<Change>,
+  pumps: Pumps,
+  lower: Mix?,
+) {
+  var request = request_for(sample, changes.first_items(2))
+  for edit change in request.water_changes { change.liters /= 26.0 }
+  request.limits = pumps.falling_short(request.tank)
+  cap = lower.map(mix => mix.between(caps / 2, caps))
+
+  var relaxed = copy request
+  if best_rise(request, :calcium) < -1e-9 { relaxed.limits.calcium = none }
+  if best_rise(request, :alkalinity) < -1e-9 { relaxed.limits.alkalinity = none }
+  if best_rise(request, :magnesium) < -1e-9 { relaxed.limits.magnesium = none }
+  days = plan_under(relaxed, cap).days
+  if days.first_where(day => Ion.all.any(ion => goes_over(day, request.limits, ion)))
+      is some(first) {
+    expect plan_under(request, cap) fails :limit_too_low(day, ion)
+      and day == first.number
+      and goes_over(first, request.limits, ion)
+  } else {
+    expect plan_under(request, cap).days == days
+  }
+}
+
+// Returns the most of each additive that any day has, with this much to spare.
+fn limits_of(plan: Plan, spare: F64) -> Limits {
+  most =
+    Ion.all.map(ion => max(plan.days.map(day => day.milliliters.get(ion)).max() else 0.0, 1e-9))
+  Limits { calcium: most[0] + spare, alkalinity: most[1] + spare, magnesium: most[2] + spare }
+}
+
+test "limits that a plan never goes over change nothing" (
+  sample: Sample,
+  changes: List<Change>,
+  offered: Offered,
+  lower: Mix?,
+) {
+  request = request_with_offer(sample, changes, offered)
+  cap = lower.map(mix => mix.between(caps / 2, caps))
+  free = plan_under(request, cap)
+  expect plan_under(Request { ..request, limits: limits_of(free, 0.01) }, cap).days == free.days
+
+  // A limit that ties with a day that's held back, or has an added change, may differ by rounding.
+  tied = plan_under(Request { ..request, limits: limits_of(free, 0.0) }, cap)
+  if free.days.all(day => day.water_change is none) { expect tied.days == free.days }
+  expect tied.days.size == free.days.size and tied.days_to_target() == free.days_to_target()
+  for at, day in free.days {
+    expect tied.days[at].is_change_added == day.is_change_added
+    for ion in Ion.all {
+      expect (tied.days[at].dose.get(ion) - day.dose.get(ion)).abs() <= 1e-9
+      expect (tied.days[at].end.get(ion) - day.end.get(ion)).abs() <= 1e-9
+    }
   }
 }
