@@ -3,7 +3,7 @@
 part proofs/holding_back
 
 import ./levels { Ion, Levels, is_between }
-import ./limits { are_doses, falls_short, no_limits }
+import ./limits { are_doses, falls_short, no_limits, unlimited }
 import ./problem { Problem }
 import ./tank { Milliliters, Tank, are_levels, is_level }
 import ./water { WaterChange, mix }
@@ -285,7 +285,8 @@ fn step_toward(target: F64, start: F64, level: F64, consumption: F64, cap: F64) 
 
 // Shortens a rise that would take more than max_dose, as far as holding the level still.
 fn limit_step(step: F64, consumption: F64, max_dose: F64) -> F64 {
-  if is_within(consumption + step, max_dose) { return step }
+  // Most additives have no limit, and that test needn't wait for the step to be worked out.
+  if max_dose == unlimited or is_within(consumption + step, max_dose) { return step }
   min(step, max(max_dose - consumption, 0.0))
 }
 

@@ -5,7 +5,7 @@ import ./problem { Problem }
 import ./tank { Tank, is_positive }
 
 // No day needs a dose this large, so it stands for no limit.
-const unlimited = 3e6
+pub const unlimited = 3e6
 pub const no_limits = Levels { calcium: unlimited, alkalinity: unlimited, magnesium: unlimited }
 
 // Each is in milliliters, and covers the day's whole dose. An additive with none has no limit.
