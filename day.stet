@@ -96,12 +96,7 @@ pub fn plan_day(
   dose = Levels { calcium: calcium.dose, alkalinity: alkalinity.dose, magnesium: magnesium.dose }
   end = Levels { calcium: calcium.end, alkalinity: alkalinity.end, magnesium: magnesium.end }
   milliliters = tank.milliliters_for(dose)
-
-  // Any less would let the level fall below its target, away from it, or faster than the cap.
-  for ion in Ion.all {
-    if is_over(dose.get(ion), max_dose.get(ion)) { fail :limit_too_low(number, ion) }
-  }
-
+  check_dose(dose, max_dose, number)
   Day { number, start, water_change, is_change_added, before_dosing, dose, milliliters, end }
 }
 
@@ -154,11 +149,30 @@ fn blend_within(
   blended
 }
 
+// Refuses a dose that's still over its limit. Any less would let the level fall below its target,
+// away from it, or faster than the cap.
+fn check_dose(dose: Levels, max_dose: Levels, number: Int) fails Problem {
+  claim succeeds == every ion: Ion { not is_over(dose.get(ion), max_dose.get(ion)) }
+  claim if fails problem {
+    problem is :limit_too_low(day, ion)
+      and day == number
+      and is_over(dose.get(ion), max_dose.get(ion))
+  }
+
+  for ion in Ion.all {
+    if is_over(dose.get(ion), max_dose.get(ion)) { fail :limit_too_low(number, ion) }
+  }
+}
+
 fn is_in_reach(start: F64, level: F64, cap: F64) -> Bool { (level - start).abs() <= cap + rounding }
 
 // Returns the lowest that a water change may leave these levels, if its day is to be dosed within
 // max_dose.
 pub fn floor_for(start: Levels, tank: Tank, cap: Levels, max_dose: Levels) -> Levels {
+  proved require tank.is_valid(), are_levels(start), are_levels(cap), are_doses(max_dose)
+
+  claim identical(result, floors(start, tank, cap, max_dose)) and are_doses(result)
+
   // A level that can't be held still needs room to fall, above its target and within the cap.
   floor = tank.target.at_least(start - cap) + (tank.consumption - max_dose)
   used = tank.consumption
@@ -249,6 +263,7 @@ fn move_toward(
   step = if next is some(inflow) { hold_back(limited, level, inflow, cap) } else { limited }
   end = end_of_step(step, level, target, ceiling)
   proof dose_gives_the_step(level, end, step, consumption)
+  proof only_a_fall_is_over(limited, step, consumption, max_dose)
   proof shorter_step_keeps_within(start, level, end, full_step, step, cap)
   proof full_step_loses_no_time(start, level, end, target, full_step, consumption, cap)
   proof if next is some(inflow) {
@@ -285,6 +300,13 @@ fn step_toward(target: F64, start: F64, level: F64, consumption: F64, cap: F64) 
 
 // Shortens a rise that would take more than max_dose, as far as holding the level still.
 fn limit_step(step: F64, consumption: F64, max_dose: F64) -> F64 {
+  proved require step.abs() <= 1e6, is_level(consumption), 0.0 <= max_dose <= 3e6
+
+  claim is_between(result, 0.0, step)
+  claim identical(result, step) or (step >= 0.0 and consumption + result >= max_dose - 1e-8)
+  claim if step < 0.0 { identical(result, step) }
+  claim if result > 0.0 { consumption + result <= max_dose + 1e-8 }
+
   // Most additives have no limit, and that test needn't wait for the step to be worked out.
   if max_dose == unlimited or is_within(consumption + step, max_dose) { return step }
   min(step, max(max_dose - consumption, 0.0))
@@ -420,6 +442,31 @@ pub spec fn Day.leaves_nothing_low(self, target: Levels, max_dose: Levels) -> Bo
     @end.get(ion) >= target.get(ion)
       or is_limited(@end.get(ion), target.get(ion), @dose.get(ion), max_dose.get(ion))
   }
+}
+
+// Each level has to begin its dosing at least this high, which is 0 if it can be held still.
+pub spec fn floors(start: Levels, tank: Tank, cap: Levels, max_dose: Levels) -> Levels {
+  (target, used) = (tank.target, tank.consumption)
+  Levels {
+    calcium: floor_of(start.calcium, target.calcium, cap.calcium, used.calcium - max_dose.calcium),
+    alkalinity: floor_of(
+      start.alkalinity,
+      target.alkalinity,
+      cap.alkalinity,
+      used.alkalinity - max_dose.alkalinity,
+    ),
+    magnesium: floor_of(
+      start.magnesium,
+      target.magnesium,
+      cap.magnesium,
+      used.magnesium - max_dose.magnesium,
+    ),
+  }
+}
+
+// `fall` is how far the level falls in a day that gets the whole limit.
+spec fn floor_of(start: F64, target: F64, cap: F64, fall: F64) -> F64 {
+  if fall > 1e-7 { max(target, start - cap) + fall } else { 0.0 }
 }
 
 pub spec fn is_no_cap(cap: Levels) -> Bool {

@@ -48,6 +48,8 @@ fn dose_from(limit: F64?, liters: F64, strength: F64) -> F64 {
 
 // Each limit in ppm or dKH. A day's milliliters are its dose times the volume over the strength.
 pub spec fn Limits.as_doses(self, tank: Tank) -> Levels {
+  opaque
+
   Levels {
     calcium: @as_dose(tank, :calcium),
     alkalinity: @as_dose(tank, :alkalinity),

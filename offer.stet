@@ -4,6 +4,7 @@ part proofs/offers
 
 import ./day { rounding }
 import ./levels { Ion, Levels, is_between }
+import ./limits { are_doses }
 import ./problem { Problem }
 import ./tank { Tank, are_levels, is_level }
 import ./water { WaterChange, mix }
@@ -53,7 +54,7 @@ internal fn Offer.change_for(
   cap: Levels,
 ) -> WaterChange? {
   proved require tank.is_valid(), @is_valid(tank.liters), are_levels(ceiling), are_levels(cap)
-  proved require are_levels(morning.levels), are_levels(morning.yesterday)
+  proved require are_levels(morning.levels), are_levels(morning.yesterday), are_doses(morning.floor)
 
   claim @calls_for(result, morning, tank, ceiling, cap)
 
@@ -175,6 +176,7 @@ internal spec fn Offer.calls_for(
       and @covers(change)
       and @has_stuck_level(morning.levels, tank, ceiling, cap)
       and morning.has_room_for(change, tank, ceiling, cap)
+      and morning.can_dose_after(change, tank)
   }) and if 1e-12 <= tank.liters <= 1e12 { @is_best(added, morning, tank, ceiling, cap) }
 }
 
@@ -299,6 +301,12 @@ internal spec fn Morning.has_room_for(
       ceiling.get(ion),
       cap.get(ion),
     )
+  }
+}
+
+internal spec fn Morning.can_dose_after(self, change: WaterChange, tank: Tank) -> Bool {
+  every ion: Ion {
+    change.level_after(@levels, tank.liters, ion) >= @floor.get(ion) - 7e-8
   }
 }
 

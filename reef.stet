@@ -6,7 +6,7 @@ must not panic
 
 part terms, proofs/adding, proofs/hours, proofs/refusals
 
-import ./day { floor_for, is_no_cap, plan_day }
+import ./day { floor_for, floors, is_no_cap, plan_day }
 import ./levels
 import ./limits { falls_short }
 import ./offer { Morning }

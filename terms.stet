@@ -219,12 +219,7 @@ spec fn Request.morning_after(self, days: [Day], cap: Levels) -> Morning {
     day: days.size + 1,
     levels: levels_after(@tank.tested, days, days.size),
     yesterday: if days.last() is some(last) { last.before_dosing } else { @tank.tested },
-    floor: floor_for(
-      levels_after(@tank.tested, days, days.size),
-      @tank,
-      cap,
-      @limits.as_doses(@tank),
-    ),
+    floor: floors(levels_after(@tank.tested, days, days.size), @tank, cap, @limits.as_doses(@tank)),
   }
 }
 

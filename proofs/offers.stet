@@ -2,7 +2,7 @@
 
 part of offer
 
-spec fn is_range(low: F64, high: F64) -> Bool { -1e6 <= low <= 1e6 and 0.0 <= high <= 1e6 }
+spec fn is_range(low: F64, high: F64) -> Bool { -1e6 <= low <= 3e6 and 0.0 <= high <= 1e6 }
 
 spec fn Morning.holds(self, ion: Ion, level: F64, ceiling: Levels, cap: Levels) -> Bool {
   @lowest(ion, cap) - slack <= level <= @highest(ion, ceiling, cap) + slack
@@ -12,6 +12,7 @@ spec fn Morning.is_valid(self, tank: Tank, ceiling: Levels, cap: Levels) -> Bool
   tank.is_valid()
     and are_levels(@levels)
     and are_levels(@yesterday)
+    and are_doses(@floor)
     and are_levels(ceiling)
     and are_levels(cap)
 }
@@ -30,7 +31,7 @@ proof fn blend_is_harmless(
     (blended.get(ion) - change.level_after(morning.levels, tank.liters, ion)).abs() <= 1e-8
   }
 
-  claim morning.has_room_for(change, tank, ceiling, cap)
+  claim morning.has_room_for(change, tank, ceiling, cap) and morning.can_dose_after(change, tank)
 
   (now, yesterday) = (morning.levels, morning.yesterday)
   prove every ion: Ion {
@@ -40,13 +41,14 @@ proof fn blend_is_harmless(
       yesterday.get(ion),
       ceiling.get(ion),
       cap.get(ion),
-    )
+    ) and change.level_after(now, tank.liters, ion) >= morning.floor.get(ion) - 7e-8
   } by {
     range_is_harmless(
       change.level_after(now, tank.liters, ion),
       blended.get(ion),
       now.get(ion),
       yesterday.get(ion),
+      morning.floor.get(ion),
       ceiling.get(ion),
       cap.get(ion),
     )
@@ -58,15 +60,16 @@ proof fn range_is_harmless(
   blended: F64,
   level: F64,
   yesterday: F64,
+  floor: F64,
   ceiling: F64,
   cap: F64,
 ) {
   require is_level(blended), is_level(level), is_level(yesterday), is_level(ceiling), is_level(cap)
   require (blended - after).abs() <= 1e-8
-  require blended >= max(level, yesterday) - cap - slack
+  require 0.0 <= floor <= 3e6, blended >= max(max(level, yesterday) - cap, floor) - slack
   require blended <= min(min(level, yesterday) + cap, max(level, ceiling)) + slack
 
-  claim is_harmless(after, level, yesterday, ceiling, cap)
+  claim is_harmless(after, level, yesterday, ceiling, cap) and after >= floor - 7e-8
 }
 
 internal proof fn stuck_level_is_high(

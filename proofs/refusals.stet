@@ -16,6 +16,10 @@ proof fn refusal_is_fair(request: Request, cap: Levels, days: List<Day>, next: W
     if next is some(change) and change.swing(morning, request.tank.liters, ion) > cap.get(ion) {
       request.passes_cap_on(days.size + 1, ion, cap)
     }
+  } by {
+    if next is some(change) and change.swing(morning, request.tank.liters, ion) > cap.get(ion) {
+      prove request.passes_cap_after(days, days.size + 1, ion, cap)
+    }
   }
 }
 
