@@ -1,9 +1,11 @@
 // Works out one day of a schedule.
 
-part proofs/holding_back
+part proofs/holding_back, proofs/limiting
 
 import ./levels { Ion, Levels, is_between }
-import ./limits { are_doses, falls_short, no_limits, unlimited }
+import ./limits {
+  Limits, are_doses, doses_match_milliliters, falls_short, is_within, no_limits, unlimited,
+}
 import ./problem { Problem }
 import ./tank { Milliliters, Tank, are_levels, is_level }
 import ./water { WaterChange, mix }
@@ -234,7 +236,7 @@ fn move_toward(
   proved require target <= ceiling <= 1e6, 0.0 <= max_dose <= 3e6
   proved require if next is some(inflow) { inflow.is_valid() }
 
-  claim 0.0 <= result.dose <= 3e6
+  claim 0.0 <= result.dose <= 2.5e6
   claim are_within(start, level, result.end, cap)
   claim result.end == target
     or (result.end > target and result.dose == 0.0)
@@ -312,10 +314,8 @@ fn limit_step(step: F64, consumption: F64, max_dose: F64) -> F64 {
   min(step, max(max_dose - consumption, 0.0))
 }
 
-// A dose of exactly the limit may be a few bits above max_dose, which was rounded too.
-fn is_within(dose: F64, max_dose: F64) -> Bool { dose - max_dose <= (max_dose + 1.0) * 2e-15 }
-
-// A dose that can't be cut gets more leeway, since it carries the rounding of all the days before.
+// A dose that can't be cut gets more leeway than is_within gives, since it carries the rounding of
+// all the days before.
 fn is_over(dose: F64, max_dose: F64) -> Bool { dose - max_dose > rounding }
 
 // Returns where a step toward the target ends, which is at the target or the ceiling if only
@@ -484,7 +484,9 @@ pub spec fn Day.follows_the_rules(self, tank: Tank) -> Bool {
 }
 
 pub spec fn Day.doses_at_most(self, max_dose: Levels) -> Bool {
-  every ion: Ion { @dose.get(ion) - max_dose.get(ion) <= 1e-7 }
+  every ion: Ion {
+    @dose.get(ion) <= 2.5e6 and @dose.get(ion) - max_dose.get(ion) <= 1e-7
+  }
 }
 
 pub spec fn Day.has_no_negative_dose(self) -> Bool {
@@ -579,6 +581,39 @@ pub proof fn listing_holds_nothing_back(
       }
     } else {
       moves_are_kept(tank, ceiling, cap, max_dose, start, start, next)
+    }
+  }
+}
+
+// Limits change nothing about a day that keeps to them anyway. This leaves out the day before a
+// listed change, where a tie with the dose that's held back may differ by rounding.
+pub proof fn unreached_limits_change_nothing(
+  tank: Tank,
+  ceiling: Levels,
+  cap: Levels,
+  limits: Limits,
+  number: Int,
+  start: Levels,
+  change: WaterChange?,
+  is_added: Bool,
+) {
+  require tank.is_valid(), are_levels(cap), limits.are_valid(), are_levels(start)
+  require every ion: Ion { tank.is_realistic(ion) and tank.allows_ceiling(ceiling, ion) }
+  require if change is some(made) { made.fits(tank.liters) }
+
+  spec max_dose = limits.max_dose(tank)
+  claim if plan_day(tank, ceiling, cap, number, start, change, none, is_added) returns free
+      and every ion: Ion {
+        if limits.get(ion) is some(limit) { free.milliliters.get(ion) <= limit }
+      } {
+    identical(plan_day(tank, ceiling, cap, number, start, change, none, is_added, max_dose), free)
+  } by {
+    if change is some(made) {
+      if blend_within(cap, number, made, start, tank.liters) returns level {
+        moves_are_not_cut(tank, ceiling, cap, limits, start, level)
+      }
+    } else {
+      moves_are_not_cut(tank, ceiling, cap, limits, start, start)
     }
   }
 }

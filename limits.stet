@@ -73,12 +73,45 @@ pub spec fn are_doses(doses: Levels) -> Bool {
   every ion: Ion { 0.0 <= doses.get(ion) <= 3e6 }
 }
 
+// A dose of exactly the limit may be a few bits above max_dose, which was rounded too.
+pub fn is_within(dose: F64, max_dose: F64) -> Bool { dose - max_dose <= (max_dose + 1.0) * 2e-15 }
+
 pub spec fn Limits.are_valid(self) -> Bool {
   every ion: Ion { @is_valid(ion) }
 }
 
 pub spec fn Limits.is_valid(self, ion: Ion) -> Bool {
   if @get(ion) is some(limit) { 0.0 < limit <= F64.max_value() }
+}
+
+// Comparing a dose with as_doses is the same as comparing its milliliters with the limit.
+pub proof fn doses_match_milliliters(limits: Limits, tank: Tank, ion: Ion, dose: F64) {
+  require limits.are_valid(), tank.is_realistic(ion), 0.0 <= dose <= 2.5e6
+
+  spec per_unit = tank.liters / tank.strength.get(ion)
+  spec most = limits.as_doses(tank).get(ion)
+  claim match limits.get(ion) {
+    some(limit) => is_same_limit(dose, most, dose * per_unit, limit, per_unit)
+    none => most == 3e6
+  }
+
+  prove identical(most, limits.as_dose(tank, ion))
+  prove 1e-25 <= per_unit <= 1e25
+  if limits.get(ion) is some(limit) { dividing_keeps_order(dose, limit, per_unit) }
+}
+
+pub spec fn is_same_limit(dose: F64, most: F64, poured: F64, limit: F64, per_unit: F64) -> Bool {
+  (if dose - most <= 1e-7 { poured <= limit + 1e-6 * per_unit })
+    and (if dose >= most - 1e-8 { poured >= limit - 1e-6 * per_unit })
+    and (if poured <= limit { is_within(dose, most) })
+}
+
+proof fn dividing_keeps_order(dose: F64, limit: F64, per_unit: F64) {
+  require 0.0 <= dose <= 2.5e6, 0.0 < limit <= F64.max_value(), 1e-25 <= per_unit <= 1e25
+
+  claim is_same_limit(dose, min(limit / per_unit, 3e6), dose * per_unit, limit, per_unit) by {
+    cases limit <= 1e33
+  }
 }
 
 pub proof fn get_picks_its_limit(limits: Limits) {

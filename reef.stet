@@ -8,7 +8,7 @@ part terms, proofs/adding, proofs/hours, proofs/refusals
 
 import ./day { floor_for, floors, is_no_cap, plan_day }
 import ./levels
-import ./limits { falls_short }
+import ./limits { doses_match_milliliters, falls_short }
 import ./offer { Morning }
 import ./problem
 import ./tank { are_levels, is_level, is_livable, max_level }
@@ -72,6 +72,7 @@ pub type Plan {
   claim every day in @days { are_levels(day.before_dosing) and are_levels(day.end) }
   claim every day in @days { day.adds_nothing_above(@ceiling) }
   claim every day in @days { day.doses_at_most(@limits.as_doses(@tank)) }
+  claim @limits.are_valid() and @tank.is_valid()
   claim is_chain(@tank.tested, @days)
   claim every ion: Ion {
     is_livable(@tank.target, ion) and @tank.allows_ceiling(@ceiling, ion)
@@ -341,6 +342,27 @@ pub proof fn stays_at_target(planned: Plan, ion: Ion, from: Int, to: Int) {
   claim every at in from..to { planned.days[at].is_steady(planned.tank, ion) }
 
   if to > from { stays_at_target(planned, ion, from, to - 1) }
+}
+
+// No day has more of an additive than its limit. One that the other claims excuse for getting its
+// limit has no less, and an additive with no limit has no such excuse. The allowance for rounding
+// is what would raise the level by a millionth.
+pub proof fn limits_hold_in_milliliters(planned: Plan, at: Int, ion: Ion) {
+  require 0 <= at < planned.days.size, planned.tank.is_realistic(ion)
+
+  spec today = planned.days[at]
+  spec poured = today.milliliters.get(ion)
+  spec allowance = 1e-6 * (planned.tank.liters / planned.tank.strength.get(ion))
+  claim if planned.limits.get(ion) is some(limit) { poured <= limit + allowance }
+  claim if today.dose.get(ion) >= planned.limits.as_doses(planned.tank).get(ion) - 1e-8 {
+    planned.limits.get(ion) is some(limit) and poured >= limit - allowance
+  }
+
+  prove today.follows_the_rules(planned.tank)
+    and are_levels(today.before_dosing)
+    and are_levels(today.end)
+  prove today.doses_at_most(planned.limits.as_doses(planned.tank))
+  doses_match_milliliters(planned.limits, planned.tank, ion, today.dose.get(ion))
 }
 
 // If each dose is spread evenly over its day, two moments that are up to 24 hours apart have levels

@@ -1,0 +1,64 @@
+// The lemmas that show when a limit cuts a day's dose.
+
+part of day
+
+proof fn moves_are_not_cut(
+  tank: Tank,
+  ceiling: Levels,
+  cap: Levels,
+  limits: Limits,
+  start: Levels,
+  level: Levels,
+) {
+  require tank.is_valid(), are_levels(cap), limits.are_valid(), are_levels(start), are_levels(level)
+  require every ion: Ion {
+    tank.is_realistic(ion)
+      and tank.allows_ceiling(ceiling, ion)
+      and is_in_reach(start.get(ion), level.get(ion), cap.get(ion))
+  }
+
+  spec max_dose = limits.max_dose(tank)
+  claim every ion: Ion {
+    free = move_ion(ion, tank, ceiling, cap, no_limits, start, level, none)
+    poured = free.dose * (tank.liters / tank.strength.get(ion))
+    if (if limits.get(ion) is some(limit) { poured <= limit }) {
+      identical(move_ion(ion, tank, ceiling, cap, max_dose, start, level, none), free)
+        and not is_over(free.dose, max_dose.get(ion))
+    }
+  } by {
+    doses_match_milliliters(
+      limits,
+      tank,
+      ion,
+      move_ion(ion, tank, ceiling, cap, no_limits, start, level, none).dose,
+    )
+    move_is_not_cut(
+      tank.target.get(ion),
+      ceiling.get(ion),
+      start.get(ion),
+      level.get(ion),
+      tank.consumption.get(ion),
+      cap.get(ion),
+      max_dose.get(ion),
+    )
+  }
+}
+
+proof fn move_is_not_cut(
+  target: F64,
+  ceiling: F64,
+  start: F64,
+  level: F64,
+  consumption: F64,
+  cap: F64,
+  max_dose: F64,
+) {
+  require is_level(target), is_level(start), is_level(level), is_level(consumption), is_level(cap)
+  require is_in_reach(start, level, cap), target <= ceiling <= 1e6, 0.0 <= max_dose <= 3e6
+
+  spec free = move_toward(target, ceiling, start, level, consumption, cap, unlimited, none)
+  claim if max_dose == unlimited or is_within(free.dose, max_dose) {
+    identical(move_toward(target, ceiling, start, level, consumption, cap, max_dose, none), free)
+      and not is_over(free.dose, max_dose)
+  }
+}
