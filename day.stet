@@ -75,6 +75,17 @@ pub fn plan_day(
     or fails :change_exceeds_cap(_, _)
     or fails :limit_too_low(_, _)
   claim if fails :limit_too_low(day, ion) { day == number and falls_short(max_dose, tank, ion) }
+  claim if fails :limit_too_low(_, ion) and next_change is none {
+    level = if water_change is some(change) {
+      change.level_after(start, tank.liters, ion)
+    } else {
+      start.get(ion)
+    }
+
+    outruns_cap(tank, cap, max_dose, ion)
+      or level < floors(start, tank, cap, max_dose).get(ion) - 7e-8
+  }
+
   claim if fails :dose_overflows(ion) { tank.is_too_weak(ion) }
   claim if fails :change_exceeds_cap(_, ion) { cap.get(ion) < 1e6 }
   claim if fails :change_exceeds_cap(day, ion) {
@@ -98,6 +109,10 @@ pub fn plan_day(
   dose = Levels { calcium: calcium.dose, alkalinity: alkalinity.dose, magnesium: magnesium.dose }
   end = Levels { calcium: calcium.end, alkalinity: alkalinity.end, magnesium: magnesium.end }
   milliliters = tank.milliliters_for(dose)
+  proof if next_change is none {
+    refusal_needs_a_low_start(tank, cap, max_dose, start, water_change, before_dosing)
+  }
+
   check_dose(dose, max_dose, number)
   Day { number, start, water_change, is_change_added, before_dosing, dose, milliliters, end }
 }
@@ -254,6 +269,11 @@ fn move_toward(
   }
 
   claim if is_over(result.dose, max_dose) { result.dose <= consumption }
+  claim if is_over(result.dose, max_dose) and next is none {
+    consumption - max_dose > cap
+      or level < floor_of(start, target, cap, consumption - max_dose) - 9e-8
+  }
+
   claim is_between(result.end, level, target)
   claim (level + result.dose - consumption - result.end).abs() <= 1e-6
   claim if level == target { result.dose == consumption }
@@ -266,6 +286,10 @@ fn move_toward(
   end = end_of_step(step, level, target, ceiling)
   proof dose_gives_the_step(level, end, step, consumption)
   proof only_a_fall_is_over(limited, step, consumption, max_dose)
+  proof if next is none {
+    only_a_low_start_is_over(target, start, level, consumption, cap, max_dose)
+  }
+
   proof shorter_step_keeps_within(start, level, end, full_step, step, cap)
   proof full_step_loses_no_time(start, level, end, target, full_step, consumption, cap)
   proof if next is some(inflow) {
@@ -467,6 +491,11 @@ pub spec fn floors(start: Levels, tank: Tank, cap: Levels, max_dose: Levels) -> 
 // `fall` is how far the level falls in a day that gets the whole limit.
 spec fn floor_of(start: F64, target: F64, cap: F64, fall: F64) -> F64 {
   if fall > 1e-7 { max(target, start - cap) + fall } else { 0.0 }
+}
+
+// Even with its whole limit, this level falls faster than its cap.
+pub spec fn outruns_cap(tank: Tank, cap: Levels, max_dose: Levels, ion: Ion) -> Bool {
+  tank.consumption.get(ion) - max_dose.get(ion) > cap.get(ion)
 }
 
 pub spec fn is_no_cap(cap: Levels) -> Bool {

@@ -6,7 +6,7 @@ must not panic
 
 part terms, proofs/adding, proofs/hours, proofs/refusals
 
-import ./day { floor_for, floors, is_no_cap, plan_day }
+import ./day { floor_for, floors, is_no_cap, outruns_cap, plan_day }
 import ./levels
 import ./limits { doses_match_milliliters, falls_short }
 import ./offer { Morning }
@@ -94,6 +94,7 @@ pub fn plan(request: Request, cap: Levels = daily_cap) -> Plan fails Problem {
   }
 
   claim if fails :change_exceeds_cap(day, ion) { request.passes_cap_on(day, ion, cap) }
+  claim if fails :limit_too_low(day, ion) { request.runs_short_on(day, ion, cap) }
   claim if request.is_realistic()
       and request.keeps_up()
       and request.is_gentle(cap)
@@ -129,6 +130,7 @@ pub restricted fn plan_uncapped(request: Request) -> Plan fails Problem {
     request.deserves(problem) and problem is not :change_exceeds_cap(_, _)
   }
 
+  claim if fails :limit_too_low(day, ion) { request.runs_short_on(day, ion, no_cap) }
   claim if request.is_realistic() and request.keeps_up() { succeeds }
 
   days = schedule(request, no_cap)
@@ -223,6 +225,7 @@ fn schedule(request: Request, cap: Levels) -> List<Day> fails Problem {
   claim if succeeds { request.is_valid() }
   claim if fails problem { request.deserves(problem) }
   claim if fails :change_exceeds_cap(day, ion) { request.passes_cap_on(day, ion, cap) }
+  claim if fails :limit_too_low(day, ion) { request.runs_short_on(day, ion, cap) }
   claim if fails :change_exceeds_cap(_, ion) { cap.get(ion) < 1e6 }
   claim if fails :change_exceeds_cap(_, _) { not request.is_gentle(cap) }
 
@@ -269,6 +272,7 @@ fn schedule(request: Request, cap: Levels) -> List<Day> fails Problem {
 
     added = request.change_to_add(days, latest_change, cap, max_dose)
     proof if added is some(change) { added_change_fits(request, cap, days, change) }
+    proof if done >= last_listed { shortage_is_fair(request, cap, days, added) }
     spec before = latest_change
     if added is not none { latest_change = done + 1 }
     today = plan_day(
