@@ -96,7 +96,6 @@ pub proof fn doses_match_milliliters(limits: Limits, tank: Tank, ion: Ion, dose:
   }
 
   prove identical(most, limits.as_dose(tank, ion))
-  prove 1e-25 <= per_unit <= 1e25
   if limits.get(ion) is some(limit) { dividing_keeps_order(dose, limit, per_unit) }
 }
 

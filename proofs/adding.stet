@@ -67,7 +67,6 @@ proof fn added_change_fits(request: Request, cap: Levels, days: [Day], change: W
 
   if request.offer is some(offered) {
     morning = request.morning_after(days, cap)
-    prove identical(morning.levels, now)
     offer.stuck_level_is_high(offered, now, tank, request.highest(), cap)
     room_is_kept(morning, change, tank, request.highest(), cap)
     if days.size > 0 {

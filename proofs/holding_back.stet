@@ -310,8 +310,4 @@ proof fn fitting_step_is_not_cut(
   claim if (mix(end, next.level, next.share) - level).abs() <= cap + 7e-8 {
     not next.cuts_short(level, step, held, cap)
   }
-
-  prove if step > 0.0 {
-    mix(end, next.level, next.share) - level >= next.swing_after(level, step) - 1e-8
-  }
 }
