@@ -1,6 +1,6 @@
 # reef
 
-A Stet package that plans a reef tank's daily doses of calcium, alkalinity and magnesium. It moves each level toward its target, replaces what the corals use, allows for water changes, adds them to bring a high level down if you offer the water, and says how many days that takes. No level moves by more than its cap in any 24 hours of a plan: **20 ppm of calcium, 1 dKH of alkalinity and 50 ppm of magnesium.**
+A Stet package that plans a reef tank's daily doses of calcium, alkalinity and magnesium. It moves each level toward its target, replaces what the corals use, allows for water changes, adds them to bring a high level down if you offer the water, keeps to any limits on the milliliters a day, and says how many days that takes. No level moves by more than its cap in any 24 hours of a plan: **20 ppm of calcium, 1 dKH of alkalinity and 50 ppm of magnesium.**
 
 ## Using it
 Add it to your program with `stet add PATH/TO/THIS/FOLDER aquarium/reef`.
@@ -36,10 +36,11 @@ On the day before a listed water change, a level may be held back, so that the d
 |-|-|
 | `plan(request)` | Plans until the listed water changes are over and the tank has arrived. The request's `min_days` (1) and `max_days` (365) bound the schedule's length. |
 | `plan(request, reef.daily_cap / 2)` | Plans under a lower cap. A higher one is refused. |
-| `plan_uncapped(request)` | Corrects a crash by raising each low level to its target in one day. It lifts the cap from all three ions, on every day of the plan. A program can ban it, with `nobody may use aquarium/reef.plan_uncapped` in its limits. |
+| `plan_uncapped(request)` | Corrects a crash by raising each low level to its target in one day, or as fast as its limit allows. It lifts the cap from all three ions, on every day of the plan. A program can ban it, with `nobody may use aquarium/reef.plan_uncapped` in its limits. |
 | `plan.days` | Has each day's doses in `milliliters`, and its levels at the `start`, `before_dosing` and at the `end`. A day's `water_change` gives its liters, and `is_change_added` says whether the plan added it or you listed it. |
 | `plan.days_to_target()` | Says when all three levels have first arrived, each from its target up to its ceiling, or none if that's not within `max_days`. `days_to_target_of(ion)` says it for one. A later water change may move them off again. |
 | `plan.pace` | Is `:capped(cap)` or `:uncapped`, by which call made the plan. |
+| `plan.limits` | Has the limits that it keeps to. |
 
 Both planning calls may fail with a `Problem`, which prints as a sentence. Both refuse a target above 800 ppm of calcium, 20 dKH of alkalinity or 2,500 ppm of magnesium, and a ceiling that's above those limits or below its target. `plan` refuses a listed water change that would pass the cap by itself. A level is held still at most to make room for one, and only if the change goes the same way. demo/main.stet prints two whole schedules: build it with `stet build demo/main.stet -o tmp/demo`, and run `tmp/demo`.
 
@@ -80,8 +81,37 @@ Water is changed only for a level that's **stuck**: it would still be above its 
 - The salt mix isn't below that level's ceiling, so it can't get it there.
 - Even your least would raise another level above its ceiling, or further above it. With no ceilings, that's any level that's at its target and lower than the salt mix. Give it a higher ceiling, or offer other water.
 - Even your least would pass the cap for one of the three ions, counting what it moved on the day before. Nothing is held back to make room, so the plan looks again each morning. Offer a smaller least.
+- Even your least would leave a level too low for a limit that's below its consumption, as the next section explains.
 - Consumption will bring it down within the interval, or is already as fast as the cap allows.
 - Your listed changes, the interval and your most leave too little water before `max_days`.
+
+## Limiting the milliliters a day
+A pump can give only so much, and a label may name a most. A request can give `limits` for any of the three additives, and both calls obey them.
+
+```stet
+import aquarium/reef { Levels, Limits, Request, Tank }
+
+fn main() {
+  tank = Tank {
+    liters: 200.0,
+    tested: Levels { calcium: 420.0, alkalinity: 8.0, magnesium: 1100.0 },
+    target: Levels { calcium: 420.0, alkalinity: 8.0, magnesium: 1350.0 },
+    consumption: Levels { calcium: 4.0, alkalinity: 0.5, magnesium: 1.0 },
+    strength: Levels { calcium: 37.0, alkalinity: 5.3, magnesium: 47.0 },
+  }
+
+  plan = reef.plan(Request { tank, limits: Limits { magnesium: 150.0 } })
+  for day in plan.days {
+    Console.print("Day {day.number}: {day.milliliters.magnesium.to_fixed(1)} mL of magnesium")
+  }
+
+  if plan.days_to_target() is some(days) { Console.print("At its targets after {days} days") }
+}
+```
+
+With no limit, that tank gets 217 mL a day for 5 days. With this one it gets 150 mL a day, and less on the last, and takes 8. The other additives aren't cut to match. The levels, the numbers of days and the water changes all go by the limited doses. A limit must be a finite number above 0.
+
+**A limit covers the whole dose, so it should be more than the tank consumes.** One that only replaces consumption never raises a low level. One that's less is refused as `:limit_too_low(day, ion)`, on the first day when it would let the level end below its target, or fall further than the cap allows. Until then a high level is planned as usual, except that an added change leaves it room for that day's fall, above its target and within the cap. Call that its *floor*.
 
 ## What's proved
 Levels are floats, so the rules marked ~ allow a millionth of a ppm or a dKH for rounding. A *realistic* tank has a volume and strengths from 1e-12 to 1e12.
@@ -91,22 +121,27 @@ Levels are floats, so the rules marked ~ allow a millionth of a ppm or a dKH for
 - So are its levels before one day's dosing, at that day's end and just after the next morning's water change (~).
 - So if each dose is spread evenly over its day, any two moments of that plan that are up to 24 hours apart have levels within the cap of each other, allowing two millionths for rounding. Changes on consecutive days count as 24 hours apart, and don't share a cap.
 - A plan's pace says which call made it.
-- In a plan from `plan_uncapped`, no level ends a day below its target, and none is held back for a water change.
+- In a plan from `plan_uncapped`, no level ends a day below its target unless it gets its limit, and none is held back for a water change.
 
 **Doses and levels**
 - No dose is negative or infinite.
 - Each water change is on its day, and the level before dosing is then the blend of the two waters by volume (~). It's never outside the two, so a salt mix that matches the tank leaves it exactly as it was.
 - An ion that's at its target before dosing gets a `dose` of exactly its daily consumption. Once there, it stays exactly at its target on that dose, until a water change brings in a different level. So a tank that tests at its targets gets exactly its consumption on every day of the plan, if the salt mixes of its listed changes match it, whatever water is offered.
 - Each day starts where the last one ended, and ends at the level that its dose and the consumption give (~). The milliliters are the dose times the volume, over the strength, and in a realistic tank, pouring them gives that dose (~).
-- Dosing never takes a level away from its target, or past it. A day ends short of the target only if the level is high and gets no dose, or it has moved a whole cap toward the target (~). That move counts from the start of the day or from just after its water change, so a change that goes the wrong way can cancel a day's progress.
+- Dosing never takes a level away from its target, or past it. A day ends short of the target only if the level is high and gets no dose, or it's low and gets its limit, or it has moved a whole cap toward the target (~). That move counts from the start of the day or from just after its water change, so a change that goes the wrong way can cancel a day's progress.
 - The one exception is the day before a listed water change, in a capped plan. A level may then stop short if its move and the change come to at least a whole cap in the target's direction (~), and going on to the target would pass the cap.
+
+**Limits**
+- The rules above hold under any limits.
+- In a realistic tank, no day of a plan from either call has more of an additive than its limit, and a day that "gets its limit" has no less. Each allows for the milliliters that would raise the level by a millionth.
+- In a realistic tank, a day that keeps to the limits without being given them is planned exactly the same with them, from the same levels and water change. That leaves out the day before a listed change.
 
 **Added changes**
 - The rules above cover added changes as well as listed ones. A change is marked as added just when it wasn't listed.
 - One is added only for a level that's stuck by more than a ten-millionth. It's of the offered salt mix and within the offered sizes, after all of the listed changes, and at least the interval after every earlier change.
-- It's never refused. It raises no level above its ceiling, and doesn't raise one that's already above it (~).
-- In a realistic tank, it's no larger than the least, or than some stuck level needs (~). It brings every stuck level to its ceiling, unless it's the most that was offered or it takes an ion to its cap or its ceiling (~).
-- In a realistic tank, a morning that may have a change and has a stuck level goes without only if the least would take an ion to its cap or its ceiling, or beyond (~).
+- It's never refused, and leaves no level under its floor (~). It raises no level above its ceiling, and doesn't raise one that's already above it (~).
+- In a realistic tank, it's no larger than the least, or than some stuck level needs (~). It brings every stuck level to its ceiling, unless it's the most that was offered or it takes an ion to its cap, its ceiling or its floor (~).
+- In a realistic tank, a morning that may have a change and has a stuck level goes without only if the least would take an ion to its cap, its ceiling or its floor, or beyond (~).
 - Nothing is held back for an added change. Listing a change that keeps to the cap as an added one does leaves the day before exactly as it was.
 
 **The number of days**
@@ -117,9 +152,10 @@ Levels are floats, so the rules marked ~ allow a millionth of a ppm or a dKH for
 - Both calls refuse an invalid request, and `plan` refuses a cap that's out of range. Such a refusal names a number or a day that's really wrong.
 - No plan has a target above 800 ppm of calcium, 20 dKH of alkalinity or 2,500 ppm of magnesium. A target from 0 up to and including its limit is valid. A ceiling is valid just when it's from its target up to that limit.
 - An additive is refused as too weak only if 1 ppm or 1 dKH would take over 1e50 mL of it.
-- `plan_uncapped` accepts every valid request for a realistic tank.
+- A limit is refused as too low only if it's less than the tank consumes. Once the listed changes are over, that's only if the level would outrun its cap on the whole limit, or begins the day under its floor with no change added.
+- `plan_uncapped` accepts every valid request for a realistic tank, if each limit covers what's consumed.
 - So does `plan`, under any cap that's in range, unless a listed water change passes that cap. It blames a change only if that would move the ion by more than the cap, once the earlier days are planned by the rules above (~).
-- In particular, `plan` accepts listed water changes that would each keep to the cap in the test results, the targets and all of their own salt mixes.
+- In particular, for such a request `plan` accepts listed water changes that would each keep to the cap in the test results, the targets and all of their own salt mixes.
 - Planning never panics, given the memory for its days.
 
 ### Where the proofs stop
@@ -130,14 +166,16 @@ Levels are floats, so the rules marked ~ allow a millionth of a ppm or a dKH for
 - The proofs are about the tank that NOTES.md describes, whose consumption is the same every day. They can't tell whether the test results are right, or the caps are safe for your corals.
 
 ## What's checked on every call
-The request's numbers, each listed water change's swing, and that each dose fits in a float. The rules above hold for those because the call refuses to plan otherwise. Each added change is checked against the cap and the ceilings too, and is left out if it doesn't fit.
+The request's numbers, each listed water change's swing, and that each dose fits in a float and is within its limit. The rules above hold for those because the call refuses to plan otherwise. Each added change is checked against the cap, the ceilings and the floors too, and is left out if it doesn't fit.
 
 ## What's only tested
 - That a keeper who pours the planned milliliters, day after day, gets the predicted levels, and no swing over the cap in any 24 hours. That's compared with a separate simulation of the tank, on generated requests.
 - That listing the added changes, and offering nothing, gives exactly the same levels, doses and number of days for the whole plan. That's tried on generated requests, whose added changes are also compared with a search.
+- That limits which a plan never goes over change nothing in the whole plan. That's tried on generated requests, and is exact but for one tie: a limit that matches, to within rounding, the dose of a day that's held back or has an added change. The plan may then differ by rounding.
+- That a limit that's too low is refused on just the day that needs more, while listed changes are still to come.
 - That rounding costs no day and no change, such as when exactly the least fits.
 - That the number of days is the distance to the target over the daily rate, rounded up.
 - The defaults for `min_days`, `max_days` and the cap, how near to its target or its ceiling counts as being at it, each `Problem`'s sentence, and what the demo prints.
-- From a program that adds this package, by the scripts in test/: that the examples above run, that `plan_uncapped` can be banned and has to be named in a `uses` list, that the compiler refuses to relabel, edit or forge a plan, and that a million days with listed or added water changes can be planned.
+- From a program that adds this package, by the scripts in test/: that the examples above run, that `plan_uncapped` can be banned and has to be named in a `uses` list, that the compiler refuses to relabel, edit or forge a plan, and that a million days with listed or added water changes, or under a limit, can be planned.
 
 `stet prove --thorough` and `stet test --thorough --scripts` check all of this.

@@ -1,12 +1,12 @@
 #!/bin/sh
-# Plans a million days, each with a listed water change and then each with an added one, in a built
-# program. That takes under a second, so the time limit only catches work that grows faster than the
-# schedule does.
+# Plans a million days, each with a listed water change then each with an added one, and then each
+# at a limit, in a built program. That takes under a second, so the time limit only catches work
+# that grows faster than the schedule does.
 set -eu
 . test/support/importer.sh
 
 cat > src/main.stet <<'END'
-import aquarium/reef { Levels, Offer, Request, Tank, WaterChange }
+import aquarium/reef { Levels, Limits, Offer, Request, Tank, WaterChange }
 
 const days = 1_000_000
 
@@ -31,9 +31,15 @@ fn main() {
   offer = Offer { salt_mix: target - 1, least_liters: 1e-4, most_liters: 1e-4, interval_days: 1 }
   slow = reef.plan(Request { tank: high, offer, max_days: days })
   Console.print("{slow.days.size} {slow.days.count(day => day.is_change_added)}")
+
+  // Alkalinity rises by a millionth a day.
+  low = Tank { ..tank, tested: Levels { ..target, alkalinity: 7.3 } }
+  limits = Limits { alkalinity: 0.470001 * 189.3 / 8.3 }
+  limited = reef.plan(Request { tank: low, limits, max_days: 2 * days })
+  Console.print("{limited.days.size} {limited.days_to_target() else 0}")
 }
 END
 
 stet build -o long > /dev/null
 timeout 60 ./long > printed
-printf '%s\n' '1000000 1000000' '1000000 1000000' | diff -u - printed
+printf '%s\n' '1000000 1000000' '1000000 1000000' '1000000 1000000' | diff -u - printed

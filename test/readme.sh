@@ -26,3 +26,15 @@ Day 8: change 40.0 L
 Day 15: change 40.0 L
 Arrived after 16 days
 END
+
+example_prints 3 <<'END'
+Day 1: 150.0 mL of magnesium
+Day 2: 150.0 mL of magnesium
+Day 3: 150.0 mL of magnesium
+Day 4: 150.0 mL of magnesium
+Day 5: 150.0 mL of magnesium
+Day 6: 150.0 mL of magnesium
+Day 7: 150.0 mL of magnesium
+Day 8: 47.9 mL of magnesium
+At its targets after 8 days
+END
