@@ -75,7 +75,7 @@ fn main() {
 
 A level has **arrived** when it's from its target up to its ceiling. With no `ceiling`, the ceilings are the targets. Dosing aims at the target either way.
 
-Water is changed only for a level that's **stuck**: it would still be above its ceiling after the interval's days of consumption, the salt mix is below that ceiling, and its consumption is below any cap. The plan takes the fewest liters that bring every stuck level to its ceiling, within your least and most, and cuts that to what the cap and the ceilings allow. An added change comes after all of your listed ones, and at least the interval after the latest of either kind. It may take a level below its target, which is dosed back.
+Water is changed only for a level that's **stuck**: it would still be above its ceiling after the interval's days of consumption, the salt mix is below that ceiling, and its consumption is below any cap. The plan takes the fewest liters that bring every stuck level to its ceiling, within your least and most, and cuts that to what the cap and the ceilings allow. An added change comes after all of your listed ones, and at least the interval after the latest of either kind. It may take a level below its target, which is dosed back as fast as the cap and any limit allow. **Under a limit that only replaces consumption, that level stays low,** and each added change may take it lower.
 
 **A level may stay high in spite of an offer,** if:
 - The salt mix isn't below that level's ceiling, so it can't get it there.
@@ -111,7 +111,7 @@ fn main() {
 
 With no limit, that tank gets 217 mL a day for 5 days. With this one it gets 150 mL a day, and less on the last, and takes 8. The other additives aren't cut to match. The levels, the numbers of days and the water changes all go by the limited doses. A limit must be a finite number above 0.
 
-**A limit covers the whole dose, so it should be more than the tank consumes.** One that only replaces consumption never raises a low level. One that's less is refused as `:limit_too_low(day, ion)`, on the first day when it would let the level end below its target, or fall further than the cap allows. Until then a high level is planned as usual, except that an added change leaves it room for that day's fall, above its target and within the cap. Call that its *floor*.
+**A limit covers the whole dose, so it should be more than the tank consumes.** One that only replaces consumption never raises a low level. One that's less is refused as `:limit_too_low(day, ion)`, on the first day when it would let the level end below its target, or fall further than the cap allows. Until then a high level is planned as usual, except that no added change takes it under its *floor*. That's the lowest level from which it can get through the day on its limit, without ending below its target or passing the cap. The floor covers that one day, so an added change can still get a later day refused.
 
 ## What's proved
 Levels are floats, so the rules marked ~ allow a millionth of a ppm or a dKH for rounding. A *realistic* tank has a volume and strengths from 1e-12 to 1e12.
@@ -132,17 +132,17 @@ Levels are floats, so the rules marked ~ allow a millionth of a ppm or a dKH for
 - The one exception is the day before a listed water change, in a capped plan. A level may then stop short if its move and the change come to at least a whole cap in the target's direction (~), and going on to the target would pass the cap.
 
 **Limits**
-- The rules above hold under any limits.
-- In a realistic tank, no day of a plan from either call has more of an additive than its limit, and a day that "gets its limit" has no less. Each allows for the milliliters that would raise the level by a millionth.
-- In a realistic tank, a day that keeps to the limits without being given them is planned exactly the same with them, from the same levels and water change. That leaves out the day before a listed change.
+- The rules above hold for every plan, whatever its limits. A limit that can't keep to them is refused.
+- In a realistic tank, no day of a plan from either call has more of an additive than its limit, and a day that "gets its limit" has no less. For rounding, both allow the milliliters that would raise the level by a millionth.
+- Limits that a plan never goes over change nothing. That's proved only for one day at a time, in a realistic tank: from the same levels and water change, the day gets exactly the same doses and ends at the same levels. The day before a listed change, and the choice of added changes, are only tested.
 
 **Added changes**
 - The rules above cover added changes as well as listed ones. A change is marked as added just when it wasn't listed.
 - One is added only for a level that's stuck by more than a ten-millionth. It's of the offered salt mix and within the offered sizes, after all of the listed changes, and at least the interval after every earlier change.
-- It's never refused, and leaves no level under its floor (~). It raises no level above its ceiling, and doesn't raise one that's already above it (~).
-- In a realistic tank, it's no larger than the least, or than some stuck level needs (~). It brings every stuck level to its ceiling, unless it's the most that was offered or it takes an ion to its cap, its ceiling or its floor (~).
-- In a realistic tank, a morning that may have a change and has a stuck level goes without only if the least would take an ion to its cap, its ceiling or its floor, or beyond (~).
-- Nothing is held back for an added change. Listing a change that keeps to the cap as an added one does leaves the day before exactly as it was.
+- It's never the reason that its own day is refused, and it leaves no level under its floor (~). It raises no level above its ceiling, and doesn't raise one that's already above it (~).
+- In a realistic tank, it's either the least that was offered, or no more than some stuck level needs (~). It brings every stuck level to its ceiling, unless it's the most that was offered or it takes an ion to its cap, its ceiling or its floor (~).
+- In a realistic tank, if a level is stuck on a morning when a change is allowed, one is added, unless even the least would take an ion to its cap, its ceiling or its floor, or beyond (~).
+- Nothing is held back for an added change. If you listed that change yourself, the day before it would be planned exactly the same.
 
 **The number of days**
 - A schedule covers `min_days` and every listed water change, and then stops as soon as the tank has arrived, or at `max_days`.
@@ -152,10 +152,11 @@ Levels are floats, so the rules marked ~ allow a millionth of a ppm or a dKH for
 - Both calls refuse an invalid request, and `plan` refuses a cap that's out of range. Such a refusal names a number or a day that's really wrong.
 - No plan has a target above 800 ppm of calcium, 20 dKH of alkalinity or 2,500 ppm of magnesium. A target from 0 up to and including its limit is valid. A ceiling is valid just when it's from its target up to that limit.
 - An additive is refused as too weak only if 1 ppm or 1 dKH would take over 1e50 mL of it.
-- A limit is refused as too low only if it's less than the tank consumes. Once the listed changes are over, that's only if the level would outrun its cap on the whole limit, or begins the day under its floor with no change added.
+- A limit is refused as too low only if it's less than the tank consumes. After the listed changes, it also takes one of two things: the level would fall faster than its cap even on the whole limit, or it begins the day under its floor with no change added.
 - `plan_uncapped` accepts every valid request for a realistic tank, if each limit covers what's consumed.
-- So does `plan`, under any cap that's in range, unless a listed water change passes that cap. It blames a change only if that would move the ion by more than the cap, once the earlier days are planned by the rules above (~).
-- In particular, for such a request `plan` accepts listed water changes that would each keep to the cap in the test results, the targets and all of their own salt mixes.
+- So does `plan`, under any cap that's in range, unless it refuses a listed water change.
+- A listed change is refused only if it would move the ion by more than the cap, from where the earlier days leave it (~). That proof doesn't hold the earlier days to your limits, so it's only tested that a change is judged by the limited doses.
+- No listed change is refused if each would keep to the cap whether the tank were at its test results, at its targets or at any listed salt mix. That's for a realistic tank whose limits cover what's consumed.
 - Planning never panics, given the memory for its days.
 
 ### Where the proofs stop
@@ -172,6 +173,7 @@ The request's numbers, each listed water change's swing, and that each dose fits
 - That a keeper who pours the planned milliliters, day after day, gets the predicted levels, and no swing over the cap in any 24 hours. That's compared with a separate simulation of the tank, on generated requests.
 - That listing the added changes, and offering nothing, gives exactly the same levels, doses and number of days for the whole plan. That's tried on generated requests, whose added changes are also compared with a search.
 - That limits which a plan never goes over change nothing in the whole plan. That's tried on generated requests, and is exact but for one tie: a limit that matches, to within rounding, the dose of a day that's held back or has an added change. The plan may then differ by rounding.
+- That a listed change is accepted or refused by the levels that the limited doses give.
 - That a limit that's too low is refused on just the day that needs more, while listed changes are still to come.
 - That rounding costs no day and no change, such as when exactly the least fits.
 - That the number of days is the distance to the target over the daily rate, rounded up.
