@@ -6,8 +6,7 @@ set -eu
 # Runs example number $1, which has to print what's on the standard input.
 example_prints() {
   cat > expected
-  awk -v wanted="$1" '/^```$/ { inside = 0 } inside; /^```stet$/ { inside = ++seen == wanted }' \
-    "$package/README.md" > src/main.stet
+  use_example "$1"
   stet run > printed
   diff -u expected printed
 }

@@ -7,3 +7,9 @@ trap 'rm -rf "$scratch"' EXIT
 stet new "$scratch/app" tool empty > /dev/null
 cd "$scratch/app"
 stet add "$package" aquarium/reef > /dev/null
+
+# Makes README.md's example number $1 the program's main file.
+use_example() {
+  awk -v wanted="$1" '/^```$/ { inside = 0 } inside; /^```stet$/ { inside = ++seen == wanted }' \
+    "$package/README.md" > src/main.stet
+}
