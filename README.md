@@ -178,6 +178,6 @@ The request's numbers, each listed water change's swing, and that each dose fits
 - That rounding costs no day and no change, such as when exactly the least fits.
 - That the number of days is the distance to the target over the daily rate, rounded up.
 - The defaults for `min_days`, `max_days` and the cap, how near to its target or its ceiling counts as being at it, each `Problem`'s sentence, and what the demo prints.
-- From a program that adds this package, by the scripts in test/: that the examples above run, that `plan_uncapped` can be banned and has to be named in a `uses` list, that the compiler refuses to relabel, edit or forge a plan, and that a million days with listed or added water changes, or under a limit, can be planned.
+- From a program that adds this package, by the scripts in test/: that the examples above run and can be released with either call, that `plan_uncapped` can be banned and has to be named in a `uses` list, that the compiler refuses to relabel, edit or forge a plan, and that a million days with listed or added water changes, or under a limit, can be planned.
 
 `stet prove --thorough` and `stet test --thorough --scripts` check all of this.

@@ -10,6 +10,10 @@ spec fn levels_after(tested: Levels, days: [Day], count: Int) -> Levels {
   if 1 <= count <= days.size { days[count - 1].end } else { tested }
 }
 
+// A lemma's lists can be longer than code's, so one that keeps its days or their count in one of
+// code's types has to require this. If it doesn't, only an importer's release fails.
+spec fn fits_in_a_list(days: [Day]) -> Bool { days.size <= Size.max_items() }
+
 spec fn have_arrived(now: Levels, target: Levels, ceiling: Levels) -> Bool {
   every ion: Ion { target.get(ion) <= now.get(ion) <= ceiling.get(ion) }
 }

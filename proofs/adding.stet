@@ -52,6 +52,7 @@ proof fn offer_is_still_followed(
 
 // What the rest of a schedule needs to know about a change that's about to be added.
 proof fn added_change_fits(request: Request, cap: Levels, days: [Day], change: WaterChange) {
+  require fits_in_a_list(days)
   require request.is_valid(), are_levels(cap), request.should_add(days, some(change), cap)
   require are_levels(levels_after(request.tank.tested, days, days.size))
 

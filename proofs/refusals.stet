@@ -4,6 +4,7 @@ part of reef
 
 // The days that are planned so far are the ones that passes_cap_on asks for.
 proof fn refusal_is_fair(request: Request, cap: Levels, days: List<Day>, next: WaterChange?) {
+  require fits_in_a_list(days)
   require request.begins_with(days, cap),
     lose_no_time(days, request.tank, cap, request.limits, next)
   require if next is some(change) {
@@ -26,6 +27,7 @@ proof fn refusal_is_fair(request: Request, cap: Levels, days: List<Day>, next: W
 // The days that are planned so far are the ones that runs_short_on asks for, and an added change
 // leaves no level under its floor.
 proof fn shortage_is_fair(request: Request, cap: Levels, days: List<Day>, added: WaterChange?) {
+  require fits_in_a_list(days)
   require request.may_open_with(days, cap), request.should_add(days, added, cap)
 
   spec now = levels_after(request.tank.tested, days, days.size)
