@@ -122,6 +122,27 @@ test "both calls refuse a limit that can't hold a level at its target, or raise 
   expect reef.plan_uncapped(request) fails :limit_too_low(1, :alkalinity)
 }
 
+test "both calls refuse a limit that can't keep up, even if the tank has arrived" {
+  limits = Limits { alkalinity: each(4.0, 19.9) }
+  request = Request { tank: with_alkalinity(8.4), ceiling, limits }
+  expect reef.plan(request) fails :limit_too_low(_, :alkalinity)
+  expect reef.plan_uncapped(request) fails :limit_too_low(_, :alkalinity)
+
+  enough = reef.plan(Request { ..request, limits: Limits { alkalinity: 20.0 } })
+  expect rows(enough, :alkalinity) == [(4.0, 8.0)] and enough.days_to_target() == 0
+}
+
+test "such a limit is refused before a water change is judged against the cap" {
+  change = WaterChange { day: each(3, 1), liters: 100.0, salt_mix: ions(420.0, 6.0, 1350.0) }
+  limits = Limits { alkalinity: 10.0 }
+  request = Request { tank: with_alkalinity(10.0), water_changes: [change], ceiling, limits }
+  expect reef.plan(request) fails :limit_too_low(_, :alkalinity)
+  expect reef.plan_uncapped(request) fails :limit_too_low(_, :alkalinity)
+
+  enough = Request { ..request, limits: Limits { alkalinity: 20.0 } }
+  expect reef.plan(enough) fails :change_exceeds_cap(day, :alkalinity) and day == change.day
+}
+
 test "a limit of just what's consumed isn't refused for its rounding" {
   hundredths = each(1..300)
   tank = with_alkalinity(8.0, used: F64(hundredths) / 100.0)
