@@ -99,6 +99,22 @@ pub proof fn doses_match_milliliters(limits: Limits, tank: Tank, ion: Ion, dose:
   if limits.get(ion) is some(limit) { dividing_keeps_order(dose, limit, per_unit) }
 }
 
+// A limit that covers the milliliters that the tank uses never falls short, and one that misses
+// them by more than would raise the level a millionth always does.
+pub proof fn falling_short_in_milliliters(limits: Limits, tank: Tank, ion: Ion) {
+  require limits.are_valid(), tank.is_valid(), tank.is_realistic(ion)
+
+  spec per_unit = tank.liters / tank.strength.get(ion)
+  spec used = tank.consumption.get(ion) * per_unit
+  claim if falls_short(limits.as_doses(tank), tank, ion) {
+    limits.get(ion) is some(limit) and limit < used
+  } else {
+    if limits.get(ion) is some(limit) { used <= limit + 1e-6 * per_unit }
+  }
+
+  doses_match_milliliters(limits, tank, ion, tank.consumption.get(ion))
+}
+
 pub spec fn is_same_limit(dose: F64, most: F64, poured: F64, limit: F64, per_unit: F64) -> Bool {
   (if dose - most <= 1e-7 { poured <= limit + 1e-6 * per_unit })
     and (if dose >= most - 1e-8 { poured >= limit - 1e-6 * per_unit })

@@ -73,6 +73,7 @@ pub type Plan {
   claim every day in @days { day.adds_nothing_above(@ceiling) }
   claim every day in @days { day.doses_at_most(@limits.as_doses(@tank)) }
   claim @limits.are_valid() and @tank.is_valid()
+  claim every ion: Ion { not falls_short(@limits.as_doses(@tank), @tank, ion) }
   claim is_chain(@tank.tested, @days)
   claim every ion: Ion {
     is_livable(@tank.target, ion) and @tank.allows_ceiling(@ceiling, ion)
@@ -95,6 +96,12 @@ pub fn plan(request: Request, cap: Levels = daily_cap) -> Plan fails Problem {
 
   claim if fails :change_exceeds_cap(day, ion) { request.passes_cap_on(day, ion, cap) }
   claim if fails :limit_too_low(day, ion) { request.runs_short_on(day, ion, cap) }
+  claim if request.is_valid()
+      and not request.keeps_up()
+      and every ion: Ion { is_allowed(cap, ion) } {
+    fails :limit_too_low(_, _)
+  }
+
   claim if request.is_realistic()
       and request.keeps_up()
       and request.is_gentle(cap)
@@ -131,6 +138,7 @@ pub restricted fn plan_uncapped(request: Request) -> Plan fails Problem {
   }
 
   claim if fails :limit_too_low(day, ion) { request.runs_short_on(day, ion, no_cap) }
+  claim if request.is_valid() and not request.keeps_up() { fails :limit_too_low(_, _) }
   claim if request.is_realistic() and request.keeps_up() { succeeds }
 
   days = schedule(request, no_cap)
