@@ -1,7 +1,7 @@
 # Notes
 
 ## Open questions about the spec
-1. What should happen when a limit is less than the tank consumes? The ticket says that the day gets the limit. But then a tank at its targets wouldn't get its consumption (rule 5), a level would fall away from its target or through it (rule 6), or it would fall faster than its cap (rules 1 and 10). Going over the limit would break rule 16. So both calls refuse the request, but only if such a day comes: a high level that needs no more than the limit is still planned (rule 17). For example, alkalinity at its target that uses 20 mL a day, with a limit of 16 mL, is refused on day 1. Would you rather have a plan that shows the level falling?
+None.
 
 ## Rules that must always hold
 1. No day moves any ion by more than its cap, unless I asked for the uncapped plan.
@@ -20,8 +20,10 @@
 14. An added change never passes the cap of a capped plan, is never refused, and never raises a level above its ceiling.
 15. Water is changed unasked only for a stuck level, within the sizes and the interval that I offered.
 16. No day of a plan, from either call, has more of an additive than my limit, beyond rounding.
-17. If my plan without limits never goes over them, giving them changes nothing.
+17. If my limits cover consumption, and my plan without them never goes over them, giving them changes nothing.
 18. A program that gives no ceilings, offer or limits needs no edit to make a request or read a plan. There may be new kinds of refusal.
+19. A program that uses this package as README.md shows can be released.
+20. No plan has a limit below what the tank consumes, beyond rounding.
 
 ## Other rules
 - The caps are 20 ppm of calcium, 1 dKH of alkalinity and 50 ppm of magnesium, and may only be lowered.
@@ -50,7 +52,7 @@
 - Both calls refuse an offer unless 0 < least ≤ most ≤ the tank's volume, the interval is at least 1 and the salt mix is in range, even if no level is high.
 - A change may be added on a morning that's after all the listed changes, and at least the interval after the latest change of either kind. With none listed, that includes day 1. A listed change of 0 liters counts.
 - A level is stuck if it would still be above its ceiling after the interval's days of consumption, the offered salt mix is below that ceiling, and its consumption is below any cap.
-- An added change is the fewest liters that bring every stuck level to its ceiling, or the least that was offered if that's more. It's cut to the most that was offered, to what keeps all three ions to any cap over any 24 hours, to what raises no level above its ceiling or further above it, and to what the limits can dose that day without a refusal.
+- An added change is the fewest liters that bring every stuck level to its ceiling, or the least that was offered if that's more. It's cut to the most that was offered, to what keeps all three ions to any cap over any 24 hours, and to what raises no level above its ceiling or further above it.
 - If that leaves less than the least, nothing is added, and the plan looks again the next morning. Exactly the least is enough.
 - Nothing is held back to make room for an added change. On its own day it works as a listed one does, and may take a level below its target.
 - Liters aren't rounded, and rounding never costs a day or a change. So an added change may pass the cap or a ceiling by a twenty-millionth, and a level with no more room than that has none.
@@ -58,6 +60,6 @@
 - A limit covers the day's whole dose, including what replaces consumption. A day that would take more gets the limit, and the level ends where that leaves it. The other additives aren't cut to match.
 - The numbers of days, the schedule's end and the water changes go by the levels that the limited doses give. So a limit can get a listed change refused, by leaving a level further from its salt mix.
 - A limit that's exactly what's consumed holds a low level still, so it never arrives.
-- A limit below that is refused, naming the additive and the day, on the first day when it would let the level end below its target or fall further than the cap allows.
-- Exactly the limit is allowed, and rounding never costs a day. So a dose that only holds a level still, or slows its fall, may pass its limit by what would raise the level a ten-millionth.
+- Both calls refuse a limit below that, naming the additive, even for a high level or a plan of no days. They do so after checking the request's other numbers, and before judging any water change against the cap.
+- Exactly the limit is allowed, and rounding never costs a day or refuses a limit. So a limit may fall short of consumption by what would raise the level a ten-millionth, and a dose may then pass it by as much.
 - If a limit ties with the dose of a day that's held back, or that has an added change, giving it may alter the plan by rounding. For a held-back day, rules 13 and 17 can't both be exact, and 13 is.

@@ -81,7 +81,6 @@ Water is changed only for a level that's **stuck**: it would still be above its 
 - The salt mix isn't below that level's ceiling, so it can't get it there.
 - Even your least would raise another level above its ceiling, or further above it. With no ceilings, that's any level that's at its target and lower than the salt mix. Give it a higher ceiling, or offer other water.
 - Even your least would pass the cap for one of the three ions, counting what it moved on the day before. Nothing is held back to make room, so the plan looks again each morning. Offer a smaller least.
-- Even your least would leave a level too low for a limit that's below its consumption, as the next section explains.
 - Consumption will bring it down within the interval, or is already as fast as the cap allows.
 - Your listed changes, the interval and your most leave too little water before `max_days`.
 
@@ -111,7 +110,7 @@ fn main() {
 
 With no limit, that tank gets 217 mL a day for 5 days. With this one it gets 150 mL a day, and less on the last, and takes 8. The other additives aren't cut to match. The levels, the numbers of days and the water changes all go by the limited doses. A limit must be a finite number above 0.
 
-**A limit covers the whole dose, so it should be more than the tank consumes.** One that only replaces consumption never raises a low level. One that's less is refused as `:limit_too_low(day, ion)`, on the first day when it would let the level end below its target, or fall further than the cap allows. Until then a high level is planned as usual, except that no added change takes it under its *floor*. That's the lowest level from which it can get through the day on its limit, without ending below its target or passing the cap. The floor covers that one day, so an added change can still get a later day refused.
+**A limit covers the whole dose, so it should be more than the tank consumes.** One that only replaces consumption never raises a low level. Both calls refuse one that's less, as `:limit_too_low(ion)`, even if the level is high for now.
 
 ## What's proved
 Levels are floats, so the rules marked ~ allow a millionth of a ppm or a dKH for rounding. A *realistic* tank has a volume and strengths from 1e-12 to 1e12.
@@ -132,9 +131,10 @@ Levels are floats, so the rules marked ~ allow a millionth of a ppm or a dKH for
 - The one exception is the day before a listed water change, in a capped plan. A level may then stop short if its move and the change come to at least a whole cap in the target's direction (~), and going on to the target would pass the cap.
 
 **Limits**
-- The rules above hold for every plan, whatever its limits. A limit that can't keep to them is refused.
+- The rules above hold for every plan, whatever its limits.
+- In a realistic tank, no plan has a limit below what the tank consumes, allowing the milliliters that would raise the level by a millionth.
 - In a realistic tank, no day of a plan from either call has more of an additive than its limit, and a day that "gets its limit" has no less. For rounding, both allow the milliliters that would raise the level by a millionth.
-- Limits that a plan never goes over change nothing. That's proved only for one day at a time, in a realistic tank: from the same levels and water change, the day gets exactly the same doses and ends at the same levels. The day before a listed change, and the choice of added changes, are only tested.
+- Limits that cover consumption, and that a plan never goes over, change nothing. That's proved only for one day at a time, in a realistic tank: from the same levels and water change, the day gets exactly the same doses and ends at the same levels. The day before a listed change, and the choice of added changes, are only tested.
 
 **Added changes**
 - The rules above cover added changes as well as listed ones. A change is marked as added just when it wasn't listed.
@@ -152,7 +152,7 @@ Levels are floats, so the rules marked ~ allow a millionth of a ppm or a dKH for
 - Both calls refuse an invalid request, and `plan` refuses a cap that's out of range. Such a refusal names a number or a day that's really wrong.
 - No plan has a target above 800 ppm of calcium, 20 dKH of alkalinity or 2,500 ppm of magnesium. A target from 0 up to and including its limit is valid. A ceiling is valid just when it's from its target up to that limit.
 - An additive is refused as too weak only if 1 ppm or 1 dKH would take over 1e50 mL of it.
-- A limit is refused as too low only if it's less than the tank consumes. After the listed changes, it also takes one of two things: the level would fall faster than its cap even on the whole limit, or it begins the day under its floor with no change added.
+- In a realistic tank, a limit is refused as too low only if it's less than the tank consumes. If the request is otherwise valid, and so is its cap, both calls always give that refusal for a limit that's short by more than rounding, whatever its water changes would do.
 - `plan_uncapped` accepts every valid request for a realistic tank, if each limit covers what's consumed.
 - So does `plan`, under any cap that's in range, unless it refuses a listed water change.
 - A listed change is refused only if it would move the ion by more than the cap, from where the earlier days leave it (~). That proof doesn't hold the earlier days to your limits, so it's only tested that a change is judged by the limited doses.
@@ -167,14 +167,13 @@ Levels are floats, so the rules marked ~ allow a millionth of a ppm or a dKH for
 - The proofs are about the tank that NOTES.md describes, whose consumption is the same every day. They can't tell whether the test results are right, or the caps are safe for your corals.
 
 ## What's checked on every call
-The request's numbers, each listed water change's swing, and that each dose fits in a float and is within its limit. The rules above hold for those because the call refuses to plan otherwise. Each added change is checked against the cap, the ceilings and the floors too, and is left out if it doesn't fit.
+The request's numbers, each listed water change's swing, and that each limit covers consumption and each dose fits in a float. The rules above hold for those because the call refuses to plan otherwise. Each added change is checked against the cap, the ceilings and the floors too, and is left out if it doesn't fit.
 
 ## What's only tested
 - That a keeper who pours the planned milliliters, day after day, gets the predicted levels, and no swing over the cap in any 24 hours. That's compared with a separate simulation of the tank, on generated requests.
 - That listing the added changes, and offering nothing, gives exactly the same levels, doses and number of days for the whole plan. That's tried on generated requests, whose added changes are also compared with a search.
-- That limits which a plan never goes over change nothing in the whole plan. That's tried on generated requests, and is exact but for one tie: a limit that matches, to within rounding, the dose of a day that's held back or has an added change. The plan may then differ by rounding.
+- That limits which cover consumption, and which a plan never goes over, change nothing in the whole plan. That's tried on generated requests, and is exact but for one tie: a limit that matches, to within rounding, the dose of a day that's held back or has an added change. The plan may then differ by rounding.
 - That a listed change is accepted or refused by the levels that the limited doses give.
-- That a limit that's too low is refused on just the day that needs more, while listed changes are still to come.
 - That rounding costs no day and no change, such as when exactly the least fits.
 - That the number of days is the distance to the target over the daily rate, rounded up.
 - The defaults for `min_days`, `max_days` and the cap, how near to its target or its ceiling counts as being at it, each `Problem`'s sentence, and what the demo prints.

@@ -4,7 +4,7 @@ part proofs/holding_back, proofs/limiting
 
 import ./levels { Ion, Levels, is_between }
 import ./limits {
-  Limits, are_doses, doses_match_milliliters, falls_short, is_within, no_limits, unlimited,
+  Limits, are_doses, doses_match_milliliters, is_within, keeps_up, no_limits, unlimited,
 }
 import ./problem { Problem }
 import ./tank { Milliliters, Tank, are_levels, is_level }
@@ -45,7 +45,7 @@ pub fn plan_day(
   max_dose: Levels = no_limits,
 ) -> Day fails Problem {
   proved require tank.is_valid() and are_levels(cap) and are_levels(start) and are_doses(max_dose)
-  proved require every ion: Ion { tank.allows_ceiling(ceiling, ion) }
+  proved require keeps_up(max_dose, tank), every ion: Ion { tank.allows_ceiling(ceiling, ion) }
   proved require if water_change is some(change) { change.fits(tank.liters) }
   proved require if next_change is some(change) { change.fits(tank.liters) }
 
@@ -70,22 +70,7 @@ pub fn plan_day(
   claim if succeeds { result.never_passes(tank.target) }
   claim if succeeds { result.holds_at_target(tank) }
   claim if succeeds { result.doses_at_most(max_dose) }
-  claim succeeds
-    or fails :dose_overflows(_)
-    or fails :change_exceeds_cap(_, _)
-    or fails :limit_too_low(_, _)
-  claim if fails :limit_too_low(day, ion) { day == number and falls_short(max_dose, tank, ion) }
-  claim if fails :limit_too_low(_, ion) and next_change is none {
-    level = if water_change is some(change) {
-      change.level_after(start, tank.liters, ion)
-    } else {
-      start.get(ion)
-    }
-
-    outruns_cap(tank, cap, max_dose, ion)
-      or level < floors(start, tank, cap, max_dose).get(ion) - 7e-8
-  }
-
+  claim succeeds or fails :dose_overflows(_) or fails :change_exceeds_cap(_, _)
   claim if fails :dose_overflows(ion) { tank.is_too_weak(ion) }
   claim if fails :change_exceeds_cap(_, ion) { cap.get(ion) < 1e6 }
   claim if fails :change_exceeds_cap(day, ion) {
@@ -109,11 +94,6 @@ pub fn plan_day(
   dose = Levels { calcium: calcium.dose, alkalinity: alkalinity.dose, magnesium: magnesium.dose }
   end = Levels { calcium: calcium.end, alkalinity: alkalinity.end, magnesium: magnesium.end }
   milliliters = tank.milliliters_for(dose)
-  proof if next_change is none {
-    refusal_needs_a_low_start(tank, cap, max_dose, start, water_change, before_dosing)
-  }
-
-  check_dose(dose, max_dose, number)
   Day { number, start, water_change, is_change_added, before_dosing, dose, milliliters, end }
 }
 
@@ -164,21 +144,6 @@ fn blend_within(
   }
 
   blended
-}
-
-// Refuses a dose that's still over its limit. Any less would let the level fall below its target,
-// away from it, or faster than the cap.
-fn check_dose(dose: Levels, max_dose: Levels, number: Int) fails Problem {
-  claim succeeds == every ion: Ion { not is_over(dose.get(ion), max_dose.get(ion)) }
-  claim if fails problem {
-    problem is :limit_too_low(day, ion)
-      and day == number
-      and is_over(dose.get(ion), max_dose.get(ion))
-  }
-
-  for ion in Ion.all {
-    if is_over(dose.get(ion), max_dose.get(ion)) { fail :limit_too_low(number, ion) }
-  }
 }
 
 fn is_in_reach(start: F64, level: F64, cap: F64) -> Bool { (level - start).abs() <= cap + rounding }
@@ -268,12 +233,7 @@ fn move_toward(
     result.end >= target or is_limited(result.end, target, result.dose, max_dose)
   }
 
-  claim if is_over(result.dose, max_dose) { result.dose <= consumption }
-  claim if is_over(result.dose, max_dose) and next is none {
-    consumption - max_dose > cap
-      or level < floor_of(start, target, cap, consumption - max_dose) - 9e-8
-  }
-
+  claim if is_over(result.dose, max_dose) { is_over(consumption, max_dose) }
   claim is_between(result.end, level, target)
   claim (level + result.dose - consumption - result.end).abs() <= 1e-6
   claim if level == target { result.dose == consumption }
@@ -285,11 +245,7 @@ fn move_toward(
   step = if next is some(inflow) { hold_back(limited, level, inflow, cap) } else { limited }
   end = end_of_step(step, level, target, ceiling)
   proof dose_gives_the_step(level, end, step, consumption)
-  proof only_a_fall_is_over(limited, step, consumption, max_dose)
-  proof if next is none {
-    only_a_low_start_is_over(target, start, level, consumption, cap, max_dose)
-  }
-
+  proof only_consumption_is_over(limited, step, consumption, max_dose)
   proof shorter_step_keeps_within(start, level, end, full_step, step, cap)
   proof full_step_loses_no_time(start, level, end, target, full_step, consumption, cap)
   proof if next is some(inflow) {
@@ -338,8 +294,7 @@ fn limit_step(step: F64, consumption: F64, max_dose: F64) -> F64 {
   min(step, max(max_dose - consumption, 0.0))
 }
 
-// A dose that can't be cut gets more leeway than is_within gives, since it carries the rounding of
-// all the days before.
+// A limit may fall short of consumption by this much, and a dose that replaces that isn't cut.
 fn is_over(dose: F64, max_dose: F64) -> Bool { dose - max_dose > rounding }
 
 // Returns where a step toward the target ends, which is at the target or the ceiling if only
@@ -493,11 +448,6 @@ spec fn floor_of(start: F64, target: F64, cap: F64, fall: F64) -> F64 {
   if fall > 1e-7 { max(target, start - cap) + fall } else { 0.0 }
 }
 
-// Even with its whole limit, this level falls faster than its cap.
-pub spec fn outruns_cap(tank: Tank, cap: Levels, max_dose: Levels, ion: Ion) -> Bool {
-  tank.consumption.get(ion) - max_dose.get(ion) > cap.get(ion)
-}
-
 pub spec fn is_no_cap(cap: Levels) -> Bool {
   every ion: Ion { cap.get(ion) == 1e6 }
 }
@@ -592,6 +542,7 @@ pub proof fn listing_holds_nothing_back(
   require tank.is_valid(),
     are_levels(cap),
     are_doses(max_dose),
+    keeps_up(max_dose, tank),
     are_levels(start),
     next.fits(tank.liters)
   require every ion: Ion { tank.allows_ceiling(ceiling, ion) }
@@ -629,6 +580,7 @@ pub proof fn unreached_limits_change_nothing(
   require tank.is_valid(), are_levels(cap), limits.are_valid(), are_levels(start)
   require every ion: Ion { tank.is_realistic(ion) and tank.allows_ceiling(ceiling, ion) }
   require if change is some(made) { made.fits(tank.liters) }
+  require keeps_up(limits.as_doses(tank), tank)
 
   spec max_dose = limits.max_dose(tank)
   claim if plan_day(tank, ceiling, cap, number, start, change, none, is_added) returns free

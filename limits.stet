@@ -1,5 +1,6 @@
 // The most of each additive that may be dosed in a day.
 
+import ./day { rounding }
 import ./levels { Ion, Levels }
 import ./problem { Problem }
 import ./tank { Tank, is_positive }
@@ -46,6 +47,18 @@ fn dose_from(limit: F64?, liters: F64, strength: F64) -> F64 {
   min(milliliters / (liters / strength), unlimited)
 }
 
+// Refuses a limit that can't hold its level still, even if the plan would end before that showed.
+internal fn check_keeps_up(max_dose: Levels, tank: Tank) fails Problem {
+  claim succeeds == keeps_up(max_dose, tank)
+  claim if fails problem {
+    problem is :limit_too_low(ion) and falls_short(max_dose, tank, ion)
+  }
+
+  for ion in Ion.all {
+    if tank.consumption.get(ion) - max_dose.get(ion) > rounding { fail :limit_too_low(ion) }
+  }
+}
+
 // Each limit in ppm or dKH. A day's milliliters are its dose times the volume over the strength.
 pub spec fn Limits.as_doses(self, tank: Tank) -> Levels {
   opaque
@@ -66,7 +79,11 @@ spec fn Limits.as_dose(self, tank: Tank, ion: Ion) -> F64 {
 
 // The most that may be dosed is less than what's consumed, by more than rounding.
 pub spec fn falls_short(max_dose: Levels, tank: Tank, ion: Ion) -> Bool {
-  tank.consumption.get(ion) - max_dose.get(ion) > 9e-8
+  tank.consumption.get(ion) - max_dose.get(ion) > 1e-7
+}
+
+pub spec fn keeps_up(max_dose: Levels, tank: Tank) -> Bool {
+  every ion: Ion { not falls_short(max_dose, tank, ion) }
 }
 
 pub spec fn are_doses(doses: Levels) -> Bool {

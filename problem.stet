@@ -22,8 +22,8 @@ pub type Problem =
   | bad_offer_most
   | bad_offer_interval
   | bad_offer_salt_mix(Ion)
-  // The limit is less than the tank consumes, and on this day the level can't be left to fall.
-  | limit_too_low(Int, Ion)
+  // The additive's limit is less than the tank consumes.
+  | limit_too_low(Ion)
   // The additive is so weak for the tank's size that a float can't hold its milliliters.
   | dose_overflows(Ion)
 
@@ -50,8 +50,7 @@ pub Problem is Shown {
       :bad_offer_most => "the offer's most liters must be from its least to the tank's volume"
       :bad_offer_interval => "the offer's interval must be at least 1 day"
       :bad_offer_salt_mix(ion) => "the {ion.name} in the offer's salt mix must be {level}"
-      :limit_too_low(day, ion) =>
-        "the {ion.name} additive's limit is less than the tank consumes, and too low for day {day}"
+      :limit_too_low(ion) => "the {ion.name} additive's limit is less than the tank consumes"
       :dose_overflows(ion) => "the {ion.name} additive is too weak for a tank of this size"
     }
   }

@@ -6,9 +6,9 @@ must not panic
 
 part terms, proofs/adding, proofs/hours, proofs/refusals
 
-import ./day { floor_for, floors, is_no_cap, outruns_cap, plan_day }
+import ./day { floor_for, floors, is_no_cap, plan_day }
 import ./levels
-import ./limits { doses_match_milliliters, falls_short }
+import ./limits { check_keeps_up, doses_match_milliliters, falls_short, keeps_up }
 import ./offer { Morning }
 import ./problem
 import ./tank { are_levels, is_level, is_livable, max_level }
@@ -73,7 +73,7 @@ pub type Plan {
   claim every day in @days { day.adds_nothing_above(@ceiling) }
   claim every day in @days { day.doses_at_most(@limits.as_doses(@tank)) }
   claim @limits.are_valid() and @tank.is_valid()
-  claim every ion: Ion { not falls_short(@limits.as_doses(@tank), @tank, ion) }
+  claim keeps_up(@limits.as_doses(@tank), @tank)
   claim is_chain(@tank.tested, @days)
   claim every ion: Ion {
     is_livable(@tank.target, ion) and @tank.allows_ceiling(@ceiling, ion)
@@ -95,11 +95,10 @@ pub fn plan(request: Request, cap: Levels = daily_cap) -> Plan fails Problem {
   }
 
   claim if fails :change_exceeds_cap(day, ion) { request.passes_cap_on(day, ion, cap) }
-  claim if fails :limit_too_low(day, ion) { request.runs_short_on(day, ion, cap) }
   claim if request.is_valid()
       and not request.keeps_up()
       and every ion: Ion { is_allowed(cap, ion) } {
-    fails :limit_too_low(_, _)
+    fails :limit_too_low(_)
   }
 
   claim if request.is_realistic()
@@ -137,8 +136,7 @@ pub restricted fn plan_uncapped(request: Request) -> Plan fails Problem {
     request.deserves(problem) and problem is not :change_exceeds_cap(_, _)
   }
 
-  claim if fails :limit_too_low(day, ion) { request.runs_short_on(day, ion, no_cap) }
-  claim if request.is_valid() and not request.keeps_up() { fails :limit_too_low(_, _) }
+  claim if request.is_valid() and not request.keeps_up() { fails :limit_too_low(_) }
   claim if request.is_realistic() and request.keeps_up() { succeeds }
 
   days = schedule(request, no_cap)
@@ -230,10 +228,13 @@ fn schedule(request: Request, cap: Levels) -> List<Day> fails Problem {
   }
 
   claim if succeeds { holds_steady(result, request) }
-  claim if succeeds { request.is_valid() }
+  claim if succeeds {
+    request.is_valid() and keeps_up(request.limits.as_doses(request.tank), request.tank)
+  }
+
+  claim if request.is_valid() and not request.keeps_up() { fails :limit_too_low(_) }
   claim if fails problem { request.deserves(problem) }
   claim if fails :change_exceeds_cap(day, ion) { request.passes_cap_on(day, ion, cap) }
-  claim if fails :limit_too_low(day, ion) { request.runs_short_on(day, ion, cap) }
   claim if fails :change_exceeds_cap(_, ion) { cap.get(ion) < 1e6 }
   claim if fails :change_exceeds_cap(_, _) { not request.is_gentle(cap) }
 
@@ -245,6 +246,7 @@ fn schedule(request: Request, cap: Levels) -> List<Day> fails Problem {
   if not 0 <= request.min_days <= request.max_days { fail :bad_day_limits }
   changes = water.by_day(request.water_changes, request.tank.liters, request.max_days)
   if request.offer is some(offered) { offered.check(request.tank.liters) }
+  check_keeps_up(max_dose, request.tank)
   last_listed = request.water_changes.map(change => change.day).max() else 0
   min_days = max(request.min_days, last_listed)
 
@@ -280,7 +282,6 @@ fn schedule(request: Request, cap: Levels) -> List<Day> fails Problem {
 
     added = request.change_to_add(days, latest_change, cap, max_dose)
     proof if added is some(change) { added_change_fits(request, cap, days, change) }
-    proof if done >= last_listed { shortage_is_fair(request, cap, days, added) }
     spec before = latest_change
     if added is not none { latest_change = done + 1 }
     today = plan_day(

@@ -89,7 +89,7 @@ spec fn Request.deserves(self, problem: Problem) -> Bool {
     :bad_limit(ion) => not @limits.is_valid(ion)
     :dose_overflows(ion) => @is_valid() and @tank.is_too_weak(ion)
     :change_exceeds_cap(_, _) => @is_valid()
-    :limit_too_low(_, ion) => @is_valid() and @cannot_keep_up(ion)
+    :limit_too_low(ion) => @is_valid() and @cannot_keep_up(ion)
     else => @tank.has_mistake(problem)
       or water.have_mistake(@water_changes, @tank.liters, @max_days, problem)
       or (@offer is some(offered) and offered.has_mistake(@tank.liters, problem))
@@ -120,35 +120,6 @@ spec fn Request.begins_with(self, days: [Day], cap: Levels) -> Bool {
     and is_safe_overnight(days, cap)
     and has_changes_so_far(days, @water_changes)
     and every day in days { not day.is_change_added }
-}
-
-// If the days before this one are planned by the rules, the limit then can't dose it. That's
-// spelled out for a day after the listed changes, where an added change is never the cause.
-spec fn Request.runs_short_on(self, day: Int, ion: Ion, cap: Levels) -> Bool {
-  opaque
-
-  (any change in @water_changes { change.day >= day })
-    or outruns_cap(@tank, cap, @limits.as_doses(@tank), ion)
-    or any earlier: List<Day> { @runs_short_after(earlier, day, ion, cap) }
-}
-
-spec fn Request.runs_short_after(self, earlier: [Day], day: Int, ion: Ion, cap: Levels) -> Bool {
-  morning = @morning_after(earlier, cap)
-  day == earlier.size + 1
-    and @may_open_with(earlier, cap)
-    and @should_add(earlier, none, cap)
-    and morning.levels.get(ion) < morning.floor.get(ion) - 7e-8
-}
-
-spec fn Request.may_open_with(self, days: [Day], cap: Levels) -> Bool {
-  opaque
-
-  is_chain(@tank.tested, days)
-    and (every day in days { day.keeps_within(cap) and day.follows_the_rules(@tank) })
-    and (every day in days { day.doses_at_most(@limits.as_doses(@tank)) })
-    and lose_no_time(days, @tank, cap, @limits, none)
-    and has_changes_so_far(days, @water_changes)
-    and follows_the_offer(days, self, cap)
 }
 
 spec fn Request.is_realistic(self) -> Bool {

@@ -218,13 +218,16 @@ proof fn dose_gives_the_step(level: F64, end: F64, step: F64, consumption: F64) 
   claim (level + (consumption + step) - consumption - end).abs() <= 1e-6
 }
 
-proof fn only_a_fall_is_over(limited: F64, step: F64, consumption: F64, max_dose: F64) {
+proof fn only_consumption_is_over(limited: F64, step: F64, consumption: F64, max_dose: F64) {
   require limited.abs() <= 1e6, is_level(consumption), 0.0 <= max_dose <= 3e6
   require is_between(step, 0.0, limited)
   require if limited > 0.0 { consumption + limited <= max_dose + 1e-8 }
 
-  claim if is_over(consumption + step, max_dose) {
-    step <= 0.0 and consumption + step <= consumption
+  claim if is_over(consumption + step, max_dose) { is_over(consumption, max_dose) }
+
+  if is_over(consumption + step, max_dose) {
+    prove step <= 0.0 and consumption + step <= consumption
+    more_is_over(consumption + step, consumption, max_dose)
   }
 }
 

@@ -1,4 +1,4 @@
-// The lemmas that show when a schedule may refuse a water change or a limit.
+// The lemmas that show when a schedule may refuse a water change.
 
 part of reef
 
@@ -20,31 +20,6 @@ proof fn refusal_is_fair(request: Request, cap: Levels, days: List<Day>, next: W
   } by {
     if next is some(change) and change.swing(morning, request.tank.liters, ion) > cap.get(ion) {
       prove request.passes_cap_after(days, days.size + 1, ion, cap)
-    }
-  }
-}
-
-// The days that are planned so far are the ones that runs_short_on asks for, and an added change
-// leaves no level under its floor.
-proof fn shortage_is_fair(request: Request, cap: Levels, days: List<Day>, added: WaterChange?) {
-  require fits_in_a_list(days)
-  require request.may_open_with(days, cap), request.should_add(days, added, cap)
-
-  spec now = levels_after(request.tank.tested, days, days.size)
-  spec floor = floors(now, request.tank, cap, request.limits.as_doses(request.tank))
-  claim every ion: Ion {
-    level = if added is some(change) {
-      change.level_after(now, request.tank.liters, ion)
-    } else {
-      now.get(ion)
-    }
-
-    if level < floor.get(ion) - 7e-8 { request.runs_short_on(days.size + 1, ion, cap) }
-  } by {
-    if added is some(change) {
-      prove request.morning_after(days, cap).can_dose_after(change, request.tank)
-    } else if now.get(ion) < floor.get(ion) - 7e-8 {
-      prove request.runs_short_after(days, days.size + 1, ion, cap)
     }
   }
 }

@@ -118,15 +118,15 @@ test "the largest limit is as good as none, even for a tank too small to take an
 
 test "both calls refuse a limit that can't hold a level at its target, or raise a low one" {
   request = Request { tank: with_alkalinity(each(8.0, 7.0)), limits: Limits { alkalinity: 19.999 } }
-  expect reef.plan(request) fails :limit_too_low(1, :alkalinity)
-  expect reef.plan_uncapped(request) fails :limit_too_low(1, :alkalinity)
+  expect reef.plan(request) fails :limit_too_low(:alkalinity)
+  expect reef.plan_uncapped(request) fails :limit_too_low(:alkalinity)
 }
 
 test "both calls refuse a limit that can't keep up, even if the tank has arrived" {
   limits = Limits { alkalinity: each(4.0, 19.9) }
   request = Request { tank: with_alkalinity(8.4), ceiling, limits }
-  expect reef.plan(request) fails :limit_too_low(_, :alkalinity)
-  expect reef.plan_uncapped(request) fails :limit_too_low(_, :alkalinity)
+  expect reef.plan(request) fails :limit_too_low(:alkalinity)
+  expect reef.plan_uncapped(request) fails :limit_too_low(:alkalinity)
 
   enough = reef.plan(Request { ..request, limits: Limits { alkalinity: 20.0 } })
   expect rows(enough, :alkalinity) == [(4.0, 8.0)] and enough.days_to_target() == 0
@@ -136,8 +136,8 @@ test "such a limit is refused before a water change is judged against the cap" {
   change = WaterChange { day: each(3, 1), liters: 100.0, salt_mix: ions(420.0, 6.0, 1350.0) }
   limits = Limits { alkalinity: 10.0 }
   request = Request { tank: with_alkalinity(10.0), water_changes: [change], ceiling, limits }
-  expect reef.plan(request) fails :limit_too_low(_, :alkalinity)
-  expect reef.plan_uncapped(request) fails :limit_too_low(_, :alkalinity)
+  expect reef.plan(request) fails :limit_too_low(:alkalinity)
+  expect reef.plan_uncapped(request) fails :limit_too_low(:alkalinity)
 
   enough = Request { ..request, limits: Limits { alkalinity: 20.0 } }
   expect reef.plan(enough) fails :change_exceeds_cap(day, :alkalinity) and day == change.day
@@ -150,81 +150,37 @@ test "a limit of just what's consumed isn't refused for its rounding" {
   expect reef.plan(Request { tank, limits }).days.map(day => day.dose) == [tank.consumption]
 }
 
-test "a high level is planned under a limit below its consumption, until a day needs more" {
-  request = Request { tank: with_alkalinity(9.3), limits: Limits { alkalinity: 8.0 } }
-  expect rows(reef.plan(request), :alkalinity) == [(0.0, 8.8), (0.0, 8.3), (8.0, 8.0)]
-  expect reef.plan(request).days == reef.plan(Request { tank: request.tank }).days
-  expect reef.plan(Request { ..request, min_days: 4 }) fails :limit_too_low(4, :alkalinity)
-
-  // This would let it fall through its target.
-  less = Request { ..request, limits: Limits { alkalinity: 7.9 } }
-  expect reef.plan(less) fails :limit_too_low(3, :alkalinity)
-  expect reef.plan_uncapped(less) fails :limit_too_low(3, :alkalinity)
+test "a high level doesn't excuse a limit below consumption, however short the plan is" {
+  (tank, limit) = each(
+    (with_alkalinity(9.3), 8.0),
+    (with_alkalinity(11.0, used: 1.5), 20.0),
+    (with_alkalinity(10.0, used: 1.0), 20.0),
+  )
+  limits = Limits { alkalinity: limit }
+  request = Request { tank, min_days: 0, max_days: each(0, 2, 365), limits }
+  expect reef.plan(request) fails :limit_too_low(:alkalinity)
+  expect reef.plan_uncapped(request) fails :limit_too_low(:alkalinity)
 }
 
-test "a limit that would let a level fall faster than its cap is refused, unless it's uncapped" {
+test "a limit of just what's consumed can slow a level, for the cap or before a listed change" {
   tank = with_alkalinity(11.0, used: 1.5)
-  enough = Request { tank, max_days: 2, limits: Limits { alkalinity: 20.0 } }
-  expect rows(reef.plan(enough), :alkalinity) == [(20.0, 10.0), (20.0, 9.0)]
+  fast = Request { tank, max_days: 2, limits: Limits { alkalinity: 60.0 } }
+  expect rows(reef.plan(fast), :alkalinity) == [(20.0, 10.0), (20.0, 9.0)]
+  expect rows(reef.plan_uncapped(fast), :alkalinity) == [(0.0, 9.5), (0.0, 8.0)]
 
-  less = Request { ..enough, limits: Limits { alkalinity: 19.0 } }
-  expect reef.plan(less) fails :limit_too_low(1, :alkalinity)
-  expect rows(reef.plan_uncapped(less), :alkalinity) == [(0.0, 9.5), (0.0, 8.0)]
-}
-
-test "so is one that can't slow a level before a listed change that lowers it" {
   change = WaterChange { day: 2, liters: 40.0, salt_mix: ions(420.0, 7.0, 1350.0) }
   request = Request { tank: with_alkalinity(10.0, used: 1.0), water_changes: [change] }
-  expect rows(reef.plan(Request { ..request, limits: Limits { alkalinity: 20.0 } }), :alkalinity)
+  expect rows(reef.plan(Request { ..request, limits: Limits { alkalinity: 40.0 } }), :alkalinity)
     == [(20.0, 9.5), (20.0, 8.5), (20.0, 8.0)]
-  expect reef.plan(Request { ..request, limits: Limits { alkalinity: 19.0 } }) fails :limit_too_low(
-    1,
-    :alkalinity,
-  )
-}
-
-// Magnesium is stuck, and its limit makes up for only a quarter of the 1 ppm that's consumed.
-fn stuck_at(tested: F64, least_liters: F64) -> Request {
-  offer = Offer {
-    salt_mix: ions(420.0, 8.0, 1300.0),
-    least_liters,
-    most_liters: 200.0,
-    interval_days: 7,
-  }
-
-  limits = Limits { magnesium: 1.0 }
-  Request { tank: with_magnesium(tested, used: 1.0), ceiling, offer, limits }
-}
-
-test "an added change leaves room under the cap for the fall that a limit can't stop" {
-  plan = reef.plan(stuck_at(1556.0, least_liters: 10.0))
-  expect plan.days[0].water_change?.liters == 38.4765625
-  expect plan.days[0].before_dosing.magnesium == 1506.75
-  expect rows(plan, :magnesium)[0] == (1.0, 1506.0) and plan.days_to_target() == 15
-
-  expect reef.plan(stuck_at(1556.0, least_liters: 38.4765625)).days[0].is_change_added
-  expect not reef.plan(stuck_at(1556.0, least_liters: 38.5)).days[0].is_change_added
-}
-
-test "nor does it take a level lower than its limit can keep at the target" {
-  // Alkalinity falls by 0.25 a day at best, so it has to start its dosing at 8.25.
-  var request = stuck_at(1420.0, least_liters: 10.0)
-  request.offer = request.offer.map(offer => Offer { ..offer, salt_mix: ions(420.0, 6.5, 1300.0) })
-  request.tank.tested.alkalinity = 8.5
-  request.limits = Limits { alkalinity: 10.0 }
-  request.max_days = 1
-  for plan in [reef.plan(request), reef.plan_uncapped(request)] {
-    expect plan.days[0].water_change?.liters == 25.0
-    expect rows(plan, :alkalinity) == [(10.0, 8.0)]
-  }
 }
 
 test "a limit of just what's consumed doesn't cut an added change" {
   hundredths = each(1..300)
-  var request = stuck_at(1556.0, least_liters: 10.0)
-  request.tank.consumption.magnesium = F64(hundredths) / 100.0
-  request.limits.magnesium = F64(4 * hundredths) / 100.0
-  expect reef.plan(request).days == reef.plan(Request { ..request, limits: Limits {} }).days
+  salt_mix = ions(420.0, 8.0, 1300.0)
+  offer = Offer { salt_mix, least_liters: 10.0, most_liters: 200.0, interval_days: 7 }
+  request = Request { tank: with_magnesium(1556.0, used: F64(hundredths) / 100.0), ceiling, offer }
+  limits = Limits { magnesium: F64(4 * hundredths) / 100.0 }
+  expect reef.plan(Request { ..request, limits }).days == reef.plan(request).days
 }
 
 test "both calls refuse a limit that isn't a finite number above 0, naming the additive" {

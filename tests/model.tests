@@ -293,15 +293,6 @@ fn search(from: F64, to: F64, holds: fn(F64) -> Bool) -> F64 {
   near
 }
 
-// Returns whether a day that a water change takes from `start` to `level` can keep to its limit,
-// and not have the level fall to below its target or past the cap.
-fn can_dose(request: Request, cap: Levels?, ion: Ion, start: F64, level: F64) -> Bool {
-  end = level + best_rise(request, ion) + 1e-10
-  end >= level
-    or (end >= request.tank.target.get(ion)
-      and if cap is some(most) { max(start, level) - end <= most.get(ion) } else { true })
-}
-
 // Returns the liters to add on the morning after these days, from the ticket's words. It searches,
 // and solves for nothing.
 fn best_liters(request: Request, cap: Levels?, earlier: [Day]) -> F64? {
@@ -333,18 +324,10 @@ fn best_liters(request: Request, cap: Levels?, earlier: [Day]) -> F64? {
     yesterday = earlier.last()?.before_dosing else now
     swing = max((level - now.get(ion)).abs(), (level - yesterday.get(ion)).abs())
     level <= max(now.get(ion), ceiling.get(ion)) + 1e-10
-      and (offer.salt_mix.get(ion) >= now.get(ion)
-        or can_dose(request, cap, ion, now.get(ion), level))
       and if cap is some(limit) { swing <= limit.get(ion) + 1e-10 } else { true }
   }))
 
-  // Less water is no help to a level that the change raises, so the search left those out.
-  made = WaterChange { day: today, liters: cut, salt_mix: offer.salt_mix }
-  is_dosable = Ion.all.all(ion => {
-    can_dose(request, cap, ion, now.get(ion), after(made, tank, ion, now.get(ion)) + 1e-11)
-  })
-
-  if cut >= offer.least_liters and is_dosable { cut } else { none }
+  if cut >= offer.least_liters { cut } else { none }
 }
 
 test "each morning gets the change that a search finds, or none" (
@@ -481,66 +464,40 @@ test "added changes go by the limited levels, and listing them gives the same pl
   check_added_changes(request, lower.map(mix => mix.between(caps / 2, caps)))
 }
 
-test "an added change never gets a limit refused" (
-  sample: Sample,
-  excess: Mix,
-  offered: Offered,
-  pumps: Pumps,
-  lower: Mix?,
-) {
-  // Every level is high, and falls by less than any cap, so that a low limit lasts for some days.
-  var request = request_with_offer(sample, [], Offered { ..offered, is_slow: true })
-  request.tank.tested =
-    excess.between(request.tank.target + caps / 10, request.tank.target + caps * 5)
-  request.limits = pumps.falling_short(request.tank)
-  cap = lower.map(mix => mix.between(caps / 2, caps))
-
-  _ = plan_under(request, cap) catch :limit_too_low(day, ion) {
-    request.max_days = day - 1
-    request.min_days = request.max_days
-    earlier = plan_under(request, cap)
-    now = earlier.days.last()?.end else request.tank.tested
-    expect not can_dose(request, cap, ion, now.get(ion), now.get(ion))
-    earlier
-  }
-
-  check_added_changes(request, cap)
-}
-
-test "a limit below consumption is refused on the first day that needs more, or changes nothing" (
+test "a request is refused for a limit just when one is below consumption, whatever else it asks" (
   sample: Sample,
   changes: List<Change>,
+  offered: Offered?,
   pumps: Pumps,
   lower: Mix?,
 ) {
-  var request = request_for(sample, changes.first_items(2))
-  for edit change in request.water_changes { change.liters /= 26.0 }
+  // With no offer, the changes may be of any size, so some of them pass the cap.
+  var request = if offered is some(water) {
+    request_with_offer(sample, changes, water)
+  } else {
+    request_for(sample, changes)
+  }
+
   request.limits = pumps.falling_short(request.tank)
   cap = lower.map(mix => mix.between(caps / 2, caps))
-
-  var relaxed = copy request
-  if best_rise(request, :calcium) < -1e-9 { relaxed.limits.calcium = none }
-  if best_rise(request, :alkalinity) < -1e-9 { relaxed.limits.alkalinity = none }
-  if best_rise(request, :magnesium) < -1e-9 { relaxed.limits.magnesium = none }
-  days = plan_under(relaxed, cap).days
-  if days.first_where(day => Ion.all.any(ion => goes_over(day, request.limits, ion)))
-      is some(first) {
-    expect plan_under(request, cap) fails :limit_too_low(day, ion)
-      and day == first.number
-      and goes_over(first, request.limits, ion)
+  if Ion.all.first_where(ion => best_rise(request, ion) < -1e-9) is some(short) {
+    expect plan_under(request, cap) fails :limit_too_low(ion) and ion == short
   } else {
-    expect plan_under(request, cap).days == days
+    check_added_changes(request, cap) catch :change_exceeds_cap(_, _) { expect offered is none }
   }
 }
 
-// Returns the most of each additive that any day has, with this much to spare.
+// Returns the most of each additive that any day has or the tank consumes, with this much to spare.
 fn limits_of(plan: Plan, spare: F64) -> Limits {
-  most =
-    Ion.all.map(ion => max(plan.days.map(day => day.milliliters.get(ion)).max() else 0.0, 1e-9))
+  most = Ion.all.map(ion => {
+    used = plan.tank.consumption.get(ion) * plan.tank.liters / plan.tank.strength.get(ion)
+    max(plan.days.map(day => day.milliliters.get(ion)).max() else 0.0, max(used, 1e-9))
+  })
+
   Limits { calcium: most[0] + spare, alkalinity: most[1] + spare, magnesium: most[2] + spare }
 }
 
-test "limits that a plan never goes over change nothing" (
+test "limits that cover consumption, and that a plan never goes over, change nothing" (
   sample: Sample,
   changes: List<Change>,
   offered: Offered,
