@@ -174,6 +174,23 @@ test "a limit of just what's consumed can slow a level, for the cap or before a 
     == [(20.0, 9.5), (20.0, 8.5), (20.0, 8.0)]
 }
 
+// Magnesium is stuck, and the water that's offered for it is low in alkalinity.
+fn diluting(magnesium: F64, salt_alkalinity: F64, limit: F64, interval_days: Int = 7) -> Request {
+  salt_mix = ions(420.0, salt_alkalinity, 1300.0)
+  offer = Offer { salt_mix, least_liters: 10.0, most_liters: 40.0, interval_days }
+  limits = Limits { alkalinity: limit }
+  Request { tank: with_magnesium(magnesium, used: 1.0), ceiling, offer, limits }
+}
+
+test "no change is added that a limit can't dose back, even if a level then stays high" {
+  request = diluting(1600.0, salt_alkalinity: 6.0, limit: 20.0)
+  for plan in [reef.plan(request), reef.plan_uncapped(request)] {
+    expect plan.days.all(day => day.end.alkalinity == 8.0 and not day.is_change_added)
+    expect plan.days_to_target() == 200
+    expect plan.days == reef.plan(Request { ..request, offer: none }).days
+  }
+}
+
 test "a limit of just what's consumed doesn't cut an added change" {
   hundredths = each(1..300)
   salt_mix = ions(420.0, 8.0, 1300.0)
