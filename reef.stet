@@ -84,6 +84,7 @@ pub type Plan {
 pub fn plan(request: Request, cap: Levels = daily_cap) -> Plan fails Problem {
   claim if succeeds { result.answers(request) }
   claim if succeeds { follows_the_offer(result.days, request, cap) }
+  claim if succeeds { levels_come_back(result.days, request) }
   claim if succeeds { holds_steady(result.days, request) }
   claim if succeeds { result.pace is :capped(kept) and identical(kept, cap) }
   claim if succeeds {
@@ -130,6 +131,7 @@ pub restricted fn plan_uncapped(request: Request) -> Plan fails Problem {
 
   claim if succeeds { result.answers(request) and result.pace is :uncapped }
   claim if succeeds { follows_the_offer(result.days, request, no_cap) }
+  claim if succeeds { levels_come_back(result.days, request) }
   claim if succeeds { holds_steady(result.days, request) }
   claim if succeeds { request.is_valid() }
   claim if fails problem {

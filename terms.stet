@@ -234,6 +234,28 @@ spec fn Request.is_free_after(self, days: [Day], interval: Int) -> Bool {
     and every at, day in days { day.water_change is none or days.size - at >= interval }
 }
 
+// After an added change, every level is back by the end of the interval's last day, if the schedule
+// goes that far.
+spec fn levels_come_back(days: [Day], request: Request) -> Bool {
+  opaque
+
+  if request.offer is some(offered) {
+    every at, day in days {
+      if day.is_change_added and 1 <= offered.interval_days <= days.size - at {
+        is_back(day, days[at + offered.interval_days - 1], request.tank, offered.interval_days)
+      }
+    }
+  }
+}
+
+// "Back" is to the morning's level or the target, whichever is lower. Each of the days from the
+// first to the last is allowed three millionths for rounding.
+spec fn is_back(first: Day, last: Day, tank: Tank, count: Int) -> Bool {
+  every ion: Ion {
+    last.end.get(ion) >= min(first.start.get(ion), tank.target.get(ion)) - 3e-6 * F64(count)
+  }
+}
+
 // An ion that tested at its target is steady on every day, if the water changes all match it.
 spec fn holds_steady(days: [Day], request: Request) -> Bool {
   every ion: Ion {

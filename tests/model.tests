@@ -464,6 +464,42 @@ test "added changes go by the limited levels, and listing them gives the same pl
   check_added_changes(request, lower.map(mix => mix.between(caps / 2, caps)))
 }
 
+// These leave so little on top of consumption that dosing back takes days, or never ends.
+fn Pumps.barely_keeping_up(self, tank: Tank) -> Limits {
+  @between(tank.consumption, tank.consumption + caps / 10, tank)
+}
+
+// The tank's levels are from a cap below their targets to five above, so most have one that's
+// stuck.
+fn request_with_slow_pumps(sample: Sample, offered: Offered, pumps: Pumps) -> Request {
+  var request = request_with_offer(sample, [], offered)
+  target = request.tank.target
+  request.tank.tested = sample.tested.between(target - caps, target + caps * 5)
+  request.tank.consumption = request.tank.consumption + caps / 1000
+  request.limits = pumps.barely_keeping_up(request.tank)
+  request
+}
+
+test "within the interval after an added change, every level is back" (
+  sample: Sample,
+  offered: Offered,
+  pumps: Pumps,
+  lower: Mix?,
+) {
+  request = request_with_slow_pumps(sample, offered, pumps)
+  plan = plan_under(request, lower.map(mix => mix.between(caps / 10, caps * 0.9)))
+  for day in plan.days.filter(each_day => each_day.is_change_added) {
+    deadline = day.number + offered.interval - 1
+    if deadline > request.max_days { continue }
+
+    // A schedule that stops sooner has to be back by its own end.
+    end = plan.days[min(deadline, plan.days.size) - 1].end
+    for ion in Ion.all {
+      expect end.get(ion) >= min(day.start.get(ion), request.tank.target.get(ion)) - 1e-6
+    }
+  }
+}
+
 test "a request is refused for a limit just when one is below consumption, whatever else it asks" (
   sample: Sample,
   changes: List<Change>,
