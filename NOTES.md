@@ -24,6 +24,7 @@ None.
 18. A program that gives no ceilings, offer or limits needs no edit to make a request or read a plan. There may be new kinds of refusal.
 19. A program that uses this package as README.md shows can be released.
 20. No plan has a limit below what the tank consumes, beyond rounding.
+21. Within the interval after an added change, every level is at least back, unless `max_days` comes first. "Back" is at that morning's level or the target, whichever is lower.
 
 ## Other rules
 - The caps are 20 ppm of calcium, 1 dKH of alkalinity and 50 ppm of magnesium, and may only be lowered.
@@ -52,10 +53,10 @@ None.
 - Both calls refuse an offer unless 0 < least ≤ most ≤ the tank's volume, the interval is at least 1 and the salt mix is in range, even if no level is high.
 - A change may be added on a morning that's after all the listed changes, and at least the interval after the latest change of either kind. With none listed, that includes day 1. A listed change of 0 liters counts.
 - A level is stuck if it would still be above its ceiling after the interval's days of consumption, the offered salt mix is below that ceiling, and its consumption is below any cap.
-- An added change is the fewest liters that bring every stuck level to its ceiling, or the least that was offered if that's more. It's cut to the most that was offered, to what keeps all three ions to any cap over any 24 hours, and to what raises no level above its ceiling or further above it.
+- An added change is the fewest liters that bring every stuck level to its ceiling, or the least that was offered if that's more. It's cut to the most that was offered, to what keeps all three ions to any cap over any 24 hours, to what raises no level above its ceiling or further above it, and to what each limit can dose back on top of consumption in the interval's days, counting the change's own. Listed changes aren't cut.
 - If that leaves less than the least, nothing is added, and the plan looks again the next morning. Exactly the least is enough.
 - Nothing is held back to make room for an added change. On its own day it works as a listed one does, and may take a level below its target.
-- Liters aren't rounded, and rounding never costs a day or a change. So an added change may pass the cap or a ceiling by a twenty-millionth, and a level with no more room than that has none.
+- Liters aren't rounded, and rounding never costs a day or a change. So an added change may pass the cap, a ceiling or what can be dosed back by a twenty-millionth, and a level with no more room than that has none.
 - A request may limit any of the three additives to so many milliliters a day. Both calls refuse a limit that isn't a finite number above 0, naming the additive.
 - A limit covers the day's whole dose, including what replaces consumption. A day that would take more gets the limit, and the level ends where that leaves it. The other additives aren't cut to match.
 - The numbers of days, the schedule's end and the water changes go by the levels that the limited doses give. So a limit can get a listed change refused, by leaving a level further from its salt mix.

@@ -75,12 +75,13 @@ fn main() {
 
 A level has **arrived** when it's from its target up to its ceiling. With no `ceiling`, the ceilings are the targets. Dosing aims at the target either way.
 
-Water is changed only for a level that's **stuck**: it would still be above its ceiling after the interval's days of consumption, the salt mix is below that ceiling, and its consumption is below any cap. The plan takes the fewest liters that bring every stuck level to its ceiling, within your least and most, and cuts that to what the cap and the ceilings allow. An added change comes after all of your listed ones, and at least the interval after the latest of either kind. It may take a level below its target, which is dosed back as fast as the cap and any limit allow. **Under a limit that only replaces consumption, that level stays low,** and each added change may take it lower.
+Water is changed only for a level that's **stuck**: it would still be above its ceiling after the interval's days of consumption, the salt mix is below that ceiling, and its consumption is below any cap. The plan takes the fewest liters that bring every stuck level to its ceiling, within your least and most, and cuts that to what the cap, the ceilings and any limits allow. An added change comes after all of your listed ones, and at least the interval after the latest of either kind. It may take a level below its target, but no lower than its *floor*. That's the lowest from which its limit can dose it **back** within the interval's days, counting the change's own. "Back" is to that morning's level or the target, whichever is lower. Your listed changes aren't cut, so one of those can leave a level low for longer.
 
 **A level may stay high in spite of an offer,** if:
 - The salt mix isn't below that level's ceiling, so it can't get it there.
 - Even your least would raise another level above its ceiling, or further above it. With no ceilings, that's any level that's at its target and lower than the salt mix. Give it a higher ceiling, or offer other water.
 - Even your least would pass the cap for one of the three ions, counting what it moved on the day before. Nothing is held back to make room, so the plan looks again each morning. Offer a smaller least.
+- Even your least would take another level, or this one, lower than its limit can dose back within the interval. A limit that only replaces consumption doses nothing back. Offer a smaller least, a longer interval or richer water, or raise the limit.
 - Consumption will bring it down within the interval, or is already as fast as the cap allows.
 - Your listed changes, the interval and your most leave too little water before `max_days`.
 

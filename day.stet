@@ -148,23 +148,6 @@ fn blend_within(
 
 fn is_in_reach(start: F64, level: F64, cap: F64) -> Bool { (level - start).abs() <= cap + rounding }
 
-// Returns the lowest that a water change may leave these levels, if its day is to be dosed within
-// max_dose.
-pub fn floor_for(start: Levels, tank: Tank, cap: Levels, max_dose: Levels) -> Levels {
-  proved require tank.is_valid(), are_levels(start), are_levels(cap), are_doses(max_dose)
-
-  claim identical(result, floors(start, tank, cap, max_dose)) and are_doses(result)
-
-  // A level that can't be held still needs room to fall, above its target and within the cap.
-  floor = tank.target.at_least(start - cap) + (tank.consumption - max_dose)
-  used = tank.consumption
-  Levels {
-    calcium: if is_over(used.calcium, max_dose.calcium) { floor.calcium } else { 0.0 },
-    alkalinity: if is_over(used.alkalinity, max_dose.alkalinity) { floor.alkalinity } else { 0.0 },
-    magnesium: if is_over(used.magnesium, max_dose.magnesium) { floor.magnesium } else { 0.0 },
-  }
-}
-
 // One ion's part of a day.
 data Move { dose: F64, end: F64 }
 
@@ -421,31 +404,6 @@ pub spec fn Day.leaves_nothing_low(self, target: Levels, max_dose: Levels) -> Bo
     @end.get(ion) >= target.get(ion)
       or is_limited(@end.get(ion), target.get(ion), @dose.get(ion), max_dose.get(ion))
   }
-}
-
-// Each level has to begin its dosing at least this high, which is 0 if it can be held still.
-pub spec fn floors(start: Levels, tank: Tank, cap: Levels, max_dose: Levels) -> Levels {
-  (target, used) = (tank.target, tank.consumption)
-  Levels {
-    calcium: floor_of(start.calcium, target.calcium, cap.calcium, used.calcium - max_dose.calcium),
-    alkalinity: floor_of(
-      start.alkalinity,
-      target.alkalinity,
-      cap.alkalinity,
-      used.alkalinity - max_dose.alkalinity,
-    ),
-    magnesium: floor_of(
-      start.magnesium,
-      target.magnesium,
-      cap.magnesium,
-      used.magnesium - max_dose.magnesium,
-    ),
-  }
-}
-
-// `fall` is how far the level falls in a day that gets the whole limit.
-spec fn floor_of(start: F64, target: F64, cap: F64, fall: F64) -> F64 {
-  if fall > 1e-7 { max(target, start - cap) + fall } else { 0.0 }
 }
 
 pub spec fn is_no_cap(cap: Levels) -> Bool {

@@ -4,7 +4,7 @@ part proofs/offers
 
 import ./day { rounding }
 import ./levels { Ion, Levels, is_between }
-import ./limits { are_doses }
+import ./limits { are_doses, is_within }
 import ./problem { Problem }
 import ./tank { Tank, are_levels, is_level }
 import ./water { WaterChange, mix }
@@ -41,8 +41,31 @@ internal data Morning {
   levels: Levels,
   // The levels before the previous day's dosing, 24 hours ago. On day 1 they're the same as levels.
   yesterday: Levels,
-  // If a change left a level below this, the day's dose would have to pass its limit.
+  // If a change left a level below this, its limit couldn't dose it back within the interval.
   floor: Levels,
+}
+
+// Returns the lowest that a change may leave these levels, if max_dose is to bring them back within
+// the interval. A change keeps to the cap, so the cap never holds that up.
+internal fn Offer.floor_for(self, now: Levels, tank: Tank, max_dose: Levels) -> Levels {
+  proved require tank.is_valid(), @is_valid(tank.liters), are_levels(now), are_doses(max_dose)
+
+  claim identical(result, @floors(now, tank, max_dose)) and are_doses(result)
+
+  used = tank.consumption
+  rise = Levels {
+    calcium: daily_rise(max_dose.calcium, used.calcium),
+    alkalinity: daily_rise(max_dose.alkalinity, used.alkalinity),
+    magnesium: daily_rise(max_dose.magnesium, used.magnesium),
+  }
+
+  back = now.at_most(tank.target)
+  back - (rise * F64(@interval_days)).at_most(back)
+}
+
+// What's left over only by rounding raises nothing, however long the interval is.
+fn daily_rise(max_dose: F64, consumption: F64) -> F64 {
+  if is_within(max_dose, consumption) { 0.0 } else { max_dose - consumption }
 }
 
 // Returns the change to add on this morning, if a level is stuck and there's room for the least.
@@ -176,7 +199,7 @@ internal spec fn Offer.calls_for(
       and @covers(change)
       and @has_stuck_level(morning.levels, tank, ceiling, cap)
       and morning.has_room_for(change, tank, ceiling, cap)
-      and morning.can_dose_after(change, tank)
+      and morning.can_dose_back(change, tank)
   }) and if 1e-12 <= tank.liters <= 1e12 { @is_best(added, morning, tank, ceiling, cap) }
 }
 
@@ -247,6 +270,22 @@ spec fn Offer.meets_limit_of(
   )
 }
 
+// Each level's floor is as far under "back" as its limit can raise it in the interval's days.
+internal spec fn Offer.floors(self, now: Levels, tank: Tank, max_dose: Levels) -> Levels {
+  Levels {
+    calcium: @floor_of(:calcium, now, tank, max_dose),
+    alkalinity: @floor_of(:alkalinity, now, tank, max_dose),
+    magnesium: @floor_of(:magnesium, now, tank, max_dose),
+  }
+}
+
+spec fn Offer.floor_of(self, ion: Ion, now: Levels, tank: Tank, max_dose: Levels) -> F64 {
+  back = min(now.get(ion), tank.target.get(ion))
+  spare = max_dose.get(ion) - tank.consumption.get(ion)
+  rise = if spare <= (tank.consumption.get(ion) + 1.0) * 2e-15 { 0.0 } else { spare }
+  back - min(rise * F64(@interval_days), back)
+}
+
 spec fn Morning.lowest(self, ion: Ion, cap: Levels) -> F64 {
   max(max(@levels.get(ion), @yesterday.get(ion)) - cap.get(ion), @floor.get(ion))
 }
@@ -304,7 +343,7 @@ internal spec fn Morning.has_room_for(
   }
 }
 
-internal spec fn Morning.can_dose_after(self, change: WaterChange, tank: Tank) -> Bool {
+internal spec fn Morning.can_dose_back(self, change: WaterChange, tank: Tank) -> Bool {
   every ion: Ion {
     change.level_after(@levels, tank.liters, ion) >= @floor.get(ion) - 7e-8
   }

@@ -6,7 +6,7 @@ must not panic
 
 part terms, proofs/adding, proofs/hours, proofs/refusals
 
-import ./day { floor_for, floors, is_no_cap, plan_day }
+import ./day { is_no_cap, plan_day }
 import ./levels
 import ./limits { check_keeps_up, doses_match_milliliters, falls_short, keeps_up }
 import ./offer { Morning }
@@ -341,7 +341,7 @@ inline fn Request.change_to_add(
     (@tank.tested, @tank.tested)
   }
 
-  floor = floor_for(now, @tank, cap, max_dose)
+  floor = offered.floor_for(now, @tank, max_dose)
   morning = Morning { day: today, levels: now, yesterday, floor }
   offered.change_for(morning, @tank, @ceiling_or_target(), cap)
 }

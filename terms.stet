@@ -212,18 +212,19 @@ spec fn Request.should_add(self, earlier: [Day], added: WaterChange?, cap: Level
   opaque
 
   if @offer is some(offered) and @is_free_after(earlier, offered.interval_days) {
-    offered.calls_for(added, @morning_after(earlier, cap), @tank, @highest(), cap)
+    offered.calls_for(added, @morning_after(earlier, offered), @tank, @highest(), cap)
   } else {
     added is none
   }
 }
 
-spec fn Request.morning_after(self, days: [Day], cap: Levels) -> Morning {
+spec fn Request.morning_after(self, days: [Day], offered: Offer) -> Morning {
+  now = levels_after(@tank.tested, days, days.size)
   Morning {
     day: days.size + 1,
-    levels: levels_after(@tank.tested, days, days.size),
+    levels: now,
     yesterday: if days.last() is some(last) { last.before_dosing } else { @tank.tested },
-    floor: floors(levels_after(@tank.tested, days, days.size), @tank, cap, @limits.as_doses(@tank)),
+    floor: offered.floors(now, @tank, @limits.as_doses(@tank)),
   }
 }
 

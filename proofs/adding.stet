@@ -67,7 +67,7 @@ proof fn added_change_fits(request: Request, cap: Levels, days: [Day], change: W
   claim if days.size > 0 { days[days.size - 1].leaves_room_for(some(change), tank, cap) }
 
   if request.offer is some(offered) {
-    morning = request.morning_after(days, cap)
+    morning = request.morning_after(days, offered)
     offer.stuck_level_is_high(offered, now, tank, request.highest(), cap)
     room_is_kept(morning, change, tank, request.highest(), cap)
     if days.size > 0 {

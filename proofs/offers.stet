@@ -31,7 +31,7 @@ proof fn blend_is_harmless(
     (blended.get(ion) - change.level_after(morning.levels, tank.liters, ion)).abs() <= 1e-8
   }
 
-  claim morning.has_room_for(change, tank, ceiling, cap) and morning.can_dose_after(change, tank)
+  claim morning.has_room_for(change, tank, ceiling, cap) and morning.can_dose_back(change, tank)
 
   (now, yesterday) = (morning.levels, morning.yesterday)
   prove every ion: Ion {

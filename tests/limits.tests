@@ -191,7 +191,72 @@ test "no change is added that a limit can't dose back, even if a level then stay
   }
 }
 
-test "a limit of just what's consumed doesn't cut an added change" {
+// Returns the day and the liters of each added change, and the alkalinity that it leaves.
+fn added(plan: Plan) -> List<(Int, F64, F64)> {
+  plan.days.filter(day => day.is_change_added).map(day => {
+    change = day.water_change else panic("an added change is a change")
+    (day.number, change.liters.round_to(6), day.before_dosing.alkalinity.round_to(6))
+  })
+}
+
+test "a level that's above its target need only be back at the target" {
+  var request = diluting(1425.0, salt_alkalinity: 4.4, limit: 20.0)
+  request.tank.tested.alkalinity = 8.4
+  for plan in [reef.plan(request), reef.plan_uncapped(request)] {
+    expect added(plan) == [(1, 20.0, 8.0)] and plan.days_to_target() == 13
+    expect rows(plan, :alkalinity) == List.filled(13, (20.0, 8.0))
+  }
+}
+
+test "an added change is cut to what the limit doses back in the interval, counting its own day" {
+  request = diluting(1425.0, salt_alkalinity: 6.0, limit: 22.0, interval_days: 4)
+  for plan in [reef.plan(request), reef.plan_uncapped(request)] {
+    expect added(plan) == [(1, 20.0, 7.8), (5, 15.668203, 7.843318)]
+    expect rows(plan, :alkalinity)[..4] == [(22.0, 7.85), (22.0, 7.9), (22.0, 7.95), (22.0, 8.0)]
+    expect plan.days_to_target() == 8
+  }
+}
+
+test "a level that's below its target need only be back where it was" {
+  var request = diluting(1425.0, salt_alkalinity: 5.0, limit: 22.0, interval_days: 4)
+  request.tank.tested.alkalinity = 7.0
+  for plan in [reef.plan(request), reef.plan_uncapped(request)] {
+    expect added(plan) == [(1, 20.0, 6.8), (5, 15.668203, 6.843318)]
+    expect rows(plan, :alkalinity)[3] == (22.0, 7.0) and plan.days_to_target() == 28
+  }
+}
+
+test "a least that can just be dosed back is enough, and rounding doesn't delay the level" {
+  (days, liters) = (each(1, 4, 7, 30), each(1..=40))
+
+  // Each liter lowers alkalinity by 0.01 dKH, which takes 0.4 mL to dose back.
+  limit = 20.0 + 0.4 * F64(liters) / F64(days)
+  var request = diluting(1500.0, salt_alkalinity: 6.0, limit: limit, interval_days: days)
+  request.offer = request.offer.map(offer => Offer { ..offer, least_liters: F64(liters) })
+  plan = reef.plan(request)
+  expect added(plan)[0] == (1, F64(liters), F64(800 - liters) / 100.0)
+  expect plan.days[days - 1].end.alkalinity == 8.0
+
+  request.limits.alkalinity = limit - 0.001
+  expect added(reef.plan(request)).is_empty()
+}
+
+test "a limit of just what's consumed doses nothing back, however long the interval is" {
+  hundredths = each(1..300)
+  limit = F64(4 * hundredths) / 10.0
+  var request = diluting(1500.0, salt_alkalinity: 6.0, limit: limit, interval_days: Int.max_value())
+  request.tank.consumption = ions(4.0, F64(hundredths) / 100.0, 0.0)
+  expect added(reef.plan(request)).is_empty()
+}
+
+test "a listed change isn't cut to what a limit can dose back" {
+  change = WaterChange { day: 1, liters: 40.0, salt_mix: ions(420.0, 6.0, 1300.0) }
+  request = diluting(1500.0, salt_alkalinity: 6.0, limit: 20.0)
+  plan = reef.plan(Request { ..request, water_changes: [change] })
+  expect rows(plan, :alkalinity) == List.filled(365, (20.0, 7.6)) and added(plan).is_empty()
+}
+
+test "a limit of just what's consumed doesn't cut a change that leaves its level above the target" {
   hundredths = each(1..300)
   salt_mix = ions(420.0, 8.0, 1300.0)
   offer = Offer { salt_mix, least_liters: 10.0, most_liters: 200.0, interval_days: 7 }

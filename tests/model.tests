@@ -323,7 +323,9 @@ fn best_liters(request: Request, cap: Levels?, earlier: [Day]) -> F64? {
     level = after(change, tank, ion, now.get(ion))
     yesterday = earlier.last()?.before_dosing else now
     swing = max((level - now.get(ion)).abs(), (level - yesterday.get(ion)).abs())
+    dosed_back = level + F64(offer.interval_days) * best_rise(request, ion)
     level <= max(now.get(ion), ceiling.get(ion)) + 1e-10
+      and dosed_back >= min(now.get(ion), tank.target.get(ion)) - 1e-10
       and if cap is some(limit) { swing <= limit.get(ion) + 1e-10 } else { true }
   }))
 
@@ -498,6 +500,16 @@ test "within the interval after an added change, every level is back" (
       expect end.get(ion) >= min(day.start.get(ion), request.tank.target.get(ion)) - 1e-6
     }
   }
+}
+
+test "an added change is cut no further than dosing back needs" (
+  sample: Sample,
+  offered: Offered,
+  pumps: Pumps,
+  lower: Mix?,
+) {
+  request = request_with_slow_pumps(sample, offered, pumps)
+  check_added_changes(request, lower.map(mix => mix.between(caps / 2, caps)))
 }
 
 test "a request is refused for a limit just when one is below consumption, whatever else it asks" (
