@@ -140,7 +140,8 @@ Levels are floats, so the rules marked ~ allow a millionth of a ppm or a dKH for
 **Added changes**
 - The rules above cover added changes as well as listed ones. A change is marked as added just when it wasn't listed.
 - One is added only for a level that's stuck by more than a ten-millionth. It's of the offered salt mix and within the offered sizes, after all of the listed changes, and at least the interval after every earlier change.
-- It's never the reason that its own day is refused, and it leaves no level under its floor (~). It raises no level above its ceiling, and doesn't raise one that's already above it (~).
+- Every level is back by the end of the interval's last day, allowing three millionths for each of its days. A schedule that stops sooner has arrived, or has run to `max_days`.
+- It's never refused, and it leaves no level under its floor (~). It raises no level above its ceiling, and doesn't raise one that's already above it (~).
 - In a realistic tank, it's either the least that was offered, or no more than some stuck level needs (~). It brings every stuck level to its ceiling, unless it's the most that was offered or it takes an ion to its cap, its ceiling or its floor (~).
 - In a realistic tank, if a level is stuck on a morning when a change is allowed, one is added, unless even the least would take an ion to its cap, its ceiling or its floor, or beyond (~).
 - Nothing is held back for an added change. If you listed that change yourself, the day before it would be planned exactly the same.

@@ -281,9 +281,12 @@ internal spec fn Offer.floors(self, now: Levels, tank: Tank, max_dose: Levels) -
 
 spec fn Offer.floor_of(self, ion: Ion, now: Levels, tank: Tank, max_dose: Levels) -> F64 {
   back = min(now.get(ion), tank.target.get(ion))
-  spare = max_dose.get(ion) - tank.consumption.get(ion)
-  rise = if spare <= (tank.consumption.get(ion) + 1.0) * 2e-15 { 0.0 } else { spare }
-  back - min(rise * F64(@interval_days), back)
+  back - min(rise_of(max_dose.get(ion), tank.consumption.get(ion)) * F64(@interval_days), back)
+}
+
+// How far a day on the whole limit raises a level.
+internal spec fn rise_of(max_dose: F64, consumption: F64) -> F64 {
+  if max_dose - consumption <= (consumption + 1.0) * 2e-15 { 0.0 } else { max_dose - consumption }
 }
 
 spec fn Morning.lowest(self, ion: Ion, cap: Levels) -> F64 {
@@ -303,7 +306,7 @@ spec fn is_at_limit(share: F64, level: F64, fresh: F64, low: F64, high: F64) -> 
 }
 
 // The change is of the offered water, and of a size that was offered.
-spec fn Offer.covers(self, change: WaterChange) -> Bool {
+internal spec fn Offer.covers(self, change: WaterChange) -> Bool {
   identical(change.salt_mix, @salt_mix) and @least_liters <= change.liters <= @most_liters
 }
 

@@ -4,11 +4,11 @@ pub module
 
 must not panic
 
-part terms, proofs/adding, proofs/hours, proofs/refusals
+part terms, proofs/adding, proofs/dosing_back, proofs/hours, proofs/refusals
 
 import ./day { is_no_cap, plan_day }
 import ./levels
-import ./limits { check_keeps_up, doses_match_milliliters, falls_short, keeps_up }
+import ./limits { are_doses, check_keeps_up, doses_match_milliliters, falls_short, keeps_up }
 import ./offer { Morning }
 import ./problem
 import ./tank { are_levels, is_level, is_livable, max_level }
@@ -225,6 +225,7 @@ fn schedule(request: Request, cap: Levels) -> List<Day> fails Problem {
   claim if succeeds { is_no_longer_than_needed(result, request) }
   claim if succeeds { has_just_these_changes(result, request.water_changes) }
   claim if succeeds { follows_the_offer(result, request, cap) }
+  claim if succeeds { levels_come_back(result, request) }
   claim if succeeds {
     every day in result { day.adds_nothing_above(request.highest()) }
   }
@@ -309,6 +310,7 @@ fn schedule(request: Request, cap: Levels) -> List<Day> fails Problem {
     days.push(today)
   }
 
+  proof added_changes_are_dosed_back(request, cap, days)
   days
 }
 

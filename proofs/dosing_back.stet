@@ -1,0 +1,405 @@
+// The lemmas that follow a level from an added change to the end of its interval.
+
+part of reef
+
+// These are the rules for dosing that a whole schedule keeps.
+spec fn Request.is_dosed_by(self, days: [Day], cap: Levels) -> Bool {
+  opaque
+
+  is_chain(@tank.tested, days)
+    and (every day in days { day.keeps_within(cap) and day.follows_the_rules(@tank) })
+    and (every day in days { are_levels(day.before_dosing) and are_levels(day.end) })
+    and (every day in days { day.doses_at_most(@limits.as_doses(@tank)) })
+    and lose_no_time(days, @tank, cap, @limits, none)
+}
+
+proof fn added_changes_are_dosed_back(request: Request, cap: Levels, days: [Day]) {
+  require fits_in_a_list(days), request.is_valid(), are_levels(cap), request.is_dosed_by(days, cap)
+  require follows_the_offer(days, request, cap), has_changes_so_far(days, request.water_changes)
+  require are_doses(request.limits.as_doses(request.tank))
+
+  claim levels_come_back(days, request)
+
+  if request.offer is some(offered) {
+    count = offered.interval_days
+    prove every at in 0..days.size {
+      if days[at].is_change_added and count <= days.size - at {
+        is_back(days[at], days[at + count - 1], request.tank, count)
+      }
+    } by {
+      if days[at].is_change_added and count <= days.size - at {
+        interval_is_left_alone(request, offered, cap, days, at)
+        change_keeps_above_floor(request, offered, cap, days, at)
+        prove every ion: Ion {
+          days[at + count - 1].end.get(ion)
+            >= back_of(days[at], request.tank, ion) - 3e-6 * F64(count)
+        } by {
+          level_comes_back(request, offered, cap, days, at, ion)
+        }
+      }
+    }
+  }
+}
+
+spec fn back_of(first: Day, tank: Tank, ion: Ion) -> F64 {
+  min(first.start.get(ion), tank.target.get(ion))
+}
+
+// After the day at `at`, no change is listed, and none is added for the rest of the interval.
+spec fn is_left_alone(days: [Day], at: Int, count: Int) -> Bool {
+  every later, day in days {
+    if later > at {
+      listed_change(day) is none and (later >= at + count or day.water_change is none)
+    }
+  }
+}
+
+proof fn interval_is_left_alone(
+  request: Request,
+  offered: Offer,
+  cap: Levels,
+  days: [Day],
+  at: Int,
+) {
+  require fits_in_a_list(days), identical(request.offer, some(offered))
+  require follows_the_offer(days, request, cap), has_changes_so_far(days, request.water_changes)
+  require 0 <= at < days.size, days[at].is_change_added
+
+  claim is_left_alone(days, at, offered.interval_days)
+
+  added_change_was_called_for(request, offered, cap, days, at)
+  prove every later in at + 1..days.size {
+    if days[later].is_change_added { later >= at + offered.interval_days }
+  } by {
+    if days[later].is_change_added {
+      added_change_was_called_for(request, offered, cap, days, later)
+      prove days[..later][at].water_change is not none
+    }
+  }
+}
+
+proof fn added_change_was_called_for(
+  request: Request,
+  offered: Offer,
+  cap: Levels,
+  days: [Day],
+  at: Int,
+) {
+  require fits_in_a_list(days), identical(request.offer, some(offered))
+  require follows_the_offer(days, request, cap), 0 <= at < days.size, days[at].is_change_added
+
+  claim request.is_free_after(days[..at], offered.interval_days)
+  claim days[at].water_change is some(change)
+    and offered.covers(change)
+    and request.morning_after(days[..at], offered).can_dose_back(change, request.tank)
+
+  prove request.should_add(days[..at], days[at].water_change, cap)
+}
+
+spec fn Request.rise_of(self, ion: Ion) -> F64 {
+  offer.rise_of(@limits.as_doses(@tank).get(ion), @tank.consumption.get(ion))
+}
+
+// The change leaves each level no further from "back" than its limit can raise it in `count` days.
+spec fn Request.starts_in_reach(self, first: Day, count: Int) -> Bool {
+  are_levels(first.start) and every ion: Ion {
+    is_in_reach(first.before_dosing.get(ion), back_of(first, @tank, ion), @rise_of(ion), count, 0)
+  }
+}
+
+proof fn change_keeps_above_floor(
+  request: Request,
+  offered: Offer,
+  cap: Levels,
+  days: [Day],
+  at: Int,
+) {
+  require fits_in_a_list(days), request.is_valid(), identical(request.offer, some(offered))
+  require follows_the_offer(days, request, cap), request.is_dosed_by(days, cap)
+  require 0 <= at < days.size, days[at].is_change_added, offered.interval_days <= days.size
+  require are_doses(request.limits.as_doses(request.tank))
+
+  claim request.starts_in_reach(days[at], offered.interval_days)
+
+  added_change_was_called_for(request, offered, cap, days, at)
+  (tank, first) = (request.tank, days[at])
+  prove identical(first.start, levels_after(tank.tested, days[..at], at))
+  prove are_levels(first.start) and are_levels(first.before_dosing) and first.blends_by_volume(tank)
+  if first.water_change is some(change) {
+    prove 0.0 <= change.liters / tank.liters <= 1.0
+    prove every ion: Ion {
+      is_in_reach(
+        first.before_dosing.get(ion),
+        back_of(first, tank, ion),
+        request.rise_of(ion),
+        offered.interval_days,
+        0,
+      )
+    } by {
+      floor_is_in_reach(
+        first.before_dosing.get(ion),
+        first.start.get(ion),
+        change.salt_mix.get(ion),
+        change.liters / tank.liters,
+        back_of(first, tank, ion),
+        request.rise_of(ion),
+        offered.interval_days,
+      )
+    }
+  }
+}
+
+proof fn level_comes_back(
+  request: Request,
+  offered: Offer,
+  cap: Levels,
+  days: [Day],
+  at: Int,
+  ion: Ion,
+) {
+  spec count = offered.interval_days
+
+  require fits_in_a_list(days),
+    request.tank.is_valid(),
+    are_levels(cap),
+    request.is_dosed_by(days, cap)
+  require 0 <= at, 1 <= count <= days.size - at, is_left_alone(days, at, count)
+  require request.starts_in_reach(days[at], count), are_doses(request.limits.as_doses(request.tank))
+
+  claim days[at + count - 1].end.get(ion)
+    >= back_of(days[at], request.tank, ion) - 3e-6 * F64(count)
+
+  stays_in_reach(request, cap, days, at, ion, count, count)
+  nothing_is_left(
+    days[at + count - 1].end.get(ion),
+    back_of(days[at], request.tank, ion),
+    request.rise_of(ion),
+    count,
+  )
+}
+
+// After each day of the interval, the days that are left can still bring the level back. It's also
+// within one cap of that, so a day that the cap stops short is enough.
+proof fn stays_in_reach(
+  request: Request,
+  cap: Levels,
+  days: [Day],
+  at: Int,
+  ion: Ion,
+  count: Int,
+  gone: Int,
+) {
+  require fits_in_a_list(days),
+    request.tank.is_valid(),
+    are_levels(cap),
+    request.is_dosed_by(days, cap)
+  require 0 <= at, 1 <= gone <= count <= days.size - at, is_left_alone(days, at, count)
+  require request.starts_in_reach(days[at], count), are_doses(request.limits.as_doses(request.tank))
+  decreases gone
+
+  spec back = back_of(days[at], request.tank, ion)
+  spec today = days[at + gone - 1]
+  claim is_in_reach(today.end.get(ion), back, request.rise_of(ion), count, gone)
+  claim is_near(today.end.get(ion), back, cap.get(ion))
+
+  tank = request.tank
+  prove today.keeps_within(cap)
+    and today.follows_the_rules(tank)
+    and are_levels(today.before_dosing)
+    and are_levels(today.end)
+  prove today.doses_at_most(request.limits.as_doses(tank))
+  prove today.loses_no_time(tank, cap, request.limits.as_doses(tank), none)
+  if gone > 1 {
+    stays_in_reach(request, cap, days, at, ion, count, gone - 1)
+    prove identical(today.start, days[at + gone - 2].end) and are_levels(today.start)
+    prove identical(today.before_dosing, today.start)
+  } else {
+    swing_leaves_it_near(today.start.get(ion), today.before_dosing.get(ion), back, cap.get(ion))
+  }
+
+  day_keeps_in_reach(today, tank, cap, request.limits.as_doses(tank), ion, back, count, gone)
+}
+
+proof fn day_keeps_in_reach(
+  today: Day,
+  tank: Tank,
+  cap: Levels,
+  max_dose: Levels,
+  ion: Ion,
+  back: F64,
+  count: Int,
+  gone: Int,
+) {
+  spec rise = offer.rise_of(max_dose.get(ion), tank.consumption.get(ion))
+
+  require tank.is_valid(),
+    are_levels(cap),
+    are_doses(max_dose),
+    1 <= gone <= count <= Size.max_items()
+  require are_levels(today.start), are_levels(today.before_dosing), are_levels(today.end)
+  require today.follows_the_rules(tank),
+    today.doses_at_most(max_dose),
+    today.loses_no_time(tank, cap, max_dose, none)
+  require 0.0 <= back <= tank.target.get(ion),
+    is_in_reach(today.before_dosing.get(ion), back, rise, count, gone - 1)
+  require is_near(today.start.get(ion), back, cap.get(ion)),
+    is_near(today.before_dosing.get(ion), back, cap.get(ion))
+
+  claim is_in_reach(today.end.get(ion), back, rise, count, gone)
+  claim is_near(today.end.get(ion), back, cap.get(ion))
+
+  (level, end) = (today.before_dosing.get(ion), today.end.get(ion))
+  dose_makes_progress(
+    today.start.get(ion),
+    level,
+    end,
+    tank.target.get(ion),
+    today.dose.get(ion),
+    tank.consumption.get(ion),
+    max_dose.get(ion),
+    cap.get(ion),
+    back,
+  )
+  progress_keeps_in_reach(level, end, back, rise, count, gone)
+}
+
+spec fn is_near(level: F64, back: F64, cap: F64) -> Bool { level >= back - cap - 1.1e-6 }
+
+// The days that are left of `count` can raise the level to `back`, but for the rounding so far.
+spec fn is_in_reach(level: F64, back: F64, rise: F64, count: Int, gone: Int) -> Bool {
+  opaque
+
+  if 0 <= gone <= count <= Size.max_items() {
+    back - level - 1.2e-6 - 1.5e-6 * F64(gone) <= rise * F64(count - gone)
+  }
+}
+
+proof fn swing_leaves_it_near(start: F64, level: F64, back: F64, cap: F64) {
+  require is_level(start), is_level(level), is_level(cap), 0.0 <= back <= start
+  require (start - level).abs() <= cap + 1e-6
+
+  claim is_near(start, back, cap) and is_near(level, back, cap)
+}
+
+proof fn floor_is_in_reach(
+  level: F64,
+  start: F64,
+  fresh: F64,
+  share: F64,
+  back: F64,
+  rise: F64,
+  count: Int,
+) {
+  require is_level(level), is_level(start), is_level(fresh), is_level(back), 0.0 <= share <= 1.0
+  require 0.0 <= rise <= 3e6, 1 <= count <= Size.max_items()
+  require (level - (start * (1.0 - share) + fresh * share)).abs() <= 1e-6
+  require water.mix(start, fresh, share) >= back - min(rise * F64(count), back) - 7e-8
+
+  claim is_in_reach(level, back, rise, count, 0)
+
+  prove (level - water.mix(start, fresh, share)).abs() <= 1.01e-6
+  prove back - level - 1.2e-6 <= min(rise * F64(count), back)
+}
+
+proof fn dose_makes_progress(
+  start: F64,
+  level: F64,
+  end: F64,
+  target: F64,
+  dose: F64,
+  consumption: F64,
+  max_dose: F64,
+  cap: F64,
+  back: F64,
+) {
+  require is_level(start),
+    is_level(level),
+    is_level(end),
+    is_level(target),
+    is_level(consumption),
+    is_level(cap)
+  require 0.0 <= dose <= 2.5e6, 0.0 <= max_dose <= 3e6, 0.0 <= back <= target
+  require is_near(start, back, cap),
+    is_near(level, back, cap),
+    levels.is_between(end, level, target)
+  require (level + dose - consumption - end).abs() <= 1e-6
+  require end >= target
+    or end - start >= cap - 1e-6
+    or end - level >= cap - 1e-6
+    or dose >= max_dose - 1e-8
+
+  claim is_near(end, back, cap)
+  claim end >= back - 2.2e-6 or end - level >= offer.rise_of(max_dose, consumption) - 1.1e-6
+}
+
+proof fn progress_keeps_in_reach(
+  level: F64,
+  end: F64,
+  back: F64,
+  rise: F64,
+  count: Int,
+  gone: Int,
+) {
+  require is_level(level), is_level(end), is_level(back), 0.0 <= rise <= 3e6
+  require 1 <= gone <= count <= Size.max_items(), is_in_reach(level, back, rise, count, gone - 1)
+  require end >= back - 2.2e-6 or end - level >= rise - 1.1e-6
+
+  claim is_in_reach(end, back, rise, count, gone)
+
+  (reach, slip) = (rise * F64(count - gone), 1.5e-6 * F64(gone))
+  (old_reach, old_slip) = (rise * F64(count - (gone - 1)), 1.5e-6 * F64(gone - 1))
+  prove 0.0 <= reach <= 1e22 and 0.0 <= old_reach <= 1e22
+  prove 0.0 <= old_slip <= 5e8 and 1.4e-6 <= slip <= 5e8 and slip - old_slip >= 1.3e-6
+  if reach <= 1e6 {
+    one_more_day_adds_the_rise(rise, count - gone, count - (gone - 1))
+  }
+
+  gap_stays_in_reach(level, end, back, rise, old_slip, slip, old_reach, reach)
+}
+
+proof fn gap_stays_in_reach(
+  level: F64,
+  end: F64,
+  back: F64,
+  rise: F64,
+  old_slip: F64,
+  slip: F64,
+  old_reach: F64,
+  reach: F64,
+) {
+  require is_level(level), is_level(end), is_level(back), 0.0 <= rise <= 3e6
+  require 0.0 <= old_slip <= 5e8, 1.4e-6 <= slip <= 5e8, slip - old_slip >= 1.3e-6
+  require 0.0 <= reach <= 1e22,
+    0.0 <= old_reach <= 1e22,
+    reach > 1e6 or old_reach <= reach + rise + 1e-8
+  require back - level - 1.2e-6 - old_slip <= old_reach
+  require end >= back - 2.2e-6 or end - level >= rise - 1.1e-6
+
+  claim back - end - 1.2e-6 - slip <= reach by { cases slip <= 2e6 }
+}
+
+proof fn one_more_day_adds_the_rise(rise: F64, fewer: Int, more: Int) {
+  require 0.0 <= rise <= 3e6, 0 <= fewer <= Size.max_items(), more == fewer + 1
+  require rise * F64(fewer) <= 1e6
+
+  claim rise * F64(more) <= rise * F64(fewer) + rise + 1e-8
+
+  prove F64(more) == F64(fewer) + 1.0
+
+  product_is_shared_out(rise, F64(fewer))
+}
+
+proof fn product_is_shared_out(rise: F64, days: F64) {
+  require 0.0 <= rise <= 3e6, 0.0 <= days <= 1e15, rise * days <= 1e6
+
+  claim rise * (days + 1.0) <= rise * days + rise + 1e-8
+
+  prove rise * (days + 1.0) <= (rise * days + rise) * (1.0 + 1e-15) + 1e-15
+}
+
+proof fn nothing_is_left(end: F64, back: F64, rise: F64, count: Int) {
+  require is_level(end), is_level(back), 0.0 <= rise <= 3e6, 1 <= count <= Size.max_items()
+  require is_in_reach(end, back, rise, count, count)
+
+  claim end >= back - 3e-6 * F64(count)
+}
