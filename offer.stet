@@ -21,6 +21,8 @@ pub data Offer {
   most_liters: F64,
   // An added change is at least this many days after the one before it, whether listed or added.
   interval_days: Int,
+  // No change is added before this day. A plan can't know of one that was made before its day 1.
+  first_day: Int = 1,
 }
 
 internal fn Offer.check(self, tank_liters: F64) fails Problem {

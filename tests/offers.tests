@@ -40,6 +40,16 @@ test "listing the added changes gives the same days, with the changes marked as 
   expect listed.days_to_target() == 22
 }
 
+test "a keeper who plans again three days after a change can keep to the interval" {
+  request = request_for(1460.0, Offer { ..weekly, first_day: 5 })
+  for plan in [reef.plan(request), reef.plan_uncapped(request)] {
+    expect added(plan) == [(5, 40.0, 1428.0), (12, 40.0, 1402.4), (19, 10.0, 1397.28)]
+    expect plan.days_to_target() == 19
+  }
+
+  expect added(reef.plan(request_for(1460.0, weekly))).map(change => change.0) == [1, 8, 15]
+}
+
 test "a salt mix that isn't below the ceiling is no use" {
   plan = reef.plan(request_for(1500.0, Offer { ..weekly, salt_mix: ions(420.0, 8.0, 1400.0) }))
   expect added(plan).is_empty() and plan.days.size == 365 and plan.days_to_target() is none
