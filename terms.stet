@@ -211,7 +211,9 @@ spec fn follows_the_offer(days: [Day], request: Request, cap: Levels) -> Bool {
 spec fn Request.should_add(self, earlier: [Day], added: WaterChange?, cap: Levels) -> Bool {
   opaque
 
-  if @offer is some(offered) and @is_free_after(earlier, offered.interval_days) {
+  if @offer is some(offered)
+      and earlier.size + 1 >= offered.first_day
+      and @is_free_after(earlier, offered.interval_days) {
     offered.calls_for(added, @morning_after(earlier, offered), @tank, @highest(), cap)
   } else {
     added is none

@@ -512,6 +512,36 @@ test "an added change is cut no further than dosing back needs" (
   check_added_changes(request, lower.map(mix => mix.between(caps / 2, caps)))
 }
 
+// The keeper follows README.md, and gives a first day of at least 2 since the levels have just
+// moved.
+test "a keeper who plans again midway keeps to the interval, and gets no swing" (
+  sample: Sample,
+  offered: Offered,
+  pumps: Pumps,
+  days_followed: Gap,
+) {
+  request = request_with_slow_pumps(sample, offered, pumps)
+  before = reef.plan(Request { ..request, min_days: days_followed, max_days: days_followed }).days
+  last = before[days_followed - 1]
+
+  days_ago = before.last_where(day => day.is_change_added).map(day => last.number + 1 - day.number)
+  first_day = max(days_ago.map(days => offered.interval - days + 1) else 1, 2)
+  offer = request.offer.map(water => Offer { ..water, first_day })
+  again = reef.plan(Request { ..request, tank: Tank { ..request.tank, tested: last.end }, offer })
+
+  both = before + again.days
+  var latest: Int? = none
+  for at, day in both {
+    if day.water_change is none { continue }
+    if latest is some(earlier) { expect at - earlier >= offered.interval }
+    latest = at
+    for ion in Ion.all {
+      yesterday = both[max(at - 1, 0)].before_dosing.get(ion)
+      expect (day.before_dosing.get(ion) - yesterday).abs() <= caps.get(ion) + 1e-6
+    }
+  }
+}
+
 test "a request is refused for a limit just when one is below consumption, whatever else it asks" (
   sample: Sample,
   changes: List<Change>,
