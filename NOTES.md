@@ -18,7 +18,7 @@ None.
 12. I'm never given a plan toward a target above 800 ppm of calcium, 20 dKH of alkalinity or 2,500 ppm of magnesium. My ceilings are from my targets up to those limits.
 13. If I list the added changes myself and offer nothing, I get the same levels, doses and number of days.
 14. An added change never passes the cap of a capped plan, is never refused, and never raises a level above its ceiling.
-15. Water is changed unasked only for a stuck level, within the sizes and the interval that I offered.
+15. Water is changed unasked only for a stuck level, within the sizes and the interval that I offered, and not before my first day.
 16. No day of a plan, from either call, has more of an additive than my limit, beyond rounding.
 17. If my limits cover consumption, and my plan without them never goes over them, giving them changes nothing.
 18. A program that gives no ceilings, offer or limits needs no edit to make a request or read a plan. There may be new kinds of refusal.
@@ -50,8 +50,9 @@ None.
 - A level within a ten-millionth of its target at the end of a day is taken to be at it. So is one that's no more than that above its ceiling.
 - With no ceilings, the ceilings are the targets. Dosing aims at the target either way.
 - Both calls refuse a ceiling that's below its target or above its limit, naming the ion.
-- Both calls refuse an offer unless 0 < least ≤ most ≤ the tank's volume, the interval is at least 1 and the salt mix is in range, even if no level is high.
-- A change may be added on a morning that's after all the listed changes, and at least the interval after the latest change of either kind. With none listed, that includes day 1. A listed change of 0 liters counts.
+- Both calls refuse an offer unless 0 < least ≤ most ≤ the tank's volume, the interval and the first day are at least 1 and the salt mix is in range, even if no level is high.
+- A change may be added on a morning that's after all the listed changes, at least the interval after the latest change of either kind, and not before the offer's first day. A listed change of 0 liters counts.
+- The first day is 1 unless it's given. One after `max_days` adds nothing, and none makes a schedule go on after the tank has arrived.
 - A level is stuck if it would still be above its ceiling after the interval's days of consumption, the offered salt mix is below that ceiling, and its consumption is below any cap.
 - An added change is the fewest liters that bring every stuck level to its ceiling, or the least that was offered if that's more. It's cut to the most that was offered, to what keeps all three ions to any cap over any 24 hours, to what raises no level above its ceiling or further above it, and to what each limit can dose back on top of consumption in the interval's days, counting the change's own. Listed changes aren't cut.
 - If that leaves less than the least, nothing is added, and the plan looks again the next morning. Exactly the least is enough.

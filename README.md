@@ -30,7 +30,7 @@ fn main() {
 
 Calcium and magnesium are in ppm, and alkalinity is in dKH. An additive's `strength` is how far 1 mL raises 1 liter, so a bottle that says "1 mL raises 100 L by 0.37 ppm" has a strength of 37. Make a water change at the start of its day, and **spread each dose over the day**, since it includes what the corals will use.
 
-On the day before a listed water change, a level may be held back, so that the day's move and the change together keep to the cap. **The plan knows nothing of the 24 hours before day 1.** If you've just dosed or changed water, allow for that yourself.
+On the day before a listed water change, a level may be held back, so that the day's move and the change together keep to the cap. **The plan knows nothing of the 24 hours before day 1.** If you've just dosed or changed water, allow for that yourself. With an offer, see [Planning again](#planning-again).
 
 | Call | What it does |
 |-|-|
@@ -75,7 +75,7 @@ fn main() {
 
 A level has **arrived** when it's from its target up to its ceiling. With no `ceiling`, the ceilings are the targets. Dosing aims at the target either way.
 
-Water is changed only for a level that's **stuck**: it would still be above its ceiling after the interval's days of consumption, the salt mix is below that ceiling, and its consumption is below any cap. The plan takes the fewest liters that bring every stuck level to its ceiling, within your least and most, and cuts that to what the cap, the ceilings and any limits allow. An added change comes after all of your listed ones, and at least the interval after the latest of either kind. It may take a level below its target, but no lower than its *floor*. That's the lowest from which its limit can dose it **back** within the interval's days, counting the change's own. "Back" is to that morning's level or the target, whichever is lower. Your listed changes aren't cut, so one of those can leave a level low for longer.
+Water is changed only for a level that's **stuck**: it would still be above its ceiling after the interval's days of consumption, the salt mix is below that ceiling, and its consumption is below any cap. The plan takes the fewest liters that bring every stuck level to its ceiling, within your least and most, and cuts that to what the cap, the ceilings and any limits allow. An added change comes after all of your listed ones, at least the interval after the latest of either kind, and no sooner than the offer's `first_day`. It may take a level below its target, but no lower than its *floor*. That's the lowest from which its limit can dose it **back** within the interval's days, counting the change's own. "Back" is to that morning's level or the target, whichever is lower. Your listed changes aren't cut, so one of those can leave a level low for longer.
 
 **A level may stay high in spite of an offer,** if:
 - The salt mix isn't below that level's ceiling, so it can't get it there.
@@ -83,7 +83,14 @@ Water is changed only for a level that's **stuck**: it would still be above its 
 - Even your least would pass the cap for one of the three ions, counting what it moved on the day before. Nothing is held back to make room, so the plan looks again each morning. Offer a smaller least.
 - Even your least would take another level, or this one, lower than its limit can dose back within the interval. A limit that only replaces consumption doses nothing back. Offer a smaller least, a longer interval or richer water, or raise the limit.
 - Consumption will bring it down within the interval, or is already as fast as the cap allows.
-- Your listed changes, the interval and your most leave too little water before `max_days`.
+- Your listed changes, the first day, the interval and your most leave too little water before `max_days`.
+
+### Planning again
+A new plan knows nothing of your last water change, and may add one on day 1. So tell it the `first_day` on which it may, as in `Offer { ..offer, first_day: 5 }`.
+- **To keep to the interval,** give the interval, less the days since your last change, plus 1. If you change water every 7 days and last did 3 days ago, that's 5. If the interval is already over, it's 1.
+- **Give at least 2 if a level has moved in the last 24 hours,** by dosing, consumption or a water change. Otherwise a change on day 1 can add a whole cap to that move.
+
+It's 1 unless you give it, and both calls refuse one below 1. One after `max_days` adds nothing. The other rules still apply from that day on, so the first change may come later. It doesn't affect your listed changes.
 
 ## Limiting the milliliters a day
 A pump can give only so much, and a label may name a most. A request can give `limits` for any of the three additives, and both calls obey them.
@@ -139,7 +146,7 @@ Levels are floats, so the rules marked ~ allow a millionth of a ppm or a dKH for
 
 **Added changes**
 - The rules above cover added changes as well as listed ones. A change is marked as added just when it wasn't listed.
-- One is added only for a level that's stuck by more than a ten-millionth. It's of the offered salt mix and within the offered sizes, after all of the listed changes, and at least the interval after every earlier change.
+- One is added only for a level that's stuck by more than a ten-millionth. It's of the offered salt mix and within the offered sizes, on or after the first day, after all of the listed changes, and at least the interval after every earlier change in the plan.
 - Every level is back by the end of the interval's last day, allowing three millionths for each of its days. A schedule that stops sooner has arrived, or has run to `max_days`.
 - It's never refused, and it leaves no level under its floor (~). It raises no level above its ceiling, and doesn't raise one that's already above it (~).
 - In a realistic tank, it's either the least that was offered, or no more than some stuck level needs (~). It brings every stuck level to its ceiling, unless it's the most that was offered or it takes an ion to its cap, its ceiling or its floor (~).
@@ -175,10 +182,11 @@ The request's numbers, each listed water change's swing, and that each limit cov
 - That a keeper who pours the planned milliliters, day after day, gets the predicted levels, and no swing over the cap in any 24 hours. That's compared with a separate simulation of the tank, on generated requests.
 - That listing the added changes, and offering nothing, gives exactly the same levels, doses and number of days for the whole plan. That's tried on generated requests, whose added changes are also compared with a search.
 - That limits which cover consumption, and which a plan never goes over, change nothing in the whole plan. That's tried on generated requests, and is exact but for one tie: a limit that matches, to within rounding, the dose of a day that's held back or has an added change. The plan may then differ by rounding.
+- That planning again, with the first day that's advised above, keeps to the interval and adds no change that passes the cap across the two plans.
 - That a listed change is accepted or refused by the levels that the limited doses give.
 - That rounding costs no day and no change, such as when exactly the least fits.
 - That the number of days is the distance to the target over the daily rate, rounded up.
-- The defaults for `min_days`, `max_days` and the cap, how near to its target or its ceiling counts as being at it, each `Problem`'s sentence, and what the demo prints.
+- The defaults for `min_days`, `max_days`, `first_day` and the cap, how near to its target or its ceiling counts as being at it, each `Problem`'s sentence, and what the demo prints.
 - From a program that adds this package, by the scripts in test/: that the examples above run and can be released with either call, that `plan_uncapped` can be banned and has to be named in a `uses` list, that the compiler refuses to relabel, edit or forge a plan, and that a million days with listed or added water changes, or under a limit, can be planned.
 
 `stet prove --thorough` and `stet test --thorough --scripts` check all of this.

@@ -32,6 +32,7 @@ internal fn Offer.check(self, tank_liters: F64) fails Problem {
   if not @least_liters > 0.0 { fail :bad_offer_least }
   if not @least_liters <= @most_liters <= tank_liters { fail :bad_offer_most }
   if @interval_days < 1 { fail :bad_offer_interval }
+  if @first_day < 1 { fail :bad_offer_first_day }
   for ion in Ion.all {
     if not is_level(@salt_mix.get(ion)) { fail :bad_offer_salt_mix(ion) }
   }
@@ -172,6 +173,7 @@ fn share_allowed(level: F64, fresh: F64, low: F64, high: F64) -> F64 {
 pub spec fn Offer.is_valid(self, tank_liters: F64) -> Bool {
   0.0 < @least_liters <= @most_liters <= tank_liters
     and @interval_days >= 1
+    and @first_day >= 1
     and are_levels(@salt_mix)
 }
 
@@ -181,6 +183,7 @@ pub spec fn Offer.has_mistake(self, tank_liters: F64, problem: Problem) -> Bool 
     :bad_offer_least => not @least_liters > 0.0
     :bad_offer_most => not @least_liters <= @most_liters <= tank_liters
     :bad_offer_interval => @interval_days < 1
+    :bad_offer_first_day => @first_day < 1
     :bad_offer_salt_mix(ion) => not 0.0 <= @salt_mix.get(ion) <= 1e6
     else => false
   }

@@ -21,6 +21,7 @@ pub type Problem =
   | bad_offer_least
   | bad_offer_most
   | bad_offer_interval
+  | bad_offer_first_day
   | bad_offer_salt_mix(Ion)
   // The additive's limit is less than the tank consumes.
   | limit_too_low(Ion)
@@ -49,6 +50,7 @@ pub Problem is Shown {
       :bad_offer_least => "the offer's least liters must be above 0"
       :bad_offer_most => "the offer's most liters must be from its least to the tank's volume"
       :bad_offer_interval => "the offer's interval must be at least 1 day"
+      :bad_offer_first_day => "the offer's first day must be at least 1"
       :bad_offer_salt_mix(ion) => "the {ion.name} in the offer's salt mix must be {level}"
       :limit_too_low(ion) => "the {ion.name} additive's limit is less than the tank consumes"
       :dose_overflows(ion) => "the {ion.name} additive is too weak for a tank of this size"

@@ -20,6 +20,7 @@ test sentence {
   :bad_offer_least                 => "the offer's least liters must be above 0"
   :bad_offer_most                  => "the offer's most liters must be from its least to the tank's volume"
   :bad_offer_interval              => "the offer's interval must be at least 1 day"
+  :bad_offer_first_day             => "the offer's first day must be at least 1"
   :bad_offer_salt_mix(:calcium)    => "the calcium in the offer's salt mix must be a number from 0 to 1,000,000"
   :limit_too_low(:calcium)         => "the calcium additive's limit is less than the tank consumes"
   :dose_overflows(:magnesium)      => "the magnesium additive is too weak for a tank of this size"

@@ -336,6 +336,7 @@ inline fn Request.change_to_add(
 
   offered = try @offer
   today = days.size + 1
+  if today < offered.first_day { return none }
   if latest_change > 0 and today - latest_change < offered.interval_days { return none }
   (now, yesterday) = if days.last() is some(last) {
     (last.end, last.before_dosing)

@@ -254,6 +254,7 @@ data Offered {
   least: Percent,
   extra: Percent,
   interval: Gap,
+  first_day: Gap?,
   is_slow: Bool,
   min_days: Percent,
 }
@@ -272,6 +273,7 @@ fn request_with_offer(sample: Sample, changes: [Change], offered: Offered) -> Re
     least_liters: liters * F64(offered.least + 1) / 404.0,
     most_liters: liters * F64(offered.least + 1 + 3 * offered.extra) / 404.0,
     interval_days: offered.interval,
+    first_day: offered.first_day else 1,
   }
 
   request
@@ -297,6 +299,7 @@ fn search(from: F64, to: F64, holds: fn(F64) -> Bool) -> F64 {
 // and solves for nothing.
 fn best_liters(request: Request, cap: Levels?, earlier: [Day]) -> F64? {
   (tank, offer, today) = (request.tank, try request.offer, earlier.size + 1)
+  if today < offer.first_day { return none }
   if request.water_changes.any(change => change.day >= today) { return none }
   if earlier.any(day => day.water_change is not none and today - day.number < offer.interval_days) {
     return none

@@ -50,6 +50,35 @@ test "a keeper who plans again three days after a change can keep to the interva
   expect added(reef.plan(request_for(1460.0, weekly))).map(change => change.0) == [1, 8, 15]
 }
 
+test "a first day after max_days adds nothing, and doesn't lengthen a plan" {
+  late = Offer { ..weekly, first_day: each(366, Int.max_value()) }
+  plan = reef.plan(request_for(1460.0, late))
+  expect added(plan).is_empty() and plan.days.size == 365 and plan.days_to_target() is none
+  expect reef.plan(request_for(1460.0, late, used: 2.0)).days.size == 30
+
+  last = reef.plan(request_for(1460.0, Offer { ..weekly, first_day: 365 }))
+  expect added(last) == [(365, 40.0, 1428.0)]
+}
+
+test "on the first day, a change still needs room under the cap" {
+  salt_mix = ions(420.0, 12.0, 1300.0)
+  var request =
+    request_for(1500.0, Offer { ..weekly, salt_mix, most_liters: 50.0, first_day: 2 }, used: 1.0)
+  request.tank.target.alkalinity = 9.0
+  request.ceiling = ions(450.0, 9.5, 1400.0)
+  plan = reef.plan(request)
+  expect plan.days[0].end.alkalinity == 9.0 and plan.days_to_target() == 20
+  expect added(plan).map(change => (change.0, change.1))
+    == [(3, 33.333333), (10, 33.333333), (17, 33.333333)]
+}
+
+test "a change waits for both the first day and the interval after a listed one" {
+  (first_day, expected) = each((2, 9), (9, 9), (10, 10))
+  var request = request_for(1500.0, Offer { ..weekly, first_day })
+  request.water_changes.push(WaterChange { day: 2, liters: 40.0, salt_mix: weekly.salt_mix })
+  expect added(reef.plan(request))[0].0 == expected
+}
+
 test "a salt mix that isn't below the ceiling is no use" {
   plan = reef.plan(request_for(1500.0, Offer { ..weekly, salt_mix: ions(420.0, 8.0, 1400.0) }))
   expect added(plan).is_empty() and plan.days.size == 365 and plan.days_to_target() is none
@@ -222,6 +251,8 @@ test "both calls refuse a bad offer, even when no level is high" {
     (Offer { ..weekly, most_liters: 201.0 }, Problem.bad_offer_most),
     (Offer { ..weekly, most_liters: F64.nan() }, Problem.bad_offer_most),
     (Offer { ..weekly, interval_days: 0 }, Problem.bad_offer_interval),
+    (Offer { ..weekly, first_day: 0 }, Problem.bad_offer_first_day),
+    (Offer { ..weekly, first_day: Int.min_value() }, Problem.bad_offer_first_day),
     (Offer { ..weekly, salt_mix: ions(-1.0, 8.0, 1300.0) }, Problem.bad_offer_salt_mix(:calcium)),
     (Offer { ..weekly, salt_mix: ions(420.0, 8.0, 2e6) }, Problem.bad_offer_salt_mix(:magnesium)),
   )
