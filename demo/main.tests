@@ -20,3 +20,20 @@ test "the demo prints a capped plan, and marks the uncapped one" {
 
     """
 }
+
+test "the demo says when a plan ends off the targets that it began at" {
+  consumption = Levels { ..tank.consumption, magnesium: 0.0 }
+  settled = Tank { ..tank, tested: tank.target, consumption }
+  change = WaterChange {
+    day: 2,
+    liters: 40.0,
+    salt_mix: Levels { ..tank.target, magnesium: 1400.0 },
+  }
+
+  plan = reef.plan(Request { tank: settled, water_changes: [change] })
+
+  var stdout = FakeStdout.new()
+  with Console = edit stdout { print_plan(plan) }
+  expect stdout.out.utf8_lossy()
+    .ends_with("At its targets after 0 days.\nNot at its targets by the end of this schedule.\n")
+}
