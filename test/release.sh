@@ -5,8 +5,7 @@ set -eu
 . test/support/importer.sh
 
 # Each of README.md's examples, with each call.
-examples=$(grep -c '^```stet$' "$package/README.md")
-for number in $(seq "$examples"); do
+for number in $(seq "$example_count"); do
   use_example "$number"
   stet release
 

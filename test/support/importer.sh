@@ -8,6 +8,8 @@ stet new "$scratch/app" tool empty > /dev/null
 cd "$scratch/app"
 stet add "$package" aquarium/reef > /dev/null
 
+example_count=$(grep -c '^```stet$' "$package/README.md")
+
 # Makes README.md's example number $1 the program's main file.
 use_example() {
   awk -v wanted="$1" '/^```$/ { inside = 0 } inside; /^```stet$/ { inside = ++seen == wanted }' \
