@@ -31,7 +31,7 @@ None.
 - The cap limits the level, and not the dose. So a low tank that uses 2.5 dKH a day is told to add 3.5.
 - The uncapped call lifts the cap from all three ions, on every day, and holds nothing back for a water change. It still obeys the limits.
 - "At its targets" is judged just before dosing, so a day's dose also corrects for its water change.
-- The number of days is the first arrival, even if a later water change undoes it.
+- The number of days is the first arrival, even if a later water change undoes it. A plan also says whether it ends arrived, going by the test results if it has no days.
 - A schedule that can't arrive runs to `max_days`.
 - A high level comes down only by consumption or a water change, listed or added. If consumption would bring it down faster than the cap, it's dosed enough to slow it.
 - A water change and that day's dose share one cap, which covers the day's highest and lowest levels.

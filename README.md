@@ -25,6 +25,7 @@ fn main() {
   }
 
   if plan.days_to_target() is some(days) { Console.print("At its targets after {days} days") }
+  if not plan.ends_arrived() { Console.print("The tank hasn't arrived at the end of this plan") }
 }
 ```
 
@@ -39,6 +40,7 @@ On the day before a listed water change, a level may be held back, so that the d
 | `plan_uncapped(request)` | Corrects a crash by raising each low level to its target in one day, or as fast as its limit allows. It lifts the cap from all three ions, on every day of the plan. A program can ban it, with `nobody may use aquarium/reef.plan_uncapped` in its limits. |
 | `plan.days` | Has each day's doses in `milliliters`, and its levels at the `start`, `before_dosing` and at the `end`. A day's `water_change` gives its liters, and `is_change_added` says whether the plan added it or you listed it. |
 | `plan.days_to_target()` | Says when all three levels have first arrived, each from its target up to its ceiling, or none if that's not within `max_days`. `days_to_target_of(ion)` says it for one. A later water change may move them off again. |
+| `plan.ends_arrived()` | Says whether all three have arrived at the end of the last day, or in the test results if the plan has no days. |
 | `plan.pace` | Is `:capped(cap)` or `:uncapped`, by which call made the plan. |
 | `plan.limits` | Has the limits that it keeps to. |
 
@@ -70,6 +72,7 @@ fn main() {
   }
 
   if plan.days_to_target() is some(days) { Console.print("Arrived after {days} days") }
+  if not plan.ends_arrived() { Console.print("The tank hasn't arrived at the end of this plan") }
 }
 ```
 
@@ -113,6 +116,7 @@ fn main() {
   }
 
   if plan.days_to_target() is some(days) { Console.print("At its targets after {days} days") }
+  if not plan.ends_arrived() { Console.print("The tank hasn't arrived at the end of this plan") }
 }
 ```
 
@@ -156,6 +160,7 @@ Levels are floats, so the rules marked ~ allow a millionth of a ppm or a dKH for
 **The number of days**
 - A schedule covers `min_days` and every listed water change, and then stops as soon as the tank has arrived, or at `max_days`.
 - The number of days that's reported is the first on which the schedule has arrived.
+- A plan says that it ends arrived just when all three levels have, after its last day or in the test results if it has none.
 
 **Refusals**
 - Both calls refuse an invalid request, and `plan` refuses a cap that's out of range. Such a refusal names a number or a day that's really wrong.
@@ -187,6 +192,6 @@ The request's numbers, each listed water change's swing, and that each limit cov
 - That rounding costs no day and no change, such as when exactly the least fits.
 - That the number of days is the distance to the target over the daily rate, rounded up.
 - The defaults for `min_days`, `max_days`, `first_day` and the cap, how near to its target or its ceiling counts as being at it, each `Problem`'s sentence, and what the demo prints.
-- From a program that adds this package, by the scripts in test/: that the examples above run and can be released with either call, that `plan_uncapped` can be banned and has to be named in a `uses` list, that the compiler refuses to relabel, edit or forge a plan, and that a million days with listed or added water changes, or under a limit, can be planned.
+- From a program that adds this package, by the scripts in test/: that the examples above run and can be released with either call, that each says when its plan doesn't end arrived, that `plan_uncapped` can be banned and has to be named in a `uses` list, that the compiler refuses to relabel, edit or forge a plan, and that a million days with listed or added water changes, or under a limit, can be planned.
 
 `stet prove --thorough` and `stet test --thorough --scripts` check all of this.

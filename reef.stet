@@ -182,6 +182,15 @@ pub fn Plan.days_to_target_of(self, ion: Ion) -> Int? {
   1 + try @days.find_where(day => day.end.has_in_range(ion, @tank.target, @ceiling))
 }
 
+// Returns whether all three levels are from their targets up to their ceilings after the last day,
+// or in the test results if there are no days. A water change may have undone the first arrival.
+pub fn Plan.ends_arrived(self) -> Bool {
+  claim result == have_arrived(@levels_after(@days.size), @tank.target, @ceiling)
+
+  last = @days.last()?.end else @tank.tested
+  last.is_in_range(@tank.target, @ceiling)
+}
+
 fn Request.ceiling_or_target(self) -> Levels { @ceiling else @tank.target }
 
 fn schedule(request: Request, cap: Levels) -> List<Day> fails Problem {

@@ -1,4 +1,4 @@
-import ./helpers { ions, steady }
+import ./helpers { ceiling, ions, steady, with_magnesium }
 
 const low = Tank { ..steady, tested: ions(370.0, 6.5, 1150.0) }
 
@@ -52,6 +52,30 @@ test "a schedule may be empty, if the keeper asks for no days and none are neede
 
   nothing = plan(Request { tank: low, min_days: 0, max_days: 0 })
   expect nothing.days.is_empty() and nothing.days_to_target() is none
+}
+
+test "a plan that has arrived may not end so, if a water change moves a level off" {
+  change = WaterChange { day: 2, liters: 40.0, salt_mix: ions(420.0, 8.0, 1400.0) }
+  request = Request { tank: with_magnesium(1350.0), water_changes: [change] }
+  for off in [plan(request), plan_uncapped(request)] {
+    expect off.days.size == 365 and off.days_to_target() == 0 and not off.ends_arrived()
+  }
+
+  content = plan(Request { ..request, ceiling })
+  expect content.days.size == 2 and content.days_to_target() == 0 and content.ends_arrived()
+}
+
+test "a plan ends arrived if it gets there on its last day, and not if it's cut short" {
+  expect plan(Request { tank: low, max_days: 4 }).ends_arrived()
+  expect not plan(Request { tank: low, max_days: 3 }).ends_arrived()
+}
+
+test "a plan with no days ends arrived if the test results have" {
+  request = Request { tank: with_magnesium(1350.0), min_days: 0, max_days: 0 }
+  expect plan(request).days.is_empty() and plan(request).ends_arrived()
+
+  tank = Tank { ..request.tank, tested: ions(420.0, 7.0, 1350.0) }
+  expect not plan(Request { ..request, tank }).ends_arrived()
 }
 
 test "a schedule ends on the day of its last water change, if that leaves the tank at its targets" {

@@ -39,9 +39,12 @@ fn print_plan(plan: Plan) {
     print_row("{day.number}", numbers.map(number => number.to_fixed(1)), note)
   }
 
-  match plan.days_to_target() {
-    some(days) => Console.print("At its targets after {days.with_noun("day", "days")}.")
-    none => Console.print("Not at its targets by the end of this schedule.")
+  if plan.days_to_target() is some(days) {
+    Console.print("At its targets after {days.with_noun("day", "days")}.")
+  }
+
+  if not plan.ends_arrived() {
+    Console.print("Not at its targets by the end of this schedule.")
   }
 }
 

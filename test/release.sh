@@ -32,6 +32,7 @@ fn main() {
   for is_crash in [false, true] {
     plan = plan_for(Request { tank }, is_crash)
     Console.print("{plan.days_to_target() else 0} {plan.days_to_target_of(:calcium) else 0}")
+    Console.print("{plan.ends_arrived()}")
   }
 }
 END
