@@ -66,16 +66,6 @@ proof fn interval_is_left_alone(
   require 0 <= at < days.size, days[at].is_change_added
 
   claim is_left_alone(days, at, offered.interval_days)
-
-  added_change_was_called_for(request, offered, cap, days, at)
-  prove every later in at + 1..days.size {
-    if days[later].is_change_added { later >= at + offered.interval_days }
-  } by {
-    if days[later].is_change_added {
-      added_change_was_called_for(request, offered, cap, days, later)
-      prove days[..later][at].water_change is not none
-    }
-  }
 }
 
 proof fn added_change_was_called_for(
@@ -92,8 +82,6 @@ proof fn added_change_was_called_for(
   claim days[at].water_change is some(change)
     and offered.covers(change)
     and request.morning_after(days[..at], offered).can_dose_back(change, request.tank)
-
-  prove request.should_add(days[..at], days[at].water_change, cap)
 }
 
 spec fn Request.rise_of(self, ion: Ion) -> F64 {
@@ -207,12 +195,9 @@ proof fn stays_in_reach(
     and today.follows_the_rules(tank)
     and are_levels(today.before_dosing)
     and are_levels(today.end)
-  prove today.doses_at_most(request.limits.as_doses(tank))
-  prove today.loses_no_time(tank, cap, request.limits.as_doses(tank), none)
   if gone > 1 {
     stays_in_reach(request, cap, days, at, ion, count, gone - 1)
     prove identical(today.start, days[at + gone - 2].end) and are_levels(today.start)
-    prove identical(today.before_dosing, today.start)
   } else {
     swing_leaves_it_near(today.start.get(ion), today.before_dosing.get(ion), back, cap.get(ion))
   }
@@ -296,9 +281,6 @@ proof fn floor_is_in_reach(
   require water.mix(start, fresh, share) >= back - min(rise * F64(count), back) - 7e-8
 
   claim is_in_reach(level, back, rise, count, 0)
-
-  prove (level - water.mix(start, fresh, share)).abs() <= 1.01e-6
-  prove back - level - 1.2e-6 <= min(rise * F64(count), back)
 }
 
 proof fn dose_makes_progress(
@@ -348,8 +330,6 @@ proof fn progress_keeps_in_reach(
 
   (reach, slip) = (rise * F64(count - gone), 1.5e-6 * F64(gone))
   (old_reach, old_slip) = (rise * F64(count - (gone - 1)), 1.5e-6 * F64(gone - 1))
-  prove 0.0 <= reach <= 1e22 and 0.0 <= old_reach <= 1e22
-  prove 0.0 <= old_slip <= 5e8 and 1.4e-6 <= slip <= 5e8 and slip - old_slip >= 1.3e-6
   if reach <= 1e6 {
     one_more_day_adds_the_rise(rise, count - gone, count - (gone - 1))
   }
@@ -375,7 +355,7 @@ proof fn gap_stays_in_reach(
   require back - level - 1.2e-6 - old_slip <= old_reach
   require end >= back - 2.2e-6 or end - level >= rise - 1.1e-6
 
-  claim back - end - 1.2e-6 - slip <= reach by { cases slip <= 2e6 }
+  claim back - end - 1.2e-6 - slip <= reach
 }
 
 proof fn one_more_day_adds_the_rise(rise: F64, fewer: Int, more: Int) {
@@ -383,18 +363,6 @@ proof fn one_more_day_adds_the_rise(rise: F64, fewer: Int, more: Int) {
   require rise * F64(fewer) <= 1e6
 
   claim rise * F64(more) <= rise * F64(fewer) + rise + 1e-8
-
-  prove F64(more) == F64(fewer) + 1.0
-
-  product_is_shared_out(rise, F64(fewer))
-}
-
-proof fn product_is_shared_out(rise: F64, days: F64) {
-  require 0.0 <= rise <= 3e6, 0.0 <= days <= 1e15, rise * days <= 1e6
-
-  claim rise * (days + 1.0) <= rise * days + rise + 1e-8
-
-  prove rise * (days + 1.0) <= (rise * days + rise) * (1.0 + 1e-15) + 1e-15
 }
 
 proof fn nothing_is_left(end: F64, back: F64, rise: F64, count: Int) {

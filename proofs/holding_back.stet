@@ -224,11 +224,6 @@ proof fn only_consumption_is_over(limited: F64, step: F64, consumption: F64, max
   require if limited > 0.0 { consumption + limited <= max_dose + 1e-8 }
 
   claim if is_over(consumption + step, max_dose) { is_over(consumption, max_dose) }
-
-  if is_over(consumption + step, max_dose) {
-    prove step <= 0.0 and consumption + step <= consumption
-    more_is_over(consumption + step, consumption, max_dose)
-  }
 }
 
 proof fn moves_are_kept(

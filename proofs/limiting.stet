@@ -60,9 +60,3 @@ proof fn move_is_not_cut(
     identical(move_toward(target, ceiling, start, level, consumption, cap, max_dose, none), free)
   }
 }
-
-proof fn more_is_over(less: F64, more: F64, max_dose: F64) {
-  require -1e6 <= less <= more <= 1e6, 0.0 <= max_dose <= 3e6
-
-  claim less - max_dose <= more - max_dose
-}
