@@ -84,7 +84,6 @@ pub type Plan {
 pub fn plan(request: Request, cap: Levels = daily_cap) -> Plan fails Problem {
   claim if succeeds { result.answers(request) }
   claim if succeeds { follows_the_offer(result.days, request, cap) }
-  claim if succeeds { levels_come_back(result.days, request) }
   claim if succeeds { holds_steady(result.days, request) }
   claim if succeeds { result.pace is :capped(kept) and identical(kept, cap) }
   claim if succeeds {
@@ -131,7 +130,6 @@ pub restricted fn plan_uncapped(request: Request) -> Plan fails Problem {
 
   claim if succeeds { result.answers(request) and result.pace is :uncapped }
   claim if succeeds { follows_the_offer(result.days, request, no_cap) }
-  claim if succeeds { levels_come_back(result.days, request) }
   claim if succeeds { holds_steady(result.days, request) }
   claim if succeeds { request.is_valid() }
   claim if fails problem {
@@ -234,7 +232,6 @@ fn schedule(request: Request, cap: Levels) -> List<Day> fails Problem {
   claim if succeeds { is_no_longer_than_needed(result, request) }
   claim if succeeds { has_just_these_changes(result, request.water_changes) }
   claim if succeeds { follows_the_offer(result, request, cap) }
-  claim if succeeds { levels_come_back(result, request) }
   claim if succeeds {
     every day in result { day.adds_nothing_above(request.highest()) }
   }
@@ -319,7 +316,6 @@ fn schedule(request: Request, cap: Levels) -> List<Day> fails Problem {
     days.push(today)
   }
 
-  proof added_changes_are_dosed_back(request, cap, days)
   days
 }
 
@@ -369,6 +365,22 @@ pub proof fn stays_at_target(planned: Plan, ion: Ion, from: Int, to: Int) {
   claim every at in from..to { planned.days[at].is_steady(planned.tank, ion) }
 
   if to > from { stays_at_target(planned, ion, from, to - 1) }
+}
+
+// In a plan from either call, every level is back within the interval after an added change. This
+// isn't a claim on the calls, since every importer's release has to prove those again.
+pub proof fn added_changes_leave_nothing_down(request: Request, cap: Levels) {
+  claim if plan(request, cap) returns planned { levels_come_back(planned.days, request) } by {
+    if plan(request, cap) returns planned {
+      added_changes_are_dosed_back(request, cap, planned.days)
+    }
+  }
+
+  claim if plan_uncapped(request) returns planned { levels_come_back(planned.days, request) } by {
+    if plan_uncapped(request) returns planned {
+      added_changes_are_dosed_back(request, no_cap, planned.days)
+    }
+  }
 }
 
 // No day has more of an additive than its limit. One that the other claims excuse for getting its
