@@ -1,7 +1,7 @@
 #!/bin/sh
-# Plans a million days, each with a listed water change then each with an added one, and then each
-# at a limit, in a built program. That takes under a second, so the time limit only catches work
-# that grows faster than the schedule does.
+# Plans a million days in a built program: each with a listed water change, each with an added one,
+# each at a limit, and each with an added change that a limit cuts. That takes about a second, so
+# the time limit only catches work that grows faster than the schedule does.
 set -eu
 . test/support/importer.sh
 
@@ -37,9 +37,16 @@ fn main() {
   limits = Limits { alkalinity: 0.470001 * 189.3 / 8.3 }
   limited = reef.plan(Request { tank: low, limits, max_days: 2 * days })
   Console.print("{limited.days.size} {limited.days_to_target() else 0}")
+
+  // That limit doses back what 0.1893 mL of the new water takes away.
+  larger = Offer { ..offer, most_liters: 1.0 }
+  cut = reef.plan(Request { tank: high, offer: larger, limits, max_days: days })
+  back = cut.days.count(day => day.is_change_added and day.end.alkalinity == target.alkalinity)
+  Console.print("{cut.days.size} {back}")
 }
 END
 
 stet build -o long > /dev/null
 timeout 60 ./long > printed
-printf '%s\n' '1000000 1000000' '1000000 1000000' '1000000 1000000' | diff -u - printed
+printf '%s\n' '1000000 1000000' '1000000 1000000' '1000000 1000000' '1000000 1000000' |
+  diff -u - printed
