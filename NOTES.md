@@ -64,4 +64,4 @@ None.
 - A limit that's exactly what's consumed holds a low level still, so it never arrives.
 - Both calls refuse a limit below that, naming the additive, even for a high level or a plan of no days. They do so after checking the request's other numbers, and before judging any water change against the cap.
 - Exactly the limit is allowed, and rounding never costs a day or refuses a limit. So a limit may fall short of consumption by what would raise the level a ten-millionth, and a dose may then pass it by as much.
-- If a limit ties with the dose of a day that's held back, or that has an added change, giving it may alter the plan by rounding. For a held-back day, rules 13 and 17 can't both be exact, and 13 is.
+- If a limit ties with the dose of a day that's held back, giving it may alter the plan by rounding. Rules 13 and 17 can't both be exact there, and 13 is.

@@ -186,7 +186,7 @@ The request's numbers, each listed water change's swing, and that each limit cov
 ## What's only tested
 - That a keeper who pours the planned milliliters, day after day, gets the predicted levels, and no swing over the cap in any 24 hours. That's compared with a separate simulation of the tank, on generated requests.
 - That listing the added changes, and offering nothing, gives exactly the same levels, doses and number of days for the whole plan. That's tried on generated requests, whose added changes are also compared with a search.
-- That limits which cover consumption, and which a plan never goes over, change nothing in the whole plan. That's tried on generated requests, and is exact but for one tie: a limit that matches, to within rounding, the dose of a day that's held back or has an added change. The plan may then differ by rounding.
+- That limits which cover consumption, and which a plan never goes over, change nothing in the whole plan. That's tried on generated requests, and is exact but for one tie: a limit that matches, to within rounding, the dose of a day that's held back. The plan may then differ by rounding.
 - That planning again, with the first day that's advised above, keeps to the interval and adds no change that passes the cap across the two plans.
 - That a listed change is accepted or refused by the levels that the limited doses give.
 - That rounding costs no day and no change, such as when exactly the least fits.

@@ -84,6 +84,36 @@ internal fn Offer.change_for(
 
   claim @calls_for(result, morning, tank, ceiling, cap)
 
+  // The floors are left out at first, so that a limit that's only just enough changes nothing.
+  uncut = @change_within(morning.without_floors(), tank, ceiling, cap)
+  proof floors_only_cut(self, uncut, morning, tank, ceiling, cap)
+  change = try uncut
+  blended = change.blend(morning.levels, tank.liters)
+  if Ion.all.all(ion => blended.get(ion) >= morning.floor.get(ion) - slack) {
+    proof blend_is_above_floors(morning, change, blended, tank)
+    return change
+  }
+
+  @change_within(morning, tank, ceiling, cap)
+}
+
+fn Morning.without_floors(self) -> Morning {
+  Morning { ..self, floor: Levels { calcium: 0.0, alkalinity: 0.0, magnesium: 0.0 } }
+}
+
+// Sizes a change to what's needed, and cuts it to the cap, the ceilings and this morning's floors.
+fn Offer.change_within(
+  self,
+  morning: Morning,
+  tank: Tank,
+  ceiling: Levels,
+  cap: Levels,
+) -> WaterChange? {
+  proved require tank.is_valid(), @is_valid(tank.liters), are_levels(ceiling), are_levels(cap)
+  proved require are_levels(morning.levels), are_levels(morning.yesterday), are_doses(morning.floor)
+
+  claim @calls_for(result, morning, tank, ceiling, cap)
+
   (now, yesterday) = (morning.levels, morning.yesterday)
   needs = Levels {
     calcium: @share_needed(:calcium, now, tank, ceiling, cap),

@@ -72,6 +72,47 @@ proof fn range_is_harmless(
   claim is_harmless(after, level, yesterday, ceiling, cap) and after >= floor - 7e-8
 }
 
+proof fn blend_is_above_floors(morning: Morning, change: WaterChange, blended: Levels, tank: Tank) {
+  require are_levels(blended), are_doses(morning.floor)
+  require every ion: Ion {
+    blended.get(ion) >= morning.floor.get(ion) - slack
+      and (blended.get(ion) - change.level_after(morning.levels, tank.liters, ion)).abs() <= 1e-8
+  }
+
+  claim morning.can_dose_back(change, tank)
+}
+
+// What's called for with no floors is called for with them, unless it goes under one.
+proof fn floors_only_cut(
+  offer: Offer,
+  added: WaterChange?,
+  morning: Morning,
+  tank: Tank,
+  ceiling: Levels,
+  cap: Levels,
+) {
+  require morning.is_valid(tank, ceiling, cap)
+  require offer.calls_for(added, morning.without_floors(), tank, ceiling, cap)
+
+  claim (added is some(change) and not morning.can_dose_back(change, tank))
+    or offer.calls_for(added, morning, tank, ceiling, cap)
+
+  share = (if added is some(change) { change.liters } else { offer.least_liters }) / tank.liters
+  prove every ion: Ion {
+    if offer.meets_limit_of(ion, share, morning.without_floors(), ceiling, cap) {
+      offer.meets_limit_of(ion, share, morning, ceiling, cap)
+    }
+  } by {
+    higher_floor_is_met_too(morning.without_floors().lowest(ion, cap), morning.lowest(ion, cap))
+  }
+}
+
+proof fn higher_floor_is_met_too(low: F64, higher: F64) {
+  require 0.0 <= low <= higher <= 3e6
+
+  claim low - 1e-8 <= higher - 1e-8 and low + 1e-6 <= higher + 1e-6
+}
+
 internal proof fn stuck_level_is_high(
   offer: Offer,
   now: Levels,

@@ -249,6 +249,13 @@ test "a limit of just what's consumed doses nothing back, however long the inter
   expect added(reef.plan(request)).is_empty()
 }
 
+test "a limit that doses a change back on its own day, with nothing to spare, changes nothing" {
+  liters = F64(each(10..=40))
+  var request = diluting(1500.0, salt_alkalinity: 6.0, limit: 20.0 + 0.4 * liters, interval_days: 1)
+  request.offer = request.offer.map(offer => Offer { ..offer, most_liters: liters })
+  expect reef.plan(request).days == reef.plan(Request { ..request, limits: Limits {} }).days
+}
+
 test "a listed change isn't cut to what a limit can dose back" {
   change = WaterChange { day: 1, liters: 40.0, salt_mix: ions(420.0, 6.0, 1300.0) }
   request = diluting(1500.0, salt_alkalinity: 6.0, limit: 20.0)

@@ -589,9 +589,9 @@ test "limits that cover consumption, and that a plan never goes over, change not
   free = plan_under(request, cap)
   expect plan_under(Request { ..request, limits: limits_of(free, 0.01) }, cap).days == free.days
 
-  // A limit that ties with a day that's held back, or has an added change, may differ by rounding.
+  // A limit that ties with a day that's held back may differ by rounding.
   tied = plan_under(Request { ..request, limits: limits_of(free, 0.0) }, cap)
-  if free.days.all(day => day.water_change is none) { expect tied.days == free.days }
+  if request.water_changes.is_empty() { expect tied.days == free.days }
   expect tied.days.size == free.days.size and tied.days_to_target() == free.days_to_target()
   for at, day in free.days {
     expect tied.days[at].is_change_added == day.is_change_added
