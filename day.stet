@@ -277,9 +277,6 @@ fn limit_step(step: F64, consumption: F64, max_dose: F64) -> F64 {
   min(step, max(max_dose - consumption, 0.0))
 }
 
-// A limit may fall short of consumption by this much, and a dose that replaces that isn't cut.
-fn is_over(dose: F64, max_dose: F64) -> Bool { dose - max_dose > rounding }
-
 // Returns where a step toward the target ends, which is at the target or the ceiling if only
 // rounding is left to get there.
 fn end_of_step(step: F64, level: F64, target: F64, ceiling: F64) -> F64 {
@@ -397,6 +394,9 @@ spec fn uses_up(start: F64, level: F64, end: F64, target: F64, cap: F64) -> Bool
 spec fn is_limited(end: F64, target: F64, dose: F64, max_dose: F64) -> Bool {
   end < target and dose >= max_dose - 1e-8
 }
+
+// A limit may fall short of consumption by this much, and a dose that replaces that isn't cut.
+spec fn is_over(dose: F64, max_dose: F64) -> Bool { dose - max_dose > 1e-7 }
 
 // A level ends below its target only if it gets its limit.
 pub spec fn Day.leaves_nothing_low(self, target: Levels, max_dose: Levels) -> Bool {
