@@ -1,23 +1,22 @@
 // Checks the limits on each additive. Unless a test says otherwise, the tank is the steady one,
 // where 1 ppm of calcium takes 5 mL, 1 dKH takes 40 mL and 1 ppm of magnesium takes 4 mL.
 
-import reef { Ion, Limits, Offer, Plan, Request, Tank, WaterChange }
-import ../helpers { ceiling, ions, steady, with_magnesium }
+import reef { Ion, Limits, Offer, Request, Tank, WaterChange }
+import ../helpers { added, ceiling, ions, rows, steady, with_magnesium }
 
 fn with_alkalinity(tested: F64, used: F64 = 0.5) -> Tank {
   Tank { ..steady, tested: ions(420.0, tested, 1350.0), consumption: ions(4.0, used, 1.0) }
 }
 
-// Returns each day's milliliters of this ion, and its level at the end.
-fn rows(plan: Plan, ion: Ion) -> List<(F64, F64)> {
-  plan.days.map(day => (day.milliliters.get(ion).round_to(9), day.end.get(ion).round_to(9)))
-}
-
 test "a day that would take more than the limit gets the limit, and the others aren't cut" {
   tank = with_magnesium(1260.0, used: 1.0)
   plan = reef.plan(Request { tank, limits: Limits { magnesium: 104.0 } })
-  expect rows(plan, :magnesium)
-    == [(104.0, 1285.0), (104.0, 1310.0), (104.0, 1335.0), (64.0, 1350.0)]
+  expect rows(plan, :magnesium) == [
+    (1260.0, 104.0, 1285.0),
+    (1285.0, 104.0, 1310.0),
+    (1310.0, 104.0, 1335.0),
+    (1335.0, 64.0, 1350.0),
+  ]
   expect plan.days_to_target() == 4 and plan.limits == Limits { magnesium: 104.0 }
   expect plan.days.all(
     day => day.milliliters.calcium == 20.0 and day.milliliters.alkalinity == 20.0
@@ -27,7 +26,7 @@ test "a day that would take more than the limit gets the limit, and the others a
 test "exactly the limit is allowed, and changes nothing" {
   tank = with_magnesium(1260.0, used: 1.0)
   plan = reef.plan(Request { tank, limits: Limits { magnesium: 204.0 } })
-  expect rows(plan, :magnesium) == [(204.0, 1310.0), (164.0, 1350.0)]
+  expect rows(plan, :magnesium) == [(1260.0, 204.0, 1310.0), (1310.0, 164.0, 1350.0)]
   expect plan.days_to_target() == 2 and plan.days == reef.plan(Request { tank }).days
 }
 
@@ -46,18 +45,20 @@ test "the uncapped call lifts the cap, and obeys the limits" {
   tank = Tank { ..steady, tested: ions(420.0, 5.0, 1100.0) }
   plan = reef.plan_uncapped(Request { tank, limits: Limits { magnesium: 404.0 } })
   expect plan.days[0].milliliters.alkalinity == 140.0 and plan.days_to_target_of(:alkalinity) == 1
-  expect rows(plan, :magnesium) == [(404.0, 1200.0), (404.0, 1300.0), (204.0, 1350.0)]
+  expect rows(plan, :magnesium)
+    == [(1100.0, 404.0, 1200.0), (1200.0, 404.0, 1300.0), (1300.0, 204.0, 1350.0)]
   expect plan.days_to_target() == 3 and plan.pace == :uncapped
 }
 
 test "rounding doesn't cost a day under a limit" {
   request = Request { tank: with_alkalinity(7.0), limits: Limits { alkalinity: 24.0 } }
   plan = reef.plan(request)
-  expect rows(plan, :alkalinity) == List.filled_by(10, at => (24.0, F64(71 + at) / 10.0))
+  expect rows(plan, :alkalinity)
+    == List.filled_by(10, at => (F64(70 + at) / 10.0, 24.0, F64(71 + at) / 10.0))
   expect plan.days_to_target() == 10
 
   short = reef.plan(Request { ..request, max_days: 9 })
-  expect rows(short, :alkalinity).last() == (24.0, 7.9) and short.days_to_target() is none
+  expect rows(short, :alkalinity).last() == (7.8, 24.0, 7.9) and short.days_to_target() is none
 }
 
 test "nor does it for any number of days at any rate" {
@@ -71,14 +72,15 @@ test "nor does it for any number of days at any rate" {
 test "a rise that's only just over the limit is cut too, and still arrives" {
   tank = with_alkalinity(7.99899991, used: 0.0)
   plan = reef.plan(Request { tank, limits: Limits { alkalinity: 0.04 } })
-  expect rows(plan, :alkalinity) == [(0.04, 8.0)] and plan.days_to_target() == 1
+  expect rows(plan, :alkalinity) == [(7.99899991, 0.04, 8.0)] and plan.days_to_target() == 1
 }
 
 test "a limited level is still held back for a listed change" {
   change = WaterChange { day: 3, liters: 40.0, salt_mix: ions(420.0, 10.5, 1350.0) }
   limits = Limits { alkalinity: 40.0 }
   plan = reef.plan(Request { tank: with_alkalinity(6.0), water_changes: [change], limits })
-  expect rows(plan, :alkalinity) == [(40.0, 6.5), (30.0, 6.75), (30.0, 7.75), (30.0, 8.0)]
+  expect rows(plan, :alkalinity)
+    == [(6.0, 40.0, 6.5), (6.5, 30.0, 6.75), (7.5, 30.0, 7.75), (7.75, 30.0, 8.0)]
   expect plan.days_to_target() == 4
 }
 
@@ -99,15 +101,17 @@ test "a level that an added change takes too low is dosed back within its limit"
   plan = reef.plan(Request { ..request, limits: Limits { alkalinity: 28.0 } })
   expect plan.days[0].is_change_added and plan.days[0].water_change?.liters == 40.0
   expect plan.days[0].before_dosing.alkalinity == 7.6
-  expect rows(plan, :alkalinity) == [(28.0, 7.8), (28.0, 8.0)] and plan.days_to_target() == 2
+  expect rows(plan, :alkalinity) == [(7.6, 28.0, 7.8), (7.8, 28.0, 8.0)]
+  expect plan.days_to_target() == 2
 
   free = reef.plan(request)
-  expect rows(free, :alkalinity) == [(36.0, 8.0)] and free.days_to_target() == 1
+  expect rows(free, :alkalinity) == [(7.6, 36.0, 8.0)] and free.days_to_target() == 1
 }
 
 test "a limit of just what's consumed holds a low level still" {
   plan = reef.plan(Request { tank: with_alkalinity(7.0), limits: Limits { alkalinity: 20.0 } })
-  expect rows(plan, :alkalinity) == List.filled(365, (20.0, 7.0)) and plan.days_to_target() is none
+  expect rows(plan, :alkalinity) == List.filled(365, (7.0, 20.0, 7.0))
+  expect plan.days_to_target() is none
 }
 
 test "the largest limit is as good as none, even for a tank too small to take any milliliters" {
@@ -129,7 +133,7 @@ test "both calls refuse a limit that can't keep up, even if the tank has arrived
   expect reef.plan_uncapped(request) fails :limit_too_low(:alkalinity)
 
   enough = reef.plan(Request { ..request, limits: Limits { alkalinity: 20.0 } })
-  expect rows(enough, :alkalinity) == [(4.0, 8.0)] and enough.days_to_target() == 0
+  expect rows(enough, :alkalinity) == [(8.4, 4.0, 8.0)] and enough.days_to_target() == 0
 }
 
 test "such a limit is refused before a water change is judged against the cap" {
@@ -165,13 +169,13 @@ test "a high level doesn't excuse a limit below consumption, however short the p
 test "a limit of just what's consumed can slow a level, for the cap or before a listed change" {
   tank = with_alkalinity(11.0, used: 1.5)
   fast = Request { tank, max_days: 2, limits: Limits { alkalinity: 60.0 } }
-  expect rows(reef.plan(fast), :alkalinity) == [(20.0, 10.0), (20.0, 9.0)]
-  expect rows(reef.plan_uncapped(fast), :alkalinity) == [(0.0, 9.5), (0.0, 8.0)]
+  expect rows(reef.plan(fast), :alkalinity) == [(11.0, 20.0, 10.0), (10.0, 20.0, 9.0)]
+  expect rows(reef.plan_uncapped(fast), :alkalinity) == [(11.0, 0.0, 9.5), (9.5, 0.0, 8.0)]
 
   change = WaterChange { day: 2, liters: 40.0, salt_mix: ions(420.0, 7.0, 1350.0) }
   request = Request { tank: with_alkalinity(10.0, used: 1.0), water_changes: [change] }
   expect rows(reef.plan(Request { ..request, limits: Limits { alkalinity: 40.0 } }), :alkalinity)
-    == [(20.0, 9.5), (20.0, 8.5), (20.0, 8.0)]
+    == [(10.0, 20.0, 9.5), (9.0, 20.0, 8.5), (8.5, 20.0, 8.0)]
 }
 
 // Magnesium is stuck, and the water that's offered for it is low in alkalinity.
@@ -191,28 +195,21 @@ test "no change is added that a limit can't dose back, even if a level then stay
   }
 }
 
-// Returns the day and the liters of each added change, and the alkalinity that it leaves.
-fn added(plan: Plan) -> List<(Int, F64, F64)> {
-  plan.days.filter(day => day.is_change_added).map(day => {
-    change = day.water_change else panic("an added change is a change")
-    (day.number, change.liters.round_to(6), day.before_dosing.alkalinity.round_to(6))
-  })
-}
-
 test "a level that's above its target need only be back at the target" {
   var request = diluting(1425.0, salt_alkalinity: 4.4, limit: 20.0)
   request.tank.tested.alkalinity = 8.4
   for plan in [reef.plan(request), reef.plan_uncapped(request)] {
-    expect added(plan) == [(1, 20.0, 8.0)] and plan.days_to_target() == 13
-    expect rows(plan, :alkalinity) == List.filled(13, (20.0, 8.0))
+    expect added(plan, :alkalinity) == [(1, 20.0, 8.0)] and plan.days_to_target() == 13
+    expect rows(plan, :alkalinity) == List.filled(13, (8.0, 20.0, 8.0))
   }
 }
 
 test "an added change is cut to what the limit doses back in the interval, counting its own day" {
   request = diluting(1425.0, salt_alkalinity: 6.0, limit: 22.0, interval_days: 4)
   for plan in [reef.plan(request), reef.plan_uncapped(request)] {
-    expect added(plan) == [(1, 20.0, 7.8), (5, 15.668203, 7.843318)]
-    expect rows(plan, :alkalinity)[..4] == [(22.0, 7.85), (22.0, 7.9), (22.0, 7.95), (22.0, 8.0)]
+    expect added(plan, :alkalinity) == [(1, 20.0, 7.8), (5, 15.668203, 7.843318)]
+    expect rows(plan, :alkalinity)[..4]
+      == [(7.8, 22.0, 7.85), (7.85, 22.0, 7.9), (7.9, 22.0, 7.95), (7.95, 22.0, 8.0)]
     expect plan.days_to_target() == 8
   }
 }
@@ -221,8 +218,8 @@ test "a level that's below its target need only be back where it was" {
   var request = diluting(1425.0, salt_alkalinity: 5.0, limit: 22.0, interval_days: 4)
   request.tank.tested.alkalinity = 7.0
   for plan in [reef.plan(request), reef.plan_uncapped(request)] {
-    expect added(plan) == [(1, 20.0, 6.8), (5, 15.668203, 6.843318)]
-    expect rows(plan, :alkalinity)[3] == (22.0, 7.0) and plan.days_to_target() == 28
+    expect added(plan, :alkalinity) == [(1, 20.0, 6.8), (5, 15.668203, 6.843318)]
+    expect rows(plan, :alkalinity)[3] == (6.95, 22.0, 7.0) and plan.days_to_target() == 28
   }
 }
 
@@ -234,11 +231,11 @@ test "a least that can just be dosed back is enough, and rounding doesn't delay 
   var request = diluting(1500.0, salt_alkalinity: 6.0, limit: limit, interval_days: days)
   request.offer = request.offer.map(offer => Offer { ..offer, least_liters: F64(liters) })
   plan = reef.plan(request)
-  expect added(plan)[0] == (1, F64(liters), F64(800 - liters) / 100.0)
+  expect added(plan, :alkalinity)[0] == (1, F64(liters), F64(800 - liters) / 100.0)
   expect plan.days[days - 1].end.alkalinity == 8.0
 
   request.limits.alkalinity = limit - 0.001
-  expect added(reef.plan(request)).is_empty()
+  expect added(reef.plan(request), :alkalinity).is_empty()
 }
 
 test "a limit of just what's consumed doses nothing back, however long the interval is" {
@@ -246,7 +243,7 @@ test "a limit of just what's consumed doses nothing back, however long the inter
   limit = F64(4 * hundredths) / 10.0
   var request = diluting(1500.0, salt_alkalinity: 6.0, limit: limit, interval_days: Int.max_value())
   request.tank.consumption = ions(4.0, F64(hundredths) / 100.0, 0.0)
-  expect added(reef.plan(request)).is_empty()
+  expect added(reef.plan(request), :alkalinity).is_empty()
 }
 
 test "a limit that doses a change back on its own day, with nothing to spare, changes nothing" {
@@ -260,7 +257,8 @@ test "a listed change isn't cut to what a limit can dose back" {
   change = WaterChange { day: 1, liters: 40.0, salt_mix: ions(420.0, 6.0, 1300.0) }
   request = diluting(1500.0, salt_alkalinity: 6.0, limit: 20.0)
   plan = reef.plan(Request { ..request, water_changes: [change] })
-  expect rows(plan, :alkalinity) == List.filled(365, (20.0, 7.6)) and added(plan).is_empty()
+  expect rows(plan, :alkalinity) == List.filled(365, (7.6, 20.0, 7.6))
+  expect added(plan, :alkalinity).is_empty()
 }
 
 test "a limit of just what's consumed doesn't cut a change that leaves its level above the target" {
