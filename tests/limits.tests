@@ -41,6 +41,16 @@ test "each additive has its own limit" {
   expect plan.days_to_target() == 3
 }
 
+test "a lower cap may hold one additive while a limit holds another" {
+  tank = Tank { ..steady, tested: ions(390.0, 7.0, 1350.0) }
+  limits = Limits { calcium: 100.0, alkalinity: 30.0 }
+  plan = reef.plan(Request { tank, limits }, ions(10.0, 0.5, 25.0))
+  expect plan.days.map(day => day.milliliters.calcium) == [70.0, 70.0, 70.0, 20.0]
+  expect plan.days_to_target_of(:calcium) == 3
+  expect rows(plan, :alkalinity)
+    == [(7.0, 30.0, 7.25), (7.25, 30.0, 7.5), (7.5, 30.0, 7.75), (7.75, 30.0, 8.0)]
+}
+
 test "the uncapped call lifts the cap, and obeys the limits" {
   tank = Tank { ..steady, tested: ions(420.0, 5.0, 1100.0) }
   plan = reef.plan_uncapped(Request { tank, limits: Limits { magnesium: 404.0 } })
@@ -212,6 +222,41 @@ test "an added change is cut to what the limit doses back in the interval, count
       == [(7.8, 22.0, 7.85), (7.85, 22.0, 7.9), (7.9, 22.0, 7.95), (7.95, 22.0, 8.0)]
     expect plan.days_to_target() == 8
   }
+}
+
+test "of two limits, the one that doses back less cuts the change" {
+  salt_mix = ions(380.0, 6.0, 1300.0)
+  offer = Offer { salt_mix, least_liters: 10.0, most_liters: 40.0, interval_days: 5 }
+  limits = Limits { calcium: 25.0, alkalinity: 24.0 }
+  plan = reef.plan(Request { tank: with_magnesium(1440.0, used: 1.0), ceiling, offer, limits })
+  expect added(plan, :calcium) == [(1, 25.0, 415.0), (6, 25.0, 415.0)]
+  expect added(plan, :alkalinity) == [(1, 25.0, 7.75), (6, 25.0, 7.75)]
+  expect plan.days.first_where(day => day.end.alkalinity == 8.0)?.number == 3
+  expect plan.days.first_where(day => day.end.calcium == 420.0)?.number == 5
+  expect plan.days_to_target_of(:magnesium) == 8
+  expect plan.days_to_target() == 10 and plan.days.size == 10
+}
+
+test "a limit cuts a change for the sake of a level that's at its target" {
+  tank = Tank { ..steady, tested: ions(500.0, 8.0, 1350.0), consumption: ions(0.0, 0.5, 1.0) }
+  salt_mix = ions(400.0, 8.0, 1300.0)
+  offer = Offer { salt_mix, least_liters: 10.0, most_liters: 100.0, interval_days: 2 }
+  plan = reef.plan(Request { tank, ceiling, offer, limits: Limits { magnesium: 24.0 } })
+  expect added(plan, :calcium)
+    == [(1, 40.0, 480.0), (3, 40.0, 464.0), (5, 40.0, 451.2), (7, 10.0, 448.64)]
+  expect plan.days_to_target() == 7
+
+  free = reef.plan(Request { tank, ceiling, offer })
+  expect added(free, :calcium) == [(1, 40.0, 480.0), (3, 50.0, 460.0), (5, 33.333333, 450.0)]
+  expect free.days_to_target() == 5
+}
+
+test "a change is added even if max_days comes before its level is back" {
+  request = diluting(1425.0, salt_alkalinity: 6.0, limit: 22.0, interval_days: 4)
+  plan = reef.plan(Request { ..request, max_days: 2 })
+  expect added(plan, :alkalinity) == [(1, 20.0, 7.8)]
+  expect rows(plan, :alkalinity) == [(7.8, 22.0, 7.85), (7.85, 22.0, 7.9)]
+  expect plan.days_to_target() is none and not plan.ends_arrived()
 }
 
 test "a level that's below its target need only be back where it was" {

@@ -1,7 +1,7 @@
 // Checks the water changes that a plan adds. Unless a test says otherwise, the tank has 200 L, only
 // magnesium is off its target of 1350, nothing consumes it, and its ceiling is 1400.
 
-import reef { Offer, Problem, Request, WaterChange }
+import reef { Offer, Problem, Request, Tank, WaterChange }
 import ../helpers { added, ceiling, ions, steady, with_magnesium }
 
 const weekly = Offer {
@@ -135,6 +135,19 @@ test "changes are added after the listed ones, and the uncapped call doesn't cut
 
   uncapped = reef.plan_uncapped(request)
   expect added(uncapped, :magnesium) == [(7, 75.0, 1400.0)] and uncapped.days_to_target() == 7
+}
+
+test "high alkalinity is brought down a cap at a time, or sooner by the uncapped call" {
+  tank = Tank { ..steady, tested: ions(420.0, 11.0, 1350.0), consumption: ions(4.0, 0.0, 1.0) }
+  salt_mix = ions(420.0, 7.0, 1350.0)
+  offer = Offer { salt_mix, least_liters: 10.0, most_liters: 100.0, interval_days: 3 }
+  plan = reef.plan(Request { tank, ceiling, offer })
+  expect added(plan, :alkalinity) == [(1, 50.0, 10.0), (4, 66.666667, 9.0), (7, 50.0, 8.5)]
+  expect plan.days_to_target() == 7
+
+  uncapped = reef.plan_uncapped(Request { tank, ceiling, offer })
+  expect added(uncapped, :alkalinity) == [(1, 100.0, 9.0), (4, 50.0, 8.5)]
+  expect uncapped.days_to_target() == 4
 }
 
 test "with no ceilings, water is changed down to the target" {
