@@ -1,8 +1,8 @@
 // The most of each additive that may be dosed in a day.
 
-import ./day { rounding }
 import ./levels { Ion, Levels }
 import ./problem { Problem }
+import ./rounding { is_within, rounding }
 import ./tank { Tank, is_positive }
 
 // No day needs a dose this large, so it stands for no limit.
@@ -89,9 +89,6 @@ pub spec fn keeps_up(max_dose: Levels, tank: Tank) -> Bool {
 pub spec fn are_doses(doses: Levels) -> Bool {
   every ion: Ion { 0.0 <= doses.get(ion) <= 3e6 }
 }
-
-// A dose of exactly the limit may be a few bits above max_dose, which was rounded too.
-pub fn is_within(dose: F64, max_dose: F64) -> Bool { dose - max_dose <= (max_dose + 1.0) * 2e-15 }
 
 pub spec fn Limits.are_valid(self) -> Bool {
   every ion: Ion { @is_valid(ion) }

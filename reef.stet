@@ -4,7 +4,7 @@ pub module
 
 must not panic
 
-part terms, proofs/adding, proofs/dosing_back, proofs/hours, proofs/refusals
+part terms/reef, proofs/adding, proofs/dosing_back, proofs/hours, proofs/refusals
 
 import ./day { is_no_cap, plan_day }
 import ./levels

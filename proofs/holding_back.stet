@@ -56,58 +56,6 @@ spec fn Inflow.cuts_short(self, level: F64, full_step: F64, step: F64, cap: F64)
     }
 }
 
-// The step gets to the target, or takes no dose, or uses up the cap.
-spec fn is_full_step(
-  step: F64,
-  start: F64,
-  level: F64,
-  target: F64,
-  consumption: F64,
-  cap: F64,
-) -> Bool {
-  step == target - level
-    or (target < level and step == -consumption)
-    or (target > level and (step >= cap or level - start + step >= cap - 1e-8))
-    or (target < level and (step <= -cap or level - start + step <= -cap + 1e-8))
-}
-
-proof fn shorter_step_keeps_within(
-  start: F64,
-  level: F64,
-  end: F64,
-  full_step: F64,
-  step: F64,
-  cap: F64,
-) {
-  require is_level(start), is_level(level), is_level(end), is_level(cap)
-  require (level - start).abs() <= cap + rounding, full_step.abs() <= cap
-  require (level - start + full_step).abs() <= cap + 2e-7
-  require is_between(step, 0.0, full_step), (end - level - step).abs() <= 1.1e-7
-
-  claim are_within(start, level, end, cap)
-}
-
-proof fn full_step_loses_no_time(
-  start: F64,
-  level: F64,
-  end: F64,
-  target: F64,
-  step: F64,
-  consumption: F64,
-  cap: F64,
-) {
-  require is_level(start), is_level(level), is_level(target), is_level(consumption), is_level(cap)
-  require is_full_step(step, start, level, target, consumption, cap),
-    step.abs() <= cap,
-    is_between(end, level, target)
-
-  claim if step != target - level and (end - level - step).abs() <= 1.1e-7 {
-    end == target
-      or (end > target and consumption + step == 0.0)
-      or uses_up(start, level, end, target, cap)
-  }
-}
-
 proof fn held_step_leaves_room(level: F64, end: F64, step: F64, next: Inflow, cap: F64) {
   require is_level(level), is_level(end), is_level(cap), next.is_valid(), step.abs() <= cap
   require (end - level - step).abs() <= 1.1e-7, next.has_room_after(level, step, cap)
@@ -209,21 +157,51 @@ proof fn swing_is_small(level: F64, step: F64, next: Inflow) {
   claim next.swing_after(level, step).abs() <= 3e6
 }
 
-proof fn dose_gives_the_step(level: F64, end: F64, step: F64, consumption: F64) {
-  require is_level(level),
-    is_level(end),
-    is_level(consumption),
-    (end - level - step).abs() <= 1.1e-7
-
-  claim (level + (consumption + step) - consumption - end).abs() <= 1e-6
-}
-
 proof fn only_consumption_is_over(limited: F64, step: F64, consumption: F64, max_dose: F64) {
   require limited.abs() <= 1e6, is_level(consumption), 0.0 <= max_dose <= 3e6
   require is_between(step, 0.0, limited)
   require if limited > 0.0 { consumption + limited <= max_dose + 1e-8 }
 
   claim if is_over(consumption + step, max_dose) { is_over(consumption, max_dose) }
+}
+
+// A day that was planned with no change in view is planned just the same once that change is
+// listed, if the change keeps to the cap as an added one does. So listing an added change holds
+// nothing back.
+pub proof fn listing_holds_nothing_back(
+  tank: Tank,
+  ceiling: Levels,
+  cap: Levels,
+  max_dose: Levels,
+  number: Int,
+  start: Levels,
+  change: WaterChange?,
+  next: WaterChange,
+) {
+  require tank.is_valid(),
+    are_levels(cap),
+    are_doses(max_dose),
+    keeps_up(max_dose, tank),
+    are_levels(start),
+    next.fits(tank.liters)
+  require every ion: Ion { tank.allows_ceiling(ceiling, ion) }
+  require if change is some(made) { made.fits(tank.liters) }
+
+  claim if plan_day(tank, ceiling, cap, number, start, change, max_dose: max_dose) returns alone
+      and every ion: Ion {
+        (next.level_after(alone.end, tank.liters, ion) - alone.before_dosing.get(ion)).abs()
+          <= cap.get(ion) + 7e-8
+      } {
+    identical(plan_day(tank, ceiling, cap, number, start, change, next, max_dose: max_dose), alone)
+  } by {
+    if change is some(made) {
+      if blend_within(cap, number, made, start, tank.liters) returns level {
+        moves_are_kept(tank, ceiling, cap, max_dose, start, level, next)
+      }
+    } else {
+      moves_are_kept(tank, ceiling, cap, max_dose, start, start, next)
+    }
+  }
 }
 
 proof fn moves_are_kept(

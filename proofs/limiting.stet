@@ -2,6 +2,40 @@
 
 part of day
 
+// Limits change nothing about a day that keeps to them anyway. This leaves out the day before a
+// listed change, where a tie with the dose that's held back may differ by rounding.
+pub proof fn unreached_limits_change_nothing(
+  tank: Tank,
+  ceiling: Levels,
+  cap: Levels,
+  limits: Limits,
+  number: Int,
+  start: Levels,
+  change: WaterChange?,
+  is_added: Bool,
+) {
+  require tank.is_valid(), are_levels(cap), limits.are_valid(), are_levels(start)
+  require every ion: Ion { tank.is_realistic(ion) and tank.allows_ceiling(ceiling, ion) }
+  require if change is some(made) { made.fits(tank.liters) }
+  require keeps_up(limits.as_doses(tank), tank)
+
+  spec max_dose = limits.max_dose(tank)
+  claim if plan_day(tank, ceiling, cap, number, start, change, none, is_added) returns free
+      and every ion: Ion {
+        if limits.get(ion) is some(limit) { free.milliliters.get(ion) <= limit }
+      } {
+    identical(plan_day(tank, ceiling, cap, number, start, change, none, is_added, max_dose), free)
+  } by {
+    if change is some(made) {
+      if blend_within(cap, number, made, start, tank.liters) returns level {
+        moves_are_not_cut(tank, ceiling, cap, limits, start, level)
+      }
+    } else {
+      moves_are_not_cut(tank, ceiling, cap, limits, start, start)
+    }
+  }
+}
+
 proof fn moves_are_not_cut(
   tank: Tank,
   ceiling: Levels,

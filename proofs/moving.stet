@@ -1,0 +1,70 @@
+// The lemmas that show that one day's move keeps to its cap, and goes as far as it may.
+
+part of day
+
+proof fn refusal_is_not_for_rounding(start: F64, level: F64, swing: F64, cap: F64) {
+  require is_level(start), is_level(level), is_level(cap), (level - start).abs() <= swing + 1e-8
+
+  claim if not is_in_reach(start, level, cap) { cap < 1e6 and swing > cap }
+}
+
+// The step gets to the target, or takes no dose, or uses up the cap.
+spec fn is_full_step(
+  step: F64,
+  start: F64,
+  level: F64,
+  target: F64,
+  consumption: F64,
+  cap: F64,
+) -> Bool {
+  step == target - level
+    or (target < level and step == -consumption)
+    or (target > level and (step >= cap or level - start + step >= cap - 1e-8))
+    or (target < level and (step <= -cap or level - start + step <= -cap + 1e-8))
+}
+
+proof fn shorter_step_keeps_within(
+  start: F64,
+  level: F64,
+  end: F64,
+  full_step: F64,
+  step: F64,
+  cap: F64,
+) {
+  require is_level(start), is_level(level), is_level(end), is_level(cap)
+  require (level - start).abs() <= cap + rounding, full_step.abs() <= cap
+  require (level - start + full_step).abs() <= cap + 2e-7
+  require is_between(step, 0.0, full_step), (end - level - step).abs() <= 1.1e-7
+
+  claim are_within(start, level, end, cap)
+}
+
+proof fn full_step_loses_no_time(
+  start: F64,
+  level: F64,
+  end: F64,
+  target: F64,
+  step: F64,
+  consumption: F64,
+  cap: F64,
+) {
+  require is_level(start), is_level(level), is_level(target), is_level(consumption), is_level(cap)
+  require is_full_step(step, start, level, target, consumption, cap),
+    step.abs() <= cap,
+    is_between(end, level, target)
+
+  claim if step != target - level and (end - level - step).abs() <= 1.1e-7 {
+    end == target
+      or (end > target and consumption + step == 0.0)
+      or uses_up(start, level, end, target, cap)
+  }
+}
+
+proof fn dose_gives_the_step(level: F64, end: F64, step: F64, consumption: F64) {
+  require is_level(level),
+    is_level(end),
+    is_level(consumption),
+    (end - level - step).abs() <= 1.1e-7
+
+  claim (level + (consumption + step) - consumption - end).abs() <= 1e-6
+}

@@ -1,0 +1,170 @@
+// The terms that the claims in day.stet are written in. Where one isn't exact, it allows a
+// millionth of a ppm or a dKH for rounding.
+
+part of day
+
+// The cap covers the day's highest and lowest levels, and not just its first and last.
+pub spec fn Day.keeps_within(self, cap: Levels) -> Bool {
+  every ion: Ion {
+    are_within(@start.get(ion), @before_dosing.get(ion), @end.get(ion), cap.get(ion))
+  }
+}
+
+spec fn are_within(a: F64, b: F64, c: F64, cap: F64) -> Bool {
+  (a - b).abs() <= cap + 1e-6 and (b - c).abs() <= cap + 1e-6 and (a - c).abs() <= cap + 1e-6
+}
+
+// The cap also covers the time from this day's dosing to just after the next morning's change.
+pub spec fn Day.leads_safely_into(self, next: Day, cap: Levels) -> Bool {
+  every ion: Ion {
+    are_within(@before_dosing.get(ion), @end.get(ion), next.before_dosing.get(ion), cap.get(ion))
+  }
+}
+
+// A level stops short of its target only if the cap is used up, or it's high and gets no dose, or
+// it's low and gets its limit, or the next morning's water change needs the rest of the cap.
+pub spec fn Day.loses_no_time(
+  self,
+  tank: Tank,
+  cap: Levels,
+  max_dose: Levels,
+  next_change: WaterChange?,
+) -> Bool {
+  every ion: Ion {
+    level = @before_dosing.get(ion)
+    end = @end.get(ion)
+    target = tank.target.get(ion)
+    end == target
+      or (end > target and @dose.get(ion) == 0.0)
+      or uses_up(@start.get(ion), level, end, target, cap.get(ion))
+      or is_limited(end, target, @dose.get(ion), max_dose.get(ion))
+      or (next_change is some(change)
+        and must_hold_back(
+          level,
+          end,
+          target,
+          change.salt_mix.get(ion),
+          change.liters / tank.liters,
+          cap.get(ion),
+        ))
+  }
+}
+
+// The day's move and the change come to a whole cap in the target's direction, and going on to the
+// target would pass it. That last part rules out holding back for a change of all the water.
+spec fn must_hold_back(
+  level: F64,
+  end: F64,
+  target: F64,
+  fresh: F64,
+  share: F64,
+  cap: F64,
+) -> Bool {
+  if end < target {
+    mix(end, fresh, share) - level >= cap - 1e-6 and mix(target, fresh, share) - level > cap + 1e-8
+  } else {
+    level - mix(end, fresh, share) >= cap - 1e-6 and level - mix(target, fresh, share) > cap + 1e-8
+  }
+}
+
+// Only a move toward the target counts, so a water change that goes the wrong way is no excuse.
+spec fn uses_up(start: F64, level: F64, end: F64, target: F64, cap: F64) -> Bool {
+  if end < target {
+    end - start >= cap - 1e-6 or end - level >= cap - 1e-6
+  } else {
+    start - end >= cap - 1e-6 or level - end >= cap - 1e-6
+  }
+}
+
+spec fn is_limited(end: F64, target: F64, dose: F64, max_dose: F64) -> Bool {
+  end < target and dose >= max_dose - 1e-8
+}
+
+// A limit may fall short of consumption by this much, and a dose that replaces that isn't cut.
+spec fn is_over(dose: F64, max_dose: F64) -> Bool { dose - max_dose > 1e-7 }
+
+// A level ends below its target only if it gets its limit.
+pub spec fn Day.leaves_nothing_low(self, target: Levels, max_dose: Levels) -> Bool {
+  every ion: Ion {
+    @end.get(ion) >= target.get(ion)
+      or is_limited(@end.get(ion), target.get(ion), @dose.get(ion), max_dose.get(ion))
+  }
+}
+
+pub spec fn is_no_cap(cap: Levels) -> Bool {
+  every ion: Ion { cap.get(ion) == 1e6 }
+}
+
+// These hold whatever the cap is.
+pub spec fn Day.follows_the_rules(self, tank: Tank) -> Bool {
+  @has_no_negative_dose()
+    and @blends_by_volume(tank)
+    and @adds_up(tank)
+    and tank.gets_from(@milliliters, @dose)
+    and @never_passes(tank.target)
+    and @holds_at_target(tank)
+}
+
+pub spec fn Day.doses_at_most(self, max_dose: Levels) -> Bool {
+  every ion: Ion {
+    @dose.get(ion) <= 2.5e6 and @dose.get(ion) - max_dose.get(ion) <= 1e-7
+  }
+}
+
+pub spec fn Day.has_no_negative_dose(self) -> Bool {
+  every ion: Ion { @dose.get(ion) >= 0.0 and @milliliters.get(ion) >= 0.0 }
+}
+
+pub spec fn Day.blends_by_volume(self, tank: Tank) -> Bool {
+  match @water_change {
+    some(change) => change.blends(@start, tank.liters, @before_dosing)
+      and change.blends_exactly(@start, @before_dosing)
+    none => identical(@before_dosing, @start)
+  }
+}
+
+// The milliliters give the dose, and the dose less the consumption gives the predicted level.
+pub spec fn Day.adds_up(self, tank: Tank) -> Bool {
+  every ion: Ion {
+    predicted = @before_dosing.get(ion) + @dose.get(ion) - tank.consumption.get(ion)
+    (predicted - @end.get(ion)).abs() <= 1e-6
+      and @milliliters.get(ion) == @dose.get(ion) * (tank.liters / tank.strength.get(ion))
+  }
+}
+
+pub spec fn Day.never_passes(self, target: Levels) -> Bool {
+  every ion: Ion {
+    is_between(@end.get(ion), @before_dosing.get(ion), target.get(ion))
+  }
+}
+
+pub spec fn Day.holds_at_target(self, tank: Tank) -> Bool {
+  every ion: Ion {
+    if @before_dosing.get(ion) == tank.target.get(ion) {
+      @dose.get(ion) == tank.consumption.get(ion)
+    }
+  }
+}
+
+// An added change raises no level above its ceiling, and doesn't raise one that's already above it.
+pub spec fn Day.adds_nothing_above(self, ceiling: Levels) -> Bool {
+  if @is_change_added {
+    every ion: Ion {
+      @before_dosing.get(ion) <= max(@start.get(ion), ceiling.get(ion)) + 1e-6
+    }
+  }
+}
+
+// The day has no water change that would move this ion off its target.
+pub spec fn Day.leaves_alone(self, target: Levels, ion: Ion) -> Bool {
+  if @water_change is some(change) { change.matches(target, ion) }
+}
+
+// The ion is at its target all day, and gets exactly what's consumed.
+pub spec fn Day.is_steady(self, tank: Tank, ion: Ion) -> Bool {
+  target = tank.target.get(ion)
+  @start.get(ion) == target
+    and @before_dosing.get(ion) == target
+    and @end.get(ion) == target
+    and @dose.get(ion) == tank.consumption.get(ion)
+}

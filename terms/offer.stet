@@ -1,0 +1,197 @@
+// The terms that the claims in offer.stet are written in.
+
+part of offer
+
+pub spec fn Offer.is_valid(self, tank_liters: F64) -> Bool {
+  0.0 < @least_liters <= @most_liters <= tank_liters
+    and @interval_days >= 1
+    and @first_day >= 1
+    and are_levels(@salt_mix)
+}
+
+// The number that this problem names is really out of range.
+pub spec fn Offer.has_mistake(self, tank_liters: F64, problem: Problem) -> Bool {
+  match problem {
+    :bad_offer_least => not @least_liters > 0.0
+    :bad_offer_most => not @least_liters <= @most_liters <= tank_liters
+    :bad_offer_interval => @interval_days < 1
+    :bad_offer_first_day => @first_day < 1
+    :bad_offer_salt_mix(ion) => not 0.0 <= @salt_mix.get(ion) <= 1e6
+    else => false
+  }
+}
+
+// A change is added only for a stuck level, and only if it's harmless. It's of the right size, and
+// it's left out only if there's no room for the least.
+internal spec fn Offer.calls_for(
+  self,
+  added: WaterChange?,
+  morning: Morning,
+  tank: Tank,
+  ceiling: Levels,
+  cap: Levels,
+) -> Bool {
+  (if added is some(change) {
+    change.day == morning.day
+      and @covers(change)
+      and @has_stuck_level(morning.levels, tank, ceiling, cap)
+      and morning.has_room_for(change, tank, ceiling, cap)
+      and morning.can_dose_back(change, tank)
+  }) and if 1e-12 <= tank.liters <= 1e12 { @is_best(added, morning, tank, ceiling, cap) }
+}
+
+spec fn Offer.is_best(
+  self,
+  added: WaterChange?,
+  morning: Morning,
+  tank: Tank,
+  ceiling: Levels,
+  cap: Levels,
+) -> Bool {
+  opaque
+
+  now = morning.levels
+  match added {
+    some(change) => {
+      share = change.liters / tank.liters
+      is_needed = any ion: Ion {
+        @is_stuck(ion, now, tank, ceiling, cap)
+          and @level_after(share, now, ion) >= ceiling.get(ion) - 1e-6
+      }
+
+      is_enough = every ion: Ion {
+        if @is_stuck(ion, now, tank, ceiling, cap) {
+          @level_after(share, now, ion) <= ceiling.get(ion) + 1e-8
+        }
+      }
+
+      (change.liters == @least_liters or is_needed)
+        and (change.liters == @most_liters
+          or is_enough
+          or @meets_a_limit(share, morning, ceiling, cap))
+    }
+    none => not @has_stuck_level(now, tank, ceiling, cap)
+      or @meets_a_limit(@least_liters / tank.liters, morning, ceiling, cap)
+  }
+}
+
+spec fn Offer.level_after(self, share: F64, now: Levels, ion: Ion) -> F64 {
+  mix(now.get(ion), @salt_mix.get(ion), share)
+}
+
+// This share of the offered water takes some ion as far as the cap, ceiling or floor lets it go.
+spec fn Offer.meets_a_limit(
+  self,
+  share: F64,
+  morning: Morning,
+  ceiling: Levels,
+  cap: Levels,
+) -> Bool {
+  any ion: Ion { @meets_limit_of(ion, share, morning, ceiling, cap) }
+}
+
+spec fn Offer.meets_limit_of(
+  self,
+  ion: Ion,
+  share: F64,
+  morning: Morning,
+  ceiling: Levels,
+  cap: Levels,
+) -> Bool {
+  is_at_limit(
+    share,
+    morning.levels.get(ion),
+    @salt_mix.get(ion),
+    morning.lowest(ion, cap),
+    morning.highest(ion, ceiling, cap),
+  )
+}
+
+// Each level's floor is as far under "back" as its limit can raise it in the interval's days.
+internal spec fn Offer.floors(self, now: Levels, tank: Tank, max_dose: Levels) -> Levels {
+  Levels {
+    calcium: @floor_of(:calcium, now, tank, max_dose),
+    alkalinity: @floor_of(:alkalinity, now, tank, max_dose),
+    magnesium: @floor_of(:magnesium, now, tank, max_dose),
+  }
+}
+
+spec fn Offer.floor_of(self, ion: Ion, now: Levels, tank: Tank, max_dose: Levels) -> F64 {
+  back = min(now.get(ion), tank.target.get(ion))
+  back - min(rise_of(max_dose.get(ion), tank.consumption.get(ion)) * F64(@interval_days), back)
+}
+
+// How far a day on the whole limit raises a level.
+internal spec fn rise_of(max_dose: F64, consumption: F64) -> F64 {
+  if max_dose - consumption <= (consumption + 1.0) * 2e-15 { 0.0 } else { max_dose - consumption }
+}
+
+spec fn Morning.lowest(self, ion: Ion, cap: Levels) -> F64 {
+  max(max(@levels.get(ion), @yesterday.get(ion)) - cap.get(ion), @floor.get(ion))
+}
+
+spec fn Morning.highest(self, ion: Ion, ceiling: Levels, cap: Levels) -> F64 {
+  level = @levels.get(ion)
+  min(min(level, @yesterday.get(ion)) + cap.get(ion), max(level, ceiling.get(ion)))
+}
+
+// A limit only counts if one of the two waters is beyond it, so a level can't be blamed for resting
+// at its ceiling.
+spec fn is_at_limit(share: F64, level: F64, fresh: F64, low: F64, high: F64) -> Bool {
+  (max(level, fresh) > high + 1e-8 and mix(level, fresh, share) >= high - 1e-6)
+    or (min(level, fresh) < low - 1e-8 and mix(level, fresh, share) <= low + 1e-6)
+}
+
+// The change is of the offered water, and of a size that was offered.
+internal spec fn Offer.covers(self, change: WaterChange) -> Bool {
+  identical(change.salt_mix, @salt_mix) and @least_liters <= change.liters <= @most_liters
+}
+
+spec fn Offer.has_stuck_level(self, now: Levels, tank: Tank, ceiling: Levels, cap: Levels) -> Bool {
+  any ion: Ion { @is_stuck(ion, now, tank, ceiling, cap) }
+}
+
+// A level that would end within a ten-millionth of its ceiling is taken to get there.
+spec fn Offer.is_stuck(
+  self,
+  ion: Ion,
+  now: Levels,
+  tank: Tank,
+  ceiling: Levels,
+  cap: Levels,
+) -> Bool {
+  now.get(ion) - ceiling.get(ion) - F64(@interval_days) * tank.consumption.get(ion) > 1e-7
+    and @salt_mix.get(ion) < ceiling.get(ion)
+    and tank.consumption.get(ion) < cap.get(ion)
+}
+
+internal spec fn Morning.has_room_for(
+  self,
+  change: WaterChange,
+  tank: Tank,
+  ceiling: Levels,
+  cap: Levels,
+) -> Bool {
+  every ion: Ion {
+    is_harmless(
+      change.level_after(@levels, tank.liters, ion),
+      @levels.get(ion),
+      @yesterday.get(ion),
+      ceiling.get(ion),
+      cap.get(ion),
+    )
+  }
+}
+
+internal spec fn Morning.can_dose_back(self, change: WaterChange, tank: Tank) -> Bool {
+  every ion: Ion {
+    change.level_after(@levels, tank.liters, ion) >= @floor.get(ion) - 7e-8
+  }
+}
+
+// A change to `after` keeps to the cap over 24 hours, and raises nothing to above its ceiling.
+spec fn is_harmless(after: F64, level: F64, yesterday: F64, ceiling: F64, cap: F64) -> Bool {
+  (after - level).abs() <= cap + 7e-8
+    and (after - yesterday).abs() <= cap + 7e-8
+    and after <= max(level, ceiling) + 7e-8
+}
