@@ -6,6 +6,7 @@ import ./levels { Ion, Levels, is_between }
 import ./limits { Limits, are_doses, doses_match_milliliters, keeps_up, no_limits, unlimited }
 import ./problem { Problem }
 import ./rounding { is_within, rounding }
+import ./setup { Setup }
 import ./tank { Milliliters, Tank, are_levels, is_level }
 import ./water { WaterChange, mix }
 
@@ -27,20 +28,19 @@ pub data Day {
 }
 
 // Plans a day so that it leaves room under the cap for next_change, which is the next morning's.
-// max_dose is how far the keeper's limits let each additive raise its level.
 pub fn plan_day(
-  tank: Tank,
-  ceiling: Levels,
-  cap: Levels,
+  setup: Setup,
   number: Int,
   start: Levels,
   water_change: WaterChange?,
   next_change: WaterChange? = none,
   is_change_added: Bool = false,
-  max_dose: Levels = no_limits,
 ) -> Day fails Problem {
-  proved require tank.is_valid() and are_levels(cap) and are_levels(start) and are_doses(max_dose)
-  proved require keeps_up(max_dose, tank), every ion: Ion { tank.allows_ceiling(ceiling, ion) }
+  spec tank = setup.tank
+  spec cap = setup.cap
+  spec max_dose = setup.max_dose
+
+  proved require setup.is_valid() and are_levels(start)
   proved require if water_change is some(change) { change.fits(tank.liters) }
   proved require if next_change is some(change) { change.fits(tank.liters) }
 
@@ -76,19 +76,18 @@ pub fn plan_day(
   }
 
   before_dosing = if water_change is some(change) {
-    blend_within(cap, number, change, start, tank.liters)
+    blend_within(setup.cap, number, change, start, setup.tank.liters)
   } else {
     start
   }
 
-  calcium = move_ion(:calcium, tank, ceiling, cap, max_dose, start, before_dosing, next_change)
-  alkalinity =
-    move_ion(:alkalinity, tank, ceiling, cap, max_dose, start, before_dosing, next_change)
-  magnesium = move_ion(:magnesium, tank, ceiling, cap, max_dose, start, before_dosing, next_change)
+  calcium = move_ion(setup, :calcium, start, before_dosing, next_change)
+  alkalinity = move_ion(setup, :alkalinity, start, before_dosing, next_change)
+  magnesium = move_ion(setup, :magnesium, start, before_dosing, next_change)
 
   dose = Levels { calcium: calcium.dose, alkalinity: alkalinity.dose, magnesium: magnesium.dose }
   end = Levels { calcium: calcium.end, alkalinity: alkalinity.end, magnesium: magnesium.end }
-  milliliters = tank.milliliters_for(dose)
+  milliliters = setup.tank.milliliters_for(dose)
   Day { number, start, water_change, is_change_added, before_dosing, dose, milliliters, end }
 }
 
@@ -143,6 +142,9 @@ fn blend_within(
 
 fn is_in_reach(start: F64, level: F64, cap: F64) -> Bool { (level - start).abs() <= cap + rounding }
 
+// One ion's part of a Setup.
+data IonSetup { target: F64, ceiling: F64, consumption: F64, cap: F64, max_dose: F64 }
+
 // One ion's part of a day.
 data Move { dose: F64, end: F64 }
 
@@ -150,72 +152,62 @@ data Move { dose: F64, end: F64 }
 data Inflow { level: F64, share: F64 }
 
 inline fn move_ion(
+  setup: Setup,
   ion: Ion,
-  tank: Tank,
-  ceiling: Levels,
-  cap: Levels,
-  max_dose: Levels,
   start: Levels,
   before_dosing: Levels,
   next_change: WaterChange?,
 ) -> Move {
   move_toward(
-    target: tank.target.get(ion),
-    ceiling: ceiling.get(ion),
+    setup_of(setup, ion),
     start: start.get(ion),
     level: before_dosing.get(ion),
-    consumption: tank.consumption.get(ion),
-    cap: cap.get(ion),
-    max_dose: max_dose.get(ion),
     next: next_change.map(change => Inflow {
       level: change.salt_mix.get(ion),
-      share: change.liters / tank.liters,
+      share: change.liters / setup.tank.liters,
     }),
   )
 }
 
+inline fn setup_of(setup: Setup, ion: Ion) -> IonSetup {
+  IonSetup {
+    target: setup.tank.target.get(ion),
+    ceiling: setup.ceiling.get(ion),
+    consumption: setup.tank.consumption.get(ion),
+    cap: setup.cap.get(ion),
+    max_dose: setup.max_dose.get(ion),
+  }
+}
+
 // Moves one ion from its level before dosing, as far toward its target as the day allows.
-fn move_toward(
-  target: F64,
-  ceiling: F64,
-  start: F64,
-  level: F64,
-  consumption: F64,
-  cap: F64,
-  max_dose: F64,
-  next: Inflow?,
-) -> Move {
-  proved require is_level(target),
-    is_level(start),
-    is_level(level),
-    is_level(consumption),
-    is_level(cap)
-  proved require (level - start).abs() <= cap + rounding
-  proved require target <= ceiling <= 1e6, 0.0 <= max_dose <= 3e6
+fn move_toward(setup: IonSetup, start: F64, level: F64, next: Inflow?) -> Move {
+  proved require setup.is_valid(), is_level(start), is_level(level)
+  proved require (level - start).abs() <= setup.cap + rounding
   proved require if next is some(inflow) { inflow.is_valid() }
 
   claim 0.0 <= result.dose <= 2.5e6
-  claim are_within(start, level, result.end, cap)
-  claim result.end == target
-    or (result.end > target and result.dose == 0.0)
-    or uses_up(start, level, result.end, target, cap)
-    or is_limited(result.end, target, result.dose, max_dose)
-    or (cap < 1e6
+  claim are_within(start, level, result.end, setup.cap)
+  claim result.end == setup.target
+    or (result.end > setup.target and result.dose == 0.0)
+    or uses_up(start, level, result.end, setup.target, setup.cap)
+    or is_limited(result.end, setup.target, result.dose, setup.max_dose)
+    or (setup.cap < 1e6
       and next is some(inflow)
-      and must_hold_back(level, result.end, target, inflow.level, inflow.share, cap))
+      and must_hold_back(level, result.end, setup.target, inflow.level, inflow.share, setup.cap))
   claim if next is some(inflow) {
-    leaves_room(level, result.end, mix(result.end, inflow.level, inflow.share), cap)
+    leaves_room(level, result.end, mix(result.end, inflow.level, inflow.share), setup.cap)
   }
 
-  claim if cap == 1e6 {
-    result.end >= target or is_limited(result.end, target, result.dose, max_dose)
+  claim if setup.cap == 1e6 {
+    result.end >= setup.target or is_limited(result.end, setup.target, result.dose, setup.max_dose)
   }
 
-  claim if is_over(result.dose, max_dose) { is_over(consumption, max_dose) }
-  claim is_between(result.end, level, target)
-  claim (level + result.dose - consumption - result.end).abs() <= 1e-6
-  claim if level == target { result.dose == consumption }
+  claim if is_over(result.dose, setup.max_dose) { is_over(setup.consumption, setup.max_dose) }
+  claim is_between(result.end, level, setup.target)
+  claim (level + result.dose - setup.consumption - result.end).abs() <= 1e-6
+  claim if level == setup.target { result.dose == setup.consumption }
 
+  IonSetup { target, ceiling, consumption, cap, max_dose } = setup
   full_step = step_toward(target, start, level, consumption, cap)
 
   // The limit comes first, so that a change that fits after the limited step holds nothing back.

@@ -11,6 +11,7 @@ import ./levels
 import ./limits { are_doses, check_keeps_up, doses_match_milliliters, falls_short, keeps_up }
 import ./offer { Morning }
 import ./problem
+import ./setup { Setup }
 import ./tank { are_levels, is_level, is_livable, max_level }
 import ./water
 
@@ -256,6 +257,7 @@ fn schedule(request: Request, cap: Levels) -> List<Day> fails Problem {
   changes = water.by_day(request.water_changes, request.tank.liters, request.max_days)
   if request.offer is some(offered) { offered.check(request.tank.liters) }
   check_keeps_up(max_dose, request.tank)
+  setup = Setup { tank: request.tank, ceiling, cap, max_dose }
   last_listed = request.water_changes.map(change => change.day).max() else 0
   min_days = max(request.min_days, last_listed)
 
@@ -294,15 +296,12 @@ fn schedule(request: Request, cap: Levels) -> List<Day> fails Problem {
     spec before = latest_change
     if added is not none { latest_change = done + 1 }
     today = plan_day(
-      request.tank,
-      ceiling,
-      cap,
+      setup,
       done + 1,
       now,
       added else changes.get(done + 1),
       changes.get(done + 2),
       is_change_added: added is not none,
-      max_dose: max_dose,
     )
     proof if done > 0 { day.room_is_enough(days[done - 1], today, request.tank, cap) }
     proof offer_is_still_followed(request, cap, days, today, added)

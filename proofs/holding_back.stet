@@ -2,8 +2,6 @@
 
 part of day
 
-spec fn Inflow.is_valid(self) -> Bool { is_level(@level) and 0.0 <= @share <= 1.0 }
-
 // How far a level is from where it began, after this step and then this inflow.
 spec fn Inflow.swing_after(self, level: F64, step: F64) -> F64 {
   (@level - level) * @share + step * (1.0 - @share)
@@ -169,103 +167,66 @@ proof fn only_consumption_is_over(limited: F64, step: F64, consumption: F64, max
 // listed, if the change keeps to the cap as an added one does. So listing an added change holds
 // nothing back.
 pub proof fn listing_holds_nothing_back(
-  tank: Tank,
-  ceiling: Levels,
-  cap: Levels,
-  max_dose: Levels,
+  setup: Setup,
   number: Int,
   start: Levels,
   change: WaterChange?,
   next: WaterChange,
 ) {
-  require tank.is_valid(),
-    are_levels(cap),
-    are_doses(max_dose),
-    keeps_up(max_dose, tank),
-    are_levels(start),
-    next.fits(tank.liters)
-  require every ion: Ion { tank.allows_ceiling(ceiling, ion) }
-  require if change is some(made) { made.fits(tank.liters) }
+  spec liters = setup.tank.liters
 
-  claim if plan_day(tank, ceiling, cap, number, start, change, max_dose: max_dose) returns alone
-      and every ion: Ion {
-        (next.level_after(alone.end, tank.liters, ion) - alone.before_dosing.get(ion)).abs()
-          <= cap.get(ion) + 7e-8
-      } {
-    identical(plan_day(tank, ceiling, cap, number, start, change, next, max_dose: max_dose), alone)
+  require setup.is_valid(), are_levels(start), next.fits(liters)
+  require if change is some(made) { made.fits(liters) }
+
+  claim if plan_day(setup, number, start, change) returns alone and every ion: Ion {
+    (next.level_after(alone.end, liters, ion) - alone.before_dosing.get(ion)).abs()
+      <= setup.cap.get(ion) + 7e-8
+  } {
+    identical(plan_day(setup, number, start, change, next), alone)
   } by {
     if change is some(made) {
-      if blend_within(cap, number, made, start, tank.liters) returns level {
-        moves_are_kept(tank, ceiling, cap, max_dose, start, level, next)
+      if blend_within(setup.cap, number, made, start, liters) returns level {
+        moves_are_kept(setup, start, level, next)
       }
     } else {
-      moves_are_kept(tank, ceiling, cap, max_dose, start, start, next)
+      moves_are_kept(setup, start, start, next)
     }
   }
 }
 
-proof fn moves_are_kept(
-  tank: Tank,
-  ceiling: Levels,
-  cap: Levels,
-  max_dose: Levels,
-  start: Levels,
-  level: Levels,
-  next: WaterChange,
-) {
-  require tank.is_valid(),
-    are_levels(cap),
-    are_doses(max_dose),
-    are_levels(start),
-    are_levels(level),
-    next.fits(tank.liters)
+proof fn moves_are_kept(setup: Setup, start: Levels, level: Levels, next: WaterChange) {
+  require setup.is_valid(), are_levels(start), are_levels(level), next.fits(setup.tank.liters)
   require every ion: Ion {
-    tank.allows_ceiling(ceiling, ion) and is_in_reach(start.get(ion), level.get(ion), cap.get(ion))
+    is_in_reach(start.get(ion), level.get(ion), setup.cap.get(ion))
   }
 
+  spec share = next.liters / setup.tank.liters
   claim every ion: Ion {
-    alone = move_ion(ion, tank, ceiling, cap, max_dose, start, level, none)
-    after = mix(alone.end, next.salt_mix.get(ion), next.liters / tank.liters)
-    if (after - level.get(ion)).abs() <= cap.get(ion) + 7e-8 {
-      identical(move_ion(ion, tank, ceiling, cap, max_dose, start, level, next), alone)
+    alone = move_ion(setup, ion, start, level, none)
+    after = mix(alone.end, next.salt_mix.get(ion), share)
+    if (after - level.get(ion)).abs() <= setup.cap.get(ion) + 7e-8 {
+      identical(move_ion(setup, ion, start, level, next), alone)
     }
   } by {
-    move_is_kept(
-      tank.target.get(ion),
-      ceiling.get(ion),
-      start.get(ion),
-      level.get(ion),
-      tank.consumption.get(ion),
-      cap.get(ion),
-      max_dose.get(ion),
-      Inflow { level: next.salt_mix.get(ion), share: next.liters / tank.liters },
-    )
+    move_is_kept(setup_of(setup, ion), start.get(ion), level.get(ion), Inflow {
+      level: next.salt_mix.get(ion),
+      share,
+    })
   }
 
-  prove 0.0 <= next.liters / tank.liters <= 1.0
+  prove 0.0 <= share <= 1.0
 }
 
-proof fn move_is_kept(
-  target: F64,
-  ceiling: F64,
-  start: F64,
-  level: F64,
-  consumption: F64,
-  cap: F64,
-  max_dose: F64,
-  next: Inflow,
-) {
-  require is_level(target), is_level(start), is_level(level), is_level(consumption), is_level(cap)
-  require is_in_reach(start, level, cap),
-    target <= ceiling <= 1e6,
-    0.0 <= max_dose <= 3e6,
-    next.is_valid()
+proof fn move_is_kept(setup: IonSetup, start: F64, level: F64, next: Inflow) {
+  require setup.is_valid(), is_level(start), is_level(level), next.is_valid()
+  require is_in_reach(start, level, setup.cap)
 
-  spec alone = move_toward(target, ceiling, start, level, consumption, cap, max_dose, none)
-  claim if (mix(alone.end, next.level, next.share) - level).abs() <= cap + 7e-8 {
-    identical(move_toward(target, ceiling, start, level, consumption, cap, max_dose, next), alone)
+  spec alone = move_toward(setup, start, level, none)
+  claim if (mix(alone.end, next.level, next.share) - level).abs() <= setup.cap + 7e-8 {
+    identical(move_toward(setup, start, level, next), alone)
   }
 
+  IonSetup { target, ceiling, consumption, cap, max_dose } = setup
   step = limit_step(step_toward(target, start, level, consumption, cap), consumption, max_dose)
   end = end_of_step(step, level, target, ceiling)
   fitting_step_is_not_cut(level, end, step, hold_back(step, level, next, cap), next, cap)

@@ -5,92 +5,67 @@ part of day
 // Limits change nothing about a day that keeps to them anyway. This leaves out the day before a
 // listed change, where a tie with the dose that's held back may differ by rounding.
 pub proof fn unreached_limits_change_nothing(
-  tank: Tank,
-  ceiling: Levels,
-  cap: Levels,
+  setup: Setup,
   limits: Limits,
   number: Int,
   start: Levels,
   change: WaterChange?,
   is_added: Bool,
 ) {
-  require tank.is_valid(), are_levels(cap), limits.are_valid(), are_levels(start)
-  require every ion: Ion { tank.is_realistic(ion) and tank.allows_ceiling(ceiling, ion) }
-  require if change is some(made) { made.fits(tank.liters) }
-  require keeps_up(limits.as_doses(tank), tank)
+  require setup.is_valid(), limits.are_valid(), are_levels(start)
+  require identical(setup.max_dose, limits.as_doses(setup.tank))
+  require every ion: Ion { setup.tank.is_realistic(ion) }
+  require if change is some(made) { made.fits(setup.tank.liters) }
 
-  spec max_dose = limits.max_dose(tank)
-  claim if plan_day(tank, ceiling, cap, number, start, change, none, is_added) returns free
+  claim if plan_day(without_limits(setup), number, start, change, none, is_added) returns free
       and every ion: Ion {
         if limits.get(ion) is some(limit) { free.milliliters.get(ion) <= limit }
       } {
-    identical(plan_day(tank, ceiling, cap, number, start, change, none, is_added, max_dose), free)
+    identical(plan_day(setup, number, start, change, none, is_added), free)
   } by {
     if change is some(made) {
-      if blend_within(cap, number, made, start, tank.liters) returns level {
-        moves_are_not_cut(tank, ceiling, cap, limits, start, level)
+      if blend_within(setup.cap, number, made, start, setup.tank.liters) returns level {
+        moves_are_not_cut(setup, limits, start, level)
       }
     } else {
-      moves_are_not_cut(tank, ceiling, cap, limits, start, start)
+      moves_are_not_cut(setup, limits, start, start)
     }
   }
 }
 
-proof fn moves_are_not_cut(
-  tank: Tank,
-  ceiling: Levels,
-  cap: Levels,
-  limits: Limits,
-  start: Levels,
-  level: Levels,
-) {
-  require tank.is_valid(), are_levels(cap), limits.are_valid(), are_levels(start), are_levels(level)
+spec fn without_limits(setup: Setup) -> Setup { Setup { ..setup, max_dose: no_limits } }
+
+proof fn moves_are_not_cut(setup: Setup, limits: Limits, start: Levels, level: Levels) {
+  spec tank = setup.tank
+
+  require setup.is_valid(), limits.are_valid(), are_levels(start), are_levels(level)
+  require identical(setup.max_dose, limits.as_doses(tank))
   require every ion: Ion {
-    tank.is_realistic(ion)
-      and tank.allows_ceiling(ceiling, ion)
-      and is_in_reach(start.get(ion), level.get(ion), cap.get(ion))
+    tank.is_realistic(ion) and is_in_reach(start.get(ion), level.get(ion), setup.cap.get(ion))
   }
 
-  spec max_dose = limits.max_dose(tank)
   claim every ion: Ion {
-    free = move_ion(ion, tank, ceiling, cap, no_limits, start, level, none)
+    free = move_ion(without_limits(setup), ion, start, level, none)
     poured = free.dose * (tank.liters / tank.strength.get(ion))
     if (if limits.get(ion) is some(limit) { poured <= limit }) {
-      identical(move_ion(ion, tank, ceiling, cap, max_dose, start, level, none), free)
+      identical(move_ion(setup, ion, start, level, none), free)
     }
   } by {
     doses_match_milliliters(
       limits,
       tank,
       ion,
-      move_ion(ion, tank, ceiling, cap, no_limits, start, level, none).dose,
+      move_ion(without_limits(setup), ion, start, level, none).dose,
     )
-    move_is_not_cut(
-      tank.target.get(ion),
-      ceiling.get(ion),
-      start.get(ion),
-      level.get(ion),
-      tank.consumption.get(ion),
-      cap.get(ion),
-      max_dose.get(ion),
-    )
+    move_is_not_cut(setup_of(setup, ion), start.get(ion), level.get(ion))
   }
 }
 
-proof fn move_is_not_cut(
-  target: F64,
-  ceiling: F64,
-  start: F64,
-  level: F64,
-  consumption: F64,
-  cap: F64,
-  max_dose: F64,
-) {
-  require is_level(target), is_level(start), is_level(level), is_level(consumption), is_level(cap)
-  require is_in_reach(start, level, cap), target <= ceiling <= 1e6, 0.0 <= max_dose <= 3e6
+proof fn move_is_not_cut(setup: IonSetup, start: F64, level: F64) {
+  require setup.is_valid(), is_level(start), is_level(level), is_in_reach(start, level, setup.cap)
 
-  spec free = move_toward(target, ceiling, start, level, consumption, cap, unlimited, none)
-  claim if max_dose == unlimited or is_within(free.dose, max_dose) {
-    identical(move_toward(target, ceiling, start, level, consumption, cap, max_dose, none), free)
+  spec free = move_toward(IonSetup { ..setup, max_dose: unlimited }, start, level, none)
+  claim if setup.max_dose == unlimited or is_within(free.dose, setup.max_dose) {
+    identical(move_toward(setup, start, level, none), free)
   }
 }

@@ -3,6 +3,16 @@
 
 part of day
 
+spec fn IonSetup.is_valid(self) -> Bool {
+  is_level(@target)
+    and @target <= @ceiling <= 1e6
+    and is_level(@consumption)
+    and is_level(@cap)
+    and 0.0 <= @max_dose <= 3e6
+}
+
+spec fn Inflow.is_valid(self) -> Bool { is_level(@level) and 0.0 <= @share <= 1.0 }
+
 // The cap covers the day's highest and lowest levels, and not just its first and last.
 pub spec fn Day.keeps_within(self, cap: Levels) -> Bool {
   every ion: Ion {

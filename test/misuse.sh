@@ -67,7 +67,9 @@ is_refused unmet-trait
 # Nor can it reach the helpers that take any cap.
 write_program plan '_ = reef.schedule(request, one * 100)'
 is_refused not-public
-write_program plan '_ = day.plan_day(tank, tank.target, one * 100, 1, one, none)' 'import aquarium/reef/day'
+write_program plan \
+  '_ = day.plan_day(Setup { tank, ceiling: tank.target, cap: one * 100, max_dose: one }, 1, one, none)' \
+  "$(printf 'import aquarium/reef/%s\n' day 'setup { Setup }')"
 is_refused not-listed
 
 # A function that lists what it uses has to name the uncapped call, and needn't name the capped one.
