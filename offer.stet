@@ -6,6 +6,7 @@ import ./levels { Ion, Levels, is_between }
 import ./limits { are_doses }
 import ./problem { Problem }
 import ./rounding { is_within, rounding, slack }
+import ./setup { Setup }
 import ./tank { Tank, are_levels, is_level }
 import ./water { WaterChange, mix }
 
@@ -46,19 +47,19 @@ internal data Morning {
 
 // Returns the lowest that a change may leave these levels, if max_dose is to bring them back within
 // the interval. A change keeps to the cap, so the cap never holds that up.
-internal fn Offer.floor_for(self, now: Levels, tank: Tank, max_dose: Levels) -> Levels {
-  proved require tank.is_valid(), @is_valid(tank.liters), are_levels(now), are_doses(max_dose)
+internal fn Offer.floor_for(self, now: Levels, setup: Setup) -> Levels {
+  proved require setup.is_valid(), @is_valid(setup.tank.liters), are_levels(now)
 
-  claim identical(result, @floors(now, tank, max_dose)) and are_doses(result)
+  claim identical(result, @floors(now, setup)) and are_doses(result)
 
-  used = tank.consumption
+  used = setup.tank.consumption
   rise = Levels {
-    calcium: daily_rise(max_dose.calcium, used.calcium),
-    alkalinity: daily_rise(max_dose.alkalinity, used.alkalinity),
-    magnesium: daily_rise(max_dose.magnesium, used.magnesium),
+    calcium: daily_rise(setup.max_dose.calcium, used.calcium),
+    alkalinity: daily_rise(setup.max_dose.alkalinity, used.alkalinity),
+    magnesium: daily_rise(setup.max_dose.magnesium, used.magnesium),
   }
 
-  back = now.at_most(tank.target)
+  back = now.at_most(setup.tank.target)
   back - (rise * F64(@interval_days)).at_most(back)
 }
 
@@ -68,29 +69,22 @@ fn daily_rise(max_dose: F64, consumption: F64) -> F64 {
 }
 
 // Returns the change to add on this morning, if a level is stuck and there's room for the least.
-internal fn Offer.change_for(
-  self,
-  morning: Morning,
-  tank: Tank,
-  ceiling: Levels,
-  cap: Levels,
-) -> WaterChange? {
-  proved require tank.is_valid(), @is_valid(tank.liters), are_levels(ceiling), are_levels(cap)
-  proved require are_levels(morning.levels), are_levels(morning.yesterday), are_doses(morning.floor)
+internal fn Offer.change_for(self, morning: Morning, setup: Setup) -> WaterChange? {
+  proved require setup.is_valid(), @is_valid(setup.tank.liters), morning.is_valid()
 
-  claim @calls_for(result, morning, tank, ceiling, cap)
+  claim @calls_for(result, morning, setup)
 
   // The floors are left out at first, so that a limit that's only just enough changes nothing.
-  uncut = @change_within(morning.without_floors(), tank, ceiling, cap)
-  proof floors_only_cut(self, uncut, morning, tank, ceiling, cap)
+  uncut = @change_within(morning.without_floors(), setup)
+  proof floors_only_cut(self, uncut, morning, setup)
   change = try uncut
-  blended = change.blend(morning.levels, tank.liters)
+  blended = change.blend(morning.levels, setup.tank.liters)
   if Ion.all.all(ion => blended.get(ion) >= morning.floor.get(ion) - slack) {
-    proof blend_is_above_floors(morning, change, blended, tank)
+    proof blend_is_above_floors(morning, change, blended, setup.tank)
     return change
   }
 
-  @change_within(morning, tank, ceiling, cap)
+  @change_within(morning, setup)
 }
 
 fn Morning.without_floors(self) -> Morning {
@@ -98,28 +92,21 @@ fn Morning.without_floors(self) -> Morning {
 }
 
 // Sizes a change to what's needed, and cuts it to the cap, the ceilings and this morning's floors.
-fn Offer.change_within(
-  self,
-  morning: Morning,
-  tank: Tank,
-  ceiling: Levels,
-  cap: Levels,
-) -> WaterChange? {
-  proved require tank.is_valid(), @is_valid(tank.liters), are_levels(ceiling), are_levels(cap)
-  proved require are_levels(morning.levels), are_levels(morning.yesterday), are_doses(morning.floor)
+fn Offer.change_within(self, morning: Morning, setup: Setup) -> WaterChange? {
+  proved require setup.is_valid(), @is_valid(setup.tank.liters), morning.is_valid()
 
-  claim @calls_for(result, morning, tank, ceiling, cap)
+  claim @calls_for(result, morning, setup)
 
   (now, yesterday) = (morning.levels, morning.yesterday)
   needs = Levels {
-    calcium: @share_needed(:calcium, now, tank, ceiling, cap),
-    alkalinity: @share_needed(:alkalinity, now, tank, ceiling, cap),
-    magnesium: @share_needed(:magnesium, now, tank, ceiling, cap),
+    calcium: @share_needed(:calcium, now, setup),
+    alkalinity: @share_needed(:alkalinity, now, setup),
+    magnesium: @share_needed(:magnesium, now, setup),
   }
 
   // The change has to leave each level from `low` to `high`.
-  low = (now.at_least(yesterday) - cap).at_least(morning.floor)
-  high = (now.at_most(yesterday) + cap).at_most(now.at_least(ceiling))
+  low = (now.at_least(yesterday) - setup.cap).at_least(morning.floor)
+  high = (now.at_most(yesterday) + setup.cap).at_most(now.at_least(setup.ceiling))
   allows = Levels {
     calcium: share_allowed(now.calcium, @salt_mix.calcium, low.calcium, high.calcium),
     alkalinity: share_allowed(
@@ -130,54 +117,45 @@ fn Offer.change_within(
 
   needed = max(needs.calcium, max(needs.alkalinity, needs.magnesium))
   share = min(needed, min(allows.calcium, min(allows.alkalinity, allows.magnesium)))
-  prove @has_shares(needs, allows, morning, tank, ceiling, cap) and is_cut(share, needs, allows)
-  proof if share == 0.0 {
-    no_share_is_best(self, morning, tank, ceiling, cap, needs, allows)
-  }
+  prove @has_shares(needs, allows, morning, setup) and is_cut(share, needs, allows)
+  proof if share == 0.0 { no_share_is_best(self, morning, setup, needs, allows) }
 
   if share == 0.0 { return none }
 
   // If there's room for less than the least, the least won't fit, unless only rounding is missing.
-  liters = (share * tank.liters).clamp(@least_liters, @most_liters)
+  liters = (share * setup.tank.liters).clamp(@least_liters, @most_liters)
   change = WaterChange { day: morning.day, liters, salt_mix: @salt_mix }
-  blended = change.blend(now, tank.liters)
-  proof if 1e-12 <= tank.liters <= 1e12 {
-    liters_are_the_share(self, share, tank.liters)
-    size_is_best(self, morning, tank, ceiling, cap, needs, allows, share, change)
-    misfit_is_best(self, morning, tank, ceiling, cap, needs, allows, share, change, blended)
+  blended = change.blend(now, setup.tank.liters)
+  proof if 1e-12 <= setup.tank.liters <= 1e12 {
+    liters_are_the_share(self, share, setup.tank.liters)
+    size_is_best(self, morning, setup, needs, allows, share, change)
+    misfit_is_best(self, morning, setup, needs, allows, share, change, blended)
   }
 
   if not blended.is_in_range(low - slack, high + slack) { return none }
-  proof blend_is_harmless(morning, change, blended, tank, ceiling, cap)
+  proof blend_is_harmless(morning, change, blended, setup)
   change
 }
 
 // Returns the share of the tank's water that would bring a stuck level to its ceiling, or 0 if the
 // level isn't stuck.
-fn Offer.share_needed(
-  self,
-  ion: Ion,
-  now: Levels,
-  tank: Tank,
-  ceiling: Levels,
-  cap: Levels,
-) -> F64 {
-  proved require tank.is_valid(), @is_valid(tank.liters), are_levels(now), are_levels(ceiling)
+fn Offer.share_needed(self, ion: Ion, now: Levels, setup: Setup) -> F64 {
+  proved require setup.is_valid(), @is_valid(setup.tank.liters), are_levels(now)
 
   claim 0.0 <= result <= 1.0
-  claim (result > 0.0) == @is_stuck(ion, now, tank, ceiling, cap)
+  claim (result > 0.0) == @is_stuck(ion, now, setup)
   claim if result > 0.0 {
     @salt_mix.get(ion) < now.get(ion)
-      and lands_on(result, now.get(ion), @salt_mix.get(ion), ceiling.get(ion))
+      and lands_on(result, now.get(ion), @salt_mix.get(ion), setup.ceiling.get(ion))
   }
 
-  excess = now.get(ion) - ceiling.get(ion)
-  consumption = tank.consumption.get(ion)
+  excess = now.get(ion) - setup.ceiling.get(ion)
+  consumption = setup.tank.consumption.get(ion)
   is_stuck = excess - F64(@interval_days) * consumption > rounding
-    and @salt_mix.get(ion) < ceiling.get(ion)
-    and consumption < cap.get(ion)
+    and @salt_mix.get(ion) < setup.ceiling.get(ion)
+    and consumption < setup.cap.get(ion)
   proof if is_stuck {
-    dividing_lands(now.get(ion), @salt_mix.get(ion), ceiling.get(ion))
+    dividing_lands(now.get(ion), @salt_mix.get(ion), setup.ceiling.get(ion))
   }
 
   if is_stuck { excess / (now.get(ion) - @salt_mix.get(ion)) } else { 0.0 }

@@ -291,7 +291,7 @@ fn schedule(request: Request, cap: Levels) -> List<Day> fails Problem {
       gentle_change_fits(request, cap, now, changes.get(done + 1))
     }
 
-    added = request.change_to_add(days, latest_change, cap, max_dose)
+    added = request.change_to_add(days, latest_change, setup)
     proof if added is some(change) { added_change_fits(request, cap, days, change) }
     spec before = latest_change
     if added is not none { latest_change = done + 1 }
@@ -306,9 +306,7 @@ fn schedule(request: Request, cap: Levels) -> List<Day> fails Problem {
     proof if done > 0 { day.room_is_enough(days[done - 1], today, request.tank, cap) }
     proof offer_is_still_followed(request, cap, days, today, added)
     proof latest_change_is_kept(request, days, today, before, latest_change)
-    proof if added is not none {
-      added_change_raises_nothing(today, request.tank, ceiling, cap)
-    }
+    proof if added is not none { added_change_raises_nothing(today, setup) }
 
     proof still_holds_steady(request, days, today)
     now = today.end
@@ -324,19 +322,15 @@ inline fn Request.change_to_add(
   self,
   days: [Day],
   latest_change: Int,
-  cap: Levels,
-  max_dose: Levels,
+  setup: Setup,
 ) -> WaterChange? {
-  proved require @is_valid(),
-    are_levels(cap),
-    identical(max_dose, @limits.as_doses(@tank)),
-    latest_change >= 0,
-    @has_latest_change(days, latest_change)
+  proved require @is_valid(), setup.is_valid(), identical(setup, @setup_under(setup.cap))
+  proved require latest_change >= 0, @has_latest_change(days, latest_change)
   proved require if days.last() is some(last) {
     are_levels(last.before_dosing) and are_levels(last.end)
   }
 
-  claim @should_add(days, result, cap)
+  claim @should_add(days, result, setup.cap)
 
   offered = try @offer
   today = days.size + 1
@@ -348,9 +342,9 @@ inline fn Request.change_to_add(
     (@tank.tested, @tank.tested)
   }
 
-  floor = offered.floor_for(now, @tank, max_dose)
+  floor = offered.floor_for(now, setup)
   morning = Morning { day: today, levels: now, yesterday, floor }
-  offered.change_for(morning, @tank, @ceiling_or_target(), cap)
+  offered.change_for(morning, setup)
 }
 
 // An ion that has got to its target stays there, on exactly what's consumed, for as long as no

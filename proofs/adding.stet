@@ -52,87 +52,77 @@ proof fn offer_is_still_followed(
 
 // What the rest of a schedule needs to know about a change that's about to be added.
 proof fn added_change_fits(request: Request, cap: Levels, days: [Day], change: WaterChange) {
-  require fits_in_a_list(days)
-  require request.is_valid(), are_levels(cap), request.should_add(days, some(change), cap)
-  require are_levels(levels_after(request.tank.tested, days, days.size))
+  spec setup = request.setup_under(cap)
+  spec now = levels_after(setup.tank.tested, days, days.size)
 
-  spec tank = request.tank
-  spec now = levels_after(tank.tested, days, days.size)
-  claim change.fits(tank.liters)
+  require fits_in_a_list(days)
+  require request.is_valid(), setup.is_valid(), request.should_add(days, some(change), cap)
+  require are_levels(now)
+
+  claim change.fits(setup.tank.liters)
     and every listed in request.water_changes { listed.day <= days.size }
   claim request.offer is some(offered) and identical(change.salt_mix, offered.salt_mix)
-  claim not have_arrived(now, tank.target, request.highest())
-  claim stays_near(change, now, tank, cap)
-  claim stays_under(change, now, tank, request.highest())
-  claim if days.size > 0 { days[days.size - 1].leaves_room_for(some(change), tank, cap) }
+  claim not have_arrived(now, setup.tank.target, setup.ceiling)
+  claim stays_near(change, now, setup)
+  claim stays_under(change, now, setup)
+  claim if days.size > 0 {
+    days[days.size - 1].leaves_room_for(some(change), setup.tank, cap)
+  }
 
   if request.offer is some(offered) {
-    morning = request.morning_after(days, offered)
-    offer.stuck_level_is_high(offered, now, tank, request.highest(), cap)
-    room_is_kept(morning, change, tank, request.highest(), cap)
-    if days.size > 0 {
-      room_was_left(days[days.size - 1], morning, change, tank, request.highest(), cap)
-    }
+    morning = request.morning_after(days, offered, cap)
+    offer.stuck_level_is_high(offered, now, setup)
+    room_is_kept(morning, change, setup)
+    if days.size > 0 { room_was_left(days[days.size - 1], morning, change, setup) }
   }
 }
 
-proof fn room_is_kept(
-  morning: Morning,
-  change: WaterChange,
-  tank: Tank,
-  ceiling: Levels,
-  cap: Levels,
-) {
-  require morning.has_room_for(change, tank, ceiling, cap)
+proof fn room_is_kept(morning: Morning, change: WaterChange, setup: Setup) {
+  require morning.has_room_for(change, setup)
 
-  claim stays_near(change, morning.levels, tank, cap)
-  claim stays_under(change, morning.levels, tank, ceiling)
+  claim stays_near(change, morning.levels, setup)
+  claim stays_under(change, morning.levels, setup)
 }
 
-proof fn room_was_left(
-  last: Day,
-  morning: Morning,
-  change: WaterChange,
-  tank: Tank,
-  ceiling: Levels,
-  cap: Levels,
-) {
-  require morning.has_room_for(change, tank, ceiling, cap), are_levels(cap)
+proof fn room_was_left(last: Day, morning: Morning, change: WaterChange, setup: Setup) {
+  require morning.has_room_for(change, setup), are_levels(setup.cap)
   require identical(morning.levels, last.end), identical(morning.yesterday, last.before_dosing)
 
-  claim last.leaves_room_for(some(change), tank, cap)
+  claim last.leaves_room_for(some(change), setup.tank, setup.cap)
 
-  prove every ion: Ion { cap.get(ion) + 7e-8 <= cap.get(ion) + 8e-7 }
+  prove every ion: Ion { setup.cap.get(ion) + 7e-8 <= setup.cap.get(ion) + 8e-7 }
 }
 
-spec fn stays_near(change: WaterChange, now: Levels, tank: Tank, cap: Levels) -> Bool {
+spec fn stays_near(change: WaterChange, now: Levels, setup: Setup) -> Bool {
   every ion: Ion {
-    (change.level_after(now, tank.liters, ion) - now.get(ion)).abs() <= cap.get(ion) + 7e-8
+    (change.level_after(now, setup.tank.liters, ion) - now.get(ion)).abs()
+      <= setup.cap.get(ion) + 7e-8
   }
 }
 
-spec fn stays_under(change: WaterChange, now: Levels, tank: Tank, ceiling: Levels) -> Bool {
+spec fn stays_under(change: WaterChange, now: Levels, setup: Setup) -> Bool {
   every ion: Ion {
-    change.level_after(now, tank.liters, ion) <= max(now.get(ion), ceiling.get(ion)) + 7e-8
+    change.level_after(now, setup.tank.liters, ion)
+      <= max(now.get(ion), setup.ceiling.get(ion)) + 7e-8
   }
 }
 
-proof fn added_change_raises_nothing(today: Day, tank: Tank, ceiling: Levels, cap: Levels) {
-  require are_levels(today.start), are_levels(today.before_dosing), are_levels(ceiling)
-  require today.has_room_for_its_change(tank, cap)
-  require today.water_change is some(change) and stays_under(change, today.start, tank, ceiling)
+proof fn added_change_raises_nothing(today: Day, setup: Setup) {
+  require are_levels(today.start), are_levels(today.before_dosing), are_levels(setup.ceiling)
+  require today.has_room_for_its_change(setup.tank, setup.cap)
+  require today.water_change is some(change) and stays_under(change, today.start, setup)
 
-  claim today.adds_nothing_above(ceiling)
+  claim today.adds_nothing_above(setup.ceiling)
 
   if today.water_change is some(change) {
     prove every ion: Ion {
-      today.before_dosing.get(ion) <= max(today.start.get(ion), ceiling.get(ion)) + 1e-6
+      today.before_dosing.get(ion) <= max(today.start.get(ion), setup.ceiling.get(ion)) + 1e-6
     } by {
       blend_stays_under(
         today.before_dosing.get(ion),
-        change.level_after(today.start, tank.liters, ion),
+        change.level_after(today.start, setup.tank.liters, ion),
         today.start.get(ion),
-        ceiling.get(ion),
+        setup.ceiling.get(ion),
       )
     }
   }

@@ -81,7 +81,7 @@ proof fn added_change_was_called_for(
   claim request.is_free_after(days[..at], offered.interval_days)
   claim days[at].water_change is some(change)
     and offered.covers(change)
-    and request.morning_after(days[..at], offered).can_dose_back(change, request.tank)
+    and request.morning_after(days[..at], offered, cap).can_dose_back(change, request.tank)
 }
 
 spec fn Request.rise_of(self, ion: Ion) -> F64 {

@@ -4,53 +4,37 @@ part of offer
 
 spec fn is_range(low: F64, high: F64) -> Bool { -1e6 <= low <= 3e6 and 0.0 <= high <= 1e6 }
 
-spec fn Morning.holds(self, ion: Ion, level: F64, ceiling: Levels, cap: Levels) -> Bool {
-  @lowest(ion, cap) - slack <= level <= @highest(ion, ceiling, cap) + slack
+spec fn Morning.holds(self, ion: Ion, level: F64, setup: Setup) -> Bool {
+  @lowest(ion, setup) - slack <= level <= @highest(ion, setup) + slack
 }
 
-spec fn Morning.is_valid(self, tank: Tank, ceiling: Levels, cap: Levels) -> Bool {
-  tank.is_valid()
-    and are_levels(@levels)
-    and are_levels(@yesterday)
-    and are_doses(@floor)
-    and are_levels(ceiling)
-    and are_levels(cap)
-}
-
-proof fn blend_is_harmless(
-  morning: Morning,
-  change: WaterChange,
-  blended: Levels,
-  tank: Tank,
-  ceiling: Levels,
-  cap: Levels,
-) {
-  require morning.is_valid(tank, ceiling, cap), are_levels(blended)
-  require every ion: Ion { morning.holds(ion, blended.get(ion), ceiling, cap) }
+proof fn blend_is_harmless(morning: Morning, change: WaterChange, blended: Levels, setup: Setup) {
+  require setup.is_valid(), morning.is_valid(), are_levels(blended)
+  require every ion: Ion { morning.holds(ion, blended.get(ion), setup) }
   require every ion: Ion {
-    (blended.get(ion) - change.level_after(morning.levels, tank.liters, ion)).abs() <= 1e-8
+    (blended.get(ion) - change.level_after(morning.levels, setup.tank.liters, ion)).abs() <= 1e-8
   }
 
-  claim morning.has_room_for(change, tank, ceiling, cap) and morning.can_dose_back(change, tank)
+  claim morning.has_room_for(change, setup) and morning.can_dose_back(change, setup.tank)
 
   (now, yesterday) = (morning.levels, morning.yesterday)
   prove every ion: Ion {
     is_harmless(
-      change.level_after(now, tank.liters, ion),
+      change.level_after(now, setup.tank.liters, ion),
       now.get(ion),
       yesterday.get(ion),
-      ceiling.get(ion),
-      cap.get(ion),
-    ) and change.level_after(now, tank.liters, ion) >= morning.floor.get(ion) - 7e-8
+      setup.ceiling.get(ion),
+      setup.cap.get(ion),
+    ) and change.level_after(now, setup.tank.liters, ion) >= morning.floor.get(ion) - 7e-8
   } by {
     range_is_harmless(
-      change.level_after(now, tank.liters, ion),
+      change.level_after(now, setup.tank.liters, ion),
       blended.get(ion),
       now.get(ion),
       yesterday.get(ion),
       morning.floor.get(ion),
-      ceiling.get(ion),
-      cap.get(ion),
+      setup.ceiling.get(ion),
+      setup.cap.get(ion),
     )
   }
 }
@@ -83,27 +67,21 @@ proof fn blend_is_above_floors(morning: Morning, change: WaterChange, blended: L
 }
 
 // What's called for with no floors is called for with them, unless it goes under one.
-proof fn floors_only_cut(
-  offer: Offer,
-  added: WaterChange?,
-  morning: Morning,
-  tank: Tank,
-  ceiling: Levels,
-  cap: Levels,
-) {
-  require morning.is_valid(tank, ceiling, cap)
-  require offer.calls_for(added, morning.without_floors(), tank, ceiling, cap)
+proof fn floors_only_cut(offer: Offer, added: WaterChange?, morning: Morning, setup: Setup) {
+  require setup.is_valid(), morning.is_valid()
+  require offer.calls_for(added, morning.without_floors(), setup)
 
-  claim (added is some(change) and not morning.can_dose_back(change, tank))
-    or offer.calls_for(added, morning, tank, ceiling, cap)
+  claim (added is some(change) and not morning.can_dose_back(change, setup.tank))
+    or offer.calls_for(added, morning, setup)
 
-  share = (if added is some(change) { change.liters } else { offer.least_liters }) / tank.liters
+  share =
+    (if added is some(change) { change.liters } else { offer.least_liters }) / setup.tank.liters
   prove every ion: Ion {
-    if offer.meets_limit_of(ion, share, morning.without_floors(), ceiling, cap) {
-      offer.meets_limit_of(ion, share, morning, ceiling, cap)
+    if offer.meets_limit_of(ion, share, morning.without_floors(), setup) {
+      offer.meets_limit_of(ion, share, morning, setup)
     }
   } by {
-    higher_floor_is_met_too(morning.without_floors().lowest(ion, cap), morning.lowest(ion, cap))
+    higher_floor_is_met_too(morning.without_floors().lowest(ion, setup), morning.lowest(ion, setup))
   }
 }
 
@@ -113,17 +91,11 @@ proof fn higher_floor_is_met_too(low: F64, higher: F64) {
   claim low - 1e-8 <= higher - 1e-8 and low + 1e-6 <= higher + 1e-6
 }
 
-internal proof fn stuck_level_is_high(
-  offer: Offer,
-  now: Levels,
-  tank: Tank,
-  ceiling: Levels,
-  cap: Levels,
-) {
-  require tank.is_valid(), offer.is_valid(tank.liters), are_levels(now), are_levels(ceiling)
-  require offer.has_stuck_level(now, tank, ceiling, cap)
+internal proof fn stuck_level_is_high(offer: Offer, now: Levels, setup: Setup) {
+  require setup.is_valid(), offer.is_valid(setup.tank.liters), are_levels(now)
+  require offer.has_stuck_level(now, setup)
 
-  claim any ion: Ion { now.get(ion) > ceiling.get(ion) }
+  claim any ion: Ion { now.get(ion) > setup.ceiling.get(ion) }
 }
 
 // This share of fresh water takes the level to the goal.
@@ -166,24 +138,22 @@ spec fn Offer.has_shares(
   needs: Levels,
   allows: Levels,
   morning: Morning,
-  tank: Tank,
-  ceiling: Levels,
-  cap: Levels,
+  setup: Setup,
 ) -> Bool {
-  morning.is_valid(tank, ceiling, cap) and @is_valid(tank.liters) and every ion: Ion {
+  setup.is_valid() and morning.is_valid() and @is_valid(setup.tank.liters) and every ion: Ion {
     (level, fresh) = (morning.levels.get(ion), @salt_mix.get(ion))
     0.0 <= needs.get(ion) <= 1.0
-      and (needs.get(ion) > 0.0) == @is_stuck(ion, morning.levels, tank, ceiling, cap)
+      and (needs.get(ion) > 0.0) == @is_stuck(ion, morning.levels, setup)
       and (if needs.get(ion) > 0.0 {
-        fresh < level and lands_on(needs.get(ion), level, fresh, ceiling.get(ion))
+        fresh < level and lands_on(needs.get(ion), level, fresh, setup.ceiling.get(ion))
       })
-      and is_range(morning.lowest(ion, cap), morning.highest(ion, ceiling, cap))
+      and is_range(morning.lowest(ion, setup), morning.highest(ion, setup))
       and is_most_allowed(
         allows.get(ion),
         level,
         fresh,
-        morning.lowest(ion, cap),
-        morning.highest(ion, ceiling, cap),
+        morning.lowest(ion, setup),
+        morning.highest(ion, setup),
       )
   }
 }
@@ -200,21 +170,19 @@ spec fn is_cut(share: F64, needs: Levels, allows: Levels) -> Bool {
 proof fn no_share_is_best(
   offer: Offer,
   morning: Morning,
-  tank: Tank,
-  ceiling: Levels,
-  cap: Levels,
+  setup: Setup,
   needs: Levels,
   allows: Levels,
 ) {
-  require offer.has_shares(needs, allows, morning, tank, ceiling, cap), is_cut(0.0, needs, allows)
+  require offer.has_shares(needs, allows, morning, setup), is_cut(0.0, needs, allows)
 
-  claim offer.is_best(none, morning, tank, ceiling, cap)
+  claim offer.is_best(none, morning, setup)
 
-  least = offer.least_liters / tank.liters
+  least = offer.least_liters / setup.tank.liters
   prove 0.0 <= least <= 1.0
-  limits_are_met(offer, morning, tank, ceiling, cap, needs, allows, least)
+  limits_are_met(offer, morning, setup, needs, allows, least)
   prove every ion: Ion {
-    if allows.get(ion) == 0.0 { offer.meets_limit_of(ion, least, morning, ceiling, cap) }
+    if allows.get(ion) == 0.0 { offer.meets_limit_of(ion, least, morning, setup) }
   } by {
     prove if allows.get(ion) == 0.0 { least >= allows.get(ion) - 1e-15 }
   }
@@ -223,18 +191,16 @@ proof fn no_share_is_best(
 proof fn limits_are_met(
   offer: Offer,
   morning: Morning,
-  tank: Tank,
-  ceiling: Levels,
-  cap: Levels,
+  setup: Setup,
   needs: Levels,
   allows: Levels,
   share: F64,
 ) {
-  require offer.has_shares(needs, allows, morning, tank, ceiling, cap), 0.0 <= share <= 1.0
+  require offer.has_shares(needs, allows, morning, setup), 0.0 <= share <= 1.0
 
   claim every ion: Ion {
     if allows.get(ion) < 1.0 and share >= allows.get(ion) - 1e-15 {
-      offer.meets_limit_of(ion, share, morning, ceiling, cap)
+      offer.meets_limit_of(ion, share, morning, setup)
     }
   } by {
     limit_is_met(
@@ -242,8 +208,8 @@ proof fn limits_are_met(
       allows.get(ion),
       morning.levels.get(ion),
       offer.salt_mix.get(ion),
-      morning.lowest(ion, cap),
-      morning.highest(ion, ceiling, cap),
+      morning.lowest(ion, setup),
+      morning.highest(ion, setup),
     )
   }
 }
@@ -299,29 +265,28 @@ proof fn liters_are_the_share(offer: Offer, share: F64, tank_liters: F64) {
 proof fn size_is_best(
   offer: Offer,
   morning: Morning,
-  tank: Tank,
-  ceiling: Levels,
-  cap: Levels,
+  setup: Setup,
   needs: Levels,
   allows: Levels,
   share: F64,
   change: WaterChange,
 ) {
-  require offer.has_shares(needs, allows, morning, tank, ceiling, cap),
-    is_cut(share, needs, allows),
-    share > 0.0
-  require offer.measures(change.liters, share, tank.liters)
+  require offer.has_shares(needs, allows, morning, setup)
+  require is_cut(share, needs, allows), share > 0.0
+  require offer.measures(change.liters, share, setup.tank.liters)
 
-  claim offer.is_best(some(change), morning, tank, ceiling, cap)
+  claim offer.is_best(some(change), morning, setup)
 
-  (now, poured) = (morning.levels, change.liters / tank.liters)
-  limits_are_met(offer, morning, tank, ceiling, cap, needs, allows, poured)
+  (now, poured) = (morning.levels, change.liters / setup.tank.liters)
+  limits_are_met(offer, morning, setup, needs, allows, poured)
   prove every ion: Ion {
     if needs.get(ion) > 0.0 {
       level = offer.level_after(poured, now, ion)
-      (if share <= needs.get(ion) and poured <= share + 1e-15 { level >= ceiling.get(ion) - 1e-6 })
+      (if share <= needs.get(ion) and poured <= share + 1e-15 {
+        level >= setup.ceiling.get(ion) - 1e-6
+      })
         and if needs.get(ion) <= share and poured >= share - 1e-15 {
-          level <= ceiling.get(ion) + 1e-8
+          level <= setup.ceiling.get(ion) + 1e-8
         }
     }
   } by {
@@ -332,7 +297,7 @@ proof fn size_is_best(
         needs.get(ion),
         now.get(ion),
         offer.salt_mix.get(ion),
-        ceiling.get(ion),
+        setup.ceiling.get(ion),
       )
     }
   }
@@ -357,31 +322,27 @@ proof fn need_is_met(poured: F64, share: F64, needed: F64, level: F64, fresh: F6
 proof fn misfit_is_best(
   offer: Offer,
   morning: Morning,
-  tank: Tank,
-  ceiling: Levels,
-  cap: Levels,
+  setup: Setup,
   needs: Levels,
   allows: Levels,
   share: F64,
   change: WaterChange,
   blended: Levels,
 ) {
-  require offer.has_shares(needs, allows, morning, tank, ceiling, cap),
-    is_cut(share, needs, allows),
-    share > 0.0
-  require offer.measures(change.liters, share, tank.liters), offer.covers(change)
+  require offer.has_shares(needs, allows, morning, setup)
+  require is_cut(share, needs, allows), share > 0.0
+  require offer.measures(change.liters, share, setup.tank.liters), offer.covers(change)
   require change.blends_exactly(morning.levels, blended), are_levels(blended)
   require every ion: Ion {
-    (blended.get(ion) - change.level_after(morning.levels, tank.liters, ion)).abs() <= 1e-8
+    (blended.get(ion) - change.level_after(morning.levels, setup.tank.liters, ion)).abs() <= 1e-8
   }
 
-  claim (every ion: Ion { morning.holds(ion, blended.get(ion), ceiling, cap) })
-    or offer.is_best(none, morning, tank, ceiling, cap)
+  claim (every ion: Ion { morning.holds(ion, blended.get(ion), setup) })
+    or offer.is_best(none, morning, setup)
 
-  (least, poured) = (offer.least_liters / tank.liters, change.liters / tank.liters)
+  (least, poured) = (offer.least_liters / setup.tank.liters, change.liters / setup.tank.liters)
   prove every ion: Ion {
-    morning.holds(ion, blended.get(ion), ceiling, cap)
-      or offer.meets_limit_of(ion, least, morning, ceiling, cap)
+    morning.holds(ion, blended.get(ion), setup) or offer.meets_limit_of(ion, least, morning, setup)
   } by {
     misfit_is_a_limit(
       least,
@@ -391,8 +352,8 @@ proof fn misfit_is_best(
       blended.get(ion),
       morning.levels.get(ion),
       offer.salt_mix.get(ion),
-      morning.lowest(ion, cap),
-      morning.highest(ion, ceiling, cap),
+      morning.lowest(ion, setup),
+      morning.highest(ion, setup),
     )
   }
 }

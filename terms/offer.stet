@@ -21,57 +21,50 @@ pub spec fn Offer.has_mistake(self, tank_liters: F64, problem: Problem) -> Bool 
   }
 }
 
+spec fn Morning.is_valid(self) -> Bool {
+  are_levels(@levels) and are_levels(@yesterday) and are_doses(@floor)
+}
+
 // A change is added only for a stuck level, and only if it's harmless. It's of the right size, and
 // it's left out only if there's no room for the least.
 internal spec fn Offer.calls_for(
   self,
   added: WaterChange?,
   morning: Morning,
-  tank: Tank,
-  ceiling: Levels,
-  cap: Levels,
+  setup: Setup,
 ) -> Bool {
   (if added is some(change) {
     change.day == morning.day
       and @covers(change)
-      and @has_stuck_level(morning.levels, tank, ceiling, cap)
-      and morning.has_room_for(change, tank, ceiling, cap)
-      and morning.can_dose_back(change, tank)
-  }) and if 1e-12 <= tank.liters <= 1e12 { @is_best(added, morning, tank, ceiling, cap) }
+      and @has_stuck_level(morning.levels, setup)
+      and morning.has_room_for(change, setup)
+      and morning.can_dose_back(change, setup.tank)
+  }) and if 1e-12 <= setup.tank.liters <= 1e12 { @is_best(added, morning, setup) }
 }
 
-spec fn Offer.is_best(
-  self,
-  added: WaterChange?,
-  morning: Morning,
-  tank: Tank,
-  ceiling: Levels,
-  cap: Levels,
-) -> Bool {
+spec fn Offer.is_best(self, added: WaterChange?, morning: Morning, setup: Setup) -> Bool {
   opaque
 
   now = morning.levels
   match added {
     some(change) => {
-      share = change.liters / tank.liters
+      share = change.liters / setup.tank.liters
       is_needed = any ion: Ion {
-        @is_stuck(ion, now, tank, ceiling, cap)
-          and @level_after(share, now, ion) >= ceiling.get(ion) - 1e-6
+        @is_stuck(ion, now, setup)
+          and @level_after(share, now, ion) >= setup.ceiling.get(ion) - 1e-6
       }
 
       is_enough = every ion: Ion {
-        if @is_stuck(ion, now, tank, ceiling, cap) {
-          @level_after(share, now, ion) <= ceiling.get(ion) + 1e-8
+        if @is_stuck(ion, now, setup) {
+          @level_after(share, now, ion) <= setup.ceiling.get(ion) + 1e-8
         }
       }
 
       (change.liters == @least_liters or is_needed)
-        and (change.liters == @most_liters
-          or is_enough
-          or @meets_a_limit(share, morning, ceiling, cap))
+        and (change.liters == @most_liters or is_enough or @meets_a_limit(share, morning, setup))
     }
-    none => not @has_stuck_level(now, tank, ceiling, cap)
-      or @meets_a_limit(@least_liters / tank.liters, morning, ceiling, cap)
+    none => not @has_stuck_level(now, setup)
+      or @meets_a_limit(@least_liters / setup.tank.liters, morning, setup)
   }
 }
 
@@ -80,45 +73,35 @@ spec fn Offer.level_after(self, share: F64, now: Levels, ion: Ion) -> F64 {
 }
 
 // This share of the offered water takes some ion as far as the cap, ceiling or floor lets it go.
-spec fn Offer.meets_a_limit(
-  self,
-  share: F64,
-  morning: Morning,
-  ceiling: Levels,
-  cap: Levels,
-) -> Bool {
-  any ion: Ion { @meets_limit_of(ion, share, morning, ceiling, cap) }
+spec fn Offer.meets_a_limit(self, share: F64, morning: Morning, setup: Setup) -> Bool {
+  any ion: Ion { @meets_limit_of(ion, share, morning, setup) }
 }
 
-spec fn Offer.meets_limit_of(
-  self,
-  ion: Ion,
-  share: F64,
-  morning: Morning,
-  ceiling: Levels,
-  cap: Levels,
-) -> Bool {
+spec fn Offer.meets_limit_of(self, ion: Ion, share: F64, morning: Morning, setup: Setup) -> Bool {
   is_at_limit(
     share,
     morning.levels.get(ion),
     @salt_mix.get(ion),
-    morning.lowest(ion, cap),
-    morning.highest(ion, ceiling, cap),
+    morning.lowest(ion, setup),
+    morning.highest(ion, setup),
   )
 }
 
 // Each level's floor is as far under "back" as its limit can raise it in the interval's days.
-internal spec fn Offer.floors(self, now: Levels, tank: Tank, max_dose: Levels) -> Levels {
+internal spec fn Offer.floors(self, now: Levels, setup: Setup) -> Levels {
   Levels {
-    calcium: @floor_of(:calcium, now, tank, max_dose),
-    alkalinity: @floor_of(:alkalinity, now, tank, max_dose),
-    magnesium: @floor_of(:magnesium, now, tank, max_dose),
+    calcium: @floor_of(:calcium, now, setup),
+    alkalinity: @floor_of(:alkalinity, now, setup),
+    magnesium: @floor_of(:magnesium, now, setup),
   }
 }
 
-spec fn Offer.floor_of(self, ion: Ion, now: Levels, tank: Tank, max_dose: Levels) -> F64 {
-  back = min(now.get(ion), tank.target.get(ion))
-  back - min(rise_of(max_dose.get(ion), tank.consumption.get(ion)) * F64(@interval_days), back)
+spec fn Offer.floor_of(self, ion: Ion, now: Levels, setup: Setup) -> F64 {
+  back = min(now.get(ion), setup.tank.target.get(ion))
+  back - min(
+    rise_of(setup.max_dose.get(ion), setup.tank.consumption.get(ion)) * F64(@interval_days),
+    back,
+  )
 }
 
 // How far a day on the whole limit raises a level.
@@ -126,13 +109,13 @@ internal spec fn rise_of(max_dose: F64, consumption: F64) -> F64 {
   if max_dose - consumption <= (consumption + 1.0) * 2e-15 { 0.0 } else { max_dose - consumption }
 }
 
-spec fn Morning.lowest(self, ion: Ion, cap: Levels) -> F64 {
-  max(max(@levels.get(ion), @yesterday.get(ion)) - cap.get(ion), @floor.get(ion))
+spec fn Morning.lowest(self, ion: Ion, setup: Setup) -> F64 {
+  max(max(@levels.get(ion), @yesterday.get(ion)) - setup.cap.get(ion), @floor.get(ion))
 }
 
-spec fn Morning.highest(self, ion: Ion, ceiling: Levels, cap: Levels) -> F64 {
+spec fn Morning.highest(self, ion: Ion, setup: Setup) -> F64 {
   level = @levels.get(ion)
-  min(min(level, @yesterday.get(ion)) + cap.get(ion), max(level, ceiling.get(ion)))
+  min(min(level, @yesterday.get(ion)) + setup.cap.get(ion), max(level, setup.ceiling.get(ion)))
 }
 
 // A limit only counts if one of the two waters is beyond it, so a level can't be blamed for resting
@@ -147,38 +130,26 @@ internal spec fn Offer.covers(self, change: WaterChange) -> Bool {
   identical(change.salt_mix, @salt_mix) and @least_liters <= change.liters <= @most_liters
 }
 
-spec fn Offer.has_stuck_level(self, now: Levels, tank: Tank, ceiling: Levels, cap: Levels) -> Bool {
-  any ion: Ion { @is_stuck(ion, now, tank, ceiling, cap) }
+spec fn Offer.has_stuck_level(self, now: Levels, setup: Setup) -> Bool {
+  any ion: Ion { @is_stuck(ion, now, setup) }
 }
 
 // A level that would end within a ten-millionth of its ceiling is taken to get there.
-spec fn Offer.is_stuck(
-  self,
-  ion: Ion,
-  now: Levels,
-  tank: Tank,
-  ceiling: Levels,
-  cap: Levels,
-) -> Bool {
-  now.get(ion) - ceiling.get(ion) - F64(@interval_days) * tank.consumption.get(ion) > 1e-7
-    and @salt_mix.get(ion) < ceiling.get(ion)
-    and tank.consumption.get(ion) < cap.get(ion)
+spec fn Offer.is_stuck(self, ion: Ion, now: Levels, setup: Setup) -> Bool {
+  now.get(ion) - setup.ceiling.get(ion) - F64(@interval_days) * setup.tank.consumption.get(ion)
+      > 1e-7
+    and @salt_mix.get(ion) < setup.ceiling.get(ion)
+    and setup.tank.consumption.get(ion) < setup.cap.get(ion)
 }
 
-internal spec fn Morning.has_room_for(
-  self,
-  change: WaterChange,
-  tank: Tank,
-  ceiling: Levels,
-  cap: Levels,
-) -> Bool {
+internal spec fn Morning.has_room_for(self, change: WaterChange, setup: Setup) -> Bool {
   every ion: Ion {
     is_harmless(
-      change.level_after(@levels, tank.liters, ion),
+      change.level_after(@levels, setup.tank.liters, ion),
       @levels.get(ion),
       @yesterday.get(ion),
-      ceiling.get(ion),
-      cap.get(ion),
+      setup.ceiling.get(ion),
+      setup.cap.get(ion),
     )
   }
 }

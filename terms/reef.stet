@@ -22,6 +22,10 @@ spec fn Request.highest(self) -> Levels {
   if @ceiling is some(given) { given } else { @tank.target }
 }
 
+spec fn Request.setup_under(self, cap: Levels) -> Setup {
+  Setup { tank: @tank, ceiling: @highest(), cap, max_dose: @limits.as_doses(@tank) }
+}
+
 // The days are numbered from 1, and each starts where the one before it ended.
 spec fn is_chain(tested: Levels, days: [Day]) -> Bool {
   every at, day in days {
@@ -214,19 +218,19 @@ spec fn Request.should_add(self, earlier: [Day], added: WaterChange?, cap: Level
   if @offer is some(offered)
       and earlier.size + 1 >= offered.first_day
       and @is_free_after(earlier, offered.interval_days) {
-    offered.calls_for(added, @morning_after(earlier, offered), @tank, @highest(), cap)
+    offered.calls_for(added, @morning_after(earlier, offered, cap), @setup_under(cap))
   } else {
     added is none
   }
 }
 
-spec fn Request.morning_after(self, days: [Day], offered: Offer) -> Morning {
+spec fn Request.morning_after(self, days: [Day], offered: Offer, cap: Levels) -> Morning {
   now = levels_after(@tank.tested, days, days.size)
   Morning {
     day: days.size + 1,
     levels: now,
     yesterday: if days.last() is some(last) { last.before_dosing } else { @tank.tested },
-    floor: offered.floors(now, @tank, @limits.as_doses(@tank)),
+    floor: offered.floors(now, @setup_under(cap)),
   }
 }
 
