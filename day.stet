@@ -38,33 +38,18 @@ pub fn plan_day(
 ) -> Day fails Problem {
   spec tank = setup.tank
   spec cap = setup.cap
-  spec max_dose = setup.max_dose
 
   proved require setup.is_valid() and are_levels(start)
   proved require if water_change is some(change) { change.fits(tank.liters) }
   proved require if next_change is some(change) { change.fits(tank.liters) }
 
   claim if succeeds { result.number == number and identical(result.start, start) }
-  claim if succeeds {
-    identical(result.water_change, water_change)
-      and are_levels(result.before_dosing)
-      and are_levels(result.end)
-  }
-
+  claim if succeeds { identical(result.water_change, water_change) }
   claim if succeeds { result.is_change_added == is_change_added }
-  claim if succeeds { result.keeps_within(cap) }
-  claim if succeeds { result.leaves_room_for(next_change, tank, cap) }
+  claim if succeeds { result.is_dosed_under(setup) }
   claim if succeeds { result.has_room_for_its_change(tank, cap) }
-  claim if succeeds { result.loses_no_time(tank, cap, max_dose, next_change) }
-  claim if succeeds and is_no_cap(cap) { result.loses_no_time(tank, cap, max_dose, none) }
-  claim if succeeds and is_no_cap(cap) { result.leaves_nothing_low(tank.target, max_dose) }
-  claim if succeeds { result.has_no_negative_dose() }
-  claim if succeeds { result.blends_by_volume(tank) }
-  claim if succeeds { result.adds_up(tank) }
-  claim if succeeds { tank.gets_from(result.milliliters, result.dose) }
-  claim if succeeds { result.never_passes(tank.target) }
-  claim if succeeds { result.holds_at_target(tank) }
-  claim if succeeds { result.doses_at_most(max_dose) }
+  claim if succeeds { result.leaves_room_for(next_change, tank, cap) }
+  claim if succeeds { result.loses_no_time(tank, cap, setup.max_dose, next_change) }
   claim succeeds or fails :dose_overflows(_) or fails :change_exceeds_cap(_, _)
   claim if fails :dose_overflows(ion) { tank.is_too_weak(ion) }
   claim if fails :change_exceeds_cap(_, ion) { cap.get(ion) < 1e6 }

@@ -4,7 +4,8 @@ pub module
 
 must not panic
 
-part terms/reef, proofs/adding, proofs/dosing_back, proofs/hours, proofs/refusals
+part schedule, terms/reef
+part proofs/adding, proofs/dosing_back, proofs/hours, proofs/refusals, proofs/scheduling
 
 import ./day { is_no_cap, plan_day }
 import ./levels
@@ -62,7 +63,7 @@ pub type Plan {
     (every ion: Ion { is_allowed(cap, ion) }) and every day in @days { day.keeps_within(cap) }
   }
   claim if @pace is :capped(cap) { is_safe_overnight(@days, cap) }
-  claim if @pace is :capped(cap) { lose_no_time(@days, @tank, cap, @limits, none) }
+  claim if @pace is :capped(cap) { lose_no_time(@days, @setup_under(cap), none) }
   claim if @pace is :uncapped {
     every day in @days {
       day.loses_no_time(@tank, no_cap, @limits.as_doses(@tank), none)
@@ -84,6 +85,10 @@ pub type Plan {
 // sensitive corals, pass a cap that's lower than daily_cap. A higher one is refused.
 pub fn plan(request: Request, cap: Levels = daily_cap) -> Plan fails Problem {
   claim if succeeds { result.answers(request) }
+  claim if succeeds {
+    are_dosed_by_the_rules(result.days, request.setup_under(cap), none)
+  }
+
   claim if succeeds { follows_the_offer(result.days, request, cap) }
   claim if succeeds { holds_steady(result.days, request) }
   claim if succeeds { result.pace is :capped(kept) and identical(kept, cap) }
@@ -130,6 +135,10 @@ pub restricted fn plan_uncapped(request: Request) -> Plan fails Problem {
   weakens "A level may swing by more than its daily cap, which can harm or kill corals."
 
   claim if succeeds { result.answers(request) and result.pace is :uncapped }
+  claim if succeeds {
+    are_dosed_by_the_rules(result.days, request.setup_under(no_cap), none)
+  }
+
   claim if succeeds { follows_the_offer(result.days, request, no_cap) }
   claim if succeeds { holds_steady(result.days, request) }
   claim if succeeds { request.is_valid() }
@@ -188,163 +197,6 @@ pub fn Plan.ends_arrived(self) -> Bool {
 
   last = @days.last()?.end else @tank.tested
   last.is_in_range(@tank.target, @ceiling)
-}
-
-fn Request.ceiling_or_target(self) -> Levels { @ceiling else @tank.target }
-
-fn schedule(request: Request, cap: Levels) -> List<Day> fails Problem {
-  proved require are_levels(cap)
-
-  claim if succeeds {
-    every day in result { day.keeps_within(cap) }
-  }
-
-  claim if succeeds {
-    every day in result { day.follows_the_rules(request.tank) }
-  }
-
-  claim if succeeds {
-    every day in result { day.doses_at_most(request.limits.as_doses(request.tank)) }
-  }
-
-  claim if succeeds { is_safe_overnight(result, cap) }
-  claim if succeeds {
-    lose_no_time(result, request.tank, cap, request.limits, none)
-  }
-
-  claim if succeeds and is_no_cap(cap) {
-    every day in result {
-      day.loses_no_time(request.tank, cap, request.limits.as_doses(request.tank), none)
-    }
-  }
-
-  claim if succeeds and is_no_cap(cap) {
-    every day in result {
-      day.leaves_nothing_low(request.tank.target, request.limits.as_doses(request.tank))
-    }
-  }
-
-  claim if succeeds {
-    every day in result { are_levels(day.before_dosing) and are_levels(day.end) }
-  }
-
-  claim if succeeds { is_chain(request.tank.tested, result) }
-  claim if succeeds { is_long_enough(result, request) }
-  claim if succeeds { is_no_longer_than_needed(result, request) }
-  claim if succeeds { has_just_these_changes(result, request.water_changes) }
-  claim if succeeds { follows_the_offer(result, request, cap) }
-  claim if succeeds {
-    every day in result { day.adds_nothing_above(request.highest()) }
-  }
-
-  claim if succeeds { holds_steady(result, request) }
-  claim if succeeds {
-    request.is_valid() and keeps_up(request.limits.as_doses(request.tank), request.tank)
-  }
-
-  claim if request.is_valid() and not request.keeps_up() { fails :limit_too_low(_) }
-  claim if fails problem { request.deserves(problem) }
-  claim if fails :change_exceeds_cap(day, ion) { request.passes_cap_on(day, ion, cap) }
-  claim if fails :change_exceeds_cap(_, ion) { cap.get(ion) < 1e6 }
-  claim if fails :change_exceeds_cap(_, _) { not request.is_gentle(cap) }
-
-  request.tank.check()
-  ceiling = request.ceiling_or_target()
-  request.tank.check_ceiling(ceiling)
-  request.limits.check()
-  max_dose = request.limits.max_dose(request.tank)
-  if not 0 <= request.min_days <= request.max_days { fail :bad_day_limits }
-  changes = water.by_day(request.water_changes, request.tank.liters, request.max_days)
-  if request.offer is some(offered) { offered.check(request.tank.liters) }
-  check_keeps_up(max_dose, request.tank)
-  setup = Setup { tank: request.tank, ceiling, cap, max_dose }
-  last_listed = request.water_changes.map(change => change.day).max() else 0
-  min_days = max(request.min_days, last_listed)
-
-  // This starts at the last listed change, so that none is added until they're all over.
-  var latest_change = last_listed
-  var days = List<Day>(), now = request.tank.tested
-  for done in 0..request.max_days {
-    invariant days.size == done and are_levels(now)
-    invariant identical(now, levels_after(request.tank.tested, days, done))
-
-    // latest_change stands in for all of the earlier changes, so no morning has to look back at
-    // them.
-    invariant follows_the_offer(days, request, cap)
-      and request.has_latest_change(days, latest_change)
-
-    // Only a listed change can be refused, and none is added until those are over.
-    invariant if done < last_listed {
-      (every day in days { not day.is_change_added })
-        and every ion: Ion { request.spans(ion, now.get(ion)) }
-    }
-
-    // The last day was planned for the change that's due this morning.
-    invariant lose_no_time(days, request.tank, cap, request.limits, changes.get(done + 1))
-    invariant if done > 0 {
-      days[done - 1].leaves_room_for(changes.get(done + 1), request.tank, cap)
-    }
-
-    if done >= min_days and now.is_in_range(request.tank.target, ceiling) { break }
-    proof if done < last_listed {
-      refusal_is_fair(request, cap, days, changes.get(done + 1))
-      gentle_change_fits(request, cap, now, changes.get(done + 1))
-    }
-
-    added = request.change_to_add(days, latest_change, setup)
-    proof if added is some(change) { added_change_fits(request, cap, days, change) }
-    spec before = latest_change
-    if added is not none { latest_change = done + 1 }
-    today = plan_day(
-      setup,
-      done + 1,
-      now,
-      added else changes.get(done + 1),
-      changes.get(done + 2),
-      is_change_added: added is not none,
-    )
-    proof if done > 0 { day.room_is_enough(days[done - 1], today, request.tank, cap) }
-    proof offer_is_still_followed(request, cap, days, today, added)
-    proof latest_change_is_kept(request, days, today, before, latest_change)
-    proof if added is not none { added_change_raises_nothing(today, setup) }
-
-    proof still_holds_steady(request, days, today)
-    now = today.end
-    days.push(today)
-  }
-
-  days
-}
-
-// Returns the change that the plan adds on the morning after these days, if it adds one.
-// latest_change is the day of the latest change of either kind, or 0 if there's none.
-inline fn Request.change_to_add(
-  self,
-  days: [Day],
-  latest_change: Int,
-  setup: Setup,
-) -> WaterChange? {
-  proved require @is_valid(), setup.is_valid(), identical(setup, @setup_under(setup.cap))
-  proved require latest_change >= 0, @has_latest_change(days, latest_change)
-  proved require if days.last() is some(last) {
-    are_levels(last.before_dosing) and are_levels(last.end)
-  }
-
-  claim @should_add(days, result, setup.cap)
-
-  offered = try @offer
-  today = days.size + 1
-  if today < offered.first_day { return none }
-  if latest_change > 0 and today - latest_change < offered.interval_days { return none }
-  (now, yesterday) = if days.last() is some(last) {
-    (last.end, last.before_dosing)
-  } else {
-    (@tank.tested, @tank.tested)
-  }
-
-  floor = offered.floor_for(now, setup)
-  morning = Morning { day: today, levels: now, yesterday, floor }
-  offered.change_for(morning, setup)
 }
 
 // An ion that has got to its target stays there, on exactly what's consumed, for as long as no

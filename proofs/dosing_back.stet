@@ -2,19 +2,11 @@
 
 part of reef
 
-// These are the rules for dosing that a whole schedule keeps.
-spec fn Request.is_dosed_by(self, days: [Day], cap: Levels) -> Bool {
-  opaque
-
-  is_chain(@tank.tested, days)
-    and (every day in days { day.keeps_within(cap) and day.follows_the_rules(@tank) })
-    and (every day in days { are_levels(day.before_dosing) and are_levels(day.end) })
-    and (every day in days { day.doses_at_most(@limits.as_doses(@tank)) })
-    and lose_no_time(days, @tank, cap, @limits, none)
-}
-
 proof fn added_changes_are_dosed_back(request: Request, cap: Levels, days: [Day]) {
-  require fits_in_a_list(days), request.is_valid(), are_levels(cap), request.is_dosed_by(days, cap)
+  require fits_in_a_list(days),
+    request.is_valid(),
+    are_levels(cap),
+    are_dosed_by_the_rules(days, request.setup_under(cap), none)
   require follows_the_offer(days, request, cap), has_changes_so_far(days, request.water_changes)
   require are_doses(request.limits.as_doses(request.tank))
 
@@ -103,7 +95,8 @@ proof fn change_keeps_above_floor(
   at: Int,
 ) {
   require fits_in_a_list(days), request.is_valid(), identical(request.offer, some(offered))
-  require follows_the_offer(days, request, cap), request.is_dosed_by(days, cap)
+  require follows_the_offer(days, request, cap),
+    are_dosed_by_the_rules(days, request.setup_under(cap), none)
   require 0 <= at < days.size, days[at].is_change_added, offered.interval_days <= days.size
   require are_doses(request.limits.as_doses(request.tank))
 
@@ -150,7 +143,7 @@ proof fn level_comes_back(
   require fits_in_a_list(days),
     request.tank.is_valid(),
     are_levels(cap),
-    request.is_dosed_by(days, cap)
+    are_dosed_by_the_rules(days, request.setup_under(cap), none)
   require 0 <= at, 1 <= count <= days.size - at, is_left_alone(days, at, count)
   require request.starts_in_reach(days[at], count), are_doses(request.limits.as_doses(request.tank))
 
@@ -180,7 +173,7 @@ proof fn stays_in_reach(
   require fits_in_a_list(days),
     request.tank.is_valid(),
     are_levels(cap),
-    request.is_dosed_by(days, cap)
+    are_dosed_by_the_rules(days, request.setup_under(cap), none)
   require 0 <= at, 1 <= gone <= count <= days.size - at, is_left_alone(days, at, count)
   require request.starts_in_reach(days[at], count), are_doses(request.limits.as_doses(request.tank))
   decreases gone

@@ -5,12 +5,9 @@ part of reef
 // The days that are planned so far are the ones that passes_cap_on asks for.
 proof fn refusal_is_fair(request: Request, cap: Levels, days: List<Day>, next: WaterChange?) {
   require fits_in_a_list(days)
-  require request.begins_with(days, cap),
-    lose_no_time(days, request.tank, cap, request.limits, next)
-  require if next is some(change) {
-    change.day == days.size + 1
-      and any listed in request.water_changes { identical(listed, change) }
-  }
+  require are_dosed_by_the_rules(days, request.setup_under(cap), next)
+  require has_changes_so_far(days, request.water_changes), request.lists_on(days.size + 1, next)
+  require every day in days { not day.is_change_added }
 
   spec morning = levels_after(request.tank.tested, days, days.size)
   claim every ion: Ion {

@@ -105,6 +105,19 @@ pub spec fn is_no_cap(cap: Levels) -> Bool {
   every ion: Ion { cap.get(ion) == 1e6 }
 }
 
+// These are the rules that a day keeps by itself, whatever the next morning brings.
+internal spec fn Day.is_dosed_under(self, setup: Setup) -> Bool {
+  are_levels(@before_dosing)
+    and are_levels(@end)
+    and @keeps_within(setup.cap)
+    and @follows_the_rules(setup.tank)
+    and @doses_at_most(setup.max_dose)
+    and if is_no_cap(setup.cap) {
+      @loses_no_time(setup.tank, setup.cap, setup.max_dose, none)
+        and @leaves_nothing_low(setup.tank.target, setup.max_dose)
+    }
+}
+
 // These hold whatever the cap is.
 pub spec fn Day.follows_the_rules(self, tank: Tank) -> Bool {
   @has_no_negative_dose()

@@ -26,6 +26,21 @@ spec fn Request.setup_under(self, cap: Levels) -> Setup {
   Setup { tank: @tank, ceiling: @highest(), cap, max_dose: @limits.as_doses(@tank) }
 }
 
+spec fn Plan.setup_under(self, cap: Levels) -> Setup {
+  Setup { tank: @tank, ceiling: @ceiling, cap, max_dose: @limits.as_doses(@tank) }
+}
+
+// These are all of the rules for dosing, whatever the days' water changes are. They hold for a
+// whole schedule, and for the start of one whose next morning has the `upcoming` listed change.
+spec fn are_dosed_by_the_rules(days: [Day], setup: Setup, upcoming: WaterChange?) -> Bool {
+  opaque
+
+  is_chain(setup.tank.tested, days)
+    and (every day in days { day.is_dosed_under(setup) })
+    and is_safe_overnight(days, setup.cap)
+    and lose_no_time(days, setup, upcoming)
+}
+
 // The days are numbered from 1, and each starts where the one before it ended.
 spec fn is_chain(tested: Levels, days: [Day]) -> Bool {
   every at, day in days {
@@ -46,25 +61,19 @@ spec fn partway(from: F64, to: F64, gone: F64) -> F64 { from + (to - from) * gon
 
 // Each day is judged by the next one's listed change, and the last by the one that's `upcoming`. An
 // added change is no excuse for stopping short.
-spec fn lose_no_time(
-  days: [Day],
-  tank: Tank,
-  cap: Levels,
-  limits: Limits,
-  upcoming: WaterChange?,
-) -> Bool {
+spec fn lose_no_time(days: [Day], setup: Setup, upcoming: WaterChange?) -> Bool {
   every at, day in days {
-    day.loses_no_time(
-      tank,
-      cap,
-      limits.as_doses(tank),
-      if at + 1 < days.size { listed_change(days[at + 1]) } else { upcoming },
-    )
+    next_change = if at + 1 < days.size { listed_change(days[at + 1]) } else { upcoming }
+    day.loses_no_time(setup.tank, setup.cap, setup.max_dose, next_change)
   }
 }
 
 spec fn listed_change(today: Day) -> WaterChange? {
   if today.is_change_added { none } else { today.water_change }
+}
+
+spec fn added_change(today: Day) -> WaterChange? {
+  if today.is_change_added { today.water_change } else { none }
 }
 
 // The numbers are written out, so that a slip in daily_cap can't change the claims too.
@@ -109,21 +118,14 @@ spec fn Request.passes_cap_on(self, day: Int, ion: Ion, cap: Levels) -> Bool {
 
 spec fn Request.passes_cap_after(self, earlier: [Day], day: Int, ion: Ion, cap: Levels) -> Bool {
   morning = levels_after(@tank.tested, earlier, earlier.size)
-  day == earlier.size + 1 and @begins_with(earlier, cap) and any change in @water_changes {
-    change.day == day
-      and lose_no_time(earlier, @tank, cap, @limits, some(change))
-      and change.swing(morning, @tank.liters, ion) > cap.get(ion)
-  }
-}
-
-spec fn Request.begins_with(self, days: [Day], cap: Levels) -> Bool {
-  opaque
-
-  is_chain(@tank.tested, days)
-    and (every day in days { day.keeps_within(cap) and day.follows_the_rules(@tank) })
-    and is_safe_overnight(days, cap)
-    and has_changes_so_far(days, @water_changes)
-    and every day in days { not day.is_change_added }
+  day == earlier.size + 1
+    and has_changes_so_far(earlier, @water_changes)
+    and (every planned in earlier { not planned.is_change_added })
+    and any change in @water_changes {
+      change.day == day
+        and are_dosed_by_the_rules(earlier, @setup_under(cap), some(change))
+        and change.swing(morning, @tank.liters, ion) > cap.get(ion)
+    }
 }
 
 spec fn Request.is_realistic(self) -> Bool {
@@ -179,6 +181,24 @@ spec fn is_no_longer_than_needed(days: [Day], request: Request) -> Bool {
   }
 }
 
+// The days have every listed change, and the ones that the offer calls for, and no others.
+spec fn have_the_right_changes(days: [Day], request: Request, cap: Levels) -> Bool {
+  has_just_these_changes(days, request.water_changes)
+    and follows_the_offer(days, request, cap)
+    and every day in days { day.adds_nothing_above(request.highest()) }
+}
+
+// This is the change that's listed for the day, or none if there isn't one.
+spec fn Request.lists_on(self, day: Int, listed: WaterChange?) -> Bool {
+  match listed {
+    some(found) => found.day == day
+      and found.fits(@tank.liters)
+      and (any change in @water_changes { identical(change, found) })
+      and every change in @water_changes { change.day != day or identical(change, found) }
+    none => every change in @water_changes { change.day != day }
+  }
+}
+
 spec fn has_just_these_changes(days: [Day], changes: [WaterChange]) -> Bool {
   (every change in changes { 1 <= change.day <= days.size }) and has_changes_so_far(days, changes)
 }
@@ -204,11 +224,7 @@ spec fn follows_the_offer(days: [Day], request: Request, cap: Levels) -> Bool {
 
   every at, day in days {
     (if day.is_change_added { day.water_change is not none })
-      and request.should_add(
-        days[..at],
-        if day.is_change_added { day.water_change } else { none },
-        cap,
-      )
+      and request.should_add(days[..at], added_change(day), cap)
   }
 }
 
