@@ -3,7 +3,7 @@
 part terms/day, proofs/holding_back, proofs/limiting, proofs/moving
 
 import ./levels { Ion, Levels, is_between }
-import ./limits { Limits, are_doses, doses_match_milliliters, keeps_up, no_limits, unlimited }
+import ./limits { Limits, are_doses, doses_match_milliliters, limit_covers, no_limits, unlimited }
 import ./problem { Problem }
 import ./rounding { is_within, rounding }
 import ./setup { Setup }
@@ -170,7 +170,7 @@ fn move_toward(setup: IonSetup, start: F64, level: F64, next: Inflow?) -> Move {
   proved require (level - start).abs() <= setup.cap + rounding
   proved require if next is some(inflow) { inflow.is_valid() }
 
-  claim 0.0 <= result.dose <= 2.5e6
+  claim 0.0 <= result.dose <= 2.5e6 and limit_covers(setup.max_dose, result.dose)
   claim are_within(start, level, result.end, setup.cap)
   claim result.end == setup.target
     or (result.end > setup.target and result.dose == 0.0)
@@ -187,7 +187,6 @@ fn move_toward(setup: IonSetup, start: F64, level: F64, next: Inflow?) -> Move {
     result.end >= setup.target or is_limited(result.end, setup.target, result.dose, setup.max_dose)
   }
 
-  claim if is_over(result.dose, setup.max_dose) { is_over(setup.consumption, setup.max_dose) }
   claim is_between(result.end, level, setup.target)
   claim (level + result.dose - setup.consumption - result.end).abs() <= 1e-6
   claim if level == setup.target { result.dose == setup.consumption }
@@ -199,8 +198,8 @@ fn move_toward(setup: IonSetup, start: F64, level: F64, next: Inflow?) -> Move {
   limited = limit_step(full_step, consumption, max_dose)
   step = if next is some(inflow) { hold_back(limited, level, inflow, cap) } else { limited }
   end = end_of_step(step, level, target, ceiling)
+  proof dose_is_in_range(setup, limited, step)
   proof dose_gives_the_step(level, end, step, consumption)
-  proof only_consumption_is_over(limited, step, consumption, max_dose)
   proof shorter_step_keeps_within(start, level, end, full_step, step, cap)
   proof full_step_loses_no_time(start, level, end, target, full_step, consumption, cap)
   proof if next is some(inflow) {

@@ -48,10 +48,13 @@ fn dose_from(limit: F64?, liters: F64, strength: F64) -> F64 {
 }
 
 // Refuses a limit that can't hold its level still, even if the plan would end before that showed.
-internal fn check_keeps_up(max_dose: Levels, tank: Tank) fails Problem {
-  claim succeeds == keeps_up(max_dose, tank)
+internal fn check_covers_consumption(max_dose: Levels, tank: Tank) fails Problem {
+  proved require are_doses(max_dose), tank.is_valid()
+
+  claim succeeds == every ion: Ion { limit_covers(max_dose.get(ion), tank.consumption.get(ion)) }
   claim if fails problem {
-    problem is :limit_too_low(ion) and falls_short(max_dose, tank, ion)
+    problem is :limit_too_low(ion)
+      and not limit_covers(max_dose.get(ion), tank.consumption.get(ion))
   }
 
   for ion in Ion.all {
@@ -77,13 +80,14 @@ spec fn Limits.as_dose(self, tank: Tank, ion: Ion) -> F64 {
   }
 }
 
-// The most that may be dosed is less than what's consumed, by more than rounding.
-pub spec fn falls_short(max_dose: Levels, tank: Tank, ion: Ion) -> Bool {
-  tank.consumption.get(ion) - max_dose.get(ion) > 1e-7
-}
+// A limit may be short of a dose by a ten-millionth. The number is written out, so that a slip in
+// `rounding` can't change the claims too.
+pub spec fn limit_covers(max_dose: F64, dose: F64) -> Bool { dose - max_dose <= 1e-7 }
 
-pub spec fn keeps_up(max_dose: Levels, tank: Tank) -> Bool {
-  every ion: Ion { not falls_short(max_dose, tank, ion) }
+internal spec fn Limits.cover_consumption(self, tank: Tank) -> Bool {
+  every ion: Ion {
+    limit_covers(@as_doses(tank).get(ion), tank.consumption.get(ion))
+  }
 }
 
 pub spec fn are_doses(doses: Levels) -> Bool {
@@ -113,24 +117,24 @@ pub proof fn doses_match_milliliters(limits: Limits, tank: Tank, ion: Ion, dose:
   if limits.get(ion) is some(limit) { dividing_keeps_order(dose, limit, per_unit) }
 }
 
-// A limit that covers the milliliters that the tank uses never falls short, and one that misses
-// them by more than would raise the level a millionth always does.
-pub proof fn falling_short_in_milliliters(limits: Limits, tank: Tank, ion: Ion) {
+// A limit of at least the milliliters that the tank uses always covers consumption, and one that
+// misses them by more than would raise the level a millionth never does.
+pub proof fn covering_consumption_in_milliliters(limits: Limits, tank: Tank, ion: Ion) {
   require limits.are_valid(), tank.is_valid(), tank.is_realistic(ion)
 
   spec per_unit = tank.liters / tank.strength.get(ion)
   spec used = tank.consumption.get(ion) * per_unit
-  claim if falls_short(limits.as_doses(tank), tank, ion) {
-    limits.get(ion) is some(limit) and limit < used
-  } else {
+  claim if limit_covers(limits.as_doses(tank).get(ion), tank.consumption.get(ion)) {
     if limits.get(ion) is some(limit) { used <= limit + 1e-6 * per_unit }
+  } else {
+    limits.get(ion) is some(limit) and limit < used
   }
 
   doses_match_milliliters(limits, tank, ion, tank.consumption.get(ion))
 }
 
 pub spec fn is_same_limit(dose: F64, most: F64, poured: F64, limit: F64, per_unit: F64) -> Bool {
-  (if dose - most <= 1e-7 { poured <= limit + 1e-6 * per_unit })
+  (if limit_covers(most, dose) { poured <= limit + 1e-6 * per_unit })
     and (if dose >= most - 1e-8 { poured >= limit - 1e-6 * per_unit })
     and (if poured <= limit { is_within(dose, most) })
 }

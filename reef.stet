@@ -9,7 +9,7 @@ part proofs/adding, proofs/dosing_back, proofs/hours, proofs/refusals, proofs/sc
 
 import ./day { is_no_cap, plan_day }
 import ./levels
-import ./limits { are_doses, check_keeps_up, doses_match_milliliters, falls_short, keeps_up }
+import ./limits { are_doses, check_covers_consumption, doses_match_milliliters, limit_covers }
 import ./offer { Morning }
 import ./problem
 import ./setup { Setup }
@@ -75,7 +75,7 @@ pub type Plan {
   claim every day in @days { day.adds_nothing_above(@ceiling) }
   claim every day in @days { day.doses_at_most(@limits.as_doses(@tank)) }
   claim @limits.are_valid() and @tank.is_valid()
-  claim keeps_up(@limits.as_doses(@tank), @tank)
+  claim @limits.cover_consumption(@tank)
   claim is_chain(@tank.tested, @days)
   claim every ion: Ion {
     is_livable(@tank.target, ion) and @tank.allows_ceiling(@ceiling, ion)
@@ -102,13 +102,13 @@ pub fn plan(request: Request, cap: Levels = daily_cap) -> Plan fails Problem {
 
   claim if fails :change_exceeds_cap(day, ion) { request.passes_cap_on(day, ion, cap) }
   claim if request.is_valid()
-      and not request.keeps_up()
+      and not request.limits.cover_consumption(request.tank)
       and every ion: Ion { is_allowed(cap, ion) } {
     fails :limit_too_low(_)
   }
 
   claim if request.is_realistic()
-      and request.keeps_up()
+      and request.limits.cover_consumption(request.tank)
       and request.is_gentle(cap)
       and every ion: Ion { is_allowed(cap, ion) } {
     succeeds
@@ -146,8 +146,11 @@ pub restricted fn plan_uncapped(request: Request) -> Plan fails Problem {
     request.deserves(problem) and problem is not :change_exceeds_cap(_, _)
   }
 
-  claim if request.is_valid() and not request.keeps_up() { fails :limit_too_low(_) }
-  claim if request.is_realistic() and request.keeps_up() { succeeds }
+  claim if request.is_valid() and not request.limits.cover_consumption(request.tank) {
+    fails :limit_too_low(_)
+  }
+
+  claim if request.is_realistic() and request.limits.cover_consumption(request.tank) { succeeds }
 
   days = schedule(request, no_cap)
   Plan {

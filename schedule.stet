@@ -6,7 +6,10 @@ part of reef
 fn schedule(request: Request, cap: Levels) -> List<Day> fails Problem {
   proved require are_levels(cap)
 
-  claim if succeeds { request.is_valid() and request.keeps_up() }
+  claim if succeeds {
+    request.is_valid() and request.limits.cover_consumption(request.tank)
+  }
+
   claim if succeeds {
     are_dosed_by_the_rules(result, request.setup_under(cap), none)
   }
@@ -17,7 +20,10 @@ fn schedule(request: Request, cap: Levels) -> List<Day> fails Problem {
   }
 
   claim if succeeds { holds_steady(result, request) }
-  claim if request.is_valid() and not request.keeps_up() { fails :limit_too_low(_) }
+  claim if request.is_valid() and not request.limits.cover_consumption(request.tank) {
+    fails :limit_too_low(_)
+  }
+
   claim if fails problem { request.deserves(problem) }
   claim if fails :change_exceeds_cap(day, ion) {
     request.passes_cap_on(day, ion, cap) and cap.get(ion) < 1e6 and not request.is_gentle(cap)
@@ -54,7 +60,7 @@ fn schedule(request: Request, cap: Levels) -> List<Day> fails Problem {
 inline fn Request.check(self, cap: Levels) -> (Setup, Map<Int, WaterChange>) fails Problem {
   proved require are_levels(cap)
 
-  claim succeeds == (@is_valid() and @keeps_up())
+  claim succeeds == (@is_valid() and @limits.cover_consumption(@tank))
   claim if succeeds {
     identical(result.0, @setup_under(cap)) and result.0.is_valid()
   }
@@ -77,7 +83,7 @@ inline fn Request.check(self, cap: Levels) -> (Setup, Map<Int, WaterChange>) fai
   listed = water.by_day(@water_changes, @tank.liters, @max_days)
   if @offer is some(offered) { offered.check(@tank.liters) }
   max_dose = @limits.max_dose(@tank)
-  check_keeps_up(max_dose, @tank)
+  check_covers_consumption(max_dose, @tank)
   (Setup { tank: @tank, ceiling, cap, max_dose }, listed)
 }
 

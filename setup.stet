@@ -1,7 +1,7 @@
 // What's fixed for a whole plan.
 
 import ./levels { Ion, Levels }
-import ./limits { are_doses, keeps_up }
+import ./limits { are_doses, limit_covers }
 import ./tank { Tank, are_levels }
 
 pub data Setup {
@@ -20,5 +20,5 @@ pub spec fn Setup.is_valid(self) -> Bool {
     and (every ion: Ion { @tank.allows_ceiling(@ceiling, ion) })
     and are_levels(@cap)
     and are_doses(@max_dose)
-    and keeps_up(@max_dose, @tank)
+    and every ion: Ion { limit_covers(@max_dose.get(ion), @tank.consumption.get(ion)) }
 }

@@ -155,14 +155,6 @@ proof fn swing_is_small(level: F64, step: F64, next: Inflow) {
   claim next.swing_after(level, step).abs() <= 3e6
 }
 
-proof fn only_consumption_is_over(limited: F64, step: F64, consumption: F64, max_dose: F64) {
-  require limited.abs() <= 1e6, is_level(consumption), 0.0 <= max_dose <= 3e6
-  require is_between(step, 0.0, limited)
-  require if limited > 0.0 { consumption + limited <= max_dose + 1e-8 }
-
-  claim if is_over(consumption + step, max_dose) { is_over(consumption, max_dose) }
-}
-
 // A day that was planned with no change in view is planned just the same once that change is
 // listed, if the change keeps to the cap as an added one does. So listing an added change holds
 // nothing back.

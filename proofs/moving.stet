@@ -60,6 +60,15 @@ proof fn full_step_loses_no_time(
   }
 }
 
+// This is true of any step from holding the level still up to the one that limit_step gave.
+proof fn dose_is_in_range(setup: IonSetup, limited: F64, step: F64) {
+  require setup.is_valid(), -setup.consumption <= limited <= 1e6, is_between(step, 0.0, limited)
+  require if limited > 0.0 { setup.consumption + limited <= setup.max_dose + 1e-8 }
+
+  spec dose = setup.consumption + step
+  claim 0.0 <= dose <= 2.5e6 and limit_covers(setup.max_dose, dose)
+}
+
 proof fn dose_gives_the_step(level: F64, end: F64, step: F64, consumption: F64) {
   require is_level(level),
     is_level(end),

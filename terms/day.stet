@@ -9,6 +9,7 @@ spec fn IonSetup.is_valid(self) -> Bool {
     and is_level(@consumption)
     and is_level(@cap)
     and 0.0 <= @max_dose <= 3e6
+    and limit_covers(@max_dose, @consumption)
 }
 
 spec fn Inflow.is_valid(self) -> Bool { is_level(@level) and 0.0 <= @share <= 1.0 }
@@ -90,9 +91,6 @@ spec fn is_limited(end: F64, target: F64, dose: F64, max_dose: F64) -> Bool {
   end < target and dose >= max_dose - 1e-8
 }
 
-// A limit may fall short of consumption by this much, and a dose that replaces that isn't cut.
-spec fn is_over(dose: F64, max_dose: F64) -> Bool { dose - max_dose > 1e-7 }
-
 // A level ends below its target only if it gets its limit.
 pub spec fn Day.leaves_nothing_low(self, target: Levels, max_dose: Levels) -> Bool {
   every ion: Ion {
@@ -130,7 +128,7 @@ pub spec fn Day.follows_the_rules(self, tank: Tank) -> Bool {
 
 pub spec fn Day.doses_at_most(self, max_dose: Levels) -> Bool {
   every ion: Ion {
-    @dose.get(ion) <= 2.5e6 and @dose.get(ion) - max_dose.get(ion) <= 1e-7
+    @dose.get(ion) <= 2.5e6 and limit_covers(max_dose.get(ion), @dose.get(ion))
   }
 }
 

@@ -102,7 +102,9 @@ spec fn Request.deserves(self, problem: Problem) -> Bool {
     :bad_limit(ion) => not @limits.is_valid(ion)
     :dose_overflows(ion) => @is_valid() and @tank.is_too_weak(ion)
     :change_exceeds_cap(_, _) => @is_valid()
-    :limit_too_low(ion) => @is_valid() and @cannot_keep_up(ion)
+    :limit_too_low(ion) => @is_valid()
+      and @limits.get(ion) is not none
+      and not limit_covers(@limits.as_doses(@tank).get(ion), @tank.consumption.get(ion))
     else => @tank.has_mistake(problem)
       or water.have_mistake(@water_changes, @tank.liters, @max_days, problem)
       or (@offer is some(offered) and offered.has_mistake(@tank.liters, problem))
@@ -130,15 +132,6 @@ spec fn Request.passes_cap_after(self, earlier: [Day], day: Int, ion: Ion, cap: 
 
 spec fn Request.is_realistic(self) -> Bool {
   @is_valid() and every ion: Ion { @tank.is_realistic(ion) }
-}
-
-spec fn Request.cannot_keep_up(self, ion: Ion) -> Bool {
-  @limits.get(ion) is not none and falls_short(@limits.as_doses(@tank), @tank, ion)
-}
-
-// Each limit is enough to replace what's consumed.
-spec fn Request.keeps_up(self) -> Bool {
-  every ion: Ion { not @cannot_keep_up(ion) }
 }
 
 // Each water change would keep to the cap in any water that the request names: the tank as it was
