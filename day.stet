@@ -5,7 +5,7 @@ part terms/day, proofs/holding_back, proofs/limiting, proofs/moving
 import ./levels { Ion, Levels, is_between }
 import ./limits { Limits, are_doses, doses_match_milliliters, limit_covers, no_limits, unlimited }
 import ./problem { Problem }
-import ./rounding { is_within, rounding }
+import ./rounding { is_about_at_most, rounding }
 import ./setup { Setup }
 import ./tank { Milliliters, Tank, are_levels, is_level }
 import ./water { WaterChange, mix }
@@ -91,7 +91,7 @@ fn blend_within(
     are_levels(result)
       and change.blends(start, tank_liters, result)
       and change.blends_exactly(start, result)
-      and every ion: Ion { is_in_reach(start.get(ion), result.get(ion), cap.get(ion)) }
+      and every ion: Ion { is_within_cap(start.get(ion), result.get(ion), cap.get(ion)) }
   }
 
   claim if succeeds {
@@ -117,7 +117,7 @@ fn blend_within(
       change.swing(start, tank_liters, ion),
       cap.get(ion),
     )
-    if not is_in_reach(start.get(ion), blended.get(ion), cap.get(ion)) {
+    if not is_within_cap(start.get(ion), blended.get(ion), cap.get(ion)) {
       fail :change_exceeds_cap(number, ion)
     }
   }
@@ -125,7 +125,9 @@ fn blend_within(
   blended
 }
 
-fn is_in_reach(start: F64, level: F64, cap: F64) -> Bool { (level - start).abs() <= cap + rounding }
+fn is_within_cap(start: F64, level: F64, cap: F64) -> Bool {
+  (level - start).abs() <= cap + rounding
+}
 
 // One ion's part of a Setup.
 data IonSetup { target: F64, ceiling: F64, consumption: F64, cap: F64, max_dose: F64 }
@@ -171,7 +173,7 @@ fn move_toward(setup: IonSetup, start: F64, level: F64, next: Inflow?) -> Move {
   proved require if next is some(inflow) { inflow.is_valid() }
 
   claim 0.0 <= result.dose <= 2.5e6 and limit_covers(setup.max_dose, result.dose)
-  claim are_within(start, level, result.end, setup.cap)
+  claim span_is_within_cap(start, level, result.end, setup.cap)
   claim result.end == setup.target
     or (result.end > setup.target and result.dose == 0.0)
     or uses_up(start, level, result.end, setup.target, setup.cap)
@@ -244,7 +246,7 @@ fn limit_step(step: F64, consumption: F64, max_dose: F64) -> F64 {
   claim if result > 0.0 { consumption + result <= max_dose + 1e-8 }
 
   // Most additives have no limit, and that test needn't wait for the step to be worked out.
-  if max_dose == unlimited or is_within(consumption + step, max_dose) { return step }
+  if max_dose == unlimited or is_about_at_most(consumption + step, max_dose) { return step }
   min(step, max(max_dose - consumption, 0.0))
 }
 

@@ -15,7 +15,7 @@ pub fn Levels.get(self, ion: Ion) -> F64 {
   }
 }
 
-// Lowers each ion that's above its limit to that limit.
+// Lowers each ion that's above its level in `limit` to that level.
 pub fn Levels.at_most(self, limit: Levels) -> Levels {
   Levels {
     calcium: min(@calcium, limit.calcium),
@@ -24,7 +24,7 @@ pub fn Levels.at_most(self, limit: Levels) -> Levels {
   }
 }
 
-// Raises each ion that's below its limit to that limit.
+// Raises each ion that's below its level in `limit` to that level.
 pub fn Levels.at_least(self, limit: Levels) -> Levels {
   Levels {
     calcium: max(@calcium, limit.calcium),

@@ -9,8 +9,8 @@ test "each ion has its own field" {
   expect Ion.all.map(ion => ions(400.0, 7.0, 1300.0).get(ion)) == [400.0, 7.0, 1300.0]
 }
 
-test "limits apply to each ion by itself" {
-  limit = ions(420.0, 8.0, 1350.0)
-  expect ions(400.0, 9.0, 1300.0).at_most(limit) == ions(400.0, 8.0, 1300.0)
-  expect ions(400.0, 9.0, 1300.0).at_least(limit) == ions(420.0, 9.0, 1350.0)
+test "at_most and at_least apply to each ion by itself" {
+  bound = ions(420.0, 8.0, 1350.0)
+  expect ions(400.0, 9.0, 1300.0).at_most(bound) == ions(400.0, 8.0, 1300.0)
+  expect ions(400.0, 9.0, 1300.0).at_least(bound) == ions(420.0, 9.0, 1350.0)
 }

@@ -2,7 +2,7 @@
 
 import ./levels { Ion, Levels }
 import ./problem { Problem }
-import ./rounding { is_within, rounding }
+import ./rounding { is_about_at_most, rounding }
 import ./tank { Tank, is_positive }
 
 // No day needs a dose this large, so it stands for no limit.
@@ -136,7 +136,7 @@ pub proof fn covering_consumption_in_milliliters(limits: Limits, tank: Tank, ion
 pub spec fn is_same_limit(dose: F64, most: F64, poured: F64, limit: F64, per_unit: F64) -> Bool {
   (if limit_covers(most, dose) { poured <= limit + 1e-6 * per_unit })
     and (if dose >= most - 1e-8 { poured >= limit - 1e-6 * per_unit })
-    and (if poured <= limit { is_within(dose, most) })
+    and (if poured <= limit { is_about_at_most(dose, most) })
 }
 
 proof fn dividing_keeps_order(dose: F64, limit: F64, per_unit: F64) {

@@ -3,9 +3,8 @@
 part terms/offer, proofs/offers
 
 import ./levels { Ion, Levels, is_between }
-import ./limits { are_doses }
 import ./problem { Problem }
-import ./rounding { is_within, rounding, slack }
+import ./rounding { is_about_at_most, rounding, slack }
 import ./setup { Setup }
 import ./tank { Tank, are_levels, is_level }
 import ./water { WaterChange, mix }
@@ -50,7 +49,7 @@ internal data Morning {
 internal fn Offer.floor_for(self, now: Levels, setup: Setup) -> Levels {
   proved require setup.is_valid(), @is_valid(setup.tank.liters), are_levels(now)
 
-  claim identical(result, @floors(now, setup)) and are_doses(result)
+  claim identical(result, @floors(now, setup)) and are_levels(result)
 
   used = setup.tank.consumption
   rise = Levels {
@@ -65,7 +64,7 @@ internal fn Offer.floor_for(self, now: Levels, setup: Setup) -> Levels {
 
 // What's left over only by rounding raises nothing, however long the interval is.
 fn daily_rise(max_dose: F64, consumption: F64) -> F64 {
-  if is_within(max_dose, consumption) { 0.0 } else { max_dose - consumption }
+  if is_about_at_most(max_dose, consumption) { 0.0 } else { max_dose - consumption }
 }
 
 // Returns the change to add on this morning, if a level is stuck and there's room for the least.

@@ -34,8 +34,8 @@ pub Problem is Shown {
     match self {
       :bad_volume => "the tank's volume must be a finite number above 0"
       :bad_test_result(ion) => "the {ion.name} test result must be {level}"
-      :bad_target(ion) => "the {ion.name} target must be a number from 0 to {target_limit(ion)}"
-      :bad_ceiling(ion) => "the {ion.name} ceiling must be from its target to {target_limit(ion)}"
+      :bad_target(ion) => "the {ion.name} target must be a number from 0 to {highest_target(ion)}"
+      :bad_ceiling(ion) => "the {ion.name} ceiling must be from its target to {highest_target(ion)}"
       :bad_consumption(ion) => "the daily {ion.name} consumption must be {level}"
       :bad_strength(ion) => "the {ion.name} additive's strength must be a finite number above 0"
       :bad_limit(ion) => "the {ion.name} additive's limit must be a finite number above 0"
@@ -58,7 +58,7 @@ pub Problem is Shown {
   }
 }
 
-table target_limit(ion: Ion) -> Str {
+table highest_target(ion: Ion) -> Str {
   :calcium    => "800 ppm"
   :alkalinity => "20 dKH"
   :magnesium  => "2,500 ppm"

@@ -197,7 +197,7 @@ test "both calls refuse a target that no reef could live at" {
   expect plan_uncapped(request) fails :bad_target(blamed) and blamed == ion
 }
 
-test "targets at their limits are accepted, even from a test result above them" {
+test "the highest targets are accepted, even from a test result above them" {
   tank = Tank { ..steady, tested: ions(420.0, 25.0, 1350.0), target: ions(800.0, 20.0, 2500.0) }
   expect plan(Request { tank }).days_to_target() == 23
   expect plan_uncapped(Request { tank }).days_to_target() == 10

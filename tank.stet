@@ -3,7 +3,7 @@
 import ./levels { Ion, Levels }
 import ./problem { Problem }
 
-// Nothing can be more than a million parts per million. The same limit serves for dKH.
+// Nothing can be more than a million parts per million. The same number serves for dKH.
 pub const max_level = 1_000_000.0
 
 // No reef could live above these, so a higher target is a mistake, such as alkalinity in ppm.
@@ -137,7 +137,7 @@ pub spec fn Tank.has_mistake(self, problem: Problem) -> Bool {
 // Raising this ion by 1 ppm or 1 dKH would take more milliliters than any ocean holds.
 pub spec fn Tank.is_too_weak(self, ion: Ion) -> Bool { @liters / @strength.get(ion) > 1e50 }
 
-// These limits are far beyond any real tank or additive, and well within what a float can hold.
+// These sizes are far beyond any real tank or additive, and well within what a float can hold.
 pub spec fn Tank.is_realistic(self, ion: Ion) -> Bool {
   1e-12 <= @liters <= 1e12 and 1e-12 <= @strength.get(ion) <= 1e12
 }

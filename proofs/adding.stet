@@ -142,7 +142,7 @@ proof fn still_holds_steady(request: Request, days: [Day], today: Day) {
     (any listed in request.water_changes { identical(listed, change) })
       or (request.offer is some(offered)
         and identical(change.salt_mix, offered.salt_mix)
-        and not have_arrived(today.start, request.tank.target, request.highest()))
+        and not have_arrived(today.start, request.tank.target, request.ceiling_in_force()))
   }
 
   claim holds_steady(days + [today], request)

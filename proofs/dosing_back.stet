@@ -81,9 +81,9 @@ spec fn Request.rise_of(self, ion: Ion) -> F64 {
 }
 
 // The change leaves each level no further from "back" than its limit can raise it in `count` days.
-spec fn Request.starts_in_reach(self, first: Day, count: Int) -> Bool {
+spec fn Request.leaves_a_way_back(self, first: Day, count: Int) -> Bool {
   are_levels(first.start) and every ion: Ion {
-    is_in_reach(first.before_dosing.get(ion), back_of(first, @tank, ion), @rise_of(ion), count, 0)
+    can_get_back(first.before_dosing.get(ion), back_of(first, @tank, ion), @rise_of(ion), count, 0)
   }
 }
 
@@ -100,7 +100,7 @@ proof fn change_keeps_above_floor(
   require 0 <= at < days.size, days[at].is_change_added, offered.interval_days <= days.size
   require are_doses(request.limits.as_doses(request.tank))
 
-  claim request.starts_in_reach(days[at], offered.interval_days)
+  claim request.leaves_a_way_back(days[at], offered.interval_days)
 
   added_change_was_called_for(request, offered, cap, days, at)
   (tank, first) = (request.tank, days[at])
@@ -109,7 +109,7 @@ proof fn change_keeps_above_floor(
   if first.water_change is some(change) {
     prove 0.0 <= change.liters / tank.liters <= 1.0
     prove every ion: Ion {
-      is_in_reach(
+      can_get_back(
         first.before_dosing.get(ion),
         back_of(first, tank, ion),
         request.rise_of(ion),
@@ -117,7 +117,7 @@ proof fn change_keeps_above_floor(
         0,
       )
     } by {
-      floor_is_in_reach(
+      floor_leaves_a_way_back(
         first.before_dosing.get(ion),
         first.start.get(ion),
         change.salt_mix.get(ion),
@@ -145,12 +145,13 @@ proof fn level_comes_back(
     are_levels(cap),
     are_dosed_by_the_rules(days, request.setup_under(cap), none)
   require 0 <= at, 1 <= count <= days.size - at, is_left_alone(days, at, count)
-  require request.starts_in_reach(days[at], count), are_doses(request.limits.as_doses(request.tank))
+  require request.leaves_a_way_back(days[at], count),
+    are_doses(request.limits.as_doses(request.tank))
 
   claim days[at + count - 1].end.get(ion)
     >= back_of(days[at], request.tank, ion) - 3e-6 * F64(count)
 
-  stays_in_reach(request, cap, days, at, ion, count, count)
+  way_back_lasts(request, cap, days, at, ion, count, count)
   nothing_is_left(
     days[at + count - 1].end.get(ion),
     back_of(days[at], request.tank, ion),
@@ -161,7 +162,7 @@ proof fn level_comes_back(
 
 // After each day of the interval, the days that are left can still bring the level back. It's also
 // within one cap of that, so a day that the cap stops short is enough.
-proof fn stays_in_reach(
+proof fn way_back_lasts(
   request: Request,
   cap: Levels,
   days: [Day],
@@ -175,12 +176,13 @@ proof fn stays_in_reach(
     are_levels(cap),
     are_dosed_by_the_rules(days, request.setup_under(cap), none)
   require 0 <= at, 1 <= gone <= count <= days.size - at, is_left_alone(days, at, count)
-  require request.starts_in_reach(days[at], count), are_doses(request.limits.as_doses(request.tank))
+  require request.leaves_a_way_back(days[at], count),
+    are_doses(request.limits.as_doses(request.tank))
   decreases gone
 
   spec back = back_of(days[at], request.tank, ion)
   spec today = days[at + gone - 1]
-  claim is_in_reach(today.end.get(ion), back, request.rise_of(ion), count, gone)
+  claim can_get_back(today.end.get(ion), back, request.rise_of(ion), count, gone)
   claim is_near(today.end.get(ion), back, cap.get(ion))
 
   tank = request.tank
@@ -189,16 +191,16 @@ proof fn stays_in_reach(
     and are_levels(today.before_dosing)
     and are_levels(today.end)
   if gone > 1 {
-    stays_in_reach(request, cap, days, at, ion, count, gone - 1)
+    way_back_lasts(request, cap, days, at, ion, count, gone - 1)
     prove identical(today.start, days[at + gone - 2].end) and are_levels(today.start)
   } else {
     swing_leaves_it_near(today.start.get(ion), today.before_dosing.get(ion), back, cap.get(ion))
   }
 
-  day_keeps_in_reach(today, tank, cap, request.limits.as_doses(tank), ion, back, count, gone)
+  day_keeps_the_way_back(today, tank, cap, request.limits.as_doses(tank), ion, back, count, gone)
 }
 
-proof fn day_keeps_in_reach(
+proof fn day_keeps_the_way_back(
   today: Day,
   tank: Tank,
   cap: Levels,
@@ -219,11 +221,11 @@ proof fn day_keeps_in_reach(
     today.doses_at_most(max_dose),
     today.loses_no_time(tank, cap, max_dose, none)
   require 0.0 <= back <= tank.target.get(ion),
-    is_in_reach(today.before_dosing.get(ion), back, rise, count, gone - 1)
+    can_get_back(today.before_dosing.get(ion), back, rise, count, gone - 1)
   require is_near(today.start.get(ion), back, cap.get(ion)),
     is_near(today.before_dosing.get(ion), back, cap.get(ion))
 
-  claim is_in_reach(today.end.get(ion), back, rise, count, gone)
+  claim can_get_back(today.end.get(ion), back, rise, count, gone)
   claim is_near(today.end.get(ion), back, cap.get(ion))
 
   (level, end) = (today.before_dosing.get(ion), today.end.get(ion))
@@ -238,13 +240,13 @@ proof fn day_keeps_in_reach(
     cap.get(ion),
     back,
   )
-  progress_keeps_in_reach(level, end, back, rise, count, gone)
+  progress_keeps_the_way_back(level, end, back, rise, count, gone)
 }
 
 spec fn is_near(level: F64, back: F64, cap: F64) -> Bool { level >= back - cap - 1.1e-6 }
 
 // The days that are left of `count` can raise the level to `back`, but for the rounding so far.
-spec fn is_in_reach(level: F64, back: F64, rise: F64, count: Int, gone: Int) -> Bool {
+spec fn can_get_back(level: F64, back: F64, rise: F64, count: Int, gone: Int) -> Bool {
   opaque
 
   if 0 <= gone <= count <= Size.max_items() {
@@ -259,7 +261,7 @@ proof fn swing_leaves_it_near(start: F64, level: F64, back: F64, cap: F64) {
   claim is_near(start, back, cap) and is_near(level, back, cap)
 }
 
-proof fn floor_is_in_reach(
+proof fn floor_leaves_a_way_back(
   level: F64,
   start: F64,
   fresh: F64,
@@ -273,7 +275,7 @@ proof fn floor_is_in_reach(
   require (level - (start * (1.0 - share) + fresh * share)).abs() <= 1e-6
   require water.mix(start, fresh, share) >= back - min(rise * F64(count), back) - 7e-8
 
-  claim is_in_reach(level, back, rise, count, 0)
+  claim can_get_back(level, back, rise, count, 0)
 }
 
 proof fn dose_makes_progress(
@@ -307,7 +309,7 @@ proof fn dose_makes_progress(
   claim end >= back - 2.2e-6 or end - level >= offer.rise_of(max_dose, consumption) - 1.1e-6
 }
 
-proof fn progress_keeps_in_reach(
+proof fn progress_keeps_the_way_back(
   level: F64,
   end: F64,
   back: F64,
@@ -316,10 +318,10 @@ proof fn progress_keeps_in_reach(
   gone: Int,
 ) {
   require is_level(level), is_level(end), is_level(back), 0.0 <= rise <= 3e6
-  require 1 <= gone <= count <= Size.max_items(), is_in_reach(level, back, rise, count, gone - 1)
+  require 1 <= gone <= count <= Size.max_items(), can_get_back(level, back, rise, count, gone - 1)
   require end >= back - 2.2e-6 or end - level >= rise - 1.1e-6
 
-  claim is_in_reach(end, back, rise, count, gone)
+  claim can_get_back(end, back, rise, count, gone)
 
   (reach, slip) = (rise * F64(count - gone), 1.5e-6 * F64(gone))
   (old_reach, old_slip) = (rise * F64(count - (gone - 1)), 1.5e-6 * F64(gone - 1))
@@ -327,10 +329,10 @@ proof fn progress_keeps_in_reach(
     one_more_day_adds_the_rise(rise, count - gone, count - (gone - 1))
   }
 
-  gap_stays_in_reach(level, end, back, rise, old_slip, slip, old_reach, reach)
+  gap_can_still_close(level, end, back, rise, old_slip, slip, old_reach, reach)
 }
 
-proof fn gap_stays_in_reach(
+proof fn gap_can_still_close(
   level: F64,
   end: F64,
   back: F64,
@@ -360,7 +362,7 @@ proof fn one_more_day_adds_the_rise(rise: F64, fewer: Int, more: Int) {
 
 proof fn nothing_is_left(end: F64, back: F64, rise: F64, count: Int) {
   require is_level(end), is_level(back), 0.0 <= rise <= 3e6, 1 <= count <= Size.max_items()
-  require is_in_reach(end, back, rise, count, count)
+  require can_get_back(end, back, rise, count, count)
 
   claim end >= back - 3e-6 * F64(count)
 }

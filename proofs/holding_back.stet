@@ -30,7 +30,7 @@ spec fn leaves_room(level: F64, end: F64, after: F64, cap: F64) -> Bool {
 pub spec fn Day.has_room_for_its_change(self, tank: Tank, cap: Levels) -> Bool {
   if @water_change is some(change) {
     every ion: Ion {
-      is_in_reach(@start.get(ion), @before_dosing.get(ion), cap.get(ion))
+      is_within_cap(@start.get(ion), @before_dosing.get(ion), cap.get(ion))
         and (@before_dosing.get(ion) - change.level_after(@start, tank.liters, ion)).abs() <= 1e-8
     }
   }
@@ -121,7 +121,7 @@ pub proof fn room_is_enough(first: Day, second: Day, tank: Tank, cap: Levels) {
   claim first.leads_safely_into(second, cap)
 
   prove every ion: Ion {
-    are_within(
+    span_is_within_cap(
       first.before_dosing.get(ion),
       first.end.get(ion),
       second.before_dosing.get(ion),
@@ -143,7 +143,7 @@ pub proof fn room_is_enough(first: Day, second: Day, tank: Tank, cap: Levels) {
 proof fn rounding_stays_small(level: F64, end: F64, after: F64, blended: F64, cap: F64) {
   require is_level(level), is_level(end), is_level(blended), is_level(cap)
   require leaves_room(level, end, after, cap),
-    is_in_reach(end, blended, cap),
+    is_within_cap(end, blended, cap),
     (blended - after).abs() <= 1e-8
 
   claim (level - blended).abs() <= cap + 1e-6
@@ -189,7 +189,7 @@ pub proof fn listing_holds_nothing_back(
 proof fn moves_are_kept(setup: Setup, start: Levels, level: Levels, next: WaterChange) {
   require setup.is_valid(), are_levels(start), are_levels(level), next.fits(setup.tank.liters)
   require every ion: Ion {
-    is_in_reach(start.get(ion), level.get(ion), setup.cap.get(ion))
+    is_within_cap(start.get(ion), level.get(ion), setup.cap.get(ion))
   }
 
   spec share = next.liters / setup.tank.liters
@@ -211,7 +211,7 @@ proof fn moves_are_kept(setup: Setup, start: Levels, level: Levels, next: WaterC
 
 proof fn move_is_kept(setup: IonSetup, start: F64, level: F64, next: Inflow) {
   require setup.is_valid(), is_level(start), is_level(level), next.is_valid()
-  require is_in_reach(start, level, setup.cap)
+  require is_within_cap(start, level, setup.cap)
 
   spec alone = move_toward(setup, start, level, none)
   claim if (mix(alone.end, next.level, next.share) - level).abs() <= setup.cap + 7e-8 {

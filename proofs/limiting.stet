@@ -41,7 +41,7 @@ proof fn moves_are_not_cut(setup: Setup, limits: Limits, start: Levels, level: L
   require setup.is_valid(), limits.are_valid(), are_levels(start), are_levels(level)
   require identical(setup.max_dose, limits.as_doses(tank))
   require every ion: Ion {
-    tank.is_realistic(ion) and is_in_reach(start.get(ion), level.get(ion), setup.cap.get(ion))
+    tank.is_realistic(ion) and is_within_cap(start.get(ion), level.get(ion), setup.cap.get(ion))
   }
 
   claim every ion: Ion {
@@ -62,10 +62,10 @@ proof fn moves_are_not_cut(setup: Setup, limits: Limits, start: Levels, level: L
 }
 
 proof fn move_is_not_cut(setup: IonSetup, start: F64, level: F64) {
-  require setup.is_valid(), is_level(start), is_level(level), is_in_reach(start, level, setup.cap)
+  require setup.is_valid(), is_level(start), is_level(level), is_within_cap(start, level, setup.cap)
 
   spec free = move_toward(IonSetup { ..setup, max_dose: unlimited }, start, level, none)
-  claim if setup.max_dose == unlimited or is_within(free.dose, setup.max_dose) {
+  claim if setup.max_dose == unlimited or is_about_at_most(free.dose, setup.max_dose) {
     identical(move_toward(setup, start, level, none), free)
   }
 }

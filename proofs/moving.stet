@@ -5,7 +5,7 @@ part of day
 proof fn refusal_is_not_for_rounding(start: F64, level: F64, swing: F64, cap: F64) {
   require is_level(start), is_level(level), is_level(cap), (level - start).abs() <= swing + 1e-8
 
-  claim if not is_in_reach(start, level, cap) { cap < 1e6 and swing > cap }
+  claim if not is_within_cap(start, level, cap) { cap < 1e6 and swing > cap }
 }
 
 // The step gets to the target, or takes no dose, or uses up the cap.
@@ -36,7 +36,7 @@ proof fn shorter_step_keeps_within(
   require (level - start + full_step).abs() <= cap + 2e-7
   require is_between(step, 0.0, full_step), (end - level - step).abs() <= 1.1e-7
 
-  claim are_within(start, level, end, cap)
+  claim span_is_within_cap(start, level, end, cap)
 }
 
 proof fn full_step_loses_no_time(

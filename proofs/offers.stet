@@ -2,10 +2,10 @@
 
 part of offer
 
-spec fn is_range(low: F64, high: F64) -> Bool { -1e6 <= low <= 3e6 and 0.0 <= high <= 1e6 }
+spec fn is_range(low: F64, high: F64) -> Bool { -1e6 <= low <= 1e6 and 0.0 <= high <= 1e6 }
 
 spec fn Morning.holds(self, ion: Ion, level: F64, setup: Setup) -> Bool {
-  @lowest(ion, setup) - slack <= level <= @highest(ion, setup) + slack
+  @lower_bound(ion, setup) - slack <= level <= @upper_bound(ion, setup) + slack
 }
 
 proof fn blend_is_harmless(morning: Morning, change: WaterChange, blended: Levels, setup: Setup) {
@@ -50,14 +50,14 @@ proof fn range_is_harmless(
 ) {
   require is_level(blended), is_level(level), is_level(yesterday), is_level(ceiling), is_level(cap)
   require (blended - after).abs() <= 1e-8
-  require 0.0 <= floor <= 3e6, blended >= max(max(level, yesterday) - cap, floor) - slack
+  require is_level(floor), blended >= max(max(level, yesterday) - cap, floor) - slack
   require blended <= min(min(level, yesterday) + cap, max(level, ceiling)) + slack
 
   claim is_harmless(after, level, yesterday, ceiling, cap) and after >= floor - 7e-8
 }
 
 proof fn blend_is_above_floors(morning: Morning, change: WaterChange, blended: Levels, tank: Tank) {
-  require are_levels(blended), are_doses(morning.floor)
+  require are_levels(blended), are_levels(morning.floor)
   require every ion: Ion {
     blended.get(ion) >= morning.floor.get(ion) - slack
       and (blended.get(ion) - change.level_after(morning.levels, tank.liters, ion)).abs() <= 1e-8
@@ -77,16 +77,19 @@ proof fn floors_only_cut(offer: Offer, added: WaterChange?, morning: Morning, se
   share =
     (if added is some(change) { change.liters } else { offer.least_liters }) / setup.tank.liters
   prove every ion: Ion {
-    if offer.meets_limit_of(ion, share, morning.without_floors(), setup) {
-      offer.meets_limit_of(ion, share, morning, setup)
+    if offer.meets_bound_of(ion, share, morning.without_floors(), setup) {
+      offer.meets_bound_of(ion, share, morning, setup)
     }
   } by {
-    higher_floor_is_met_too(morning.without_floors().lowest(ion, setup), morning.lowest(ion, setup))
+    higher_floor_is_met_too(
+      morning.without_floors().lower_bound(ion, setup),
+      morning.lower_bound(ion, setup),
+    )
   }
 }
 
 proof fn higher_floor_is_met_too(low: F64, higher: F64) {
-  require 0.0 <= low <= higher <= 3e6
+  require 0.0 <= low <= higher <= 1e6
 
   claim low - 1e-8 <= higher - 1e-8 and low + 1e-6 <= higher + 1e-6
 }
@@ -147,13 +150,13 @@ spec fn Offer.has_shares(
       and (if needs.get(ion) > 0.0 {
         fresh < level and lands_on(needs.get(ion), level, fresh, setup.ceiling.get(ion))
       })
-      and is_range(morning.lowest(ion, setup), morning.highest(ion, setup))
+      and is_range(morning.lower_bound(ion, setup), morning.upper_bound(ion, setup))
       and is_most_allowed(
         allows.get(ion),
         level,
         fresh,
-        morning.lowest(ion, setup),
-        morning.highest(ion, setup),
+        morning.lower_bound(ion, setup),
+        morning.upper_bound(ion, setup),
       )
   }
 }
@@ -180,15 +183,15 @@ proof fn no_share_is_best(
 
   least = offer.least_liters / setup.tank.liters
   prove 0.0 <= least <= 1.0
-  limits_are_met(offer, morning, setup, needs, allows, least)
+  bounds_are_met(offer, morning, setup, needs, allows, least)
   prove every ion: Ion {
-    if allows.get(ion) == 0.0 { offer.meets_limit_of(ion, least, morning, setup) }
+    if allows.get(ion) == 0.0 { offer.meets_bound_of(ion, least, morning, setup) }
   } by {
     prove if allows.get(ion) == 0.0 { least >= allows.get(ion) - 1e-15 }
   }
 }
 
-proof fn limits_are_met(
+proof fn bounds_are_met(
   offer: Offer,
   morning: Morning,
   setup: Setup,
@@ -200,26 +203,26 @@ proof fn limits_are_met(
 
   claim every ion: Ion {
     if allows.get(ion) < 1.0 and share >= allows.get(ion) - 1e-15 {
-      offer.meets_limit_of(ion, share, morning, setup)
+      offer.meets_bound_of(ion, share, morning, setup)
     }
   } by {
-    limit_is_met(
+    bound_is_met(
       share,
       allows.get(ion),
       morning.levels.get(ion),
       offer.salt_mix.get(ion),
-      morning.lowest(ion, setup),
-      morning.highest(ion, setup),
+      morning.lower_bound(ion, setup),
+      morning.upper_bound(ion, setup),
     )
   }
 }
 
-proof fn limit_is_met(share: F64, allowed: F64, level: F64, fresh: F64, low: F64, high: F64) {
+proof fn bound_is_met(share: F64, allowed: F64, level: F64, fresh: F64, low: F64, high: F64) {
   require is_level(level), is_level(fresh), is_range(low, high), 0.0 <= share <= 1.0
   require is_most_allowed(allowed, level, fresh, low, high)
 
   claim if allowed < 1.0 and share >= allowed - 1e-15 {
-    is_at_limit(share, level, fresh, low, high)
+    is_at_bound(share, level, fresh, low, high)
   }
 
   more_water_moves_further(level, fresh, allowed, share)
@@ -244,7 +247,7 @@ proof fn blend_is_between(level: F64, fresh: F64, share: F64) {
   claim min(level, fresh) - 1e-9 <= mix(level, fresh, share) <= max(level, fresh) + 1e-9
 }
 
-// Apart from the offer's own limits, the liters are that share of the tank.
+// Apart from the offer's least and most, the liters are that share of the tank.
 spec fn Offer.measures(self, liters: F64, share: F64, tank_liters: F64) -> Bool {
   poured = liters / tank_liters
   0.0 <= @least_liters / tank_liters <= poured <= 1.0
@@ -278,7 +281,7 @@ proof fn size_is_best(
   claim offer.is_best(some(change), morning, setup)
 
   (now, poured) = (morning.levels, change.liters / setup.tank.liters)
-  limits_are_met(offer, morning, setup, needs, allows, poured)
+  bounds_are_met(offer, morning, setup, needs, allows, poured)
   prove every ion: Ion {
     if needs.get(ion) > 0.0 {
       level = offer.level_after(poured, now, ion)
@@ -342,9 +345,9 @@ proof fn misfit_is_best(
 
   (least, poured) = (offer.least_liters / setup.tank.liters, change.liters / setup.tank.liters)
   prove every ion: Ion {
-    morning.holds(ion, blended.get(ion), setup) or offer.meets_limit_of(ion, least, morning, setup)
+    morning.holds(ion, blended.get(ion), setup) or offer.meets_bound_of(ion, least, morning, setup)
   } by {
-    misfit_is_a_limit(
+    misfit_is_at_a_bound(
       least,
       poured,
       share,
@@ -352,14 +355,14 @@ proof fn misfit_is_best(
       blended.get(ion),
       morning.levels.get(ion),
       offer.salt_mix.get(ion),
-      morning.lowest(ion, setup),
-      morning.highest(ion, setup),
+      morning.lower_bound(ion, setup),
+      morning.upper_bound(ion, setup),
     )
   }
 }
 
-// More than the least is poured only if it's allowed, so then the level began beyond its limit.
-proof fn misfit_is_a_limit(
+// More than the least is poured only if it's allowed, so then the level began beyond its bound.
+proof fn misfit_is_at_a_bound(
   least: F64,
   poured: F64,
   share: F64,
@@ -379,7 +382,7 @@ proof fn misfit_is_a_limit(
     poured == least or poured <= share + 1e-15
   require is_between(blended, level, fresh), (blended - mix(level, fresh, poured)).abs() <= 1e-8
 
-  claim low - slack <= blended <= high + slack or is_at_limit(least, level, fresh, low, high)
+  claim low - slack <= blended <= high + slack or is_at_bound(least, level, fresh, low, high)
 
   more_water_moves_further(level, fresh, poured, allowed)
   more_water_moves_further(level, fresh, least, poured)

@@ -12,7 +12,7 @@ spec fn Request.is_under_way(self, days: [Day], cap: Levels, listed: WaterChange
     })
     and has_changes_so_far(days, @water_changes)
     and follows_the_offer(days, self, cap)
-    and (every day in days { day.adds_nothing_above(@highest()) })
+    and (every day in days { day.adds_nothing_above(@ceiling_in_force()) })
     and holds_steady(days, self)
     // Only a listed change can be refused, and none is added until those are over.
     and if any change in @water_changes { change.day > days.size } {

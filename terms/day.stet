@@ -17,18 +17,24 @@ spec fn Inflow.is_valid(self) -> Bool { is_level(@level) and 0.0 <= @share <= 1.
 // The cap covers the day's highest and lowest levels, and not just its first and last.
 pub spec fn Day.keeps_within(self, cap: Levels) -> Bool {
   every ion: Ion {
-    are_within(@start.get(ion), @before_dosing.get(ion), @end.get(ion), cap.get(ion))
+    span_is_within_cap(@start.get(ion), @before_dosing.get(ion), @end.get(ion), cap.get(ion))
   }
 }
 
-spec fn are_within(a: F64, b: F64, c: F64, cap: F64) -> Bool {
+// No two of these levels are further apart than the cap.
+spec fn span_is_within_cap(a: F64, b: F64, c: F64, cap: F64) -> Bool {
   (a - b).abs() <= cap + 1e-6 and (b - c).abs() <= cap + 1e-6 and (a - c).abs() <= cap + 1e-6
 }
 
 // The cap also covers the time from this day's dosing to just after the next morning's change.
 pub spec fn Day.leads_safely_into(self, next: Day, cap: Levels) -> Bool {
   every ion: Ion {
-    are_within(@before_dosing.get(ion), @end.get(ion), next.before_dosing.get(ion), cap.get(ion))
+    span_is_within_cap(
+      @before_dosing.get(ion),
+      @end.get(ion),
+      next.before_dosing.get(ion),
+      cap.get(ion),
+    )
   }
 }
 

@@ -22,7 +22,7 @@ pub spec fn Offer.has_mistake(self, tank_liters: F64, problem: Problem) -> Bool 
 }
 
 spec fn Morning.is_valid(self) -> Bool {
-  are_levels(@levels) and are_levels(@yesterday) and are_doses(@floor)
+  are_levels(@levels) and are_levels(@yesterday) and are_levels(@floor)
 }
 
 // A change is added only for a stuck level, and only if it's harmless. It's of the right size, and
@@ -61,10 +61,10 @@ spec fn Offer.is_best(self, added: WaterChange?, morning: Morning, setup: Setup)
       }
 
       (change.liters == @least_liters or is_needed)
-        and (change.liters == @most_liters or is_enough or @meets_a_limit(share, morning, setup))
+        and (change.liters == @most_liters or is_enough or @meets_a_bound(share, morning, setup))
     }
     none => not @has_stuck_level(now, setup)
-      or @meets_a_limit(@least_liters / setup.tank.liters, morning, setup)
+      or @meets_a_bound(@least_liters / setup.tank.liters, morning, setup)
   }
 }
 
@@ -73,17 +73,17 @@ spec fn Offer.level_after(self, share: F64, now: Levels, ion: Ion) -> F64 {
 }
 
 // This share of the offered water takes some ion as far as the cap, ceiling or floor lets it go.
-spec fn Offer.meets_a_limit(self, share: F64, morning: Morning, setup: Setup) -> Bool {
-  any ion: Ion { @meets_limit_of(ion, share, morning, setup) }
+spec fn Offer.meets_a_bound(self, share: F64, morning: Morning, setup: Setup) -> Bool {
+  any ion: Ion { @meets_bound_of(ion, share, morning, setup) }
 }
 
-spec fn Offer.meets_limit_of(self, ion: Ion, share: F64, morning: Morning, setup: Setup) -> Bool {
-  is_at_limit(
+spec fn Offer.meets_bound_of(self, ion: Ion, share: F64, morning: Morning, setup: Setup) -> Bool {
+  is_at_bound(
     share,
     morning.levels.get(ion),
     @salt_mix.get(ion),
-    morning.lowest(ion, setup),
-    morning.highest(ion, setup),
+    morning.lower_bound(ion, setup),
+    morning.upper_bound(ion, setup),
   )
 }
 
@@ -109,18 +109,19 @@ internal spec fn rise_of(max_dose: F64, consumption: F64) -> F64 {
   if max_dose - consumption <= (consumption + 1.0) * 2e-15 { 0.0 } else { max_dose - consumption }
 }
 
-spec fn Morning.lowest(self, ion: Ion, setup: Setup) -> F64 {
+// An added change has to leave each level between two bounds, set by its cap, floor and ceiling.
+spec fn Morning.lower_bound(self, ion: Ion, setup: Setup) -> F64 {
   max(max(@levels.get(ion), @yesterday.get(ion)) - setup.cap.get(ion), @floor.get(ion))
 }
 
-spec fn Morning.highest(self, ion: Ion, setup: Setup) -> F64 {
+spec fn Morning.upper_bound(self, ion: Ion, setup: Setup) -> F64 {
   level = @levels.get(ion)
   min(min(level, @yesterday.get(ion)) + setup.cap.get(ion), max(level, setup.ceiling.get(ion)))
 }
 
-// A limit only counts if one of the two waters is beyond it, so a level can't be blamed for resting
+// A bound only counts if one of the two waters is beyond it, so a level can't be blamed for resting
 // at its ceiling.
-spec fn is_at_limit(share: F64, level: F64, fresh: F64, low: F64, high: F64) -> Bool {
+spec fn is_at_bound(share: F64, level: F64, fresh: F64, low: F64, high: F64) -> Bool {
   (max(level, fresh) > high + 1e-8 and mix(level, fresh, share) >= high - 1e-6)
     or (min(level, fresh) < low - 1e-8 and mix(level, fresh, share) <= low + 1e-6)
 }

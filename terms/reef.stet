@@ -18,12 +18,12 @@ spec fn have_arrived(now: Levels, target: Levels, ceiling: Levels) -> Bool {
   every ion: Ion { target.get(ion) <= now.get(ion) <= ceiling.get(ion) }
 }
 
-spec fn Request.highest(self) -> Levels {
+spec fn Request.ceiling_in_force(self) -> Levels {
   if @ceiling is some(given) { given } else { @tank.target }
 }
 
 spec fn Request.setup_under(self, cap: Levels) -> Setup {
-  Setup { tank: @tank, ceiling: @highest(), cap, max_dose: @limits.as_doses(@tank) }
+  Setup { tank: @tank, ceiling: @ceiling_in_force(), cap, max_dose: @limits.as_doses(@tank) }
 }
 
 spec fn Plan.setup_under(self, cap: Levels) -> Setup {
@@ -87,7 +87,7 @@ spec fn is_allowed(cap: Levels, ion: Ion) -> Bool {
 
 spec fn Request.is_valid(self) -> Bool {
   @tank.is_valid()
-    and (every ion: Ion { @tank.allows_ceiling(@highest(), ion) })
+    and (every ion: Ion { @tank.allows_ceiling(@ceiling_in_force(), ion) })
     and @limits.are_valid()
     and 0 <= @min_days <= @max_days
     and water.are_valid(@water_changes, @tank.liters, @max_days)
@@ -151,7 +151,7 @@ spec fn Request.is_gentle(self, cap: Levels) -> Bool {
 spec fn Plan.answers(self, request: Request) -> Bool {
   identical(@tank, request.tank)
     and identical(@limits, request.limits)
-    and identical(@ceiling, request.highest())
+    and identical(@ceiling, request.ceiling_in_force())
     and is_long_enough(@days, request)
     and is_no_longer_than_needed(@days, request)
     and has_just_these_changes(@days, request.water_changes)
@@ -161,7 +161,7 @@ spec fn is_long_enough(days: [Day], request: Request) -> Bool {
   last = levels_after(request.tank.tested, days, days.size)
   request.min_days <= days.size <= request.max_days
     and (days.size == request.max_days
-      or have_arrived(last, request.tank.target, request.highest()))
+      or have_arrived(last, request.tank.target, request.ceiling_in_force()))
 }
 
 // Each day is there for a reason: it's within min_days, a water change is still to come, or the
@@ -170,7 +170,7 @@ spec fn is_no_longer_than_needed(days: [Day], request: Request) -> Bool {
   every day in days {
     day.number <= request.min_days
       or (any change in request.water_changes { change.day >= day.number })
-      or not have_arrived(day.start, request.tank.target, request.highest())
+      or not have_arrived(day.start, request.tank.target, request.ceiling_in_force())
   }
 }
 
@@ -178,7 +178,7 @@ spec fn is_no_longer_than_needed(days: [Day], request: Request) -> Bool {
 spec fn have_the_right_changes(days: [Day], request: Request, cap: Levels) -> Bool {
   has_just_these_changes(days, request.water_changes)
     and follows_the_offer(days, request, cap)
-    and every day in days { day.adds_nothing_above(request.highest()) }
+    and every day in days { day.adds_nothing_above(request.ceiling_in_force()) }
 }
 
 // This is the change that's listed for the day, or none if there isn't one.

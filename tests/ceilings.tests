@@ -58,7 +58,7 @@ test "a level is taken to be at its ceiling only if it's within a ten-millionth 
     is none
 }
 
-test "both calls refuse a ceiling that's below its target or above the limit for targets" {
+test "both calls refuse a ceiling that's below its target or above the highest target" {
   (bad, ion) = each(
     (ions(450.0, 7.9, 1400.0), Ion.alkalinity),
     (ions(450.0, 20.1, 1400.0), Ion.alkalinity),
@@ -71,7 +71,7 @@ test "both calls refuse a ceiling that's below its target or above the limit for
   expect reef.plan_uncapped(request) fails :bad_ceiling(blamed) and blamed == ion
 }
 
-test "both calls accept ceilings at the targets or at the limits" {
+test "both calls accept ceilings at the targets or at the highest targets" {
   request = Request { tank: steady, ceiling: each(steady.target, ions(800.0, 20.0, 2500.0)) }
   expect reef.plan(request).days_to_target() == 0
   expect reef.plan_uncapped(request).days_to_target() == 0

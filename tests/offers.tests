@@ -276,7 +276,7 @@ test "both calls refuse a bad offer, even when no level is high" {
   expect reef.plan_uncapped(request) fails blamed and blamed == expected
 }
 
-test "an offer at its limits is accepted, and isn't used when no level is high" {
+test "an offer at the ends of its ranges is accepted, and isn't used when no level is high" {
   salt_mix = ions(0.0, 1e6, 0.0)
   offer = Offer { salt_mix, least_liters: 200.0, most_liters: 200.0, interval_days: 1 }
   request = Request { tank: steady, min_days: 3 }
