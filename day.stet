@@ -3,11 +3,14 @@
 part terms/day, proofs/holding_back, proofs/limiting, proofs/moving
 
 import ./levels { Ion, Levels, is_between }
-import ./limits { Limits, are_doses, doses_match_milliliters, limit_covers, no_limits, unlimited }
+import ./limits {
+  Limits, are_max_doses, doses_match_milliliters, limit_covers, no_limits, unlimited,
+}
 import ./problem { Problem }
 import ./rounding { is_about_at_most, rounding }
 import ./setup { Setup }
 import ./tank { Milliliters, Tank, are_levels, is_level }
+import ./terms/ranges { is_dose, is_uncapped, is_up_to_unlimited, largest_dose }
 import ./water { WaterChange, mix }
 
 pub data Day {
@@ -52,7 +55,7 @@ pub fn plan_day(
   claim if succeeds { result.loses_no_time(tank, cap, setup.max_dose, next_change) }
   claim succeeds or fails :dose_overflows(_) or fails :change_exceeds_cap(_, _)
   claim if fails :dose_overflows(ion) { tank.is_too_weak(ion) }
-  claim if fails :change_exceeds_cap(_, ion) { cap.get(ion) < 1e6 }
+  claim if fails :change_exceeds_cap(_, ion) { not is_uncapped(cap.get(ion)) }
   claim if fails :change_exceeds_cap(day, ion) {
     day == number
       and water_change is some(change)
@@ -103,7 +106,7 @@ fn blend_within(
   claim if fails problem {
     problem is :change_exceeds_cap(day, ion)
       and day == number
-      and cap.get(ion) < 1e6
+      and not is_uncapped(cap.get(ion))
       and change.swing(start, tank_liters, ion) > cap.get(ion)
       and (change.level_after(start, tank_liters, ion) - start.get(ion)).abs() > cap.get(ion) + 7e-8
   }
@@ -172,20 +175,20 @@ fn move_toward(setup: IonSetup, start: F64, level: F64, next: Inflow?) -> Move {
   proved require (level - start).abs() <= setup.cap + rounding
   proved require if next is some(inflow) { inflow.is_valid() }
 
-  claim 0.0 <= result.dose <= 2.5e6 and limit_covers(setup.max_dose, result.dose)
+  claim is_dose(result.dose) and limit_covers(setup.max_dose, result.dose)
   claim span_is_within_cap(start, level, result.end, setup.cap)
   claim result.end == setup.target
     or (result.end > setup.target and result.dose == 0.0)
     or uses_up(start, level, result.end, setup.target, setup.cap)
     or is_limited(result.end, setup.target, result.dose, setup.max_dose)
-    or (setup.cap < 1e6
+    or (not is_uncapped(setup.cap)
       and next is some(inflow)
       and must_hold_back(level, result.end, setup.target, inflow.level, inflow.share, setup.cap))
   claim if next is some(inflow) {
     leaves_room(level, result.end, mix(result.end, inflow.level, inflow.share), setup.cap)
   }
 
-  claim if setup.cap == 1e6 {
+  claim if is_uncapped(setup.cap) {
     result.end >= setup.target or is_limited(result.end, setup.target, result.dose, setup.max_dose)
   }
 
@@ -225,7 +228,7 @@ fn step_toward(target: F64, start: F64, level: F64, consumption: F64, cap: F64) 
   claim result.abs() <= cap
   claim (level - start + result).abs() <= cap + 2e-7
   claim is_full_step(result, start, level, target, consumption, cap)
-  claim if cap == 1e6 { target - level - result <= 1e-8 }
+  claim if is_uncapped(cap) { target - level - result <= 1e-8 }
 
   // What a water change has moved comes out of the cap in that direction.
   shift = level - start
@@ -238,7 +241,7 @@ fn step_toward(target: F64, start: F64, level: F64, consumption: F64, cap: F64) 
 
 // Shortens a rise that would take more than max_dose, as far as holding the level still.
 fn limit_step(step: F64, consumption: F64, max_dose: F64) -> F64 {
-  proved require step.abs() <= 1e6, is_level(consumption), 0.0 <= max_dose <= 3e6
+  proved require step.abs() <= 1e6, is_level(consumption), is_up_to_unlimited(max_dose)
 
   claim is_between(result, 0.0, step)
   claim identical(result, step) or (step >= 0.0 and consumption + result >= max_dose - 1e-8)

@@ -4,6 +4,7 @@ import ./levels { Ion, Levels }
 import ./problem { Problem }
 import ./rounding { is_about_at_most, rounding }
 import ./tank { Tank, is_positive }
+import ./terms/ranges { is_dose, is_up_to_unlimited, unlimited_dose }
 
 // No day needs a dose this large, so it stands for no limit.
 pub const unlimited = 3e6
@@ -33,7 +34,7 @@ internal fn Limits.check(self) fails Problem {
 internal fn Limits.max_dose(self, tank: Tank) -> Levels {
   proved require @are_valid(), tank.is_valid()
 
-  claim identical(result, @as_doses(tank)) and are_doses(result)
+  claim identical(result, @as_doses(tank)) and are_max_doses(result)
 
   Levels {
     calcium: dose_from(@calcium, tank.liters, tank.strength.calcium),
@@ -49,7 +50,7 @@ fn dose_from(limit: F64?, liters: F64, strength: F64) -> F64 {
 
 // Refuses a limit that can't hold its level still, even if the plan would end before that showed.
 internal fn check_covers_consumption(max_dose: Levels, tank: Tank) fails Problem {
-  proved require are_doses(max_dose), tank.is_valid()
+  proved require are_max_doses(max_dose), tank.is_valid()
 
   claim succeeds == every ion: Ion { limit_covers(max_dose.get(ion), tank.consumption.get(ion)) }
   claim if fails problem {
@@ -75,8 +76,8 @@ pub spec fn Limits.as_doses(self, tank: Tank) -> Levels {
 
 spec fn Limits.as_dose(self, tank: Tank, ion: Ion) -> F64 {
   match @get(ion) {
-    some(limit) => min(limit / (tank.liters / tank.strength.get(ion)), 3e6)
-    none => 3e6
+    some(limit) => min(limit / (tank.liters / tank.strength.get(ion)), unlimited_dose)
+    none => unlimited_dose
   }
 }
 
@@ -90,8 +91,8 @@ internal spec fn Limits.cover_consumption(self, tank: Tank) -> Bool {
   }
 }
 
-pub spec fn are_doses(doses: Levels) -> Bool {
-  every ion: Ion { 0.0 <= doses.get(ion) <= 3e6 }
+pub spec fn are_max_doses(doses: Levels) -> Bool {
+  every ion: Ion { is_up_to_unlimited(doses.get(ion)) }
 }
 
 pub spec fn Limits.are_valid(self) -> Bool {
@@ -104,13 +105,13 @@ pub spec fn Limits.is_valid(self, ion: Ion) -> Bool {
 
 // Comparing a dose with as_doses is the same as comparing its milliliters with the limit.
 pub proof fn doses_match_milliliters(limits: Limits, tank: Tank, ion: Ion, dose: F64) {
-  require limits.are_valid(), tank.is_realistic(ion), 0.0 <= dose <= 2.5e6
+  require limits.are_valid(), tank.is_realistic(ion), is_dose(dose)
 
   spec per_unit = tank.liters / tank.strength.get(ion)
   spec most = limits.as_doses(tank).get(ion)
   claim match limits.get(ion) {
     some(limit) => is_same_limit(dose, most, dose * per_unit, limit, per_unit)
-    none => most == 3e6
+    none => most == unlimited_dose
   }
 
   prove identical(most, limits.as_dose(tank, ion))
@@ -139,10 +140,18 @@ pub spec fn is_same_limit(dose: F64, most: F64, poured: F64, limit: F64, per_uni
     and (if poured <= limit { is_about_at_most(dose, most) })
 }
 
+// per_unit is one realistic size over another. A limit above 1e33 is beyond any dose in such a
+// tank.
 proof fn dividing_keeps_order(dose: F64, limit: F64, per_unit: F64) {
-  require 0.0 <= dose <= 2.5e6, 0.0 < limit <= F64.max_value(), 1e-25 <= per_unit <= 1e25
+  require is_dose(dose), 0.0 < limit <= F64.max_value(), 1e-25 <= per_unit <= 1e25
 
-  claim is_same_limit(dose, min(limit / per_unit, 3e6), dose * per_unit, limit, per_unit) by {
+  claim is_same_limit(
+    dose,
+    min(limit / per_unit, unlimited_dose),
+    dose * per_unit,
+    limit,
+    per_unit,
+  ) by {
     cases limit <= 1e33
   }
 }

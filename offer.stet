@@ -7,6 +7,7 @@ import ./problem { Problem }
 import ./rounding { is_about_at_most, rounding, slack }
 import ./setup { Setup }
 import ./tank { Tank, are_levels, is_level }
+import ./terms/ranges { is_realistic_size }
 import ./water { WaterChange, mix }
 
 pub data Offer {
@@ -125,7 +126,7 @@ fn Offer.change_within(self, morning: Morning, setup: Setup) -> WaterChange? {
   liters = (share * setup.tank.liters).clamp(@least_liters, @most_liters)
   change = WaterChange { day: morning.day, liters, salt_mix: @salt_mix }
   blended = change.blend(now, setup.tank.liters)
-  proof if 1e-12 <= setup.tank.liters <= 1e12 {
+  proof if is_realistic_size(setup.tank.liters) {
     liters_are_the_share(self, share, setup.tank.liters)
     size_is_best(self, morning, setup, needs, allows, share, change)
     misfit_is_best(self, morning, setup, needs, allows, share, change, blended)

@@ -9,11 +9,12 @@ part proofs/adding, proofs/dosing_back, proofs/hours, proofs/refusals, proofs/sc
 
 import ./day { is_no_cap, plan_day }
 import ./levels
-import ./limits { are_doses, check_covers_consumption, doses_match_milliliters, limit_covers }
+import ./limits { are_max_doses, check_covers_consumption, doses_match_milliliters, limit_covers }
 import ./offer { Morning }
 import ./problem
 import ./setup { Setup }
 import ./tank { are_levels, is_level, is_livable, max_level }
+import ./terms/ranges { is_dose, is_uncapped, is_up_to_unlimited }
 import ./water
 
 pub type Day = day.Day

@@ -26,7 +26,9 @@ fn schedule(request: Request, cap: Levels) -> List<Day> fails Problem {
 
   claim if fails problem { request.deserves(problem) }
   claim if fails :change_exceeds_cap(day, ion) {
-    request.passes_cap_on(day, ion, cap) and cap.get(ion) < 1e6 and not request.is_gentle(cap)
+    request.passes_cap_on(day, ion, cap)
+      and not is_uncapped(cap.get(ion))
+      and not request.is_gentle(cap)
   }
 
   (setup, listed) = request.check(cap)

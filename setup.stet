@@ -1,7 +1,7 @@
 // What's fixed for a whole plan.
 
 import ./levels { Ion, Levels }
-import ./limits { are_doses, limit_covers }
+import ./limits { are_max_doses, limit_covers }
 import ./tank { Tank, are_levels }
 
 pub data Setup {
@@ -19,6 +19,6 @@ pub spec fn Setup.is_valid(self) -> Bool {
     and are_levels(@ceiling)
     and (every ion: Ion { @tank.allows_ceiling(@ceiling, ion) })
     and are_levels(@cap)
-    and are_doses(@max_dose)
+    and are_max_doses(@max_dose)
     and every ion: Ion { limit_covers(@max_dose.get(ion), @tank.consumption.get(ion)) }
 }

@@ -2,6 +2,7 @@
 
 import ./levels { Ion, Levels }
 import ./problem { Problem }
+import ./terms/ranges { is_realistic_size, is_up_to_unlimited }
 
 // Nothing can be more than a million parts per million. The same number serves for dKH.
 pub const max_level = 1_000_000.0
@@ -34,7 +35,7 @@ pub fn Milliliters.get(self, ion: Ion) -> F64 {
 
 // Returns how much of each additive raises this tank's levels by the given amounts.
 internal fn Tank.milliliters_for(self, rise: Levels) -> Milliliters fails Problem {
-  proved require @is_valid() and every ion: Ion { 0.0 <= rise.get(ion) <= 3e6 }
+  proved require @is_valid() and every ion: Ion { is_up_to_unlimited(rise.get(ion)) }
 
   claim if succeeds {
     every ion: Ion { result.get(ion) >= 0.0 }
@@ -137,9 +138,8 @@ pub spec fn Tank.has_mistake(self, problem: Problem) -> Bool {
 // Raising this ion by 1 ppm or 1 dKH would take more milliliters than any ocean holds.
 pub spec fn Tank.is_too_weak(self, ion: Ion) -> Bool { @liters / @strength.get(ion) > 1e50 }
 
-// These sizes are far beyond any real tank or additive, and well within what a float can hold.
 pub spec fn Tank.is_realistic(self, ion: Ion) -> Bool {
-  1e-12 <= @liters <= 1e12 and 1e-12 <= @strength.get(ion) <= 1e12
+  is_realistic_size(@liters) and is_realistic_size(@strength.get(ion))
 }
 
 // Pouring these amounts in raises each level by this much, to within a millionth.
@@ -153,11 +153,13 @@ pub spec fn Tank.gets_from(self, poured: Milliliters, rise: Levels) -> Bool {
 }
 
 proof fn pouring_gives_the_rise(rise: F64, liters: F64, strength: F64) {
-  require 0.0 <= rise <= 3e6, 0.0 < liters <= F64.max_value(), 0.0 < strength <= F64.max_value()
+  require is_up_to_unlimited(rise),
+    0.0 < liters <= F64.max_value(),
+    0.0 < strength <= F64.max_value()
 
   spec poured = rise * (liters / strength)
   claim if poured.is_finite() { poured >= 0.0 } else { liters / strength > 1e50 }
-  claim if 1e-12 <= liters <= 1e12 and 1e-12 <= strength <= 1e12 {
+  claim if is_realistic_size(liters) and is_realistic_size(strength) {
     liters / strength <= 1e50 and (poured * strength / liters - rise).abs() <= 1e-6
   }
 }

@@ -8,7 +8,7 @@ proof fn added_changes_are_dosed_back(request: Request, cap: Levels, days: [Day]
     are_levels(cap),
     are_dosed_by_the_rules(days, request.setup_under(cap), none)
   require follows_the_offer(days, request, cap), has_changes_so_far(days, request.water_changes)
-  require are_doses(request.limits.as_doses(request.tank))
+  require are_max_doses(request.limits.as_doses(request.tank))
 
   claim levels_come_back(days, request)
 
@@ -98,7 +98,7 @@ proof fn change_keeps_above_floor(
   require follows_the_offer(days, request, cap),
     are_dosed_by_the_rules(days, request.setup_under(cap), none)
   require 0 <= at < days.size, days[at].is_change_added, offered.interval_days <= days.size
-  require are_doses(request.limits.as_doses(request.tank))
+  require are_max_doses(request.limits.as_doses(request.tank))
 
   claim request.leaves_a_way_back(days[at], offered.interval_days)
 
@@ -146,7 +146,7 @@ proof fn level_comes_back(
     are_dosed_by_the_rules(days, request.setup_under(cap), none)
   require 0 <= at, 1 <= count <= days.size - at, is_left_alone(days, at, count)
   require request.leaves_a_way_back(days[at], count),
-    are_doses(request.limits.as_doses(request.tank))
+    are_max_doses(request.limits.as_doses(request.tank))
 
   claim days[at + count - 1].end.get(ion)
     >= back_of(days[at], request.tank, ion) - 3e-6 * F64(count)
@@ -177,7 +177,7 @@ proof fn way_back_lasts(
     are_dosed_by_the_rules(days, request.setup_under(cap), none)
   require 0 <= at, 1 <= gone <= count <= days.size - at, is_left_alone(days, at, count)
   require request.leaves_a_way_back(days[at], count),
-    are_doses(request.limits.as_doses(request.tank))
+    are_max_doses(request.limits.as_doses(request.tank))
   decreases gone
 
   spec back = back_of(days[at], request.tank, ion)
@@ -214,7 +214,7 @@ proof fn day_keeps_the_way_back(
 
   require tank.is_valid(),
     are_levels(cap),
-    are_doses(max_dose),
+    are_max_doses(max_dose),
     1 <= gone <= count <= Size.max_items()
   require are_levels(today.start), are_levels(today.before_dosing), are_levels(today.end)
   require today.follows_the_rules(tank),
@@ -271,7 +271,7 @@ proof fn floor_leaves_a_way_back(
   count: Int,
 ) {
   require is_level(level), is_level(start), is_level(fresh), is_level(back), 0.0 <= share <= 1.0
-  require 0.0 <= rise <= 3e6, 1 <= count <= Size.max_items()
+  require is_up_to_unlimited(rise), 1 <= count <= Size.max_items()
   require (level - (start * (1.0 - share) + fresh * share)).abs() <= 1e-6
   require water.mix(start, fresh, share) >= back - min(rise * F64(count), back) - 7e-8
 
@@ -295,7 +295,7 @@ proof fn dose_makes_progress(
     is_level(target),
     is_level(consumption),
     is_level(cap)
-  require 0.0 <= dose <= 2.5e6, 0.0 <= max_dose <= 3e6, 0.0 <= back <= target
+  require is_dose(dose), is_up_to_unlimited(max_dose), 0.0 <= back <= target
   require is_near(start, back, cap),
     is_near(level, back, cap),
     levels.is_between(end, level, target)
@@ -317,7 +317,7 @@ proof fn progress_keeps_the_way_back(
   count: Int,
   gone: Int,
 ) {
-  require is_level(level), is_level(end), is_level(back), 0.0 <= rise <= 3e6
+  require is_level(level), is_level(end), is_level(back), is_up_to_unlimited(rise)
   require 1 <= gone <= count <= Size.max_items(), can_get_back(level, back, rise, count, gone - 1)
   require end >= back - 2.2e-6 or end - level >= rise - 1.1e-6
 
@@ -342,7 +342,7 @@ proof fn gap_can_still_close(
   old_reach: F64,
   reach: F64,
 ) {
-  require is_level(level), is_level(end), is_level(back), 0.0 <= rise <= 3e6
+  require is_level(level), is_level(end), is_level(back), is_up_to_unlimited(rise)
   require 0.0 <= old_slip <= 5e8, 1.4e-6 <= slip <= 5e8, slip - old_slip >= 1.3e-6
   require 0.0 <= reach <= 1e22,
     0.0 <= old_reach <= 1e22,
@@ -354,14 +354,14 @@ proof fn gap_can_still_close(
 }
 
 proof fn one_more_day_adds_the_rise(rise: F64, fewer: Int, more: Int) {
-  require 0.0 <= rise <= 3e6, 0 <= fewer <= Size.max_items(), more == fewer + 1
+  require is_up_to_unlimited(rise), 0 <= fewer <= Size.max_items(), more == fewer + 1
   require rise * F64(fewer) <= 1e6
 
   claim rise * F64(more) <= rise * F64(fewer) + rise + 1e-8
 }
 
 proof fn nothing_is_left(end: F64, back: F64, rise: F64, count: Int) {
-  require is_level(end), is_level(back), 0.0 <= rise <= 3e6, 1 <= count <= Size.max_items()
+  require is_level(end), is_level(back), is_up_to_unlimited(rise), 1 <= count <= Size.max_items()
   require can_get_back(end, back, rise, count, count)
 
   claim end >= back - 3e-6 * F64(count)

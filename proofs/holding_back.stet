@@ -44,7 +44,7 @@ spec fn Inflow.has_room_after(self, level: F64, step: F64, cap: F64) -> Bool {
 
 // The full step would pass the cap, and the shorter one still gets to it.
 spec fn Inflow.cuts_short(self, level: F64, full_step: F64, step: F64, cap: F64) -> Bool {
-  cap < 1e6
+  not is_uncapped(cap)
     and if full_step > 0.0 {
       @swing_after(level, full_step) > cap + 9e-8 and @swing_after(level, step) >= cap - 1e-8
     } else {
@@ -149,10 +149,11 @@ proof fn rounding_stays_small(level: F64, end: F64, after: F64, blended: F64, ca
   claim (level - blended).abs() <= cap + 1e-6
 }
 
+// This only rules out an overflow, so any finite bounds would do.
 proof fn swing_is_small(level: F64, step: F64, next: Inflow) {
   require is_level(level), step.abs() <= 1.1e6, next.is_valid()
 
-  claim next.swing_after(level, step).abs() <= 3e6
+  claim next.swing_after(level, step).abs() <= 1e7
 }
 
 // A day that was planned with no change in view is planned just the same once that change is

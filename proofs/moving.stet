@@ -5,7 +5,7 @@ part of day
 proof fn refusal_is_not_for_rounding(start: F64, level: F64, swing: F64, cap: F64) {
   require is_level(start), is_level(level), is_level(cap), (level - start).abs() <= swing + 1e-8
 
-  claim if not is_within_cap(start, level, cap) { cap < 1e6 and swing > cap }
+  claim if not is_within_cap(start, level, cap) { not is_uncapped(cap) and swing > cap }
 }
 
 // The step gets to the target, or takes no dose, or uses up the cap.
@@ -66,7 +66,7 @@ proof fn dose_is_in_range(setup: IonSetup, limited: F64, step: F64) {
   require if limited > 0.0 { setup.consumption + limited <= setup.max_dose + 1e-8 }
 
   spec dose = setup.consumption + step
-  claim 0.0 <= dose <= 2.5e6 and limit_covers(setup.max_dose, dose)
+  claim is_dose(dose) and limit_covers(setup.max_dose, dose)
 }
 
 proof fn dose_gives_the_step(level: F64, end: F64, step: F64, consumption: F64) {

@@ -256,7 +256,7 @@ spec fn Offer.measures(self, liters: F64, share: F64, tank_liters: F64) -> Bool 
 }
 
 proof fn liters_are_the_share(offer: Offer, share: F64, tank_liters: F64) {
-  require offer.is_valid(tank_liters), 0.0 <= share <= 1.0, 1e-12 <= tank_liters <= 1e12
+  require offer.is_valid(tank_liters), 0.0 <= share <= 1.0, is_realistic_size(tank_liters)
 
   claim offer.measures(
     (share * tank_liters).clamp(offer.least_liters, offer.most_liters),

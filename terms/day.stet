@@ -8,7 +8,7 @@ spec fn IonSetup.is_valid(self) -> Bool {
     and @target <= @ceiling <= 1e6
     and is_level(@consumption)
     and is_level(@cap)
-    and 0.0 <= @max_dose <= 3e6
+    and is_up_to_unlimited(@max_dose)
     and limit_covers(@max_dose, @consumption)
 }
 
@@ -106,7 +106,7 @@ pub spec fn Day.leaves_nothing_low(self, target: Levels, max_dose: Levels) -> Bo
 }
 
 pub spec fn is_no_cap(cap: Levels) -> Bool {
-  every ion: Ion { cap.get(ion) == 1e6 }
+  every ion: Ion { is_uncapped(cap.get(ion)) }
 }
 
 // These are the rules that a day keeps by itself, whatever the next morning brings.
@@ -134,7 +134,7 @@ pub spec fn Day.follows_the_rules(self, tank: Tank) -> Bool {
 
 pub spec fn Day.doses_at_most(self, max_dose: Levels) -> Bool {
   every ion: Ion {
-    @dose.get(ion) <= 2.5e6 and limit_covers(max_dose.get(ion), @dose.get(ion))
+    @dose.get(ion) <= largest_dose and limit_covers(max_dose.get(ion), @dose.get(ion))
   }
 }
 

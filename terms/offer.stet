@@ -39,7 +39,7 @@ internal spec fn Offer.calls_for(
       and @has_stuck_level(morning.levels, setup)
       and morning.has_room_for(change, setup)
       and morning.can_dose_back(change, setup.tank)
-  }) and if 1e-12 <= setup.tank.liters <= 1e12 { @is_best(added, morning, setup) }
+  }) and if is_realistic_size(setup.tank.liters) { @is_best(added, morning, setup) }
 }
 
 spec fn Offer.is_best(self, added: WaterChange?, morning: Morning, setup: Setup) -> Bool {
