@@ -10,6 +10,7 @@ import ./problem { Problem }
 import ./rounding { is_about_at_most, rounding }
 import ./setup { Setup }
 import ./tank { Milliliters, Tank, are_levels, is_level }
+import ./terms/margin
 import ./terms/ranges { is_dose, is_uncapped, is_up_to_unlimited, largest_dose }
 import ./water { WaterChange, mix }
 
@@ -60,7 +61,8 @@ pub fn plan_day(
     day == number
       and water_change is some(change)
       and change.swing(start, tank.liters, ion) > cap.get(ion)
-      and (change.level_after(start, tank.liters, ion) - start.get(ion)).abs() > cap.get(ion) + 7e-8
+      and (change.level_after(start, tank.liters, ion) - start.get(ion)).abs()
+        > cap.get(ion) + margin.added_change
   }
 
   before_dosing = if water_change is some(change) {
@@ -99,7 +101,7 @@ fn blend_within(
 
   claim if succeeds {
     every ion: Ion {
-      (result.get(ion) - change.level_after(start, tank_liters, ion)).abs() <= 1e-8
+      (result.get(ion) - change.level_after(start, tank_liters, ion)).abs() <= margin.float_error
     }
   }
 
@@ -108,7 +110,8 @@ fn blend_within(
       and day == number
       and not is_uncapped(cap.get(ion))
       and change.swing(start, tank_liters, ion) > cap.get(ion)
-      and (change.level_after(start, tank_liters, ion) - start.get(ion)).abs() > cap.get(ion) + 7e-8
+      and (change.level_after(start, tank_liters, ion) - start.get(ion)).abs()
+        > cap.get(ion) + margin.added_change
   }
 
   // No dose can undo a rise, and one that made up for a fall would be a second swing.
@@ -226,9 +229,9 @@ fn step_toward(target: F64, start: F64, level: F64, consumption: F64, cap: F64) 
 
   claim is_between(result, 0.0, target - level) and result >= -consumption
   claim result.abs() <= cap
-  claim (level - start + result).abs() <= cap + 2e-7
+  claim (level - start + result).abs() <= cap + margin.accepted_change
   claim is_full_step(result, start, level, target, consumption, cap)
-  claim if is_uncapped(cap) { target - level - result <= 1e-8 }
+  claim if is_uncapped(cap) { target - level - result <= margin.float_error }
 
   // What a water change has moved comes out of the cap in that direction.
   shift = level - start
@@ -244,9 +247,10 @@ fn limit_step(step: F64, consumption: F64, max_dose: F64) -> F64 {
   proved require step.abs() <= 1e6, is_level(consumption), is_up_to_unlimited(max_dose)
 
   claim is_between(result, 0.0, step)
-  claim identical(result, step) or (step >= 0.0 and consumption + result >= max_dose - 1e-8)
+  claim identical(result, step)
+    or (step >= 0.0 and consumption + result >= max_dose - margin.float_error)
   claim if step < 0.0 { identical(result, step) }
-  claim if result > 0.0 { consumption + result <= max_dose + 1e-8 }
+  claim if result > 0.0 { consumption + result <= max_dose + margin.float_error }
 
   // Most additives have no limit, and that test needn't wait for the step to be worked out.
   if max_dose == unlimited or is_about_at_most(consumption + step, max_dose) { return step }
@@ -260,10 +264,10 @@ fn end_of_step(step: F64, level: F64, target: F64, ceiling: F64) -> F64 {
   proved require target <= ceiling <= 1e6
 
   claim is_between(result, level, target)
-  claim (result - level - step).abs() <= 1.1e-7
+  claim (result - level - step).abs() <= margin.ignored_at_most
   claim if (target - level - step).abs() <= rounding { result == target }
-  claim if step > 0.0 { result - level - step >= -1e-9 }
-  claim if step < 0.0 { result - level - step <= 1e-9 }
+  claim if step > 0.0 { result - level - step >= -margin.one_operation }
+  claim if step < 0.0 { result - level - step <= margin.one_operation }
 
   if (target - level - step).abs() <= rounding { return target }
   if level - ceiling + step <= rounding { min(level + step, ceiling) } else { level + step }

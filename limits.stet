@@ -4,6 +4,7 @@ import ./levels { Ion, Levels }
 import ./problem { Problem }
 import ./rounding { is_about_at_most, rounding }
 import ./tank { Tank, is_positive }
+import ./terms/margin
 import ./terms/ranges { is_dose, is_up_to_unlimited, unlimited_dose }
 
 // No day needs a dose this large, so it stands for no limit.
@@ -81,9 +82,8 @@ spec fn Limits.as_dose(self, tank: Tank, ion: Ion) -> F64 {
   }
 }
 
-// A limit may be short of a dose by a ten-millionth. The number is written out, so that a slip in
-// `rounding` can't change the claims too.
-pub spec fn limit_covers(max_dose: F64, dose: F64) -> Bool { dose - max_dose <= 1e-7 }
+// The limit is enough for this dose, or is short of it only by rounding.
+pub spec fn limit_covers(max_dose: F64, dose: F64) -> Bool { dose - max_dose <= margin.ignored }
 
 internal spec fn Limits.cover_consumption(self, tank: Tank) -> Bool {
   every ion: Ion {
@@ -136,7 +136,7 @@ pub proof fn covering_consumption_in_milliliters(limits: Limits, tank: Tank, ion
 
 pub spec fn is_same_limit(dose: F64, most: F64, poured: F64, limit: F64, per_unit: F64) -> Bool {
   (if limit_covers(most, dose) { poured <= limit + 1e-6 * per_unit })
-    and (if dose >= most - 1e-8 { poured >= limit - 1e-6 * per_unit })
+    and (if dose >= most - margin.float_error { poured >= limit - 1e-6 * per_unit })
     and (if poured <= limit { is_about_at_most(dose, most) })
 }
 

@@ -7,6 +7,7 @@ import ./problem { Problem }
 import ./rounding { is_about_at_most, rounding, slack }
 import ./setup { Setup }
 import ./tank { Tank, are_levels, is_level }
+import ./terms/margin
 import ./terms/ranges { is_realistic_size }
 import ./water { WaterChange, mix }
 

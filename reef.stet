@@ -14,6 +14,7 @@ import ./offer { Morning }
 import ./problem
 import ./setup { Setup }
 import ./tank { are_levels, is_level, is_livable, max_level }
+import ./terms/margin
 import ./terms/ranges { is_dose, is_uncapped, is_up_to_unlimited }
 import ./water
 
@@ -242,7 +243,8 @@ pub proof fn limits_hold_in_milliliters(planned: Plan, at: Int, ion: Ion) {
   spec poured = today.milliliters.get(ion)
   spec allowance = 1e-6 * (planned.tank.liters / planned.tank.strength.get(ion))
   claim if planned.limits.get(ion) is some(limit) { poured <= limit + allowance }
-  claim if today.dose.get(ion) >= planned.limits.as_doses(planned.tank).get(ion) - 1e-8 {
+  claim if today.dose.get(ion)
+      >= planned.limits.as_doses(planned.tank).get(ion) - margin.float_error {
     planned.limits.get(ion) is some(limit) and poured >= limit - allowance
   }
 

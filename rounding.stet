@@ -1,4 +1,5 @@
-// What the planner ignores because floats round.
+// What the planner ignores because floats round. The claims have their own numbers, in
+// terms/margin.stet, which have to change with these.
 
 // Floats round, so ten steps of 0.1 fall just short of 1. A difference this small is ignored, or a
 // plan could spend a further day on it, or refuse a water change that's exactly at the cap.
@@ -9,5 +10,11 @@ pub const rounding = 1e-7
 // held back for.
 pub const slack = rounding / 2.0
 
-// Two doses that are equal on paper may differ in their last few bits, since each was rounded.
-pub fn is_about_at_most(amount: F64, most: F64) -> Bool { amount - most <= (most + 1.0) * 2e-15 }
+// Two doses that are equal on paper may differ by this part of their size, since each was rounded
+// a few times, by about 1e-16 each time.
+const last_bits = 2e-15
+
+// The 1 is added so that a dose near 0 has some allowance too.
+pub fn is_about_at_most(amount: F64, most: F64) -> Bool {
+  amount - most <= (most + 1.0) * last_bits
+}

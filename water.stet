@@ -3,6 +3,7 @@
 import ./levels { Ion, Levels, is_between }
 import ./problem { Problem }
 import ./tank { are_levels, is_level }
+import ./terms/margin
 
 // A change is made at the start of its day, before that day's dose.
 pub data WaterChange {
@@ -69,11 +70,11 @@ internal fn WaterChange.blend(self, start: Levels, tank_liters: F64) -> Levels {
   claim @blends(start, tank_liters, result)
   claim @blends_exactly(start, result)
   claim every ion: Ion {
-    (result.get(ion) - @level_after(start, tank_liters, ion)).abs() <= 1e-8
+    (result.get(ion) - @level_after(start, tank_liters, ion)).abs() <= margin.float_error
   }
 
   claim every ion: Ion {
-    (result.get(ion) - start.get(ion)).abs() <= @swing(start, tank_liters, ion) + 1e-8
+    (result.get(ion) - start.get(ion)).abs() <= @swing(start, tank_liters, ion) + margin.float_error
   }
 
   // In this form, new water that matches the tank's leaves its levels exactly as they were.
@@ -162,9 +163,9 @@ proof fn mixing_is_by_share(tank: F64, fresh: F64, share: F64) {
   spec mixed = tank + (fresh - tank) * share
   claim is_blend(min(max(mixed, min(tank, fresh)), max(tank, fresh)), tank, fresh, share)
   claim (min(max(mixed, min(tank, fresh)), max(tank, fresh)) - tank).abs()
-    <= (fresh - tank).abs() * share + 1e-8
+    <= (fresh - tank).abs() * share + margin.float_error
   claim (min(max(mixed, min(tank, fresh)), max(tank, fresh)) - mix(tank, fresh, share)).abs()
-    <= 1e-8
+    <= margin.float_error
 }
 
 pub proof fn nearer_water_swings_less(

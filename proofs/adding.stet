@@ -90,20 +90,22 @@ proof fn room_was_left(last: Day, morning: Morning, change: WaterChange, setup: 
 
   claim last.leaves_room_for(some(change), setup.tank, setup.cap)
 
-  prove every ion: Ion { setup.cap.get(ion) + 7e-8 <= setup.cap.get(ion) + 8e-7 }
+  prove every ion: Ion {
+    setup.cap.get(ion) + margin.added_change <= setup.cap.get(ion) + margin.overnight
+  }
 }
 
 spec fn stays_near(change: WaterChange, now: Levels, setup: Setup) -> Bool {
   every ion: Ion {
     (change.level_after(now, setup.tank.liters, ion) - now.get(ion)).abs()
-      <= setup.cap.get(ion) + 7e-8
+      <= setup.cap.get(ion) + margin.added_change
   }
 }
 
 spec fn stays_under(change: WaterChange, now: Levels, setup: Setup) -> Bool {
   every ion: Ion {
     change.level_after(now, setup.tank.liters, ion)
-      <= max(now.get(ion), setup.ceiling.get(ion)) + 7e-8
+      <= max(now.get(ion), setup.ceiling.get(ion)) + margin.added_change
   }
 }
 
@@ -130,7 +132,8 @@ proof fn added_change_raises_nothing(today: Day, setup: Setup) {
 
 proof fn blend_stays_under(blended: F64, after: F64, start: F64, ceiling: F64) {
   require is_level(blended), is_level(start), is_level(ceiling)
-  require (blended - after).abs() <= 1e-8, after <= max(start, ceiling) + 7e-8
+  require (blended - after).abs() <= margin.float_error,
+    after <= max(start, ceiling) + margin.added_change
 
   claim blended <= max(start, ceiling) + 1e-6
 }

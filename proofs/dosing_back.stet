@@ -2,6 +2,19 @@
 
 part of reef
 
+// Each rule for a day allows a millionth. This is that, and room for the floats' own error.
+const day_error = 1.1e-6
+
+// How far under its floor an added change may leave a level. It's day_error and
+// margin.added_change, rounded up.
+const first_slip = 1.2e-6
+
+// How much further behind a level may fall each day. It's day_error, and room for rounding a long
+// interval's total. With first_slip, it has to stay under the three millionths a day that are
+// promised. Together they also have to cover the two day_errors by which a capped day may stop
+// short.
+const daily_slip = 1.5e-6
+
 proof fn added_changes_are_dosed_back(request: Request, cap: Levels, days: [Day]) {
   require fits_in_a_list(days),
     request.is_valid(),
@@ -243,14 +256,14 @@ proof fn day_keeps_the_way_back(
   progress_keeps_the_way_back(level, end, back, rise, count, gone)
 }
 
-spec fn is_near(level: F64, back: F64, cap: F64) -> Bool { level >= back - cap - 1.1e-6 }
+spec fn is_near(level: F64, back: F64, cap: F64) -> Bool { level >= back - cap - day_error }
 
 // The days that are left of `count` can raise the level to `back`, but for the rounding so far.
 spec fn can_get_back(level: F64, back: F64, rise: F64, count: Int, gone: Int) -> Bool {
   opaque
 
   if 0 <= gone <= count <= Size.max_items() {
-    back - level - 1.2e-6 - 1.5e-6 * F64(gone) <= rise * F64(count - gone)
+    back - level - first_slip - daily_slip * F64(gone) <= rise * F64(count - gone)
   }
 }
 
@@ -273,7 +286,8 @@ proof fn floor_leaves_a_way_back(
   require is_level(level), is_level(start), is_level(fresh), is_level(back), 0.0 <= share <= 1.0
   require is_up_to_unlimited(rise), 1 <= count <= Size.max_items()
   require (level - (start * (1.0 - share) + fresh * share)).abs() <= 1e-6
-  require water.mix(start, fresh, share) >= back - min(rise * F64(count), back) - 7e-8
+  require water.mix(start, fresh, share)
+    >= back - min(rise * F64(count), back) - margin.added_change
 
   claim can_get_back(level, back, rise, count, 0)
 }
@@ -303,10 +317,11 @@ proof fn dose_makes_progress(
   require end >= target
     or end - start >= cap - 1e-6
     or end - level >= cap - 1e-6
-    or dose >= max_dose - 1e-8
+    or dose >= max_dose - margin.float_error
 
   claim is_near(end, back, cap)
-  claim end >= back - 2.2e-6 or end - level >= offer.rise_of(max_dose, consumption) - 1.1e-6
+  claim end >= back - 2.0 * day_error
+    or end - level >= offer.rise_of(max_dose, consumption) - day_error
 }
 
 proof fn progress_keeps_the_way_back(
@@ -319,12 +334,12 @@ proof fn progress_keeps_the_way_back(
 ) {
   require is_level(level), is_level(end), is_level(back), is_up_to_unlimited(rise)
   require 1 <= gone <= count <= Size.max_items(), can_get_back(level, back, rise, count, gone - 1)
-  require end >= back - 2.2e-6 or end - level >= rise - 1.1e-6
+  require end >= back - 2.0 * day_error or end - level >= rise - day_error
 
   claim can_get_back(end, back, rise, count, gone)
 
-  (reach, slip) = (rise * F64(count - gone), 1.5e-6 * F64(gone))
-  (old_reach, old_slip) = (rise * F64(count - (gone - 1)), 1.5e-6 * F64(gone - 1))
+  (reach, slip) = (rise * F64(count - gone), daily_slip * F64(gone))
+  (old_reach, old_slip) = (rise * F64(count - (gone - 1)), daily_slip * F64(gone - 1))
   if reach <= 1e6 {
     one_more_day_adds_the_rise(rise, count - gone, count - (gone - 1))
   }
@@ -343,21 +358,23 @@ proof fn gap_can_still_close(
   reach: F64,
 ) {
   require is_level(level), is_level(end), is_level(back), is_up_to_unlimited(rise)
-  require 0.0 <= old_slip <= 5e8, 1.4e-6 <= slip <= 5e8, slip - old_slip >= 1.3e-6
-  require 0.0 <= reach <= 1e22,
-    0.0 <= old_reach <= 1e22,
-    reach > 1e6 or old_reach <= reach + rise + 1e-8
-  require back - level - 1.2e-6 - old_slip <= old_reach
-  require end >= back - 2.2e-6 or end - level >= rise - 1.1e-6
 
-  claim back - end - 1.2e-6 - slip <= reach
+  // A slip is daily_slip times a count of days, and a reach is a rise times one. A list has at most
+  // 2^48 days, which gives the upper bounds. A slip that large may be rounded by up to 1e-7.
+  require 0.0 <= old_slip <= 5e8, 0.0 <= slip <= 5e8, 0.0 <= reach <= 1e22, 0.0 <= old_reach <= 1e22
+  require slip >= daily_slip - 1e-7, slip - old_slip >= daily_slip - 2e-7
+  require reach > 1e6 or old_reach <= reach + rise + margin.float_error
+  require back - level - first_slip - old_slip <= old_reach
+  require end >= back - 2.0 * day_error or end - level >= rise - day_error
+
+  claim back - end - first_slip - slip <= reach
 }
 
 proof fn one_more_day_adds_the_rise(rise: F64, fewer: Int, more: Int) {
   require is_up_to_unlimited(rise), 0 <= fewer <= Size.max_items(), more == fewer + 1
   require rise * F64(fewer) <= 1e6
 
-  claim rise * F64(more) <= rise * F64(fewer) + rise + 1e-8
+  claim rise * F64(more) <= rise * F64(fewer) + rise + margin.float_error
 }
 
 proof fn nothing_is_left(end: F64, back: F64, rise: F64, count: Int) {

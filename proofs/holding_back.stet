@@ -22,7 +22,9 @@ pub spec fn Day.leaves_room_for(self, next_change: WaterChange?, tank: Tank, cap
 }
 
 spec fn leaves_room(level: F64, end: F64, after: F64, cap: F64) -> Bool {
-  if (after - end).abs() <= cap + 2e-7 { (after - level).abs() <= cap + 8e-7 }
+  if (after - end).abs() <= cap + margin.accepted_change {
+    (after - level).abs() <= cap + margin.overnight
+  }
 }
 
 // This is more exact than keeps_within and blends_by_volume, so that two days' rounding together
@@ -31,7 +33,8 @@ pub spec fn Day.has_room_for_its_change(self, tank: Tank, cap: Levels) -> Bool {
   if @water_change is some(change) {
     every ion: Ion {
       is_within_cap(@start.get(ion), @before_dosing.get(ion), cap.get(ion))
-        and (@before_dosing.get(ion) - change.level_after(@start, tank.liters, ion)).abs() <= 1e-8
+        and (@before_dosing.get(ion) - change.level_after(@start, tank.liters, ion)).abs()
+          <= margin.float_error
     }
   }
 }
@@ -39,24 +42,27 @@ pub spec fn Day.has_room_for_its_change(self, tank: Tank, cap: Levels) -> Bool {
 // The step and the inflow together go no further than the cap, or than the inflow does by itself.
 spec fn Inflow.has_room_after(self, level: F64, step: F64, cap: F64) -> Bool {
   swing = @swing_after(level, step)
-  swing.abs() <= cap + 1.1e-7 or swing.abs() <= (swing - step).abs() + 1.1e-7
+  swing.abs() <= cap + margin.ignored_at_most
+    or swing.abs() <= (swing - step).abs() + margin.ignored_at_most
 }
 
 // The full step would pass the cap, and the shorter one still gets to it.
 spec fn Inflow.cuts_short(self, level: F64, full_step: F64, step: F64, cap: F64) -> Bool {
   not is_uncapped(cap)
     and if full_step > 0.0 {
-      @swing_after(level, full_step) > cap + 9e-8 and @swing_after(level, step) >= cap - 1e-8
+      @swing_after(level, full_step) > cap + margin.ignored_at_least
+        and @swing_after(level, step) >= cap - margin.float_error
     } else {
       full_step < 0.0
-        and @swing_after(level, full_step) < -cap - 9e-8
-        and @swing_after(level, step) <= -cap + 1e-8
+        and @swing_after(level, full_step) < -cap - margin.ignored_at_least
+        and @swing_after(level, step) <= -cap + margin.float_error
     }
 }
 
 proof fn held_step_leaves_room(level: F64, end: F64, step: F64, next: Inflow, cap: F64) {
   require is_level(level), is_level(end), is_level(cap), next.is_valid(), step.abs() <= cap
-  require (end - level - step).abs() <= 1.1e-7, next.has_room_after(level, step, cap)
+  require (end - level - step).abs() <= margin.ignored_at_most,
+    next.has_room_after(level, step, cap)
 
   claim leaves_room(level, end, mix(end, next.level, next.share), cap)
 
@@ -73,7 +79,7 @@ proof fn held_step_loses_no_time(
   cap: F64,
 ) {
   require is_level(level), is_level(target), is_level(cap), next.is_valid()
-  require is_between(end, level, target), (end - level - step).abs() <= 1.1e-7
+  require is_between(end, level, target), (end - level - step).abs() <= margin.ignored_at_most
   require is_between(full_step, 0.0, target - level), is_between(step, 0.0, full_step)
 
   claim if next.cuts_short(level, full_step, step, cap) and end != target {
@@ -82,7 +88,7 @@ proof fn held_step_loses_no_time(
 
   swing_has_two_parts(level, end, step, next)
   swing_grows_with_the_step(level, target, full_step, next)
-  prove full_step.abs() <= 1.1e6 and step.abs() <= 1.1e6
+  prove full_step.abs() <= 2e6 and step.abs() <= 2e6
   prove if full_step > 0.0 { level < target }
   prove if full_step < 0.0 { level > target }
   swing_is_small(level, step, next)
@@ -90,20 +96,26 @@ proof fn held_step_loses_no_time(
 }
 
 proof fn swing_has_two_parts(level: F64, end: F64, step: F64, next: Inflow) {
-  require is_level(level), is_level(end), next.is_valid(), (end - level - step).abs() <= 1.1e-7
+  require is_level(level),
+    is_level(end),
+    next.is_valid(),
+    (end - level - step).abs() <= margin.ignored_at_most
 
-  claim (mix(end, next.level, next.share) - level - next.swing_after(level, step)).abs() <= 1.2e-7
+  claim (mix(end, next.level, next.share) - level - next.swing_after(level, step)).abs()
+    <= margin.ignored_at_most + margin.float_error
 }
 
 proof fn swing_grows_with_the_step(level: F64, target: F64, step: F64, next: Inflow) {
   require is_level(level), is_level(target), next.is_valid(), is_between(step, 0.0, target - level)
 
   claim if step > 0.0 {
-    mix(target, next.level, next.share) - level >= next.swing_after(level, step) - 1e-8
+    mix(target, next.level, next.share) - level
+      >= next.swing_after(level, step) - margin.float_error
   }
 
   claim if step < 0.0 {
-    mix(target, next.level, next.share) - level <= next.swing_after(level, step) + 1e-8
+    mix(target, next.level, next.share) - level
+      <= next.swing_after(level, step) + margin.float_error
   }
 }
 
@@ -144,14 +156,14 @@ proof fn rounding_stays_small(level: F64, end: F64, after: F64, blended: F64, ca
   require is_level(level), is_level(end), is_level(blended), is_level(cap)
   require leaves_room(level, end, after, cap),
     is_within_cap(end, blended, cap),
-    (blended - after).abs() <= 1e-8
+    (blended - after).abs() <= margin.float_error
 
   claim (level - blended).abs() <= cap + 1e-6
 }
 
 // This only rules out an overflow, so any finite bounds would do.
 proof fn swing_is_small(level: F64, step: F64, next: Inflow) {
-  require is_level(level), step.abs() <= 1.1e6, next.is_valid()
+  require is_level(level), step.abs() <= 2e6, next.is_valid()
 
   claim next.swing_after(level, step).abs() <= 1e7
 }
@@ -173,7 +185,7 @@ pub proof fn listing_holds_nothing_back(
 
   claim if plan_day(setup, number, start, change) returns alone and every ion: Ion {
     (next.level_after(alone.end, liters, ion) - alone.before_dosing.get(ion)).abs()
-      <= setup.cap.get(ion) + 7e-8
+      <= setup.cap.get(ion) + margin.added_change
   } {
     identical(plan_day(setup, number, start, change, next), alone)
   } by {
@@ -197,7 +209,7 @@ proof fn moves_are_kept(setup: Setup, start: Levels, level: Levels, next: WaterC
   claim every ion: Ion {
     alone = move_ion(setup, ion, start, level, none)
     after = mix(alone.end, next.salt_mix.get(ion), share)
-    if (after - level.get(ion)).abs() <= setup.cap.get(ion) + 7e-8 {
+    if (after - level.get(ion)).abs() <= setup.cap.get(ion) + margin.added_change {
       identical(move_ion(setup, ion, start, level, next), alone)
     }
   } by {
@@ -215,7 +227,8 @@ proof fn move_is_kept(setup: IonSetup, start: F64, level: F64, next: Inflow) {
   require is_within_cap(start, level, setup.cap)
 
   spec alone = move_toward(setup, start, level, none)
-  claim if (mix(alone.end, next.level, next.share) - level).abs() <= setup.cap + 7e-8 {
+  claim if (mix(alone.end, next.level, next.share) - level).abs()
+      <= setup.cap + margin.added_change {
     identical(move_toward(setup, start, level, next), alone)
   }
 
@@ -234,10 +247,10 @@ proof fn fitting_step_is_not_cut(
   cap: F64,
 ) {
   require is_level(level), is_level(end), is_level(cap), next.is_valid(), step.abs() <= cap
-  require if step > 0.0 { end - level - step >= -1e-9 }
-  require if step < 0.0 { end - level - step <= 1e-9 }
+  require if step > 0.0 { end - level - step >= -margin.one_operation }
+  require if step < 0.0 { end - level - step <= margin.one_operation }
 
-  claim if (mix(end, next.level, next.share) - level).abs() <= cap + 7e-8 {
+  claim if (mix(end, next.level, next.share) - level).abs() <= cap + margin.added_change {
     not next.cuts_short(level, step, held, cap)
   }
 }

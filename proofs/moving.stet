@@ -3,7 +3,10 @@
 part of day
 
 proof fn refusal_is_not_for_rounding(start: F64, level: F64, swing: F64, cap: F64) {
-  require is_level(start), is_level(level), is_level(cap), (level - start).abs() <= swing + 1e-8
+  require is_level(start),
+    is_level(level),
+    is_level(cap),
+    (level - start).abs() <= swing + margin.float_error
 
   claim if not is_within_cap(start, level, cap) { not is_uncapped(cap) and swing > cap }
 }
@@ -19,8 +22,8 @@ spec fn is_full_step(
 ) -> Bool {
   step == target - level
     or (target < level and step == -consumption)
-    or (target > level and (step >= cap or level - start + step >= cap - 1e-8))
-    or (target < level and (step <= -cap or level - start + step <= -cap + 1e-8))
+    or (target > level and (step >= cap or level - start + step >= cap - margin.float_error))
+    or (target < level and (step <= -cap or level - start + step <= -cap + margin.float_error))
 }
 
 proof fn shorter_step_keeps_within(
@@ -33,8 +36,8 @@ proof fn shorter_step_keeps_within(
 ) {
   require is_level(start), is_level(level), is_level(end), is_level(cap)
   require (level - start).abs() <= cap + rounding, full_step.abs() <= cap
-  require (level - start + full_step).abs() <= cap + 2e-7
-  require is_between(step, 0.0, full_step), (end - level - step).abs() <= 1.1e-7
+  require (level - start + full_step).abs() <= cap + margin.accepted_change
+  require is_between(step, 0.0, full_step), (end - level - step).abs() <= margin.ignored_at_most
 
   claim span_is_within_cap(start, level, end, cap)
 }
@@ -53,7 +56,7 @@ proof fn full_step_loses_no_time(
     step.abs() <= cap,
     is_between(end, level, target)
 
-  claim if step != target - level and (end - level - step).abs() <= 1.1e-7 {
+  claim if step != target - level and (end - level - step).abs() <= margin.ignored_at_most {
     end == target
       or (end > target and consumption + step == 0.0)
       or uses_up(start, level, end, target, cap)
@@ -63,7 +66,9 @@ proof fn full_step_loses_no_time(
 // This is true of any step from holding the level still up to the one that limit_step gave.
 proof fn dose_is_in_range(setup: IonSetup, limited: F64, step: F64) {
   require setup.is_valid(), -setup.consumption <= limited <= 1e6, is_between(step, 0.0, limited)
-  require if limited > 0.0 { setup.consumption + limited <= setup.max_dose + 1e-8 }
+  require if limited > 0.0 {
+    setup.consumption + limited <= setup.max_dose + margin.float_error
+  }
 
   spec dose = setup.consumption + step
   claim is_dose(dose) and limit_covers(setup.max_dose, dose)
@@ -73,7 +78,7 @@ proof fn dose_gives_the_step(level: F64, end: F64, step: F64, consumption: F64) 
   require is_level(level),
     is_level(end),
     is_level(consumption),
-    (end - level - step).abs() <= 1.1e-7
+    (end - level - step).abs() <= margin.ignored_at_most
 
   claim (level + (consumption + step) - consumption - end).abs() <= 1e-6
 }

@@ -2,6 +2,17 @@
 
 part of offer
 
+// How far a level may miss the goal that its share was worked out for.
+const landing_error = 3e-9
+
+// How far a level may move when its share is off by two share_errors. With landing_error, it has to
+// stay under a float_error.
+const drift = 5e-9
+
+// A blend that misses a bound by `slack` misses it by this much on paper: two float_errors less.
+const clear_miss = 3e-8
+
+// A cap can take a lower bound below 0.
 spec fn is_range(low: F64, high: F64) -> Bool { -1e6 <= low <= 1e6 and 0.0 <= high <= 1e6 }
 
 spec fn Morning.holds(self, ion: Ion, level: F64, setup: Setup) -> Bool {
@@ -12,7 +23,8 @@ proof fn blend_is_harmless(morning: Morning, change: WaterChange, blended: Level
   require setup.is_valid(), morning.is_valid(), are_levels(blended)
   require every ion: Ion { morning.holds(ion, blended.get(ion), setup) }
   require every ion: Ion {
-    (blended.get(ion) - change.level_after(morning.levels, setup.tank.liters, ion)).abs() <= 1e-8
+    (blended.get(ion) - change.level_after(morning.levels, setup.tank.liters, ion)).abs()
+      <= margin.float_error
   }
 
   claim morning.has_room_for(change, setup) and morning.can_dose_back(change, setup.tank)
@@ -25,7 +37,9 @@ proof fn blend_is_harmless(morning: Morning, change: WaterChange, blended: Level
       yesterday.get(ion),
       setup.ceiling.get(ion),
       setup.cap.get(ion),
-    ) and change.level_after(now, setup.tank.liters, ion) >= morning.floor.get(ion) - 7e-8
+    )
+      and change.level_after(now, setup.tank.liters, ion)
+        >= morning.floor.get(ion) - margin.added_change
   } by {
     range_is_harmless(
       change.level_after(now, setup.tank.liters, ion),
@@ -49,18 +63,19 @@ proof fn range_is_harmless(
   cap: F64,
 ) {
   require is_level(blended), is_level(level), is_level(yesterday), is_level(ceiling), is_level(cap)
-  require (blended - after).abs() <= 1e-8
+  require (blended - after).abs() <= margin.float_error
   require is_level(floor), blended >= max(max(level, yesterday) - cap, floor) - slack
   require blended <= min(min(level, yesterday) + cap, max(level, ceiling)) + slack
 
-  claim is_harmless(after, level, yesterday, ceiling, cap) and after >= floor - 7e-8
+  claim is_harmless(after, level, yesterday, ceiling, cap) and after >= floor - margin.added_change
 }
 
 proof fn blend_is_above_floors(morning: Morning, change: WaterChange, blended: Levels, tank: Tank) {
   require are_levels(blended), are_levels(morning.floor)
   require every ion: Ion {
     blended.get(ion) >= morning.floor.get(ion) - slack
-      and (blended.get(ion) - change.level_after(morning.levels, tank.liters, ion)).abs() <= 1e-8
+      and (blended.get(ion) - change.level_after(morning.levels, tank.liters, ion)).abs()
+        <= margin.float_error
   }
 
   claim morning.can_dose_back(change, tank)
@@ -91,7 +106,7 @@ proof fn floors_only_cut(offer: Offer, added: WaterChange?, morning: Morning, se
 proof fn higher_floor_is_met_too(low: F64, higher: F64) {
   require 0.0 <= low <= higher <= 1e6
 
-  claim low - 1e-8 <= higher - 1e-8 and low + 1e-6 <= higher + 1e-6
+  claim low - margin.float_error <= higher - margin.float_error and low + 1e-6 <= higher + 1e-6
 }
 
 internal proof fn stuck_level_is_high(offer: Offer, now: Levels, setup: Setup) {
@@ -103,7 +118,7 @@ internal proof fn stuck_level_is_high(offer: Offer, now: Levels, setup: Setup) {
 
 // This share of fresh water takes the level to the goal.
 spec fn lands_on(share: F64, level: F64, fresh: F64, goal: F64) -> Bool {
-  (mix(level, fresh, share) - goal).abs() <= 3e-9
+  (mix(level, fresh, share) - goal).abs() <= landing_error
 }
 
 proof fn dividing_lands(level: F64, fresh: F64, ceiling: F64) {
@@ -111,7 +126,7 @@ proof fn dividing_lands(level: F64, fresh: F64, ceiling: F64) {
     is_level(fresh),
     is_level(ceiling),
     fresh < ceiling,
-    level - ceiling > 1e-7
+    level - ceiling > margin.ignored
 
   claim lands_on((level - ceiling) / (level - fresh), level, fresh, ceiling)
 }
@@ -187,7 +202,7 @@ proof fn no_share_is_best(
   prove every ion: Ion {
     if allows.get(ion) == 0.0 { offer.meets_bound_of(ion, least, morning, setup) }
   } by {
-    prove if allows.get(ion) == 0.0 { least >= allows.get(ion) - 1e-15 }
+    prove if allows.get(ion) == 0.0 { least >= allows.get(ion) - margin.share_error }
   }
 }
 
@@ -202,7 +217,7 @@ proof fn bounds_are_met(
   require offer.has_shares(needs, allows, morning, setup), 0.0 <= share <= 1.0
 
   claim every ion: Ion {
-    if allows.get(ion) < 1.0 and share >= allows.get(ion) - 1e-15 {
+    if allows.get(ion) < 1.0 and share >= allows.get(ion) - margin.share_error {
       offer.meets_bound_of(ion, share, morning, setup)
     }
   } by {
@@ -221,7 +236,7 @@ proof fn bound_is_met(share: F64, allowed: F64, level: F64, fresh: F64, low: F64
   require is_level(level), is_level(fresh), is_range(low, high), 0.0 <= share <= 1.0
   require is_most_allowed(allowed, level, fresh, low, high)
 
-  claim if allowed < 1.0 and share >= allowed - 1e-15 {
+  claim if allowed < 1.0 and share >= allowed - margin.share_error {
     is_at_bound(share, level, fresh, low, high)
   }
 
@@ -232,27 +247,29 @@ proof fn bound_is_met(share: F64, allowed: F64, level: F64, fresh: F64, low: F64
 proof fn more_water_moves_further(level: F64, fresh: F64, less: F64, more: F64) {
   require is_level(level), is_level(fresh), 0.0 <= less <= 1.0, 0.0 <= more <= 1.0
 
-  claim if less <= more + 2e-15 and fresh >= level {
-    mix(level, fresh, less) <= mix(level, fresh, more) + 5e-9
+  claim if less <= more + 2.0 * margin.share_error and fresh >= level {
+    mix(level, fresh, less) <= mix(level, fresh, more) + drift
   }
 
-  claim if less <= more + 2e-15 and fresh <= level {
-    mix(level, fresh, less) >= mix(level, fresh, more) - 5e-9
+  claim if less <= more + 2.0 * margin.share_error and fresh <= level {
+    mix(level, fresh, less) >= mix(level, fresh, more) - drift
   }
 }
 
 proof fn blend_is_between(level: F64, fresh: F64, share: F64) {
   require is_level(level), is_level(fresh), 0.0 <= share <= 1.0
 
-  claim min(level, fresh) - 1e-9 <= mix(level, fresh, share) <= max(level, fresh) + 1e-9
+  claim min(level, fresh) - margin.one_operation
+    <= mix(level, fresh, share)
+    <= max(level, fresh) + margin.one_operation
 }
 
 // Apart from the offer's least and most, the liters are that share of the tank.
 spec fn Offer.measures(self, liters: F64, share: F64, tank_liters: F64) -> Bool {
   poured = liters / tank_liters
   0.0 <= @least_liters / tank_liters <= poured <= 1.0
-    and (liters == @least_liters or poured <= share + 1e-15)
-    and (liters == @most_liters or poured >= share - 1e-15)
+    and (liters == @least_liters or poured <= share + margin.share_error)
+    and (liters == @most_liters or poured >= share - margin.share_error)
 }
 
 proof fn liters_are_the_share(offer: Offer, share: F64, tank_liters: F64) {
@@ -285,11 +302,11 @@ proof fn size_is_best(
   prove every ion: Ion {
     if needs.get(ion) > 0.0 {
       level = offer.level_after(poured, now, ion)
-      (if share <= needs.get(ion) and poured <= share + 1e-15 {
+      (if share <= needs.get(ion) and poured <= share + margin.share_error {
         level >= setup.ceiling.get(ion) - 1e-6
       })
-        and if needs.get(ion) <= share and poured >= share - 1e-15 {
-          level <= setup.ceiling.get(ion) + 1e-8
+        and if needs.get(ion) <= share and poured >= share - margin.share_error {
+          level <= setup.ceiling.get(ion) + margin.float_error
         }
     }
   } by {
@@ -313,12 +330,12 @@ proof fn need_is_met(poured: F64, share: F64, needed: F64, level: F64, fresh: F6
     0.0 <= needed <= 1.0,
     lands_on(needed, level, fresh, ceiling)
 
-  claim if share <= needed and poured <= share + 1e-15 {
+  claim if share <= needed and poured <= share + margin.share_error {
     mix(level, fresh, poured) >= ceiling - 1e-6
   }
 
-  claim if needed <= share and poured >= share - 1e-15 {
-    mix(level, fresh, poured) <= ceiling + 1e-8
+  claim if needed <= share and poured >= share - margin.share_error {
+    mix(level, fresh, poured) <= ceiling + margin.float_error
   }
 }
 
@@ -337,7 +354,8 @@ proof fn misfit_is_best(
   require offer.measures(change.liters, share, setup.tank.liters), offer.covers(change)
   require change.blends_exactly(morning.levels, blended), are_levels(blended)
   require every ion: Ion {
-    (blended.get(ion) - change.level_after(morning.levels, setup.tank.liters, ion)).abs() <= 1e-8
+    (blended.get(ion) - change.level_after(morning.levels, setup.tank.liters, ion)).abs()
+      <= margin.float_error
   }
 
   claim (every ion: Ion { morning.holds(ion, blended.get(ion), setup) })
@@ -379,8 +397,9 @@ proof fn misfit_is_at_a_bound(
     is_most_allowed(allowed, level, fresh, low, high)
   require 0.0 <= least <= poured <= 1.0,
     0.0 < share <= allowed,
-    poured == least or poured <= share + 1e-15
-  require is_between(blended, level, fresh), (blended - mix(level, fresh, poured)).abs() <= 1e-8
+    poured == least or poured <= share + margin.share_error
+  require is_between(blended, level, fresh),
+    (blended - mix(level, fresh, poured)).abs() <= margin.float_error
 
   claim low - slack <= blended <= high + slack or is_at_bound(least, level, fresh, low, high)
 
@@ -389,14 +408,15 @@ proof fn misfit_is_at_a_bound(
   more_water_moves_further(level, fresh, poured, least)
   blend_is_between(level, fresh, least)
   blend_is_between(level, fresh, poured)
-  prove poured == least or poured <= allowed + 2e-15
-  prove least <= poured + 2e-15 and if poured == least { poured <= least + 2e-15 }
+  prove poured == least or poured <= allowed + 2.0 * margin.share_error
+  prove least <= poured + 2.0 * margin.share_error
+    and if poured == least { poured <= least + 2.0 * margin.share_error }
   prove if blended > high + slack {
-    max(level, fresh) > high + 1e-8 and mix(level, fresh, poured) > high + 3e-8
+    max(level, fresh) > high + margin.float_error and mix(level, fresh, poured) > high + clear_miss
   }
 
   prove if blended < low - slack {
-    min(level, fresh) < low - 1e-8 and mix(level, fresh, poured) < low - 3e-8
+    min(level, fresh) < low - margin.float_error and mix(level, fresh, poured) < low - clear_miss
   }
 
   prove if blended > high + slack and fresh > level { poured == least }

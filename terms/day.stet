@@ -78,9 +78,11 @@ spec fn must_hold_back(
   cap: F64,
 ) -> Bool {
   if end < target {
-    mix(end, fresh, share) - level >= cap - 1e-6 and mix(target, fresh, share) - level > cap + 1e-8
+    mix(end, fresh, share) - level >= cap - 1e-6
+      and mix(target, fresh, share) - level > cap + margin.float_error
   } else {
-    level - mix(end, fresh, share) >= cap - 1e-6 and level - mix(target, fresh, share) > cap + 1e-8
+    level - mix(end, fresh, share) >= cap - 1e-6
+      and level - mix(target, fresh, share) > cap + margin.float_error
   }
 }
 
@@ -94,7 +96,7 @@ spec fn uses_up(start: F64, level: F64, end: F64, target: F64, cap: F64) -> Bool
 }
 
 spec fn is_limited(end: F64, target: F64, dose: F64, max_dose: F64) -> Bool {
-  end < target and dose >= max_dose - 1e-8
+  end < target and dose >= max_dose - margin.float_error
 }
 
 // A level ends below its target only if it gets its limit.

@@ -56,7 +56,7 @@ spec fn Offer.is_best(self, added: WaterChange?, morning: Morning, setup: Setup)
 
       is_enough = every ion: Ion {
         if @is_stuck(ion, now, setup) {
-          @level_after(share, now, ion) <= setup.ceiling.get(ion) + 1e-8
+          @level_after(share, now, ion) <= setup.ceiling.get(ion) + margin.float_error
         }
       }
 
@@ -106,7 +106,11 @@ spec fn Offer.floor_of(self, ion: Ion, now: Levels, setup: Setup) -> F64 {
 
 // How far a day on the whole limit raises a level.
 internal spec fn rise_of(max_dose: F64, consumption: F64) -> F64 {
-  if max_dose - consumption <= (consumption + 1.0) * 2e-15 { 0.0 } else { max_dose - consumption }
+  if max_dose - consumption <= (consumption + 1.0) * margin.last_bits {
+    0.0
+  } else {
+    max_dose - consumption
+  }
 }
 
 // An added change has to leave each level between two bounds, set by its cap, floor and ceiling.
@@ -122,8 +126,8 @@ spec fn Morning.upper_bound(self, ion: Ion, setup: Setup) -> F64 {
 // A bound only counts if one of the two waters is beyond it, so a level can't be blamed for resting
 // at its ceiling.
 spec fn is_at_bound(share: F64, level: F64, fresh: F64, low: F64, high: F64) -> Bool {
-  (max(level, fresh) > high + 1e-8 and mix(level, fresh, share) >= high - 1e-6)
-    or (min(level, fresh) < low - 1e-8 and mix(level, fresh, share) <= low + 1e-6)
+  (max(level, fresh) > high + margin.float_error and mix(level, fresh, share) >= high - 1e-6)
+    or (min(level, fresh) < low - margin.float_error and mix(level, fresh, share) <= low + 1e-6)
 }
 
 // The change is of the offered water, and of a size that was offered.
@@ -138,7 +142,7 @@ spec fn Offer.has_stuck_level(self, now: Levels, setup: Setup) -> Bool {
 // A level that would end within a ten-millionth of its ceiling is taken to get there.
 spec fn Offer.is_stuck(self, ion: Ion, now: Levels, setup: Setup) -> Bool {
   now.get(ion) - setup.ceiling.get(ion) - F64(@interval_days) * setup.tank.consumption.get(ion)
-      > 1e-7
+      > margin.ignored
     and @salt_mix.get(ion) < setup.ceiling.get(ion)
     and setup.tank.consumption.get(ion) < setup.cap.get(ion)
 }
@@ -157,13 +161,13 @@ internal spec fn Morning.has_room_for(self, change: WaterChange, setup: Setup) -
 
 internal spec fn Morning.can_dose_back(self, change: WaterChange, tank: Tank) -> Bool {
   every ion: Ion {
-    change.level_after(@levels, tank.liters, ion) >= @floor.get(ion) - 7e-8
+    change.level_after(@levels, tank.liters, ion) >= @floor.get(ion) - margin.added_change
   }
 }
 
 // A change to `after` keeps to the cap over 24 hours, and raises nothing to above its ceiling.
 spec fn is_harmless(after: F64, level: F64, yesterday: F64, ceiling: F64, cap: F64) -> Bool {
-  (after - level).abs() <= cap + 7e-8
-    and (after - yesterday).abs() <= cap + 7e-8
-    and after <= max(level, ceiling) + 7e-8
+  (after - level).abs() <= cap + margin.added_change
+    and (after - yesterday).abs() <= cap + margin.added_change
+    and after <= max(level, ceiling) + margin.added_change
 }
