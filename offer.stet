@@ -108,6 +108,7 @@ fn Offer.change_within(self, morning: Morning, setup: Setup) -> WaterChange? {
   // The change has to leave each level from `low` to `high`.
   low = (now.at_least(yesterday) - setup.cap).at_least(morning.floor)
   high = (now.at_most(yesterday) + setup.cap).at_most(now.at_least(setup.ceiling))
+  proof bounds_are_ranges(morning, setup, low, high)
   allows = Levels {
     calcium: share_allowed(now.calcium, @salt_mix.calcium, low.calcium, high.calcium),
     alkalinity: share_allowed(

@@ -7,7 +7,7 @@ must not panic
 part schedule, terms/reef
 part proofs/adding, proofs/dosing_back, proofs/hours, proofs/refusals, proofs/scheduling
 
-import ./day { is_no_cap, plan_day }
+import ./day { plan_day }
 import ./levels
 import ./limits { are_max_doses, check_covers_consumption, doses_match_milliliters, limit_covers }
 import ./offer { Morning }

@@ -32,7 +32,7 @@ fn schedule(request: Request, cap: Levels) -> List<Day> fails Problem {
   }
 
   (setup, listed) = request.check(cap)
-  last_listed = request.water_changes.map(change => change.day).max() else 0
+  last_listed = request.water_changes.max_by(change => change.day)?.day else 0
   min_days = max(request.min_days, last_listed)
 
   // This starts at the last listed change, so that none is added until they're all over.
@@ -45,11 +45,12 @@ fn schedule(request: Request, cap: Levels) -> List<Day> fails Problem {
 
     if done >= min_days and now.is_in_range(request.tank.target, setup.ceiling) { break }
     added = request.change_to_add(days, latest_change, setup)
+    spec before = latest_change
+    if added is not none { latest_change = done + 1 }
     (change, next_change) = (added else listed.get(done + 1), listed.get(done + 2))
     proof change_fits_or_is_refused_fairly(request, cap, days, listed.get(done + 1), added)
     today = plan_day(setup, done + 1, now, change, next_change, is_change_added: added is not none)
-    proof day_extends_the_schedule(request, cap, days, today, next_change, latest_change)
-    if today.is_change_added { latest_change = done + 1 }
+    proof day_extends_the_schedule(request, cap, days, today, next_change, before)
     now = today.end
     days.push(today)
   }
@@ -81,10 +82,10 @@ inline fn Request.check(self, cap: Levels) -> (Setup, Map<Int, WaterChange>) fai
   ceiling = @ceiling_or_target()
   @tank.check_ceiling(ceiling)
   @limits.check()
+  max_dose = @limits.max_dose(@tank)
   if not 0 <= @min_days <= @max_days { fail :bad_day_limits }
   listed = water.by_day(@water_changes, @tank.liters, @max_days)
   if @offer is some(offered) { offered.check(@tank.liters) }
-  max_dose = @limits.max_dose(@tank)
   check_covers_consumption(max_dose, @tank)
   (Setup { tank: @tank, ceiling, cap, max_dose }, listed)
 }

@@ -19,6 +19,21 @@ spec fn Morning.holds(self, ion: Ion, level: F64, setup: Setup) -> Bool {
   @lower_bound(ion, setup) - slack <= level <= @upper_bound(ion, setup) + slack
 }
 
+// The code works out all three ions' bounds at once, and the claims take one ion at a time.
+proof fn bounds_are_ranges(morning: Morning, setup: Setup, low: Levels, high: Levels) {
+  spec (now, yesterday) = (morning.levels, morning.yesterday)
+
+  require setup.is_valid(), morning.is_valid()
+  require identical(low, (now.at_least(yesterday) - setup.cap).at_least(morning.floor))
+  require identical(high, (now.at_most(yesterday) + setup.cap).at_most(now.at_least(setup.ceiling)))
+
+  claim every ion: Ion {
+    identical(low.get(ion), morning.lower_bound(ion, setup))
+      and identical(high.get(ion), morning.upper_bound(ion, setup))
+      and is_range(low.get(ion), high.get(ion))
+  }
+}
+
 proof fn blend_is_harmless(morning: Morning, change: WaterChange, blended: Levels, setup: Setup) {
   require setup.is_valid(), morning.is_valid(), are_levels(blended)
   require every ion: Ion { morning.holds(ion, blended.get(ion), setup) }

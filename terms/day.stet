@@ -107,7 +107,7 @@ pub spec fn Day.leaves_nothing_low(self, target: Levels, max_dose: Levels) -> Bo
   }
 }
 
-pub spec fn is_no_cap(cap: Levels) -> Bool {
+spec fn is_no_cap(cap: Levels) -> Bool {
   every ion: Ion { is_uncapped(cap.get(ion)) }
 }
 
