@@ -210,6 +210,10 @@ fn move_toward(setup: IonSetup, start: F64, level: F64, next: Inflow?) -> Move {
   proof dose_gives_the_step(level, end, step, consumption)
   proof shorter_step_keeps_within(start, level, end, full_step, step, cap)
   proof full_step_loses_no_time(start, level, end, target, full_step, consumption, cap)
+  proof if is_uncapped(cap) {
+    uncapped_step_leaves_nothing_low(setup, level, end, full_step, step)
+  }
+
   proof if next is some(inflow) {
     held_step_leaves_room(level, end, step, inflow, cap)
     held_step_loses_no_time(level, end, target, limited, step, inflow, cap)

@@ -120,7 +120,7 @@ proof fn change_keeps_above_floor(
   prove identical(first.start, levels_after(tank.tested, days[..at], at))
   prove are_levels(first.start) and are_levels(first.before_dosing) and first.blends_by_volume(tank)
   if first.water_change is some(change) {
-    prove 0.0 <= change.liters / tank.liters <= 1.0
+    share_is_of_the_whole(change.liters, tank.liters)
     prove every ion: Ion {
       can_get_back(
         first.before_dosing.get(ion),
@@ -141,6 +141,12 @@ proof fn change_keeps_above_floor(
       )
     }
   }
+}
+
+proof fn share_is_of_the_whole(liters: F64, tank_liters: F64) {
+  require 0.0 < liters <= tank_liters <= F64.max_value()
+
+  claim 0.0 <= liters / tank_liters <= 1.0
 }
 
 proof fn level_comes_back(

@@ -63,6 +63,24 @@ proof fn full_step_loses_no_time(
   }
 }
 
+proof fn uncapped_step_leaves_nothing_low(
+  setup: IonSetup,
+  level: F64,
+  end: F64,
+  full_step: F64,
+  step: F64,
+) {
+  require setup.is_valid(), is_level(level), is_between(end, level, setup.target)
+  require setup.target - level - full_step <= margin.float_error
+  require is_between(full_step, 0.0, setup.target - level)
+  require if (setup.target - level - step).abs() <= rounding { end == setup.target }
+  require identical(step, full_step)
+    or setup.consumption + step >= setup.max_dose - margin.float_error
+
+  claim end >= setup.target
+    or is_limited(end, setup.target, setup.consumption + step, setup.max_dose)
+}
+
 // This is true of any step from holding the level still up to the one that limit_step gave.
 proof fn dose_is_in_range(setup: IonSetup, limited: F64, step: F64) {
   require setup.is_valid(), -setup.consumption <= limited <= 1e6, is_between(step, 0.0, limited)
