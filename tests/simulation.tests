@@ -58,17 +58,7 @@ pub fn best_end(request: Request, day: Day, ion: Ion, cap: F64) -> F64 {
   is_same_way = (change.salt_mix.get(ion) - full) * (full - level) > 0.0
   if not is_same_way { return full }
 
-  var near = level, far = full
-  for _ in 0..60 {
-    middle = (near + far) / 2.0
-    if (after(change, tank, ion, middle) - level).abs() <= cap + 1e-9 {
-      near = middle
-    } else {
-      far = middle
-    }
-  }
-
-  near
+  search(level, full, end => (after(change, tank, ion, end) - level).abs() <= cap + 1e-9)
 }
 
 // Returns the liters to add on the morning after these days: the fewest that bring every stuck
@@ -123,11 +113,11 @@ pub fn after(change: WaterChange, tank: Tank, ion: Ion, level: F64) -> F64 {
   (level * (tank.liters - change.liters) + change.salt_mix.get(ion) * change.liters) / tank.liters
 }
 
-// Returns where `holds` stops being true, going from near to far.
+// Returns where `holds` stops being true, on the way from `from` to `to`.
 fn search(from: F64, to: F64, holds: fn(F64) -> Bool) -> F64 {
   if holds(to) { return to }
   var near = from, far = to
-  for _ in 0..50 {
+  for _ in 0..60 {
     middle = (near + far) / 2.0
     if holds(middle) { near = middle } else { far = middle }
   }
