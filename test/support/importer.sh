@@ -10,8 +10,11 @@ stet add "$package" aquarium/reef > /dev/null
 
 example_count=$(grep -c '^```stet$' "$package/README.md")
 
-# Makes README.md's example number $1 the program's main file.
-use_example() {
-  awk -v wanted="$1" '/^```$/ { inside = 0 } inside; /^```stet$/ { inside = ++seen == wanted }' \
-    "$package/README.md" > src/main.stet
+# Prints README.md's block number $2 among those in the language $1.
+readme_block() {
+  awk -v fence="\`\`\`$1" -v wanted="$2" \
+    '/^```$/ { inside = 0 } inside; $0 == fence { inside = ++seen == wanted }' "$package/README.md"
 }
+
+# Makes README.md's example number $1 the program's main file.
+use_example() { readme_block stet "$1" > src/main.stet; }
