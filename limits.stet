@@ -103,6 +103,14 @@ pub spec fn Limits.is_valid(self, ion: Ion) -> Bool {
   if @get(ion) is some(limit) { 0.0 < limit <= F64.max_value() }
 }
 
+pub proof fn limits_give_max_doses(limits: Limits, tank: Tank) {
+  require limits.are_valid(), tank.is_valid()
+
+  claim are_max_doses(limits.as_doses(tank))
+
+  prove identical(limits.max_dose(tank), limits.as_doses(tank))
+}
+
 // Comparing a dose with as_doses is the same as comparing its milliliters with the limit.
 pub proof fn doses_match_milliliters(limits: Limits, tank: Tank, ion: Ion, dose: F64) {
   require limits.are_valid(), tank.is_realistic(ion), is_dose(dose)

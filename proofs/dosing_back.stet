@@ -21,10 +21,10 @@ proof fn added_changes_are_dosed_back(request: Request, cap: Levels, days: [Day]
     are_levels(cap),
     are_dosed_by_the_rules(days, request.setup_under(cap), none)
   require follows_the_offer(days, request, cap), has_changes_so_far(days, request.water_changes)
-  require are_max_doses(request.limits.as_doses(request.tank))
 
   claim levels_come_back(days, request)
 
+  limits.limits_give_max_doses(request.limits, request.tank)
   if request.offer is some(offered) {
     count = offered.interval_days
     prove every at in 0..days.size {
