@@ -228,6 +228,7 @@ pub proof fn added_changes_leave_nothing_down(request: Request, cap: Levels) {
 
   claim if plan_uncapped(request) returns planned { levels_come_back(planned.days, request) } by {
     if plan_uncapped(request) returns planned {
+      // The same lemma serves, since an uncapped plan is one under no_cap.
       added_changes_are_dosed_back(request, no_cap, planned.days)
     }
   }

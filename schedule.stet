@@ -41,6 +41,8 @@ fn schedule(request: Request, cap: Levels) -> List<Day> fails Problem {
   for done in 0..request.max_days {
     invariant days.size == done and identical(now, levels_after(request.tank.tested, days, done))
     invariant request.is_under_way(days, cap, listed.get(done + 1))
+
+    // latest_change stands in for all of the earlier changes, so no morning has to look back.
     invariant request.has_latest_change(days, latest_change)
 
     if done >= min_days and now.is_in_range(request.tank.target, setup.ceiling) { break }
