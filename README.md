@@ -50,11 +50,11 @@ At its targets after 4 days
 
 An additive's `strength` is how far 1 mL raises 1 liter, so a bottle that says "1 mL raises 100 L by 0.37 ppm" has a strength of 37. `consumption` is how far each level falls in a day with no dose.
 
-Each day has its doses in `milliliters`, any `water_change`, and its levels at the `start`, `before_dosing` and at the `end`. A level has *arrived* when it's at its target, or between that and a ceiling that you give. `days_to_target()` says when all three first arrive, and `days_to_target_of(ion)` says it for one. A later water change can undo that, so check `ends_arrived()` too.
+Each day has its doses in `milliliters`, any `water_change`, and its levels at the `start`, `before_dosing` and at the `end`. A level has *arrived* when it's at its target, or between that and a ceiling that you give. `days_to_target()` says when all three first arrive, or is none if they don't, and `days_to_target_of(ion)` says it for one. A later water change can undo that, so check `ends_arrived()` too.
 
 A plan runs until your listed changes are over and the tank has arrived. It has at least the request's `min_days` (1), and at most its `max_days` (365). A high level that nothing consumes may never arrive, and each day takes about 180 bytes, so don't make `max_days` huge.
 
-A call that can't plan fails with a `Problem`, which prints as a sentence. For example, `plan` refuses a listed water change that would pass the cap by itself.
+A call that can't plan fails with a `Problem`, which prints as a sentence. For example, `plan` refuses a listed water change that would pass the cap by itself, and both calls refuse a target that no reef could live at.
 
 ## Following a plan safely
 - **Give alkalinity in dKH, including its consumption.** A consumption in ppm isn't caught, and would be dosed, at about 18 times what the tank uses. Calcium and magnesium are in ppm.
@@ -67,7 +67,7 @@ For sensitive corals, pass a lower cap, as in `plan(request, reef.daily_cap / 2)
 To correct a crash, `plan_uncapped(request)` raises each low level to its target in one day, or as fast as its limit allows. **It lifts the cap from all three ions, on every day of the plan,** which can harm corals. The plan's `pace` records which call made it. A program can ban that call, with `nobody may use aquarium/reef.plan_uncapped` among the `limits` in its package.stet. demo/main.stet prints a schedule from each call.
 
 ## Bringing a high level down
-No additive lowers a level. A request can give a `ceiling`, the highest levels that you're content with, and an `offer` of water that the plan may change for you. Dosing still aims at the targets.
+No additive lowers a level. A request can give a `ceiling`, the highest levels that you're content with, and an `offer` of water that the plan may change for you. With no `ceiling`, the ceilings are the targets. Dosing aims at the targets either way.
 
 ```stet
 import aquarium/reef { Levels, Offer, Request, Tank }
@@ -152,7 +152,7 @@ At its targets after 8 days
 **A limit covers the whole dose, so it should be more than the tank consumes.** One that only replaces consumption never raises a low level, and both calls refuse one that's less. Your listed changes aren't cut to suit a limit, so one of those can leave a level low for long.
 
 ## What's proved
-The compiler proves these rules, from the start of day 1 to the end of the plan. They allow a millionth of a ppm or a dKH a day for rounding, or two millionths for the first rule and three for dosing back. Those about milliliters, limits, the size of an added change and which requests are accepted are for volumes and strengths from 1e-12 to 1e12.
+The compiler proves these rules, from the start of day 1 to the end of the plan. They allow a millionth of a ppm or a dKH a day for rounding, or two millionths for the first rule and three for dosing back. The parts about milliliters, limits, adding just enough water and accepting a request are proved for volumes and strengths from 1e-12 to 1e12.
 
 - In a plan from `plan`, no level moves by more than the cap in any 24 hours, if you spread the doses and time the changes as advised above. Every plan says truly which call made it.
 - No dose is negative or over its limit, and a day's milliliters give the levels that it predicts.
@@ -170,11 +170,11 @@ The proofs take consumption to be the same every day. They can't tell whether yo
 
 ## What's only tested
 - Pouring a whole plan into a separately simulated tank gives the predicted levels, and rounding adds up to less than a millionth.
-- Listing the added changes yourself gives the same plan, and so does giving limits that the plan never goes over. Both are proved only for a single day, and the second not for the day before a listed change.
+- Listing the added changes yourself gives the same plan, and so does giving limits that cover consumption and that the plan never goes over, apart from one tie that NOTES.md describes. Both are proved only for a single day, and the second not for the day before a listed change.
 - Planning again as advised keeps to the interval, and adds no change that passes the cap across the two plans.
 - The number of days is the distance over the daily rate, rounded up. Rounding costs no day and no change.
 - Milliliters keep their precision for volumes and strengths outside the range above.
-- The defaults, which of several mistakes is refused first, and each refusal's sentence are only tested too.
+- Tests also cover the defaults, how near a target or a ceiling counts as being at it, which of several mistakes is refused first, and each refusal's sentence.
 - A program that imports the package runs these examples as shown, can be released, and can plan a million days. It can ban the uncapped call, and can't edit or forge a plan.
 
 `stet prove --thorough` and `stet test --thorough --scripts` check all of this. NOTES.md has the finer rules.
