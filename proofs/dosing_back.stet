@@ -117,10 +117,10 @@ proof fn change_keeps_above_floor(
 
   added_change_was_called_for(request, offered, cap, days, at)
   (tank, first) = (request.tank, days[at])
+  morning = request.morning_after(days[..at], offered, cap)
   prove identical(first.start, levels_after(tank.tested, days[..at], at))
   prove are_levels(first.start) and are_levels(first.before_dosing) and first.blends_by_volume(tank)
   if first.water_change is some(change) {
-    share_is_of_the_whole(change.liters, tank.liters)
     prove every ion: Ion {
       can_get_back(
         first.before_dosing.get(ion),
@@ -130,17 +130,47 @@ proof fn change_keeps_above_floor(
         0,
       )
     } by {
-      floor_leaves_a_way_back(
-        first.before_dosing.get(ion),
-        first.start.get(ion),
-        change.salt_mix.get(ion),
-        change.liters / tank.liters,
-        back_of(first, tank, ion),
-        request.rise_of(ion),
-        offered.interval_days,
-      )
+      blend_leaves_a_way_back(offered, request.setup_under(cap), morning, first, change, ion)
     }
   }
+}
+
+proof fn blend_leaves_a_way_back(
+  offered: Offer,
+  setup: Setup,
+  morning: Morning,
+  first: Day,
+  change: WaterChange,
+  ion: Ion,
+) {
+  spec tank = setup.tank
+
+  require tank.is_valid(), are_max_doses(setup.max_dose), offered.is_valid(tank.liters)
+  require offered.interval_days <= Size.max_items(), offered.covers(change)
+  require are_levels(first.start), are_levels(first.before_dosing)
+  require change.blends(first.start, tank.liters, first.before_dosing)
+  require identical(morning.levels, first.start), morning.can_dose_back(change, tank)
+  require identical(morning.floor, offered.floors(first.start, setup))
+
+  spec back = back_of(first, tank, ion)
+  spec rise = offer.rise_of(setup.max_dose.get(ion), tank.consumption.get(ion))
+  claim can_get_back(first.before_dosing.get(ion), back, rise, offered.interval_days, 0)
+
+  share_is_of_the_whole(change.liters, tank.liters)
+  prove identical(morning.floor.get(ion), back - min(rise * F64(offered.interval_days), back)) by {
+    cases ion
+  }
+
+  prove is_level(back) and is_up_to_unlimited(rise)
+  floor_leaves_a_way_back(
+    first.before_dosing.get(ion),
+    first.start.get(ion),
+    change.salt_mix.get(ion),
+    change.liters / tank.liters,
+    back,
+    rise,
+    offered.interval_days,
+  )
 }
 
 proof fn share_is_of_the_whole(liters: F64, tank_liters: F64) {

@@ -23,13 +23,34 @@ pub proof fn unreached_limits_change_nothing(
       } {
     identical(plan_day(setup, number, start, change, none, is_added), free)
   } by {
-    if change is some(made) {
-      if blend_within(setup.cap, number, made, start, setup.tank.liters) returns level {
-        moves_are_not_cut(setup, limits, start, level)
+    if plan_day(without_limits(setup), number, start, change, none, is_added) returns free {
+      level = free.before_dosing
+      change_is_within_cap(free, setup.tank, setup.cap)
+      moves_are_not_cut(setup, limits, start, level)
+      prove every ion: Ion {
+        identical(free.dose.get(ion), move_ion(without_limits(setup), ion, start, level, none).dose)
+      } by {
+        cases ion
       }
-    } else {
-      moves_are_not_cut(setup, limits, start, start)
+
+      prove every ion: Ion {
+        if (if limits.get(ion) is some(limit) { free.milliliters.get(ion) <= limit }) {
+          identical(
+            move_ion(setup, ion, start, level, none),
+            move_ion(without_limits(setup), ion, start, level, none),
+          )
+        }
+      }
     }
+  }
+}
+
+proof fn change_is_within_cap(today: Day, tank: Tank, cap: Levels) {
+  require are_levels(today.start), are_levels(cap)
+  require today.has_room_for_its_change(tank, cap), today.blends_by_volume(tank)
+
+  claim every ion: Ion {
+    is_within_cap(today.start.get(ion), today.before_dosing.get(ion), cap.get(ion))
   }
 }
 

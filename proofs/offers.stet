@@ -255,8 +255,15 @@ proof fn bound_is_met(share: F64, allowed: F64, level: F64, fresh: F64, low: F64
     is_at_bound(share, level, fresh, low, high)
   }
 
+  slack_is_clear(low, high)
   more_water_moves_further(level, fresh, allowed, share)
   blend_is_between(level, fresh, share)
+}
+
+proof fn slack_is_clear(low: F64, high: F64) {
+  require is_range(low, high)
+
+  claim low - slack <= low - margin.float_error and high + margin.float_error <= high + slack
 }
 
 proof fn more_water_moves_further(level: F64, fresh: F64, less: F64, more: F64) {
@@ -426,16 +433,17 @@ proof fn misfit_is_at_a_bound(
   prove poured == least or poured <= allowed + 2.0 * margin.share_error
   prove least <= poured + 2.0 * margin.share_error
     and if poured == least { poured <= least + 2.0 * margin.share_error }
-  prove if blended > high + slack {
-    max(level, fresh) > high + margin.float_error and mix(level, fresh, poured) > high + clear_miss
-  }
-
-  prove if blended < low - slack {
-    min(level, fresh) < low - margin.float_error and mix(level, fresh, poured) < low - clear_miss
-  }
-
+  miss_is_clear(blended, mix(level, fresh, poured), low, high)
+  slack_is_clear(low, high)
   prove if blended > high + slack and fresh > level { poured == least }
   prove if blended < low - slack and fresh < level { poured == least }
   prove if blended > high + slack { mix(level, fresh, least) >= high - 1e-6 }
   prove if blended < low - slack { mix(level, fresh, least) <= low + 1e-6 }
+}
+
+proof fn miss_is_clear(blended: F64, mixed: F64, low: F64, high: F64) {
+  require is_level(blended), is_range(low, high), (blended - mixed).abs() <= margin.float_error
+
+  claim if blended > high + slack { mixed > high + clear_miss }
+  claim if blended < low - slack { mixed < low - clear_miss }
 }
