@@ -177,4 +177,4 @@ The proofs take consumption to be the same every day. They can't tell whether yo
 - Tests also cover the defaults, how near a target or a ceiling counts as being at it, which of several mistakes is refused first, and each refusal's sentence.
 - A program that imports the package runs these examples as shown, can be released, and can plan a million days. It can ban the uncapped call, and can't edit or forge a plan.
 
-`stet prove --thorough` and `stet test --thorough --scripts` check all of this. NOTES.md has the finer rules.
+`stet prove --thorough` and `stet test --thorough --scripts` check all of this. slow/deps.sh proves it again from a program that imports the package. NOTES.md has the finer rules.
