@@ -119,7 +119,6 @@ proof fn change_keeps_above_floor(
   (tank, first) = (request.tank, days[at])
   morning = request.morning_after(days[..at], offered, cap)
   prove identical(first.start, levels_after(tank.tested, days[..at], at))
-  prove are_levels(first.start) and are_levels(first.before_dosing) and first.blends_by_volume(tank)
   if first.water_change is some(change) {
     prove every ion: Ion {
       can_get_back(
